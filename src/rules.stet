@@ -1,0 +1,35 @@
+// The rules for saved data. They run after every change, whichever mutation, job or sign-up made
+// it, and if one is broken, nothing is saved. Each `proved require` shows that no mutation can
+// break that rule, and state.tests breaks each one on purpose.
+part of state
+
+pub State is saved_state.Stored {
+  keeps_members = true
+  keeps_jobs = true
+  staff_role = Role.staff.rank()  // The lowest rank for an export that takes `Staff`.
+
+  fn rules(before: State, after: State, edit tx: saved_state.Tx) {
+    // A new table won't compile until it's listed here, as a reminder to give it a rule.
+    State { profiles, exercises: _ } = after
+
+    only_own_profile = profiles.all_changes(before.profiles, (id, _, _) => id == tx.user_id)
+    tx.guard_rule(
+      "only staff can set someone else's profile",
+      only_own_profile or tx.role >= Role.staff.rank(),
+    )
+
+    kept_coach = tx.keeps_rule(
+      "only a coach has exercises, and only they can change theirs",
+      exercises_changed_by_coach(before, after, tx.user_id, tx.role),
+    )
+    proved require kept_coach
+  }
+}
+
+fn exercises_changed_by_coach(before: State, after: State, user_id: Str, rank: Int) -> Bool {
+  after.exercises.all_changes(before.exercises, (_, earlier, later) => {
+    rank >= Role.coach.rank()
+      and (earlier is none or earlier?.coach_id == user_id)
+      and (later is none or later?.coach_id == user_id)
+  })
+}
