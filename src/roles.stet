@@ -1,21 +1,15 @@
-// Each account has one role, which is saved as its rank (`user.role`). An export that takes `Staff`
-// in place of `User` refuses anyone whose rank is below the staff's.
-import calls
+// Each account has one role, which is saved as its rank (`user.role`). Admins are this app's only
+// staff, so an export that takes `Staff` in place of `User` refuses everyone else.
 
-pub type Role = member | coach | staff | admin
+pub type Role = member | coach | admin
 
-// The gap is for roles that you add later, since a saved rank can't change its meaning.
+// The gap is for roles that are added later, since a saved rank can't change its meaning.
 pub table Role.rank(self) -> Int {
   :member => 0
   :coach  => 1
-  :staff  => 2
   :admin  => 5
 }
 
 pub fn with_rank(rank: Int) -> Role {
   Role.all.filter(role => role.rank() <= rank).max_by(role => role.rank()) else :member
-}
-
-pub fn check_at_least(rank: Int, least: Role) {
-  if rank < least.rank() { fail calls.forbidden("You aren't allowed to do that.") }
 }

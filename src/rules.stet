@@ -6,7 +6,7 @@ part of state
 pub State is saved_state.Stored {
   keeps_members = true
   keeps_jobs = true
-  staff_role = Role.staff.rank()  // The lowest rank for an export that takes `Staff`.
+  staff_role = Role.admin.rank()  // The lowest rank for an export that takes `Staff`.
 
   fn rules(before: State, after: State, edit tx: saved_state.Tx) {
     // A new table won't compile until it's listed here, as a reminder to give it a rule.
@@ -14,8 +14,8 @@ pub State is saved_state.Stored {
 
     only_own_profile = profiles.all_changes(before.profiles, (id, _, _) => id == tx.user_id)
     tx.guard_rule(
-      "only staff can set someone else's profile",
-      only_own_profile or tx.role >= Role.staff.rank(),
+      "only an admin can set someone else's profile",
+      only_own_profile or tx.role >= Role.admin.rank(),
     )
 
     kept_coach = tx.keeps_rule(

@@ -24,7 +24,7 @@ fn is_allowed(user_id: Str, stage: Stage, role: Role = :coach, make_edit: fn(edi
   tx.broken_rule is none
 }
 
-test "only staff can set someone else's profile" {
+test "only an admin can set someone else's profile" {
   expect is_allowed("ann", :draft, db => db.save_profile("ann", "Ann", "ann@x.org"))
   expect not is_allowed("bo", :draft, db => db.save_profile("ann", "Ann", "ann@x.org"))
   expect is_allowed("bo", :draft, :admin, db => db.save_profile("ann", "Ann", "ann@x.org"))
