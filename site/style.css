@@ -49,3 +49,8 @@ fieldset[name=code] { display: contents }
 .tiles:empty { display: none }
 .tiles > li { margin: 0 }
 .short-form { max-width: 30rem }
+.tile { display: flex; flex-direction: column; gap: .4rem; height: 100%; padding: 1.25rem; border: 1px solid var(--border); border-radius: 1rem; background: var(--card); color: inherit; text-decoration: none }
+.tile:hover { border-color: var(--primary) }
+.tile > :nth-last-child(2) { margin-bottom: .5rem }
+.tile > .badge { align-self: start; margin-top: auto }
+blockquote { white-space: pre-line }

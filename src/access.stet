@@ -18,3 +18,12 @@ pub fn coached_exercises(db: State, user: User) -> List<(Text, Exercise)> {
   if not may_coach(user) { return [] }
   db.exercises.all_with_key(it => it.coach, user.id).reversed().to_list()
 }
+
+pub fn coached_exercise(db: State, user: User, id: Str) -> Exercise {
+  if db.exercises.get(id) is some(exercise) and exercise.coach_id == user.id {
+    check_may_coach(user)
+    return exercise
+  }
+
+  fail calls.not_found("You don't coach an exercise at this address.")
+}

@@ -1,5 +1,7 @@
 // What a coach does with an exercise, from writing it to closing it.
-import server/backend { Tx, User }
+import calls { Edit, Seen }
+import time
+import server/backend { Now, Tx, User }
 import ./access
 import ./state { Exercise, State }
 
@@ -9,9 +11,19 @@ pub type Stage = state.Stage
 
 pub data Summary { key id: Text, details: Details, stage: Stage }
 
+pub data Outline { id: Text, details: Details, stage: Stage, words: List<Text> }
+
+fn Outline.new(id: Str, exercise: Exercise) -> Outline {
+  Outline { id, details: exercise.details, stage: exercise.stage, words: exercise.words }
+}
+
 export query mine(user: User, db: State) -> List<Summary> {
   access.coached_exercises(db, user)
     .map(((id, exercise)) => Summary { id, details: exercise.details, stage: exercise.stage })
+}
+
+export query one(user: User, db: State, id: Text) -> Outline {
+  Outline(id, access.coached_exercise(db, user, id))
 }
 
 // Starts a draft, and returns its id.
@@ -20,4 +32,40 @@ export mutation create(user: User, edit db: State, edit tx: Tx, title: Title) ->
   id = tx.new_id()
   db.exercises.insert(id, Exercise { coach_id: user.id, details: Details { title } })
   id
+}
+
+export mutation update(
+  user: User,
+  edit db: State,
+  now: Now,
+  id: Text,
+  change: Edit<Details>,
+) -> Details {
+  exercise = access.coached_exercise(db, user, id)
+  check_not_closed(exercise)
+  details = change.over(exercise.details)
+
+  // A day is only over once it has ended in every time zone.
+  if details.due != exercise.details.due
+      and details.due is some(due)
+      and due < time.date(now - 12h) {
+    fail calls.invalid("That date has already passed.")
+  }
+
+  db.exercises.put(id, Exercise { ..exercise, details })
+  details
+}
+
+export mutation delete(user: User, edit db: State, seen: Seen<Outline>) {
+  id = seen.value.id
+  exercise = access.coached_exercise(db, user, id)
+  if exercise.stage is not :draft { fail calls.invalid("Only a draft can be deleted.") }
+  seen.check_unchanged(Outline(id, exercise))
+  db.exercises.remove(id)
+}
+
+pub fn check_not_closed(exercise: Exercise) {
+  if exercise.stage is :closed {
+    fail calls.invalid("This exercise has closed, so that wasn't saved.")
+  }
 }

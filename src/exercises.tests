@@ -1,6 +1,6 @@
 import test_tabs { css }
 import server/scenarios { anonymous, kill, start }
-import ./account { joined }
+import ./account { joined, signed_in }
 import ./main { play }
 import ./people { invited }
 
@@ -40,5 +40,42 @@ test "an exercise is started once, even if it's sent again after the server is k
     start([])
     expect same_call.send(Server.exercises.create("Spring")) == id
     expect cora.send(Server.exercises.mine()).size == 1
+  })
+}
+
+test "a coach edits the details, but can't set a date that has passed" with test_tabs {
+  play(() => {
+    cora = invited("cora", :coach).0
+    tab = cora.open_tab("/exercises/{cora.send(Server.exercises.create("Sprnig"))}")
+    tab.click("Edit details")
+    tab.type("Title", "Spring")
+    tab.type("Message to everyone (optional)", "Go with your gut.")
+    tab.type("Due date (optional)", "2027-02-27")
+    tab.click("Save")
+    expect tab.is_visible("That date has already passed.")
+    tab.type("Due date (optional)", "2027-03-01")
+    tab.click("Save")
+    expect tab.texts(css("h1, .due, blockquote"))
+      == ["Spring", "Due Mar 1, 2027", "Go with your gut."]
+  })
+}
+
+test "a coach deletes a draft" with test_tabs {
+  play(() => {
+    cora = invited("cora", :coach).0
+    tab = cora.open_tab("/exercises/{cora.send(Server.exercises.create("Spring"))}")
+    tab.click("Delete draft")
+    tab.click("Delete")
+    expect tab.address() == "/" and cora.send(Server.exercises.mine()).is_empty()
+  })
+}
+
+test "someone who is no longer a coach loses their exercises" {
+  play(() => {
+    (cora, cora_id) = invited("cora", :coach)
+    id = cora.send(Server.exercises.create("Spring"))
+    signed_in("admin").send(Server.people.set_role(cora_id, :member))
+    expect cora.send(Server.exercises.mine()).is_empty()
+    expect cora.send(Server.exercises.one(id)) fails e and e.kind is :forbidden
   })
 }

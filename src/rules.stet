@@ -23,6 +23,12 @@ pub State is saved_state.Stored {
       exercises_changed_by_coach(before, after, tx.user_id, tx.role),
     )
     proved require kept_coach
+
+    kept_list = tx.keeps_rule(
+      "an opened list never changes, and closing is final",
+      exercises_only_move_on(before, after),
+    )
+    proved require kept_list
   }
 }
 
@@ -31,5 +37,16 @@ fn exercises_changed_by_coach(before: State, after: State, user_id: Str, rank: I
     rank >= Role.coach.rank()
       and (earlier is none or earlier?.coach_id == user_id)
       and (later is none or later?.coach_id == user_id)
+  })
+}
+
+fn exercises_only_move_on(before: State, after: State) -> Bool {
+  after.exercises.all_changes(before.exercises, (_, earlier, later) => {
+    was = earlier else return true
+    match was.stage {
+      :draft => true
+      :open => later is some(now) and now.words == was.words and now.stage is not :draft
+      :closed => later == earlier
+    }
   })
 }

@@ -37,3 +37,22 @@ test "only a coach has exercises, and only they can change theirs" {
   expect not is_allowed("bo", :draft, :admin, db => db.exercises.put("spring", exercise_by("bo")))
   expect not is_allowed("bo", :draft, :admin, db => db.exercises.remove("spring"))
 }
+
+fn set_stage(edit db: State, stage: Stage) {
+  db.exercises.put("spring", exercise_by("cora", stage))
+}
+
+fn add_word(edit db: State) {
+  _ = db.exercises.update("spring", exercise => exercise.words.push("zesty"))
+}
+
+test "an opened list never changes, and closing is final" {
+  expect is_allowed("cora", :draft, add_word)
+  expect is_allowed("cora", :open, db => set_stage(edit db, :closed))
+  expect not is_allowed("cora", :closed, db => set_stage(edit db, :open))
+  for stage in [Stage.open, Stage.closed] {
+    expect not is_allowed("cora", stage, add_word)
+    expect not is_allowed("cora", stage, db => set_stage(edit db, :draft))
+    expect not is_allowed("cora", stage, db => db.exercises.remove("spring"))
+  }
+}

@@ -1,7 +1,9 @@
 // The first screen, which lists everything that the user has a part in.
+import router
 import ../../src/account
 import ../../src/exercises { Summary }
 import ./layout { Shell }
+import ./parts { StageBadge }
 
 view HomeScreen() at "/" in Shell {
   live me = await Server.account.me()
@@ -15,9 +17,26 @@ view CoachedExercises(coached: List<Summary>) {
   <section class="coached">
     <h2>"Exercises that you coach"</h2>
     <ul class="tiles">
-      for exercise in coached { <li><h3>{exercise.details.title}</h3></li> }
+      for exercise in coached {
+        <li>
+          <a
+            class="tile"
+            href="/exercises/{exercise.id}"
+            aria-label="Manage {exercise.details.title}"
+          >
+            <h3>{exercise.details.title}</h3>
+            <StageBadge stage={exercise.stage}/>
+          </a>
+        </li>
+      }
     </ul>
-    <form class="row add-form" on.submit={_ = await Server.exercises.create(form)}>
+    <form
+      class="row add-form"
+      on.submit={
+        id = await Server.exercises.create(form)
+        router.push("/exercises/{id}")
+      }
+    >
       <div>
         <input
           name="title"

@@ -1,0 +1,26 @@
+// Small views that several screens use.
+import locale
+import ../../src/exercises { Details, Stage }
+
+pub view StageBadge(stage: Stage) {
+  match stage {
+    :draft => <span class="badge warning">"Draft"</span>
+    :open => <span class="badge success">"Open"</span>
+    :closed => <span class="badge">"Closed"</span>
+  }
+}
+
+// A date that has passed doesn't close an exercise, so this says that there's still time.
+pub view DueDate(details: Details) {
+  var today = locale.local_date(Clock.now())
+
+  due = details.due else return
+
+  <span class="due">
+    if @today is some(today) and due < today {
+      "Was due {locale.date(due)}, but still open"
+    } else {
+      "Due {locale.date(due)}"
+    }
+  </span>
+}

@@ -1,0 +1,48 @@
+// Writing an exercise's list of strengths.
+import calls
+import unicode
+import server/backend { User }
+import ../share/numbers { max_words }
+import ./access
+import ./state { State }
+
+const max_word_length = 40
+
+// This takes what has changed, and not the whole list, so that an edit from a screen that's out of
+// date doesn't undo another.
+export mutation change(
+  user: User,
+  edit db: State,
+  id: Text,
+  added: List<Text>,
+  removed: List<Text>,
+) {
+  var exercise = access.coached_exercise(db, user, id)
+  if exercise.stage is not :draft {
+    fail calls.invalid("The list can't change once the exercise has opened.")
+  }
+
+  exercise.words = changed(exercise.words, added, removed)
+  db.exercises.put(id, exercise)
+}
+
+// The list is kept in alphabetical order, which doesn't hint at the coach's favorites.
+fn changed(words: [Text], added: [Text], removed: [Text]) -> List<Text> {
+  kept = words.filter(word => not removed.has(word))
+  var by_key = Map.of(kept, word => (unicode.name_key(word), word))
+  for typed in added {
+    word = unicode.trim(typed).words().list().join(" ")
+    if word.is_empty() or by_key.has(unicode.name_key(word)) { continue }
+    if word.char_count() > max_word_length {
+      fail calls.invalid("Keep each strength to {max_word_length} characters.")
+    }
+
+    if by_key.size >= max_words {
+      fail calls.invalid("A list can have up to {max_words} strengths.")
+    }
+
+    by_key[unicode.name_key(word)] = word
+  }
+
+  by_key.values().sorted_by(word => unicode.name_key(word))
+}

@@ -1,0 +1,41 @@
+import test_tabs { css }
+import server/scenarios
+import ./main { play }
+import ./people { invited }
+import ./exercises
+
+test "a list is tidied and sorted, and has each word once however it's typed" {
+  expect changed(["kind"], [" Zesty ", "KIND", "", "a  good\tlistener", "zesty"], [])
+    == ["a good listener", "kind", "Zesty"]
+}
+
+test "a word's spelling can be corrected" {
+  expect changed(["calm", "kind"], ["Kind"], ["kind"]) == ["calm", "Kind"]
+}
+
+test "a list has up to 100 words, of up to 40 characters" {
+  full = changed([], List.filled_by(100, i => "word {i}"), [])
+  expect full.size == 100 and changed(full, ["word 7"], []) == full
+  expect changed(full, ["more"], []) fails e and e.message == "A list can have up to 100 strengths."
+  expect changed([], ["é".repeat(40)], []).size == 1
+  expect changed([], ["é".repeat(41)], []) fails e
+    and e.message == "Keep each strength to 40 characters."
+}
+
+test "a coach types, pastes and removes words, and adds the suggestions" with scenarios, test_tabs {
+  play(() => {
+    cora = invited("cora", :coach).0
+    id = cora.send(Server.exercises.create("Spring"))
+    tab = cora.open_tab("/exercises/{id}")
+    tab.type("Strengths", "zesty")
+    tab.press("enter")
+    tab.paste("Strengths", "patient, dull\nZesty\n")
+    tab.click(css(".chip:first-child .chip-remove"))
+    tab.reload()
+    expect cora.send(Server.exercises.one(id)).words == ["patient", "zesty"]
+    expect tab.count(css(".word-list .chip")) == 2 and tab.is_visible("2 strengths")
+
+    tab.click("Add 30 common strengths")
+    expect tab.is_visible("31 strengths")
+  })
+}
