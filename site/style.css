@@ -54,3 +54,5 @@ fieldset[name=code] { display: contents }
 .tile > :nth-last-child(2) { margin-bottom: .5rem }
 .tile > .badge { align-self: start; margin-top: auto }
 blockquote { white-space: pre-line }
+.words { display: flex; flex-wrap: wrap; gap: .5rem; padding: 0; list-style: none }
+.words li { margin: 0; padding: .3em .85em; border-radius: 2em; background: var(--muted) }

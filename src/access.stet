@@ -25,5 +25,14 @@ pub fn coached_exercise(db: State, user: User, id: Str) -> Exercise {
     return exercise
   }
 
-  fail calls.not_found("You don't coach an exercise at this address.")
+  fail not_coached()
+}
+
+pub fn exercise_of_coached_participant(db: State, user: User, participant_id: Str) -> Exercise {
+  participant = db.participants.get(participant_id) else fail not_coached()
+  coached_exercise(db, user, participant.exercise_id)
+}
+
+fn not_coached() -> calls.CallError {
+  calls.not_found("That has been removed, or you aren't its coach.")
 }

@@ -1,4 +1,4 @@
-fn listed(text: Str) -> List<Text> { text.words().list().map(word => Text(word)) }
+import ./team { listed }
 
 // Returns the four boxes, with a bar between them.
 fn boxes(words: Str, own: Str, replies: [Str]) -> Text? {

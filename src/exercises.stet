@@ -2,6 +2,7 @@
 import calls { Edit, Seen }
 import time
 import server/backend { Now, Tx, User }
+import ../share/numbers { min_words }
 import ./access
 import ./state { Exercise, State }
 
@@ -61,7 +62,22 @@ export mutation delete(user: User, edit db: State, seen: Seen<Outline>) {
   exercise = access.coached_exercise(db, user, id)
   if exercise.stage is not :draft { fail calls.invalid("Only a draft can be deleted.") }
   seen.check_unchanged(Outline(id, exercise))
+  for (participant_id, _) in db.participants_in(id) { db.participants.remove(participant_id) }
   db.exercises.remove(id)
+}
+
+export mutation open(user: User, edit db: State, seen: Seen<Outline>) {
+  id = seen.value.id
+  exercise = access.coached_exercise(db, user, id)
+  if exercise.stage is not :draft { fail calls.invalid("This exercise has already been opened.") }
+  seen.check_unchanged(Outline(id, exercise))
+  if exercise.words.size < min_words {
+    fail calls.invalid("Put at least {min_words} strengths on the list first.")
+  }
+
+  everyone = db.participants_in(id)
+  if everyone.is_empty() { fail calls.invalid("Add at least one participant first.") }
+  db.exercises.put(id, Exercise { ..exercise, stage: :open })
 }
 
 pub fn check_not_closed(exercise: Exercise) {

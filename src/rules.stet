@@ -10,7 +10,7 @@ pub State is saved_state.Stored {
 
   fn rules(before: State, after: State, edit tx: saved_state.Tx) {
     // A new table won't compile until it's listed here, as a reminder to give it a rule.
-    State { profiles, exercises: _ } = after
+    State { profiles, exercises: _, participants: _ } = after
 
     only_own_profile = profiles.all_changes(before.profiles, (id, _, _) => id == tx.user_id)
     tx.guard_rule(
@@ -29,6 +29,12 @@ pub State is saved_state.Stored {
       exercises_only_move_on(before, after),
     )
     proved require kept_list
+
+    kept_roster = tx.keeps_rule(
+      "only its coach says who takes part in an exercise, until it closes",
+      participants_changed_by_coach(before, after, tx.user_id),
+    )
+    proved require kept_roster
   }
 }
 
@@ -49,4 +55,21 @@ fn exercises_only_move_on(before: State, after: State) -> Bool {
       :closed => later == earlier
     }
   })
+}
+
+// A participant is never edited, since a new address would hand their chart to someone else.
+fn participants_changed_by_coach(before: State, after: State, user_id: Str) -> Bool {
+  after.participants.all_changes(
+    before.participants,
+    (_, earlier, later) => match (earlier, later) {
+      (none, some(added)) => before.is_running(user_id, added.exercise_id)
+      (some(removed), none) => before.is_running(user_id, removed.exercise_id)
+      else => earlier == later
+    },
+  )
+}
+
+fn State.is_running(self, coach_id: Str, exercise_id: Str) -> Bool {
+  exercise = @exercises.get(exercise_id) else return false
+  exercise.coach_id == coach_id and exercise.stage is not :closed
 }

@@ -45,10 +45,24 @@ pub ExerciseIndexes is store.Indexes<Text, Exercise> {
   fn add_keys(edit self, _id: Text, exercise: Exercise) { @coach.add(exercise.coach_id) }
 }
 
+// One person's part in one exercise.
+pub data Participant { exercise_id: Text, email: Text }
+
+pub data ParticipantIndexes { exercise: store.Index<Text>, email: store.Index<Text> }
+
+pub ParticipantIndexes is store.Indexes<Text, Participant> {
+  fn add_keys(edit self, _id: Text, participant: Participant) {
+    @exercise.add(participant.exercise_id)
+    @email.add(participant.email)
+  }
+}
+
 pub type State {
   // By account id.
   pub profiles: store.Table<Text, Profile, store.InMemory, ProfileIndexes> = store.Table(),
   pub exercises: store.Table<Text, Exercise, store.InMemory, ExerciseIndexes> = store.Table(),
+  pub participants: store.Table<Text, Participant, store.InMemory, ParticipantIndexes> =
+    store.Table(),
 }
 
 pub State is store.Tables
@@ -70,3 +84,7 @@ pub fn State.save_profile(edit self, user_id: Str, name: UserName, email: Str) {
 }
 
 pub fn State.name_of(self, user_id: Str) -> Text { @profiles.get(user_id)?.name else "" }
+
+pub fn State.participants_in(self, exercise_id: Str) -> List<(Text, Participant)> {
+  @participants.all_with_key(it => it.exercise, exercise_id).to_list()
+}

@@ -7,11 +7,12 @@ fn exercise_by(coach_id: Str, stage: Stage = :draft) -> Exercise {
   Exercise { coach_id, details: Details { title: "Spring" }, words: six_words, stage }
 }
 
-// Cora coaches the exercise "spring".
+// Cora coaches the exercise "spring", in which Ann is the participant "p1".
 fn sample_state(stage: Stage) -> State {
   var sample = State {}
   for id in ["cora", "ann", "bo", "cy", "di"] { sample.save_profile(id, "Someone", "{id}@x.org") }
   sample.exercises.insert("spring", exercise_by("cora", stage))
+  set_participant(edit sample, "p1", "ann")
   sample
 }
 
@@ -55,4 +56,17 @@ test "an opened list never changes, and closing is final" {
     expect not is_allowed("cora", stage, db => set_stage(edit db, :draft))
     expect not is_allowed("cora", stage, db => db.exercises.remove("spring"))
   }
+}
+
+fn set_participant(edit db: State, id: Str, name: Str) {
+  db.participants.put(id, Participant { exercise_id: "spring", email: "{name}@x.org" })
+}
+
+test "only its coach says who takes part in an exercise, until it closes" {
+  expect is_allowed("cora", :open, db => set_participant(edit db, "p2", "bo"))
+  expect is_allowed("cora", :draft, db => db.participants.remove("p1"))
+  expect not is_allowed("bo", :open, db => set_participant(edit db, "p2", "bo"))
+  expect not is_allowed("bo", :draft, db => db.participants.remove("p1"))
+  expect not is_allowed("cora", :closed, db => set_participant(edit db, "p2", "bo"))
+  expect not is_allowed("cora", :open, db => set_participant(edit db, "p1", "cora"))
 }

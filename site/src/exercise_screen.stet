@@ -1,26 +1,33 @@
 // One exercise, as its coach sees it.
-import calls
 import icons { Icon }
-import router
-import widgets/dialog
 import ../../src/exercises { Outline }
+import ../../src/participants
 import ./details_dialog { DetailsDialog }
 import ./layout { Shell }
-import ./parts { DueDate, StageBadge }
+import ./parts { DueDate, StageBadge, Words }
+import ./roster { Roster }
+import ./stage_buttons { DeleteButton, OpenButton }
 import ./word_list { WordListEditor }
 
 view ExerciseScreen(id: Text) at "/exercises/{id}" in Shell {
   live exercise = await Server.exercises.one(id)
+  live everyone = await Server.participants.list(id)
 
   <title>{@exercise.details.title}</title>
   <Heading exercise={@exercise}/>
-  <section>
-    <hgroup>
-      <h2>"The list of strengths"</h2>
-      <p>"Everyone picks five of these. Twenty to forty works well, and you can paste a list."</p>
-    </hgroup>
-    <WordListEditor id={id} words={@exercise.words}/>
-  </section>
+  if @exercise.stage is :draft {
+    <section>
+      <hgroup>
+        <h2>"The list of strengths"</h2>
+        <p>"Everyone picks five of these. Twenty to forty works well, and you can paste a list."</p>
+      </hgroup>
+      <WordListEditor id={id} words={@exercise.words}/>
+    </section>
+  }
+  <Roster id={id} stage={@exercise.stage} everyone={@everyone}/>
+  if @exercise.stage is not :draft {
+    <section><h2>"The list of strengths"</h2><Words words={@exercise.words}/></section>
+  }
 }
 
 view Heading(exercise: Outline) {
@@ -39,27 +46,13 @@ view Heading(exercise: Outline) {
         <Icon name={icons.pencil}/>"Edit details"
       </button>
     }
-    if exercise.stage is :draft { <DeleteButton exercise={exercise}/> }
+    if exercise.stage is :draft {
+      <DeleteButton exercise={exercise}/>
+      <OpenButton exercise={exercise}/>
+    }
   </header>
   if not exercise.details.message.is_blank() { <blockquote>{exercise.details.message}</blockquote> }
   if @is_editing {
     <DetailsDialog id={exercise.id} details={exercise.details} on.close={@is_editing = false}/>
   }
-}
-
-view DeleteButton(exercise: Outline) {
-  live decision = calls.deciding_on(exercise)
-
-  <button
-    class="ghost"
-    on.click={
-      if await dialog.confirm("Delete this draft?", accept: "Delete", is_destructive: true) {
-        await Server.exercises.delete(@decision.seen)
-        router.replace("/")
-      }
-    }
-  >
-    <Icon name={icons.trash}/>
-    "Delete draft"
-  </button>
 }

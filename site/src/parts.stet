@@ -24,3 +24,9 @@ pub view DueDate(details: Details) {
     }
   </span>
 }
+
+pub view Words(words: List<Text>) {
+  <ul class="words">
+    for word in words { <li>{word}</li> }
+  </ul>
+}

@@ -32,7 +32,7 @@ view PeopleScreen() at "/people" in Shell {
         }
       }
     </data_table.Table>
-    if @table.page_count > 1 { <data_table.Footer table={@table}/> }
+    if @everyone.size > 25 { <data_table.Footer table={@table}/> }
   </div>
   <section><h2>"Invite someone"</h2><InviteForm/></section>
 }

@@ -1,0 +1,42 @@
+// A form for typing or pasting several email addresses.
+import calls
+import email { Email }
+import widgets/combobox
+
+pub view AddressForm(label: Str, button: Str, on.add: List<Email>) {
+  var chips: List<combobox.Option> = []
+
+  <form
+    class="row add-form"
+    on.submit={
+      sent = copy @chips
+      if sent.is_empty() { fail calls.invalid("Enter an email address first.") }
+      await on.add(sent.map(chip => address_in(chip.value)))
+      @chips.retain(chip => not sent.has(chip))
+    }
+  >
+    <div>
+      <combobox.MultiSelect
+        aria-label={label}
+        placeholder="Email addresses"
+        inputmode="email"
+        allows_custom={true}
+        options={[]}
+        no_options=""
+        chosen={@chips}
+        on.change={@chips = value}
+      />
+    </div>
+    <button>{button}</button>
+  </form>
+}
+
+// This also reads an address as a mail program copies it, with a name in front.
+fn address_in(typed: Str) -> Email {
+  bare = if typed.cut('<').1 is some(rest) { rest.strip_suffix(">") else rest } else { typed }
+  Email.read(bare.trim())
+    else fail calls.invalid("“{typed}” isn't an email address. Click it to correct it.")
+}
+
+expect "{address_in("Ann Lee <Ann@example.com>")}" == "ann@example.com"
+expect address_in("Ann <ann@example.com> Bo <bo@example.com>") fails _

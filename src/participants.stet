@@ -1,0 +1,49 @@
+// Who takes part in an exercise, and what its coach may know of how they're getting on.
+import calls
+import email { Email }
+import fields
+import server/backend { Tx, User }
+import ./access
+import ./exercises { check_not_closed }
+import ./state { Participant, State }
+
+const max_participants = 500
+
+pub data Progress { key id: Text, email: Text }
+
+pub Progress is fields.Fields
+
+export query list(user: User, db: State, id: Text) -> List<Progress> {
+  _ = access.coached_exercise(db, user, id)
+  progress_in(db, id)
+}
+
+pub fn progress_in(db: State, exercise_id: Str) -> List<Progress> {
+  db.participants_in(exercise_id).map(((id, participant)) => progress_of(db, id, participant))
+}
+
+fn progress_of(_db: State, id: Str, participant: Participant) -> Progress {
+  Progress { id, email: participant.email }
+}
+
+// This skips anyone who is already taking part.
+export mutation add(user: User, edit db: State, edit tx: Tx, id: Text, addresses: List<Email>) {
+  exercise = access.coached_exercise(db, user, id)
+  check_not_closed(exercise)
+  var taking_part = Set.of(db.participants_in(id).map(row => row.1.email))
+  for address in addresses {
+    participant = Participant { exercise_id: id, email: "{address}" }
+    if not taking_part.add(participant.email) { continue }
+    if taking_part.size > max_participants {
+      fail calls.invalid("An exercise can have up to {max_participants} participants.")
+    }
+
+    participant_id = tx.new_id()
+    db.participants.insert(participant_id, participant)
+  }
+}
+
+export mutation remove(user: User, edit db: State, id: Text) {
+  check_not_closed(access.exercise_of_coached_participant(db, user, id))
+  db.participants.remove(id)
+}

@@ -1,0 +1,49 @@
+// The people and the exercise that most scenes start from.
+import calls { Seen }
+import email { Email }
+import test_tabs { BrowserTab }
+import server/scenarios { TestClient }
+import ./exercises
+import ./participants
+import ./people { invited }
+import ./word_lists
+
+pub fn listed(text: Str) -> List<Text> { text.words().list().map(word => Text(word)) }
+
+pub fn addresses(names: Str) -> List<Email> {
+  listed(names).map(name => Email.read("{name}@example.com") else panic("that isn't a name"))
+}
+
+pub const ten_words = listed("bold calm deft fair good just kind neat warm wise")
+
+// An exercise, and its coach.
+pub data Team { coach: TestClient, id: Text }
+
+// Has a new coach draft an exercise for the people who are named.
+pub fn drafted(names: Str, coach_name: Str = "cora") -> Team {
+  coach = invited(coach_name, :coach).0
+  id = coach.send(Server.exercises.create("Spring"))
+  coach.send(Server.word_lists.change(id, ten_words, []))
+  coach.send(Server.participants.add(id, addresses(names)))
+  Team { coach, id }
+}
+
+pub fn opened(names: Str, coach_name: Str = "cora") -> Team {
+  team = drafted(names, coach_name)
+  team.open()
+  team
+}
+
+pub fn Team.outline(self) -> exercises.Outline { @coach.send(Server.exercises.one(@id)) }
+pub fn Team.open(self) { @coach.send(Server.exercises.open(Seen.of(@outline()))) }
+
+pub fn Team.progress(self) -> List<participants.Progress> {
+  @coach.send(Server.participants.list(@id))
+}
+
+pub fn Team.coach_tab(self) -> BrowserTab { @coach.open_tab("/exercises/{@id}") }
+
+// Returns a participant's id.
+pub fn Team.id_of(self, name: Str) -> Text {
+  @progress().first_where(row => row.email == "{name}@example.com")?.id else panic("not listed")
+}
