@@ -56,3 +56,4 @@ fieldset[name=code] { display: contents }
 blockquote { white-space: pre-line }
 .words { display: flex; flex-wrap: wrap; gap: .5rem; padding: 0; list-style: none }
 .words li { margin: 0; padding: .3em .85em; border-radius: 2em; background: var(--muted) }
+.picked .words li { background: color-mix(in srgb, var(--only-me) 18%, var(--card)); font: 1.2rem var(--font-heading) }

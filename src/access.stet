@@ -2,6 +2,7 @@
 // test the user themselves. A stranger is told that there's no such thing, whether or not there is.
 import calls
 import server/backend { User }
+import server/private_rows { Private }
 import ./roles { Role }
 import ./state { Exercise, State }
 
@@ -35,4 +36,48 @@ pub fn exercise_of_coached_participant(db: State, user: User, participant_id: St
 
 fn not_coached() -> calls.CallError {
   calls.not_found("That has been removed, or you aren't its coach.")
+}
+
+// ## Participants
+
+// Returns the user's id in each exercise that they can see, newest first.
+pub fn own_participant_ids(db: State, user: User) -> List<Text> {
+  email = db.email_of(user.id) else return []
+  ids = db.participants.all_with_key(it => it.email, email).reversed().keys()
+  ids.filter(id => opened_exercise(db, id) is not none)
+}
+
+// Fails unless the user is that participant.
+pub fn exercise_as_participant(db: State, user: User, participant_id: Str) -> Exercise {
+  if db.is_participant(user.id, participant_id)
+      and opened_exercise(db, participant_id) is some(exercise) {
+    return exercise
+  }
+
+  fail not_yours()
+}
+
+// Only its coach can see a draft.
+fn opened_exercise(db: State, participant_id: Str) -> Exercise? {
+  exercise = try db.exercise_of(participant_id)
+  if exercise.stage is :draft { none } else { exercise }
+}
+
+fn not_yours() -> calls.CallError {
+  calls.not_found("That has been withdrawn, or is for another email address.")
+}
+
+// ## Private rows
+
+fn own<T: Copy + Owned>(user: User, stored: Private<T>?) -> T? {
+  claim if result is not none { stored?.owner == user.id }
+
+  row = try stored
+  copy try row.read(private_rows.read_as(user.id))
+}
+
+// This is empty until they've picked.
+pub fn own_picks(db: State, user: User, participant_id: Str) -> List<Text> {
+  picks = own(user, db.own_picks.get(participant_id)) else return []
+  picks
 }

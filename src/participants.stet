@@ -9,7 +9,7 @@ import ./state { Participant, State }
 
 const max_participants = 500
 
-pub data Progress { key id: Text, email: Text }
+pub data Progress { key id: Text, name: Text, email: Text, has_begun: Bool, has_picked: Bool }
 
 pub Progress is fields.Fields
 
@@ -22,8 +22,16 @@ pub fn progress_in(db: State, exercise_id: Str) -> List<Progress> {
   db.participants_in(exercise_id).map(((id, participant)) => progress_of(db, id, participant))
 }
 
-fn progress_of(_db: State, id: Str, participant: Participant) -> Progress {
-  Progress { id, email: participant.email }
+fn progress_of(db: State, id: Str, participant: Participant) -> Progress {
+  (email, has_begun) = (participant.email, db.has_begun(id))
+  Progress {
+    id,
+    // Just adding an address doesn't tell a coach whose account it is.
+    name: if has_begun { db.name_at(email) } else { email },
+    email,
+    has_begun,
+    has_picked: db.own_picks.has(id),
+  }
 }
 
 // This skips anyone who is already taking part.
@@ -32,6 +40,10 @@ export mutation add(user: User, edit db: State, edit tx: Tx, id: Text, addresses
   check_not_closed(exercise)
   var taking_part = Set.of(db.participants_in(id).map(row => row.1.email))
   for address in addresses {
+    invariant every key: Text {
+      if (old db).participants.has(key) { db.participants.has(key) }
+    }
+
     participant = Participant { exercise_id: id, email: "{address}" }
     if not taking_part.add(participant.email) { continue }
     if taking_part.size > max_participants {
@@ -45,5 +57,9 @@ export mutation add(user: User, edit db: State, edit tx: Tx, id: Text, addresses
 
 export mutation remove(user: User, edit db: State, id: Text) {
   check_not_closed(access.exercise_of_coached_participant(db, user, id))
+  if db.has_begun(id) {
+    fail calls.invalid("They've already begun, so they can't be removed.")
+  }
+
   db.participants.remove(id)
 }

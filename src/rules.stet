@@ -10,7 +10,7 @@ pub State is saved_state.Stored {
 
   fn rules(before: State, after: State, edit tx: saved_state.Tx) {
     // A new table won't compile until it's listed here, as a reminder to give it a rule.
-    State { profiles, exercises: _, participants: _ } = after
+    State { profiles, exercises: _, participants: _, own_picks } = after
 
     only_own_profile = profiles.all_changes(before.profiles, (id, _, _) => id == tx.user_id)
     tx.guard_rule(
@@ -35,6 +35,19 @@ pub State is saved_state.Stored {
       participants_changed_by_coach(before, after, tx.user_id),
     )
     proved require kept_roster
+
+    kept_own_picks = tx.keeps_rule(
+      "only a participant picks for themselves, while the exercise is open",
+      own_picks_changed_by_participant(before, after, tx.user_id),
+    )
+    proved require kept_own_picks
+
+    own_picks_listed = own_picks.all_changes(before.own_picks, (id, _, later) => {
+      row = later else return true
+      after.are_listed(id, row.read(private_rows.read_as(row.owner)) else return false)
+    })
+
+    tx.guard_rule("every pick is on the exercise's list", own_picks_listed)
   }
 }
 
@@ -72,4 +85,19 @@ fn participants_changed_by_coach(before: State, after: State, user_id: Str) -> B
 fn State.is_running(self, coach_id: Str, exercise_id: Str) -> Bool {
   exercise = @exercises.get(exercise_id) else return false
   exercise.coach_id == coach_id and exercise.stage is not :closed
+}
+
+fn own_picks_changed_by_participant(before: State, after: State, user_id: Str) -> Bool {
+  after.own_picks.all_changes(before.own_picks, (id, _, later) => {
+    before.is_participant(user_id, id) and before.is_open_for(id) and later?.owner == user_id
+  })
+}
+
+fn State.is_open_for(self, participant_id: Str) -> Bool {
+  @exercise_of(participant_id)?.stage == :open
+}
+
+fn State.are_listed(self, participant_id: Str, picks: [Text]) -> Bool {
+  exercise = @exercise_of(participant_id) else return false
+  picks.all(word => exercise.words.has(word))
 }

@@ -4,8 +4,10 @@ part rules
 
 import time
 import server/members
+import server/private_rows { Private }
 import server/saved_state
 import server/store
+import ../share/numbers { pick_count }
 import ./roles { Role }
 
 // A form shows the message that follows each `where`.
@@ -57,12 +59,29 @@ pub ParticipantIndexes is store.Indexes<Text, Participant> {
   }
 }
 
+pub type Picks = List<Text> where it.size == pick_count and has_no_repeats(it)
+
+fn has_no_repeats(words: [Text]) -> Bool {
+  claim result == every i in 0..words.size {
+    every j in 0..i { words[j] != words[i] }
+  }
+
+  for i, word in words {
+    if words[..i].has(word) { return false }
+  }
+
+  true
+}
+
 pub type State {
   // By account id.
   pub profiles: store.Table<Text, Profile, store.InMemory, ProfileIndexes> = store.Table(),
   pub exercises: store.Table<Text, Exercise, store.InMemory, ExerciseIndexes> = store.Table(),
   pub participants: store.Table<Text, Participant, store.InMemory, ParticipantIndexes> =
     store.Table(),
+
+  // What each participant picked for themselves, by participant id.
+  pub own_picks: store.Table<Text, Private<Picks>> = store.Table(),
 }
 
 pub State is store.Tables
@@ -84,6 +103,25 @@ pub fn State.save_profile(edit self, user_id: Str, name: UserName, email: Str) {
 }
 
 pub fn State.name_of(self, user_id: Str) -> Text { @profiles.get(user_id)?.name else "" }
+
+pub fn State.email_of(self, user_id: Str) -> Text? { @profiles.get(user_id)?.email }
+
+// Returns the address itself for someone who hasn't joined.
+pub fn State.name_at(self, email: Str) -> Text {
+  @profiles.all_with_key(it => it.email, email).values().last()?.name else email
+}
+
+pub fn State.exercise_of(self, participant_id: Str) -> Exercise? {
+  participant = try @participants.get(participant_id)
+  @exercises.get(participant.exercise_id)
+}
+
+pub fn State.is_participant(self, user_id: Str, participant_id: Str) -> Bool {
+  participant = @participants.get(participant_id) else return false
+  @email_of(user_id) == participant.email
+}
+
+pub fn State.has_begun(self, participant_id: Str) -> Bool { @own_picks.has(participant_id) }
 
 pub fn State.participants_in(self, exercise_id: Str) -> List<(Text, Participant)> {
   @participants.all_with_key(it => it.exercise, exercise_id).to_list()

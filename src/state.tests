@@ -70,3 +70,19 @@ test "only its coach says who takes part in an exercise, until it closes" {
   expect not is_allowed("cora", :closed, db => set_participant(edit db, "p2", "bo"))
   expect not is_allowed("cora", :open, db => set_participant(edit db, "p1", "cora"))
 }
+
+fn picks_by(owner: Str, last_word: Str = "warm") -> Private<Picks> {
+  picks = Picks.of(["bold", "calm", "fair", "kind", last_word]) else panic("that's a repeat")
+  Private(owner, picks)
+}
+
+test "only a participant picks for themselves, while the exercise is open" {
+  expect is_allowed("ann", :open, db => db.own_picks.put("p1", picks_by("ann")))
+  expect not is_allowed("ann", :open, db => db.own_picks.put("p1", picks_by("bo")))
+  expect not is_allowed("cora", :open, db => db.own_picks.put("p1", picks_by(each("ann", "cora"))))
+  expect not is_allowed("ann", each(:draft, :closed), db => db.own_picks.put("p1", picks_by("ann")))
+}
+
+test "every pick is on the exercise's list" {
+  expect not is_allowed("ann", :open, db => db.own_picks.put("p1", picks_by("ann", "rude")))
+}

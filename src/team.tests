@@ -1,8 +1,9 @@
 // The people and the exercise that most scenes start from.
-import calls { Seen }
+import calls { Edit, ExportCall, Seen }
 import email { Email }
 import test_tabs { BrowserTab }
 import server/scenarios { TestClient }
+import ./assessments
 import ./exercises
 import ./participants
 import ./people { invited }
@@ -46,4 +47,13 @@ pub fn Team.coach_tab(self) -> BrowserTab { @coach.open_tab("/exercises/{@id}") 
 // Returns a participant's id.
 pub fn Team.id_of(self, name: Str) -> Text {
   @progress().first_where(row => row.email == "{name}@example.com")?.id else panic("not listed")
+}
+
+// The call with which a participant first picks for themselves.
+pub fn picking(id: Str, words: Str = "bold calm deft fair good") -> ExportCall<List<Text>> {
+  Server.assessments.pick(id, Edit.of(listed(""), listed(words)))
+}
+
+pub fn tick(tab: BrowserTab, words: Str) {
+  for word in listed(words) { tab.click(word) }
 }

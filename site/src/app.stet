@@ -4,6 +4,7 @@ import calls { CallError }
 import site
 import ./layout { Brand, Layout }
 import ./account_screen
+import ./assessment_screen
 import ./exercise_screen
 import ./home_screen
 import ./people_screen

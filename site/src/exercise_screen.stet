@@ -4,7 +4,7 @@ import ../../src/exercises { Outline }
 import ../../src/participants
 import ./details_dialog { DetailsDialog }
 import ./layout { Shell }
-import ./parts { DueDate, StageBadge, Words }
+import ./parts { CoachMessage, DueDate, StageBadge, Words }
 import ./roster { Roster }
 import ./stage_buttons { DeleteButton, OpenButton }
 import ./word_list { WordListEditor }
@@ -51,7 +51,7 @@ view Heading(exercise: Outline) {
       <OpenButton exercise={exercise}/>
     }
   </header>
-  if not exercise.details.message.is_blank() { <blockquote>{exercise.details.message}</blockquote> }
+  <CoachMessage details={exercise.details}/>
   if @is_editing {
     <DetailsDialog id={exercise.id} details={exercise.details} on.close={@is_editing = false}/>
   }

@@ -1,16 +1,44 @@
 // The first screen, which lists everything that the user has a part in.
 import router
 import ../../src/account
+import ../../src/assessments { Assessment }
 import ../../src/exercises { Summary }
 import ./layout { Shell }
 import ./parts { StageBadge }
 
 view HomeScreen() at "/" in Shell {
   live me = await Server.account.me()
+  live own = await Server.assessments.mine()
   live coached = await Server.exercises.mine()
 
   <h1>"Hello, {@me.name}"</h1>
-  if @me.may_coach { <CoachedExercises coached={@coached}/> }
+  if not @own.is_empty() {
+    <section class="own">
+      <h2>"Your strengths"</h2>
+      <ul class="tiles">
+        for assessment in @own { <li><AssessmentTile assessment={assessment}/></li> }
+      </ul>
+    </section>
+  }
+  if @me.may_coach {
+    <CoachedExercises coached={@coached}/>
+  } else if @own.is_empty() {
+    <p class="empty">
+      "Nothing is waiting for {@me.email} yet. If you were invited, check that it was at this address. To run an exercise, ask an admin to make you a coach."
+    </p>
+  }
+}
+
+view AssessmentTile(assessment: Assessment) {
+  <a class="tile" href="/me/{assessment.id}" aria-label="Open {assessment.details.title}">
+    <h3>{assessment.details.title}</h3>
+    <span class="muted">"Coached by {assessment.coach}"</span>
+    if assessment.picks.is_empty() {
+      <span class="badge warning">"Pick your five"</span>
+    } else {
+      <span class="badge">"Waiting for your coach"</span>
+    }
+  </a>
 }
 
 view CoachedExercises(coached: List<Summary>) {

@@ -30,3 +30,7 @@ pub view Words(words: List<Text>) {
     for word in words { <li>{word}</li> }
   </ul>
 }
+
+pub view CoachMessage(details: Details) {
+  if not details.message.is_blank() { <blockquote>{details.message}</blockquote> }
+}

@@ -25,25 +25,37 @@ pub view Roster(id: Text, stage: Stage, everyone: List<Progress>) {
 }
 
 fn columns_for(stage: Stage) -> List<data_table.Column> {
-  var columns: List<data_table.Column> = [data_table.column("email", "Participant")]
+  var columns: List<data_table.Column> = [data_table.column("name", "Participant")]
+  if stage is not :draft { columns.push(data_table.column("has_picked", "Own five")) }
+
   if stage is not :closed { columns.push(data_table.actions_column("Remove")) }
   columns
 }
 
 view ProgressTable(stage: Stage, everyone: List<Progress>) {
   live columns = columns_for(stage)
-  live table = data_table.table(everyone, person => person.id, @columns, default_sort: "email")
+  live table = data_table.table(everyone, person => person.id, @columns, default_sort: "name")
 
   <data_table.Table table={@table} label="Participants">
     view cell(person, field) {
       match field {
-        "email" => <span class="who">{person.email}</span>
-        "actions" => <RemoveButton person={person}/>
+        "name" => <Who person={person}/>
+        "has_picked" => if person.has_picked {
+          "Picked"
+        } else {
+          <span class="muted">"Not picked"</span>
+        }
+        "actions" => if not person.has_begun { <RemoveButton person={person}/> }
         else => "{@table.cell_text(person, field)}"
       }
     }
   </data_table.Table>
   if everyone.size > 25 { <data_table.Footer table={@table}/> }
+}
+
+view Who(person: Progress) {
+  <div class="who">{person.name}</div>
+  if person.name != person.email { <small class="muted">{person.email}</small> }
 }
 
 view RemoveButton(person: Progress) {

@@ -1,0 +1,31 @@
+// A participant's own screen.
+import ../../src/assessments { Assessment }
+import ./layout { Shell }
+import ./parts { CoachMessage, DueDate, StageBadge }
+import ./picker { Picker }
+
+view AssessmentScreen(id: Text) at "/me/{id}" in Shell {
+  live assessment = await Server.assessments.one(id)
+
+  <title>{@assessment.details.title}</title>
+  <Steps assessment={@assessment}/>
+}
+
+view Steps(assessment: Assessment) {
+  <hgroup>
+    <h1>{assessment.details.title}</h1>
+    <p class="row">
+      <StageBadge stage={assessment.stage}/>
+      <span>"Coached by {assessment.coach}"</span>
+      <DueDate details={assessment.details}/>
+    </p>
+  </hgroup>
+  <CoachMessage details={assessment.details}/>
+  <section>
+    <hgroup>
+      <h2>"1. Pick the five that describe you"</h2>
+      <p>"Only you will see these. You can change them until the exercise closes."</p>
+    </hgroup>
+    <Picker id={assessment.id} words={assessment.words} picks={assessment.picks}/>
+  </section>
+}

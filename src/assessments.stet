@@ -1,0 +1,43 @@
+// A participant's own part in an exercise. Each `id` here is a participant's.
+import calls { Edit }
+import server/backend { User }
+import server/private_rows { Private }
+import ./access
+import ./exercises { check_not_closed, Details, Stage }
+import ./picks
+import ./state { State }
+
+pub data Assessment {
+  key id: Text,
+  details: Details,
+  coach: Text,
+  stage: Stage,
+  words: List<Text>,
+  picks: List<Text>,
+}
+
+export query mine(user: User, db: State) -> List<Assessment> {
+  access.own_participant_ids(db, user).map(id => assessment(user, db, id))
+}
+
+export query one(user: User, db: State, id: Text) -> Assessment { assessment(user, db, id) }
+
+fn assessment(user: User, db: State, id: Str) -> Assessment {
+  exercise = access.exercise_as_participant(db, user, id)
+  Assessment {
+    id,
+    details: exercise.details,
+    coach: db.name_of(exercise.coach_id),
+    stage: exercise.stage,
+    words: exercise.words,
+    picks: access.own_picks(db, user, id),
+  }
+}
+
+export mutation pick(user: User, edit db: State, id: Text, change: Edit<List<Text>>) -> List<Text> {
+  exercise = access.exercise_as_participant(db, user, id)
+  check_not_closed(exercise)
+  chosen = picks.from_list(exercise.words, change.over(access.own_picks(db, user, id)))
+  db.own_picks.put(id, Private(user.id, chosen))
+  chosen
+}
