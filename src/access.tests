@@ -4,7 +4,7 @@ import server/two_worlds
 import ./account { joined, signed_in }
 import ./main { play }
 import ./people { invited }
-import ./team { opened, picking }
+import ./team { inviting, opened, picking }
 
 // This fails if a user can see or change what's another's, or use what's only for admins. It finds
 // each export by itself.
@@ -38,6 +38,7 @@ fn set_up_users(name: Str) -> Customer {
   spring = opened("ann-{name} spare-{name} left-{name}", coach_name: name)
   (ann, id) = (joined("ann-{name}"), spring.id_of("ann-{name}"))
   _ = ann.send(picking(id))
+  ann.send(inviting(id, "bo-{name} left-{name}"))
 
   (signed_out, admin) = (joined("old-{name}"), signed_in("admin"))
   expect signed_out.post("/_calls/sign_out", "").status() == 204

@@ -14,6 +14,7 @@ pub data Assessment {
   stage: Stage,
   words: List<Text>,
   picks: List<Text>,
+  invited: List<Text>,
 }
 
 export query mine(user: User, db: State) -> List<Assessment> {
@@ -31,6 +32,7 @@ fn assessment(user: User, db: State, id: Str) -> Assessment {
     stage: exercise.stage,
     words: exercise.words,
     picks: access.own_picks(db, user, id),
+    invited: db.colleagues_of(id),
   }
 }
 

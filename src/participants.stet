@@ -9,7 +9,14 @@ import ./state { Participant, State }
 
 const max_participants = 500
 
-pub data Progress { key id: Text, name: Text, email: Text, has_begun: Bool, has_picked: Bool }
+pub data Progress {
+  key id: Text,
+  name: Text,
+  email: Text,
+  has_begun: Bool,
+  has_picked: Bool,
+  invited_count: Int,
+}
 
 pub Progress is fields.Fields
 
@@ -31,6 +38,7 @@ fn progress_of(db: State, id: Str, participant: Participant) -> Progress {
     email,
     has_begun,
     has_picked: db.own_picks.has(id),
+    invited_count: db.colleagues_of(id).size,
   }
 }
 

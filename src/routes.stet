@@ -5,6 +5,7 @@ import ./account
 import ./account_mail
 import ./assessments
 import ./exercises
+import ./invitations
 import ./participants
 import ./people
 import ./reset
@@ -23,6 +24,7 @@ pub fn add(edit router: backend.Router) {
   account.add_routes(edit router)
   assessments.add_routes(edit router)
   exercises.add_routes(edit router)
+  invitations.add_routes(edit router)
   participants.add_routes(edit router)
   people.add_routes(edit router)
   reset.add_routes(edit router)

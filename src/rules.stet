@@ -10,7 +10,7 @@ pub State is saved_state.Stored {
 
   fn rules(before: State, after: State, edit tx: saved_state.Tx) {
     // A new table won't compile until it's listed here, as a reminder to give it a rule.
-    State { profiles, exercises: _, participants: _, own_picks } = after
+    State { profiles, exercises: _, participants: _, own_picks, invitations: _ } = after
 
     only_own_profile = profiles.all_changes(before.profiles, (id, _, _) => id == tx.user_id)
     tx.guard_rule(
@@ -41,6 +41,12 @@ pub State is saved_state.Stored {
       own_picks_changed_by_participant(before, after, tx.user_id),
     )
     proved require kept_own_picks
+
+    kept_invitations = tx.keeps_rule(
+      "only a participant invites their colleagues, and never themselves",
+      invitations_changed_by_participant(before, after, tx.user_id),
+    )
+    proved require kept_invitations
 
     own_picks_listed = own_picks.all_changes(before.own_picks, (id, _, later) => {
       row = later else return true
@@ -90,6 +96,14 @@ fn State.is_running(self, coach_id: Str, exercise_id: Str) -> Bool {
 fn own_picks_changed_by_participant(before: State, after: State, user_id: Str) -> Bool {
   after.own_picks.all_changes(before.own_picks, (id, _, later) => {
     before.is_participant(user_id, id) and before.is_open_for(id) and later?.owner == user_id
+  })
+}
+
+fn invitations_changed_by_participant(before: State, after: State, user_id: Str) -> Bool {
+  after.invitations.all_changes(before.invitations, ((id, email), earlier, _) => {
+    before.is_participant(user_id, id)
+      and before.is_open_for(id)
+      and (earlier is not none or before.email_of(user_id) != email)
   })
 }
 

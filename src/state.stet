@@ -59,6 +59,9 @@ pub ParticipantIndexes is store.Indexes<Text, Participant> {
   }
 }
 
+// `asked_at` is when the colleague was invited, or last reminded.
+pub data Invitation { asked_at: Moment, is_withdrawn: Bool = false }
+
 pub type Picks = List<Text> where it.size == pick_count and has_no_repeats(it)
 
 fn has_no_repeats(words: [Text]) -> Bool {
@@ -82,6 +85,9 @@ pub type State {
 
   // What each participant picked for themselves, by participant id.
   pub own_picks: store.Table<Text, Private<Picks>> = store.Table(),
+
+  // The rest are by participant id and the colleague's address.
+  pub invitations: store.Table<(Text, Text), Invitation> = store.Table(),
 }
 
 pub State is store.Tables
@@ -121,7 +127,19 @@ pub fn State.is_participant(self, user_id: Str, participant_id: Str) -> Bool {
   @email_of(user_id) == participant.email
 }
 
-pub fn State.has_begun(self, participant_id: Str) -> Bool { @own_picks.has(participant_id) }
+pub fn State.has_begun(self, participant_id: Str) -> Bool {
+  @own_picks.has(participant_id) or @invitations.count_under(participant_id) > 0
+}
+
+pub fn State.is_invited(self, participant_id: Str, email: Str) -> Bool {
+  @invitations.get((participant_id, email))?.is_withdrawn == false
+}
+
+// Returns their addresses, in alphabetical order.
+pub fn State.colleagues_of(self, participant_id: Str) -> List<Text> {
+  addresses = @invitations.all().under(participant_id).keys().map(key => key.1)
+  addresses.filter(email => @is_invited(participant_id, email))
+}
 
 pub fn State.participants_in(self, exercise_id: Str) -> List<(Text, Participant)> {
   @participants.all_with_key(it => it.exercise, exercise_id).to_list()

@@ -86,3 +86,14 @@ test "only a participant picks for themselves, while the exercise is open" {
 test "every pick is on the exercise's list" {
   expect not is_allowed("ann", :open, db => db.own_picks.put("p1", picks_by("ann", "rude")))
 }
+
+fn invite(edit db: State, name: Str, is_withdrawn: Bool = false) {
+  db.invitations.put(("p1", "{name}@x.org"), Invitation { asked_at: Moment.epoch(), is_withdrawn })
+}
+
+test "only a participant invites their colleagues, and never themselves" {
+  expect is_allowed("ann", :open, db => invite(edit db, "cora"))
+  expect not is_allowed("ann", :open, db => invite(edit db, "ann"))
+  expect not is_allowed("cora", :open, db => invite(edit db, "cora"))
+  expect not is_allowed("ann", each(:draft, :closed), db => invite(edit db, "cora"))
+}

@@ -5,6 +5,7 @@ import test_tabs { BrowserTab }
 import server/scenarios { TestClient }
 import ./assessments
 import ./exercises
+import ./invitations
 import ./participants
 import ./people { invited }
 import ./word_lists
@@ -52,6 +53,10 @@ pub fn Team.id_of(self, name: Str) -> Text {
 // The call with which a participant first picks for themselves.
 pub fn picking(id: Str, words: Str = "bold calm deft fair good") -> ExportCall<List<Text>> {
   Server.assessments.pick(id, Edit.of(listed(""), listed(words)))
+}
+
+pub fn inviting(id: Str, names: Str) -> ExportCall<()> {
+  Server.invitations.add(id, addresses(names))
 }
 
 pub fn tick(tab: BrowserTab, words: Str) {

@@ -1,5 +1,6 @@
 // A participant's own screen.
 import ../../src/assessments { Assessment }
+import ./colleagues { Colleagues }
 import ./layout { Shell }
 import ./parts { CoachMessage, DueDate, StageBadge }
 import ./picker { Picker }
@@ -27,5 +28,14 @@ view Steps(assessment: Assessment) {
       <p>"Only you will see these. You can change them until the exercise closes."</p>
     </hgroup>
     <Picker id={assessment.id} words={assessment.words} picks={assessment.picks}/>
+  </section>
+  <section>
+    <hgroup>
+      <h2>"2. Ask your colleagues"</h2>
+      <p>
+        "Choose people who see you at work. Your chart needs three replies, so ask five or more."
+      </p>
+    </hgroup>
+    <Colleagues assessment={assessment}/>
   </section>
 }

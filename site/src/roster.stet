@@ -26,7 +26,10 @@ pub view Roster(id: Text, stage: Stage, everyone: List<Progress>) {
 
 fn columns_for(stage: Stage) -> List<data_table.Column> {
   var columns: List<data_table.Column> = [data_table.column("name", "Participant")]
-  if stage is not :draft { columns.push(data_table.column("has_picked", "Own five")) }
+  if stage is not :draft {
+    columns.push(data_table.column("has_picked", "Own five"))
+    columns.push(data_table.column("invited_count", "Invited"))
+  }
 
   if stage is not :closed { columns.push(data_table.actions_column("Remove")) }
   columns

@@ -1,0 +1,59 @@
+import test_tabs { css }
+import server/scenarios
+import ./account { joined }
+import ./assessments
+import ./main { play }
+import ./participants
+import ./team { inviting, opened }
+
+with scenarios
+
+test "a participant invites colleagues once each, withdraws one and asks them again"
+    with test_tabs {
+  play(() => {
+    spring = opened("ann")
+    tab = joined("ann").open_tab("/me/{spring.id_of("ann")}")
+    tab.paste("Colleagues' email addresses", "cy@example.com, Bo <bo@example.com>, CY@example.com")
+    tab.click("Send invitations")
+    expect tab.texts(css(".invited .who")) == ["bo@example.com", "cy@example.com"]
+
+    tab.click("Withdraw the invitation to bo@example.com")
+    tab.click("Withdraw it")
+    expect tab.texts(css(".invited .who")) == ["cy@example.com"]
+    expect spring.progress()[0].invited_count == 1
+
+    tab.type("Colleagues' email addresses", "bo@example.com")
+    tab.click("Send invitations")
+    expect tab.texts(css(".invited .who")) == ["bo@example.com", "cy@example.com"]
+  })
+}
+
+test "a participant can't invite themselves, and then nobody is invited" {
+  play(() => {
+    (id, ann) = (opened("ann").id_of("ann"), joined("ann"))
+    expect ann.send(inviting(id, "bo ANN")) fails e
+      and e.message == "You can't be your own colleague, so leave out ann@example.com."
+    expect ann.send(Server.assessments.one(id)).invited.is_empty()
+  })
+}
+
+test "the coach can't invite or withdraw someone's colleagues, or remove them afterward" {
+  play(() => {
+    spring = opened("ann")
+    id = spring.id_of("ann")
+    joined("ann").send(inviting(id, "bo"))
+    expect spring.coach.send(inviting(id, "cora")) fails e and e.kind is :not_found
+    expect spring.coach.send(Server.invitations.withdraw(id, "bo@example.com")) fails e
+      and e.kind is :not_found
+    expect spring.coach.send(Server.participants.remove(id)) fails e and e.message.contains("begun")
+  })
+}
+
+test "a participant can invite up to 50 colleagues, counting those who were withdrawn" {
+  play(() => {
+    (id, ann) = (opened("ann").id_of("ann"), joined("ann"))
+    ann.send(inviting(id, List.filled_by(50, i => "c{i}").join(" ")))
+    ann.send(Server.invitations.withdraw(id, "c0@example.com"))
+    expect ann.send(inviting(id, "bo")) fails e and e.message.contains("up to 50 colleagues")
+  })
+}
