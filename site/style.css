@@ -57,3 +57,8 @@ blockquote { white-space: pre-line }
 .words { display: flex; flex-wrap: wrap; gap: .5rem; padding: 0; list-style: none }
 .words li { margin: 0; padding: .3em .85em; border-radius: 2em; background: var(--muted) }
 .picked .words li { background: color-mix(in srgb, var(--only-me) 18%, var(--card)); font: 1.2rem var(--font-heading) }
+.facts { --gap: .1rem .6rem }
+.facts > :not(:last-child)::after { content: "·"; margin-inline-start: .6rem }
+.figure { font: 2rem var(--font-heading) }
+.privacy { display: flex; gap: .5rem; color: var(--muted-foreground) }
+.privacy svg { flex: none; margin-top: .2em }

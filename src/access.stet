@@ -4,7 +4,7 @@ import calls
 import server/backend { User }
 import server/private_rows { Private }
 import ./roles { Role }
-import ./state { Exercise, State }
+import ./state { ColleagueKey, Exercise, State }
 
 // ## Coaches
 
@@ -67,6 +67,26 @@ fn not_yours() -> calls.CallError {
   calls.not_found("That has been withdrawn, or is for another email address.")
 }
 
+// ## Colleagues
+
+// Returns the ids of the participants who have invited the user, newest first.
+pub fn inviter_ids(db: State, user: User) -> List<Text> {
+  email = db.email_of(user.id) else return []
+  db.invitations.all_with_key(it => it.email, email).reversed().keys().map(key => key.0)
+}
+
+// Fails unless that participant has invited the user. It also returns the key for their reply.
+pub fn exercise_as_colleague(
+  db: State,
+  user: User,
+  participant_id: Str,
+) -> (Exercise, ColleagueKey) {
+  email = db.email_of(user.id) else fail not_yours()
+  if not db.is_invited(participant_id, email) { fail not_yours() }
+  exercise = opened_exercise(db, participant_id) else fail not_yours()
+  (exercise, (participant_id, email))
+}
+
 // ## Private rows
 
 fn own<T: Copy + Owned>(user: User, stored: Private<T>?) -> T? {
@@ -79,5 +99,11 @@ fn own<T: Copy + Owned>(user: User, stored: Private<T>?) -> T? {
 // This is empty until they've picked.
 pub fn own_picks(db: State, user: User, participant_id: Str) -> List<Text> {
   picks = own(user, db.own_picks.get(participant_id)) else return []
+  picks
+}
+
+// This is empty until they've replied.
+pub fn own_reply(db: State, user: User, key: ColleagueKey) -> List<Text> {
+  picks = own(user, db.replies.get(key)) else return []
   picks
 }

@@ -15,6 +15,7 @@ pub data Assessment {
   words: List<Text>,
   picks: List<Text>,
   invited: List<Text>,
+  reply_count: Size,
 }
 
 export query mine(user: User, db: State) -> List<Assessment> {
@@ -33,6 +34,7 @@ fn assessment(user: User, db: State, id: Str) -> Assessment {
     words: exercise.words,
     picks: access.own_picks(db, user, id),
     invited: db.colleagues_of(id),
+    reply_count: db.reply_count(id),
   }
 }
 

@@ -16,6 +16,7 @@ pub data Progress {
   has_begun: Bool,
   has_picked: Bool,
   invited_count: Int,
+  reply_count: Size,
 }
 
 pub Progress is fields.Fields
@@ -39,6 +40,7 @@ fn progress_of(db: State, id: Str, participant: Participant) -> Progress {
     has_begun,
     has_picked: db.own_picks.has(id),
     invited_count: db.colleagues_of(id).size,
+    reply_count: db.reply_count(id),
   }
 }
 

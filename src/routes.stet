@@ -8,6 +8,7 @@ import ./exercises
 import ./invitations
 import ./participants
 import ./people
+import ./replies
 import ./reset
 import ./state { database }
 import ./word_lists
@@ -27,6 +28,7 @@ pub fn add(edit router: backend.Router) {
   invitations.add_routes(edit router)
   participants.add_routes(edit router)
   people.add_routes(edit router)
+  replies.add_routes(edit router)
   reset.add_routes(edit router)
   word_lists.add_routes(edit router)
   backend.add_sign_out(edit router, database)

@@ -10,7 +10,15 @@ pub State is saved_state.Stored {
 
   fn rules(before: State, after: State, edit tx: saved_state.Tx) {
     // A new table won't compile until it's listed here, as a reminder to give it a rule.
-    State { profiles, exercises: _, participants: _, own_picks, invitations: _ } = after
+    State {
+      profiles,
+      exercises: _,
+      participants: _,
+      own_picks,
+      invitations: _,
+      replies,
+      declines: _,
+    } = after
 
     only_own_profile = profiles.all_changes(before.profiles, (id, _, _) => id == tx.user_id)
     tx.guard_rule(
@@ -48,12 +56,26 @@ pub State is saved_state.Stored {
     )
     proved require kept_invitations
 
+    kept_replies = tx.keeps_rule(
+      "only an invited colleague answers, as themselves, while the exercise is open",
+      answers_changed_by_colleague(before, after, tx.user_id),
+    )
+    proved require kept_replies
+
+    // This looks inside private rows, which main.stet allows here but not in a helper.
     own_picks_listed = own_picks.all_changes(before.own_picks, (id, _, later) => {
       row = later else return true
       after.are_listed(id, row.read(private_rows.read_as(row.owner)) else return false)
     })
 
-    tx.guard_rule("every pick is on the exercise's list", own_picks_listed)
+    replies_listed = replies.all_changes(before.replies, ((id, _), _, later) => {
+      row = later else return true
+      after.are_listed(id, row.read(private_rows.read_as(row.owner)) else return false)
+    })
+
+    kept_listed =
+      tx.keeps_rule("every pick is on the exercise's list", own_picks_listed and replies_listed)
+    proved require kept_listed
   }
 }
 
@@ -105,6 +127,20 @@ fn invitations_changed_by_participant(before: State, after: State, user_id: Str)
       and before.is_open_for(id)
       and (earlier is not none or before.email_of(user_id) != email)
   })
+}
+
+fn answers_changed_by_colleague(before: State, after: State, user_id: Str) -> Bool {
+  only_own_replies = after.replies.all_changes(before.replies, (key, _, later) => {
+    before.may_answer(user_id, key) and (later is none or later?.owner == user_id)
+  })
+
+  only_own_replies
+    and after.declines.all_changes(before.declines, (key, _, _) => before.may_answer(user_id, key))
+}
+
+fn State.may_answer(self, user_id: Str, key: ColleagueKey) -> Bool {
+  (id, email) = key
+  @email_of(user_id) == email and @is_invited(id, email) and @is_open_for(id)
 }
 
 fn State.is_open_for(self, participant_id: Str) -> Bool {

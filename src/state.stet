@@ -59,8 +59,19 @@ pub ParticipantIndexes is store.Indexes<Text, Participant> {
   }
 }
 
+// A participant's id, and the address of one of their colleagues.
+pub type ColleagueKey = (Text, Text)
+
 // `asked_at` is when the colleague was invited, or last reminded.
 pub data Invitation { asked_at: Moment, is_withdrawn: Bool = false }
+
+pub data InvitationIndexes { email: store.Index<Text> }
+
+pub InvitationIndexes is store.Indexes<ColleagueKey, Invitation> {
+  fn add_keys(edit self, key: ColleagueKey, invitation: Invitation) {
+    if not invitation.is_withdrawn { @email.add(key.1) }
+  }
+}
 
 pub type Picks = List<Text> where it.size == pick_count and has_no_repeats(it)
 
@@ -86,8 +97,10 @@ pub type State {
   // What each participant picked for themselves, by participant id.
   pub own_picks: store.Table<Text, Private<Picks>> = store.Table(),
 
-  // The rest are by participant id and the colleague's address.
-  pub invitations: store.Table<(Text, Text), Invitation> = store.Table(),
+  pub invitations: store.Table<ColleagueKey, Invitation, store.InMemory, InvitationIndexes> =
+    store.Table(),
+  pub replies: store.Table<ColleagueKey, Private<Picks>> = store.Table(),
+  pub declines: store.Table<ColleagueKey, Moment> = store.Table(),
 }
 
 pub State is store.Tables
@@ -143,4 +156,8 @@ pub fn State.colleagues_of(self, participant_id: Str) -> List<Text> {
 
 pub fn State.participants_in(self, exercise_id: Str) -> List<(Text, Participant)> {
   @participants.all_with_key(it => it.exercise, exercise_id).to_list()
+}
+
+pub fn State.reply_count(self, participant_id: Str) -> Size {
+  @replies.all().under(participant_id).keys().size
 }

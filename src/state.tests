@@ -7,12 +7,15 @@ fn exercise_by(coach_id: Str, stage: Stage = :draft) -> Exercise {
   Exercise { coach_id, details: Details { title: "Spring" }, words: six_words, stage }
 }
 
-// Cora coaches the exercise "spring", in which Ann is the participant "p1".
+// Cora coaches the exercise "spring", in which Ann is the participant "p1". Bo has replied to
+// her, Cy is invited too, and Di's invitation was withdrawn.
 fn sample_state(stage: Stage) -> State {
   var sample = State {}
   for id in ["cora", "ann", "bo", "cy", "di"] { sample.save_profile(id, "Someone", "{id}@x.org") }
   sample.exercises.insert("spring", exercise_by("cora", stage))
   set_participant(edit sample, "p1", "ann")
+  for name in ["bo", "cy", "di"] { invite(edit sample, name, is_withdrawn: name == "di") }
+  reply(edit sample, "bo", picks_by("bo"))
   sample
 }
 
@@ -85,6 +88,7 @@ test "only a participant picks for themselves, while the exercise is open" {
 
 test "every pick is on the exercise's list" {
   expect not is_allowed("ann", :open, db => db.own_picks.put("p1", picks_by("ann", "rude")))
+  expect not is_allowed("cy", :open, db => reply(edit db, "cy", picks_by("cy", "rude")))
 }
 
 fn invite(edit db: State, name: Str, is_withdrawn: Bool = false) {
@@ -96,4 +100,23 @@ test "only a participant invites their colleagues, and never themselves" {
   expect not is_allowed("ann", :open, db => invite(edit db, "ann"))
   expect not is_allowed("cora", :open, db => invite(edit db, "cora"))
   expect not is_allowed("ann", each(:draft, :closed), db => invite(edit db, "cora"))
+}
+
+fn reply(edit db: State, name: Str, picks: Private<Picks>) {
+  db.replies.put(("p1", "{name}@x.org"), picks)
+}
+
+test "only an invited colleague answers, as themselves, while the exercise is open" {
+  expect is_allowed("cy", :open, db => reply(edit db, "cy", picks_by("cy")))
+  expect not is_allowed("cy", :closed, db => reply(edit db, "cy", picks_by("cy")))
+  expect not is_allowed("cy", :open, db => reply(edit db, "cy", picks_by("ann")))
+  expect not is_allowed("cy", :open, db => reply(edit db, "bo", picks_by("cy")))
+  for name in ["ann", "cora", "di"] {
+    expect not is_allowed(name, :open, db => reply(edit db, name, picks_by(name)))
+  }
+
+  expect is_allowed("bo", :open, db => db.replies.remove(("p1", "bo@x.org")))
+  expect not is_allowed("bo", :closed, db => db.replies.remove(("p1", "bo@x.org")))
+  expect not is_allowed("ann", :open, db => db.replies.remove(("p1", "bo@x.org")))
+  expect not is_allowed("ann", :open, db => db.declines.put(("p1", "cy@x.org"), Moment.epoch()))
 }

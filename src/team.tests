@@ -3,11 +3,13 @@ import calls { Edit, ExportCall, Seen }
 import email { Email }
 import test_tabs { BrowserTab }
 import server/scenarios { TestClient }
+import ./account { joined }
 import ./assessments
 import ./exercises
 import ./invitations
 import ./participants
 import ./people { invited }
+import ./replies
 import ./word_lists
 
 pub fn listed(text: Str) -> List<Text> { text.words().list().map(word => Text(word)) }
@@ -36,6 +38,14 @@ pub fn opened(names: Str, coach_name: Str = "cora") -> Team {
   team
 }
 
+// Opens an exercise in which Ann has invited these colleagues. It also returns Ann, and her id.
+pub fn with_invitations(names: Str) -> (Team, TestClient, Text) {
+  (team, ann) = (opened("ann"), joined("ann"))
+  id = team.id_of("ann")
+  ann.send(inviting(id, names))
+  (team, ann, id)
+}
+
 pub fn Team.outline(self) -> exercises.Outline { @coach.send(Server.exercises.one(@id)) }
 pub fn Team.open(self) { @coach.send(Server.exercises.open(Seen.of(@outline()))) }
 
@@ -57,6 +67,11 @@ pub fn picking(id: Str, words: Str = "bold calm deft fair good") -> ExportCall<L
 
 pub fn inviting(id: Str, names: Str) -> ExportCall<()> {
   Server.invitations.add(id, addresses(names))
+}
+
+// The call with which a colleague first replies.
+pub fn replying(id: Str, words: Str = "bold calm deft fair good") -> ExportCall<List<Text>> {
+  Server.replies.pick(id, Edit.of(listed(""), listed(words)))
 }
 
 pub fn tick(tab: BrowserTab, words: Str) {

@@ -8,6 +8,7 @@ import ./assessment_screen
 import ./exercise_screen
 import ./home_screen
 import ./people_screen
+import ./reply_screen
 import ./reset_screens
 import ./sign_in { SignInForm }
 

@@ -2,7 +2,7 @@
 import ../../src/assessments { Assessment }
 import ./colleagues { Colleagues }
 import ./layout { Shell }
-import ./parts { CoachMessage, DueDate, StageBadge }
+import ./parts { CoachMessage, DueDate }
 import ./picker { Picker }
 
 view AssessmentScreen(id: Text) at "/me/{id}" in Shell {
@@ -15,8 +15,7 @@ view AssessmentScreen(id: Text) at "/me/{id}" in Shell {
 view Steps(assessment: Assessment) {
   <hgroup>
     <h1>{assessment.details.title}</h1>
-    <p class="row">
-      <StageBadge stage={assessment.stage}/>
+    <p class="row facts">
       <span>"Coached by {assessment.coach}"</span>
       <DueDate details={assessment.details}/>
     </p>
@@ -27,7 +26,7 @@ view Steps(assessment: Assessment) {
       <h2>"1. Pick the five that describe you"</h2>
       <p>"Only you will see these. You can change them until the exercise closes."</p>
     </hgroup>
-    <Picker id={assessment.id} words={assessment.words} picks={assessment.picks}/>
+    <Picker about={:myself} id={assessment.id} words={assessment.words} picks={assessment.picks}/>
   </section>
   <section>
     <hgroup>

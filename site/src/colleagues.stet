@@ -1,6 +1,7 @@
 // Where a participant invites their colleagues.
 import icons { Icon }
 import widgets/dialog
+import ../../share/numbers { min_replies }
 import ../../src/assessments { Assessment }
 import ../../src/invitations
 import ./address_form { AddressForm }
@@ -21,6 +22,22 @@ pub view Colleagues(assessment: Assessment) {
         </ul>
       }
     </div>
+    <ReplyCount count={assessment.reply_count}/>
+  </div>
+}
+
+view ReplyCount(count: Size) {
+  <div class="card stack reply-count">
+    <p class="figure">{count.with_noun("reply", "replies")}</p>
+    <progress aria-label="Replies" max={min_replies} value={min(count, min_replies)}></progress>
+    if count < min_replies {
+      <p>"Your chart needs {min_replies - count} more."</p>
+    } else {
+      <p>"That's enough for a chart."</p>
+    }
+    <small class="muted">
+      "You aren't shown who has replied, or what any one colleague picked."
+    </small>
   </div>
 }
 

@@ -1,17 +1,21 @@
 // The first screen, which lists everything that the user has a part in.
+import avatar { Avatar }
 import router
 import ../../src/account
 import ../../src/assessments { Assessment }
 import ../../src/exercises { Summary }
+import ../../src/replies { Request }
 import ./layout { Shell }
 import ./parts { StageBadge }
 
 view HomeScreen() at "/" in Shell {
   live me = await Server.account.me()
   live own = await Server.assessments.mine()
+  live requests = await Server.replies.mine()
   live coached = await Server.exercises.mine()
 
   <h1>"Hello, {@me.name}"</h1>
+  <Requests heading="Colleagues who'd like your view" requests={@requests.filter(is_waiting)}/>
   if not @own.is_empty() {
     <section class="own">
       <h2>"Your strengths"</h2>
@@ -22,11 +26,46 @@ view HomeScreen() at "/" in Shell {
   }
   if @me.may_coach {
     <CoachedExercises coached={@coached}/>
-  } else if @own.is_empty() {
+  } else if @own.is_empty() and @requests.is_empty() {
     <p class="empty">
       "Nothing is waiting for {@me.email} yet. If you were invited, check that it was at this address. To run an exercise, ask an admin to make you a coach."
     </p>
   }
+  <Requests heading="Earlier requests" requests={@requests.filter(it => not is_waiting(it))}/>
+}
+
+fn is_waiting(request: Request) -> Bool {
+  request.stage is :open and request.picks.is_empty() and not request.is_declined
+}
+
+view Requests(heading: Str, requests: List<Request>) {
+  if requests.is_empty() { return }
+  <section class="requests">
+    <h2>{heading}</h2>
+    <ul class="tiles">
+      for request in requests { <li><RequestTile request={request}/></li> }
+    </ul>
+  </section>
+}
+
+view RequestTile(request: Request) {
+  <a
+    class="tile"
+    href="/reply/{request.id}"
+    aria-label="Reply about {request.name} in {request.details.title}"
+  >
+    <div class="row"><Avatar name={request.name}/><h3>{request.name}</h3></div>
+    <span class="muted">{request.details.title}</span>
+    if is_waiting(request) {
+      <span class="badge warning">"Waiting for you"</span>
+    } else if not request.picks.is_empty() {
+      <span class="badge success">"Replied"</span>
+    } else {
+      <span class="badge">
+        if request.is_declined { "Declined" } else { "Closed" }
+      </span>
+    }
+  </a>
 }
 
 view AssessmentTile(assessment: Assessment) {

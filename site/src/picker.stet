@@ -5,14 +5,17 @@ import icons { Icon }
 import widgets/toasts
 import ../../share/numbers { pick_count }
 import ../../src/assessments
+import ../../src/replies
 import ./parts { Words }
 
+pub type About = myself | colleague
+
 // Shows the picks that are saved, or else the form for making them. `id` is a participant's.
-pub view Picker(id: Text, words: List<Text>, picks: List<Text>) {
+pub view Picker(about: About, id: Text, words: List<Text>, picks: List<Text>) {
   var is_changing = false
 
   if picks.is_empty() or @is_changing {
-    <PickerForm id={id} words={words} picks={picks} on.close={@is_changing = false}/>
+    <PickerForm about={about} id={id} words={words} picks={picks} on.close={@is_changing = false}/>
   } else {
     <div class="row picked">
       <Words words={words.filter(word => picks.has(word))}/>
@@ -23,7 +26,7 @@ pub view Picker(id: Text, words: List<Text>, picks: List<Text>) {
   }
 }
 
-view PickerForm(id: Text, words: List<Text>, picks: List<Text>, on.close) {
+view PickerForm(about: About, id: Text, words: List<Text>, picks: List<Text>, on.close) {
   var draft = Draft.of(picks)
   live chosen = @draft.value() else []
 
@@ -32,7 +35,11 @@ view PickerForm(id: Text, words: List<Text>, picks: List<Text>, on.close) {
     key={id}
     data-never-store=""
     on.submit={
-      await Server.assessments.pick(id, form)
+      match about {
+        :myself => await Server.assessments.pick(id, form)
+        :colleague => await Server.replies.pick(id, form)
+      }
+
       toasts.show("Your five are saved.", kind: :success)
       on.close()
     }

@@ -29,6 +29,7 @@ fn columns_for(stage: Stage) -> List<data_table.Column> {
   if stage is not :draft {
     columns.push(data_table.column("has_picked", "Own five"))
     columns.push(data_table.column("invited_count", "Invited"))
+    columns.push(data_table.column("reply_count", "Replies"))
   }
 
   if stage is not :closed { columns.push(data_table.actions_column("Remove")) }

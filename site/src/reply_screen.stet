@@ -1,0 +1,72 @@
+// Where a colleague picks five words for the participant who invited them.
+import calls
+import icons { Icon }
+import widgets/dialog
+import ../../src/replies { Request }
+import ./layout { Shell }
+import ./parts { CoachMessage, DueDate, Words }
+import ./picker { Picker }
+
+view ReplyScreen(id: Text) at "/reply/{id}" in Shell {
+  live request = await Server.replies.one(id)
+
+  <title>"{@request.name}'s strengths"</title>
+  <hgroup>
+    <h1>"Which five describe {@request.name} best?"</h1>
+    <p class="row facts">
+      <span>{@request.email}</span>
+      <span>{@request.details.title}</span>
+      if @request.stage is :open { <DueDate details={@request.details}/> }
+    </p>
+  </hgroup>
+  if @request.stage is :open {
+    <OpenRequest request={@request}/>
+  } else {
+    <ClosedRequest request={@request}/>
+  }
+}
+
+view OpenRequest(request: Request) {
+  <CoachMessage details={request.details}/>
+  if request.is_declined {
+    <p class="alert">
+      "You've declined, so you won't be reminded. If you change your mind, pick five below."
+    </p>
+  } else if not request.picks.is_empty() {
+    <p class="alert success">"Thank you. You can change your picks until the exercise closes."</p>
+  }
+  <p class="privacy">
+    <Icon name={icons.lock}/>
+    "Nobody else is shown your reply. If three or more colleagues reply, {request.name} will see the words that at least half of them chose."
+  </p>
+  <Picker about={:colleague} id={request.id} words={request.words} picks={request.picks}/>
+  <div class="row">
+    <a href="/">"Back to your home page"</a>
+    if not request.is_declined { <DeclineButton request={request}/> }
+  </div>
+}
+
+view DeclineButton(request: Request) {
+  live decision = calls.deciding_on(request.picks)
+
+  <button
+    class="ghost end"
+    on.click={
+      detail = "Any picks that you've saved will be taken back. {request.name} won't be notified."
+      if await dialog.confirm("Decline to reply?", detail, accept: "Decline") {
+        await Server.replies.decline(request.id, @decision.seen)
+      }
+    }
+  >
+    "I'd rather not reply"
+  </button>
+}
+
+view ClosedRequest(request: Request) {
+  if request.picks.is_empty() {
+    <p class="alert">"This exercise has closed, so it's too late to reply."</p>
+  } else {
+    <p class="alert">"This exercise has closed. Thank you for replying. These were your five."</p>
+    <div class="picked"><Words words={request.words.filter(word => request.picks.has(word))}/></div>
+  }
+}
