@@ -4,6 +4,7 @@ import time
 import server/backend { Now, Tx, User }
 import ../share/numbers { min_words }
 import ./access
+import ./participants
 import ./state { Exercise, State }
 
 pub type Title = state.Title
@@ -78,6 +79,19 @@ export mutation open(user: User, edit db: State, seen: Seen<Outline>) {
   everyone = db.participants_in(id)
   if everyone.is_empty() { fail calls.invalid("Add at least one participant first.") }
   db.exercises.put(id, Exercise { ..exercise, stage: :open })
+}
+
+// `left_out` has the ids of the participants who the coach was told would get no chart.
+export mutation close(user: User, edit db: State, id: Text, left_out: Seen<List<Text>>) {
+  exercise = access.coached_exercise(db, user, id)
+  if exercise.stage is not :open { fail calls.invalid("This exercise isn't open.") }
+  everyone = participants.progress_in(db, id)
+  left_out.check_unchanged(
+    everyone.filter(person => not person.is_ready).map(person => person.id),
+    message: "Someone's progress has just changed, so the exercise is still open. Look again, and then close it.",
+  )
+
+  db.exercises.put(id, Exercise { ..exercise, stage: :closed })
 }
 
 pub fn check_not_closed(exercise: Exercise) {

@@ -17,6 +17,7 @@ pub data Progress {
   has_picked: Bool,
   invited_count: Int,
   reply_count: Size,
+  is_ready: Bool,  // They have all that a chart needs.
 }
 
 pub Progress is fields.Fields
@@ -41,6 +42,7 @@ fn progress_of(db: State, id: Str, participant: Participant) -> Progress {
     has_picked: db.own_picks.has(id),
     invited_count: db.colleagues_of(id).size,
     reply_count: db.reply_count(id),
+    is_ready: db.is_ready(id),
   }
 }
 

@@ -7,7 +7,7 @@ import server/members
 import server/private_rows { Private }
 import server/saved_state
 import server/store
-import ../share/numbers { pick_count }
+import ../share/numbers { min_replies, pick_count }
 import ./roles { Role }
 
 // A form shows the message that follows each `where`.
@@ -160,4 +160,8 @@ pub fn State.participants_in(self, exercise_id: Str) -> List<(Text, Participant)
 
 pub fn State.reply_count(self, participant_id: Str) -> Size {
   @replies.all().under(participant_id).keys().size
+}
+
+pub fn State.is_ready(self, participant_id: Str) -> Bool {
+  @own_picks.has(participant_id) and @reply_count(participant_id) >= min_replies
 }

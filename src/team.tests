@@ -55,6 +55,13 @@ pub fn Team.progress(self) -> List<participants.Progress> {
 
 pub fn Team.coach_tab(self) -> BrowserTab { @coach.open_tab("/exercises/{@id}") }
 
+pub fn Team.closing(self) -> ExportCall<()> {
+  left_out = @progress().filter(person => not person.is_ready).map(person => person.id)
+  Server.exercises.close(@id, Seen.of(left_out))
+}
+
+pub fn Team.close(self) { @coach.send(@closing()) }
+
 // Returns a participant's id.
 pub fn Team.id_of(self, name: Str) -> Text {
   @progress().first_where(row => row.email == "{name}@example.com")?.id else panic("not listed")

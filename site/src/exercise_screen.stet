@@ -1,12 +1,12 @@
 // One exercise, as its coach sees it.
 import icons { Icon }
 import ../../src/exercises { Outline }
-import ../../src/participants
+import ../../src/participants { Progress }
 import ./details_dialog { DetailsDialog }
 import ./layout { Shell }
 import ./parts { CoachMessage, DueDate, StageBadge, Words }
-import ./roster { Roster }
-import ./stage_buttons { DeleteButton, OpenButton }
+import ./roster { Roster, Totals }
+import ./stage_buttons { CloseButton, DeleteButton, OpenButton }
 import ./word_list { WordListEditor }
 
 view ExerciseScreen(id: Text) at "/exercises/{id}" in Shell {
@@ -14,7 +14,7 @@ view ExerciseScreen(id: Text) at "/exercises/{id}" in Shell {
   live everyone = await Server.participants.list(id)
 
   <title>{@exercise.details.title}</title>
-  <Heading exercise={@exercise}/>
+  <Heading exercise={@exercise} everyone={@everyone}/>
   if @exercise.stage is :draft {
     <section>
       <hgroup>
@@ -23,6 +23,8 @@ view ExerciseScreen(id: Text) at "/exercises/{id}" in Shell {
       </hgroup>
       <WordListEditor id={id} words={@exercise.words}/>
     </section>
+  } else {
+    <Totals stage={@exercise.stage} everyone={@everyone}/>
   }
   <Roster id={id} stage={@exercise.stage} everyone={@everyone}/>
   if @exercise.stage is not :draft {
@@ -30,7 +32,7 @@ view ExerciseScreen(id: Text) at "/exercises/{id}" in Shell {
   }
 }
 
-view Heading(exercise: Outline) {
+view Heading(exercise: Outline, everyone: List<Progress>) {
   var is_editing = false
 
   <header>
@@ -50,6 +52,7 @@ view Heading(exercise: Outline) {
       <DeleteButton exercise={exercise}/>
       <OpenButton exercise={exercise}/>
     }
+    if exercise.stage is :open { <CloseButton id={exercise.id} everyone={everyone}/> }
   </header>
   <CoachMessage details={exercise.details}/>
   if @is_editing {

@@ -1,9 +1,26 @@
 // The coach's table of participants.
 import icons { Icon }
 import extra/data_table
+import ../../share/numbers { min_replies }
 import ../../src/exercises { Stage }
 import ../../src/participants { Progress }
 import ./address_form { AddressForm }
+
+pub view Totals(stage: Stage, everyone: List<Progress>) {
+  <dl class="stats">
+    <div>
+      <dt>"Picked their own five"</dt>
+      <dd>"{everyone.count(person => person.has_picked)} of {everyone.size}"</dd>
+    </div>
+    <div><dt>"Colleagues' replies"</dt><dd>"{everyone.sum(person => person.reply_count)}"</dd></div>
+    <div>
+      <dt>
+        if stage is :closed { "Got a chart" } else { "Ready for a chart" }
+      </dt>
+      <dd>"{everyone.count(person => person.is_ready)} of {everyone.size}"</dd>
+    </div>
+  </dl>
+}
 
 pub view Roster(id: Text, stage: Stage, everyone: List<Progress>) {
   <section>
@@ -30,6 +47,7 @@ fn columns_for(stage: Stage) -> List<data_table.Column> {
     columns.push(data_table.column("has_picked", "Own five"))
     columns.push(data_table.column("invited_count", "Invited"))
     columns.push(data_table.column("reply_count", "Replies"))
+    columns.push(data_table.column("is_ready", "Chart"))
   }
 
   if stage is not :closed { columns.push(data_table.actions_column("Remove")) }
@@ -49,6 +67,7 @@ view ProgressTable(stage: Stage, everyone: List<Progress>) {
         } else {
           <span class="muted">"Not picked"</span>
         }
+        "is_ready" => <ChartStatus stage={stage} person={person}/>
         "actions" => if not person.has_begun { <RemoveButton person={person}/> }
         else => "{@table.cell_text(person, field)}"
       }
@@ -60,6 +79,23 @@ view ProgressTable(stage: Stage, everyone: List<Progress>) {
 view Who(person: Progress) {
   <div class="who">{person.name}</div>
   if person.name != person.email { <small class="muted">{person.email}</small> }
+}
+
+view ChartStatus(stage: Stage, person: Progress) {
+  if person.is_ready {
+    <span class="status success">
+      if stage is :closed { "Has a chart" } else { "Ready" }
+    </span>
+  } else if stage is :closed {
+    <span class="status">"No chart"</span>
+  } else if not person.has_begun {
+    <span class="status">"Hasn't begun"</span>
+  } else if not person.has_picked {
+    <span class="status warning">"Needs their own five"</span>
+  } else {
+    missing = min_replies - person.reply_count
+    <span class="status warning">"Needs {missing.with_noun("more reply", "more replies")}"</span>
+  }
 }
 
 view RemoveButton(person: Progress) {

@@ -4,6 +4,7 @@ import icons { Icon }
 import router
 import widgets/dialog
 import ../../src/exercises { Outline }
+import ../../src/participants { Progress }
 
 pub view OpenButton(exercise: Outline) {
   live decision = calls.deciding_on(exercise)
@@ -19,6 +20,33 @@ pub view OpenButton(exercise: Outline) {
   >
     "Open the exercise"
   </button>
+}
+
+pub view CloseButton(id: Text, everyone: List<Progress>) {
+  <button
+    class="primary"
+    on.click={
+      // The server is sent those whom the question named, and refuses if that's out of date.
+      left_out = everyone.filter(person => not person.is_ready)
+      detail = "{outcome(left_out)} Nobody can reply afterward, and it can't be opened again."
+      if await dialog.confirm(
+        "Close the exercise?",
+        detail,
+        accept: "Close it",
+        is_destructive: not left_out.is_empty(),
+      ) {
+        await Server.exercises.close(id, calls.Seen.of(left_out.map(person => person.id)))
+      }
+    }
+  >
+    "Close the exercise"
+  </button>
+}
+
+fn outcome(left_out: [Progress]) -> Text {
+  if left_out.is_empty() { return "Everyone will get their chart." }
+  names = left_out.map(person => person.name).join(", ")
+  "{left_out.size.with_noun("participant", "participants")} will get no chart: {names}."
 }
 
 pub view DeleteButton(exercise: Outline) {

@@ -1,0 +1,108 @@
+import calls { Edit, Seen }
+import test_tabs { css }
+import time
+import server/scenarios { wait }
+import ./account { joined }
+import ./exercises { Details }
+import ./invitations
+import ./main { play }
+import ./participants
+import ./replies
+import ./team { addresses, inviting, listed, opened, picking, replying, tick, with_invitations }
+
+with scenarios
+
+test "the coach sees everyone's progress, and is told who'd get no chart before closing"
+    with test_tabs {
+  play(() => {
+    spring = opened("ann bo cy di")
+    colleagues = ["x", "y", "z"].map(joined)
+    for (name, has_picked, invited, reply_count) in [
+      ("ann", true, "w x y z", 3), ("bo", true, "x y z", 2), ("cy", false, "x y z", 3),
+    ] {
+      (person, id) = (joined(name), spring.id_of(name))
+      if has_picked { _ = person.send(picking(id)) }
+      person.send(inviting(id, invited))
+      for colleague in colleagues[..reply_count] { _ = colleague.send(replying(id)) }
+    }
+
+    tab = spring.coach_tab()
+    expect tab.texts(css(".stats dd")) == ["2 of 4", "8", "1 of 4"]
+    expect tab.texts(css("tbody .who")) == ["ann", "bo", "cy", "di@example.com"]
+    expect tab.texts(css("tbody td:nth-child(2)"))
+      == ["Picked", "Picked", "Not picked", "Not picked"]
+    expect tab.texts(css("tbody td:nth-child(3)")) == ["4", "3", "3", "0"]
+    expect tab.texts(css("tbody td:nth-child(4)")) == ["3", "2", "3", "0"]
+    expect tab.texts(css("tbody .status"))
+      == ["Ready", "Needs 1 more reply", "Needs their own five", "Hasn't begun"]
+
+    tab.click("Close the exercise")
+    expect tab.has_text(css("dialog"), "3 participants will get no chart: bo, cy, di@example.com.")
+    tab.click("Close it")
+    expect tab.texts(css("tbody .status")) == ["Has a chart", "No chart", "No chart", "No chart"]
+    expect not tab.is_visible("Add participants") and not tab.is_visible("Edit details")
+  })
+}
+
+test "a coach can't close on a participant whom they weren't warned about" {
+  play(() => {
+    spring = opened("ann")
+    closing = spring.closing()
+    spring.coach.send(Server.participants.add(spring.id, addresses("bo")))
+    expect spring.coach.send(closing) fails e and e.code == "changed_elsewhere"
+  })
+}
+
+test "nothing changes once an exercise has closed, and it can't be opened again" {
+  play(() => {
+    ((spring, ann, id), bo) = (with_invitations("bo"), joined("bo"))
+    spring.close()
+    renaming = Edit.of(spring.outline().details, Details { title: "Summer" })
+    for refusal in [
+      ann.post_call(picking(id)),
+      ann.post_call(inviting(id, "cy")),
+      ann.post_call(Server.invitations.withdraw(id, "bo@example.com")),
+      bo.post_call(replying(id)),
+      bo.post_call(Server.replies.decline(id, Seen.of(listed("")))),
+      spring.coach.post_call(Server.participants.add(spring.id, addresses("cy"))),
+      spring.coach.post_call(Server.participants.remove(id)),
+      spring.coach.post_call(Server.exercises.update(spring.id, renaming)),
+    ] {
+      expect refusal.contains("This exercise has closed")
+    }
+
+    expect spring.open() fails e and e.message == "This exercise has already been opened."
+    expect spring.close() fails e and e.message == "This exercise isn't open."
+  })
+}
+
+test "a colleague whose reply is overtaken by the closing is told so" with test_tabs {
+  play(() => {
+    (spring, _, id) = with_invitations("bo")
+    tab = joined("bo").open_tab("/reply/{id}")
+    tick(tab, "wise warm neat kind just")
+    tab.set_network(:late_request(2s))
+    tab.click("Save my five")
+    spring.close()
+    wait(15s)
+    expect tab.is_visible("This exercise has closed, so it's too late to reply.")
+    expect spring.progress()[0].reply_count == 0
+  })
+}
+
+test "a due date that has passed doesn't close the exercise" with test_tabs {
+  play(() => {
+    ((spring, _, id), bo) = (with_invitations("bo"), joined("bo"))
+    dated = Details { title: "Spring", due: time.Date.parse("2027-03-02") }
+    _ = spring.coach.send(
+      Server.exercises.update(spring.id, Edit.of(spring.outline().details, dated))
+    )
+    wait(72h)
+    expect bo.open_tab("/reply/{id}").is_visible("Was due Mar 2, 2027, but still open")
+    _ = bo.send(replying(id))
+    _ = spring.coach.send(Server.exercises.update(spring.id, Edit.of(dated, Details {
+      ..dated,
+      title: "Late spring",
+    })))
+  })
+}
