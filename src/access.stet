@@ -3,6 +3,7 @@
 import calls
 import server/backend { User }
 import server/private_rows { Private }
+import ./chart { Chart }
 import ./roles { Role }
 import ./state { ColleagueKey, Exercise, State }
 
@@ -106,4 +107,23 @@ pub fn own_picks(db: State, user: User, participant_id: Str) -> List<Text> {
 pub fn own_reply(db: State, user: User, key: ColleagueKey) -> List<Text> {
   picks = own(user, db.replies.get(key)) else return []
   picks
+}
+
+// This is the only way that a reply reaches anyone but its author.
+pub fn own_chart(db: State, user: User, participant_id: Str) -> Chart? {
+  claim if result is not none {
+    db.participants.row(participant_id) is some(taking_part)
+      and db.profiles.row(user.id)?.email == taking_part.email
+      and db.exercises.row(taking_part.exercise_id)?.stage == :closed
+      and db.replies.count_under(participant_id) >= 3
+  }
+
+  exercise = try db.exercise_of(participant_id)
+  if exercise.stage is not :closed or not db.is_participant(user.id, participant_id) { return none }
+  picks = try own(user, db.own_picks.get(participant_id))
+  replies: List<List<Text>> = db.replies.all().under(participant_id).values().map(row => {
+    copy (row.read(private_rows.read_as(row.owner)) else panic("a row's owner can read it"))
+  })
+
+  chart.sort_words(exercise.words, picks, replies)
 }

@@ -16,6 +16,7 @@ pub data Assessment {
   picks: List<Text>,
   invited: List<Text>,
   reply_count: Size,
+  is_ready: Bool,
 }
 
 export query mine(user: User, db: State) -> List<Assessment> {
@@ -35,6 +36,7 @@ fn assessment(user: User, db: State, id: Str) -> Assessment {
     picks: access.own_picks(db, user, id),
     invited: db.colleagues_of(id),
     reply_count: db.reply_count(id),
+    is_ready: db.is_ready(id),
   }
 }
 

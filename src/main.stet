@@ -19,7 +19,7 @@ import ./state { database }
 
 // Only these can look inside a private row. Each of those in access.stet claims whom it reads for,
 // and the rules show nobody anything.
-claim never uses private_rows.read_as except [access.own, state.State.rules]
+claim never uses private_rows.read_as except [access.own, access.own_chart, state.State.rules]
 
 fn main() {
   system.private_file_modes()  // so that this machine's other users can't read what it saves

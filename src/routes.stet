@@ -10,6 +10,7 @@ import ./participants
 import ./people
 import ./replies
 import ./reset
+import ./results
 import ./state { database }
 import ./word_lists
 
@@ -30,6 +31,7 @@ pub fn add(edit router: backend.Router) {
   people.add_routes(edit router)
   replies.add_routes(edit router)
   reset.add_routes(edit router)
+  results.add_routes(edit router)
   word_lists.add_routes(edit router)
   backend.add_sign_out(edit router, database)
   router.background(() => account_mail.send_codes(database))

@@ -46,6 +46,16 @@ pub fn with_invitations(names: Str) -> (Team, TestClient, Text) {
   (team, ann, id)
 }
 
+// The same, once Ann has picked and three of her five colleagues have replied.
+pub fn with_three_replies() -> (Team, TestClient, Text) {
+  (team, ann, id) = with_invitations("bo cy di ed flo")
+  _ = ann.send(picking(id, "bold calm deft fair good"))
+  _ = joined("bo").send(replying(id, "bold calm fair kind just"))
+  _ = joined("cy").send(replying(id, "bold deft kind wise neat"))
+  _ = joined("di").send(replying(id, "bold calm deft wise warm"))
+  (team, ann, id)
+}
+
 pub fn Team.outline(self) -> exercises.Outline { @coach.send(Server.exercises.one(@id)) }
 pub fn Team.open(self) { @coach.send(Server.exercises.open(Seen.of(@outline()))) }
 

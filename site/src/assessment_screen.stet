@@ -1,5 +1,7 @@
 // A participant's own screen.
 import ../../src/assessments { Assessment }
+import ../../src/results
+import ./chart { ChartPage, NoChart }
 import ./colleagues { Colleagues }
 import ./layout { Shell }
 import ./parts { CoachMessage, DueDate }
@@ -7,9 +9,16 @@ import ./picker { Picker }
 
 view AssessmentScreen(id: Text) at "/me/{id}" in Shell {
   live assessment = await Server.assessments.one(id)
+  live found = await Server.results.one(id)
 
   <title>{@assessment.details.title}</title>
-  <Steps assessment={@assessment}/>
+  if @found is some(found) {
+    <ChartPage assessment={@assessment} found={found}/>
+  } else if @assessment.stage is :open {
+    <Steps assessment={@assessment}/>
+  } else if not @assessment.is_ready {
+    <NoChart assessment={@assessment}/>
+  }
 }
 
 view Steps(assessment: Assessment) {

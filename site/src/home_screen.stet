@@ -1,6 +1,7 @@
 // The first screen, which lists everything that the user has a part in.
 import avatar { Avatar }
 import router
+import ../../share/numbers { min_replies }
 import ../../src/account
 import ../../src/assessments { Assessment }
 import ../../src/exercises { Summary }
@@ -72,12 +73,24 @@ view AssessmentTile(assessment: Assessment) {
   <a class="tile" href="/me/{assessment.id}" aria-label="Open {assessment.details.title}">
     <h3>{assessment.details.title}</h3>
     <span class="muted">"Coached by {assessment.coach}"</span>
-    if assessment.picks.is_empty() {
-      <span class="badge warning">"Pick your five"</span>
-    } else {
-      <span class="badge">"Waiting for your coach"</span>
-    }
+    <NextStep assessment={assessment}/>
   </a>
+}
+
+view NextStep(assessment: Assessment) {
+  if assessment.stage is :closed and assessment.is_ready {
+    <span class="badge primary">"Your chart is ready"</span>
+  } else if assessment.stage is :closed {
+    <span class="badge">"Closed without a chart"</span>
+  } else if assessment.is_ready {
+    <span class="badge success">"Waiting for your coach"</span>
+  } else if assessment.picks.is_empty() {
+    <span class="badge warning">"Pick your five"</span>
+  } else if assessment.invited.size < min_replies {
+    <span class="badge warning">"Invite your colleagues"</span>
+  } else {
+    <span class="badge">"{assessment.reply_count} of {min_replies} replies"</span>
+  }
 }
 
 view CoachedExercises(coached: List<Summary>) {

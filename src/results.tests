@@ -1,0 +1,114 @@
+import tasks
+import test_tabs { BrowserTab, css }
+import server/scenarios { kill, start, wait }
+import ./account { joined, signed_in }
+import ./main { play }
+import ./team { inviting, listed, opened, picking, replying, with_invitations, with_three_replies }
+
+with scenarios
+
+// Returns the words in each box: both, only colleagues, only the participant, and neither.
+fn boxes(tab: BrowserTab) -> List<Text> {
+  ["both", "only-colleagues", "only-me", "neither"].map(
+    box => tab.texts(css(".pane.{box} li")).join(" ")
+  )
+}
+
+test "the chart appears when the coach closes the exercise, and lasts through a restart"
+    with test_tabs {
+  play(() => {
+    (spring, ann, id) = with_three_replies()
+    tab = ann.open_tab("/me/{id}")
+    expect tab.is_visible("That's enough for a chart.") and ann.send(Server.results.one(id)) is none
+    spring.close()
+    wait(15s)
+    expected: List<Text> = ["bold calm deft", "kind wise", "fair good", "just neat warm"]
+    expect boxes(tab) == expected
+    expect tab.texts(css(".pane h2"))
+      == ["Seen by both", "Seen only by colleagues", "Seen only by you", "Seen by neither"]
+    expect tab.texts(css("h1")) == ["Your colleagues see 2 strengths that you overlooked"]
+    expect tab.has_text(
+      css("main"),
+      "3 colleagues replied, so a word counts as seen by them if at least 2 chose it.",
+    )
+
+    kill()
+    start([])
+    tab.visit("/")
+    expect tab.texts(css(".own .badge")) == ["Your chart is ready"]
+    tab.click("Open Spring")
+    expect boxes(tab) == expected
+  })
+}
+
+test "two participants who share colleagues each get their own chart" with test_tabs {
+  play(() => {
+    (spring, ann, bo) = (opened("ann bo"), joined("ann"), joined("bo"))
+    (ann_id, bo_id) = (spring.id_of("ann"), spring.id_of("bo"))
+    (first, last) = ("bold calm deft fair good", "just kind neat warm wise")
+    _ = (ann.send(picking(ann_id, first)), bo.send(picking(bo_id, last)))
+    ann.send(inviting(ann_id, "bo cy di cora"))
+    bo.send(inviting(bo_id, "ann cy di"))
+    for colleague in [joined("cy"), joined("di")] {
+      _ = (colleague.send(replying(ann_id, first)), colleague.send(replying(bo_id, last)))
+    }
+
+    for colleague in [copy bo, copy spring.coach] { _ = colleague.send(replying(ann_id, last)) }
+    _ = ann.send(replying(bo_id, first))
+    spring.close()
+
+    // Ann's four colleagues are split evenly, and half is enough.
+    expect boxes(ann.open_tab("/me/{ann_id}")) == [first, last, "", ""]
+    tab = bo.open_tab("/me/{bo_id}")
+    expect boxes(tab) == [last, "", "", first]
+    expect tab.texts(css("h1")) == ["Your colleagues see 5 of your five"]
+  })
+}
+
+test "there's no chart with two replies" with test_tabs {
+  play(() => {
+    (spring, ann, id) = with_invitations("bo cy di")
+    _ = ann.send(picking(id))
+    for name in ["bo", "cy"] { _ = joined(name).send(replying(id)) }
+    expect ann.open_tab("/").texts(css(".own .badge")) == ["2 of 3 replies"]
+    spring.close()
+    expect ann.send(Server.results.one(id)) is none
+    tab = ann.open_tab("/")
+    expect tab.texts(css(".own .badge")) == ["Closed without a chart"]
+    tab.click("Open Spring")
+    expect tab.has_text(css("main"), "You had 2 replies") and tab.count(css(".pane")) == 0
+  })
+}
+
+test "there's no chart for a participant who never picked" with test_tabs {
+  play(() => {
+    (spring, ann, id) = with_invitations("bo cy di")
+    for name in ["bo", "cy", "di"] { _ = joined(name).send(replying(id)) }
+    spring.close()
+    expect ann.send(Server.results.one(id)) is none
+    expect ann.open_tab("/me/{id}").has_text(css("main"), "You hadn't picked your own five")
+  })
+}
+
+test "nobody else can read a chart, not even the coach or an admin" {
+  play(() => {
+    (spring, _, id) = with_three_replies()
+    spring.close()
+    for other in [copy spring.coach, signed_in("admin"), signed_in("bo"), joined("mal")] {
+      expect other.send(Server.results.one(id)) fails e and e.kind is :not_found
+    }
+  })
+}
+
+test "a reply that races the closing is in the chart just if it was accepted" {
+  play(() => {
+    ((spring, ann, id), ed) = (with_three_replies(), joined("ed"))
+    requests = [
+      ed.new_call(replying(id, "just kind neat warm wise")),
+      spring.coach.new_call(spring.closing()),
+    ]
+    answers = simulate(only: [], () => tasks.map_index(2, i => requests[i].send()))
+    overlooked = if answers[0].status() == 200 { "just kind neat warm wise" } else { "kind wise" }
+    expect ann.send(Server.results.one(id))?.chart.only_colleagues == listed(overlooked)
+  })
+}
