@@ -19,13 +19,18 @@ fn post_join(name: Str, code: Text?) -> Reply {
   anonymous().post_call(Server.account.join(name, "{name}@example.com", "a-password", code))
 }
 
-// Returns the code in the newest mail to them, which starts with that or with a link that ends in
-// it.
+// Returns the newest code that was mailed to them. Its mail starts with that, or with a link that
+// ends in it.
 pub fn mailed_code(name: Str, since: Checkpoint) -> Text {
-  to_them: Text = "MAIL {name.lower_ascii()}@example.com"
-  expect becomes_true(20s, () => not since.outgoing_calls(to_them).is_empty())
-  line = copy last_as_reply(since.outgoing_calls(to_them)).body.lines()[0]
+  expect becomes_true(20s, () => not account_mails(name, since).is_empty())
+  line = copy last_as_reply(account_mails(name, since)).body.lines()[0]
   Text(line.cut('#').1 else line)
+}
+
+// This leaves out the notices about exercises, which may arrive at the same time.
+fn account_mails(name: Str, since: Checkpoint) -> List<scenarios.OutgoingCall> {
+  to_them = since.outgoing_calls("MAIL {name.lower_ascii()}@example.com")
+  to_them.filter(sent => last_as_reply([sent]).contains("If you didn't expect this email"))
 }
 
 // The settings in `play` add an admin, who is `signed_in("admin")`.

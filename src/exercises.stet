@@ -4,6 +4,7 @@ import time
 import server/backend { Now, Tx, User }
 import ../share/numbers { min_words }
 import ./access
+import ./notices
 import ./participants
 import ./state { Exercise, State }
 
@@ -67,7 +68,7 @@ export mutation delete(user: User, edit db: State, seen: Seen<Outline>) {
   db.exercises.remove(id)
 }
 
-export mutation open(user: User, edit db: State, seen: Seen<Outline>) {
+export mutation open(user: User, edit db: State, edit tx: Tx, seen: Seen<Outline>) {
   id = seen.value.id
   exercise = access.coached_exercise(db, user, id)
   if exercise.stage is not :draft { fail calls.invalid("This exercise has already been opened.") }
@@ -79,10 +80,19 @@ export mutation open(user: User, edit db: State, seen: Seen<Outline>) {
   everyone = db.participants_in(id)
   if everyone.is_empty() { fail calls.invalid("Add at least one participant first.") }
   db.exercises.put(id, Exercise { ..exercise, stage: :open })
+  for (participant_id, person) in everyone {
+    notices.add(edit tx, :begin, participant_id, person.email)
+  }
 }
 
 // `left_out` has the ids of the participants who the coach was told would get no chart.
-export mutation close(user: User, edit db: State, id: Text, left_out: Seen<List<Text>>) {
+export mutation close(
+  user: User,
+  edit db: State,
+  edit tx: Tx,
+  id: Text,
+  left_out: Seen<List<Text>>,
+) {
   exercise = access.coached_exercise(db, user, id)
   if exercise.stage is not :open { fail calls.invalid("This exercise isn't open.") }
   everyone = participants.progress_in(db, id)
@@ -92,6 +102,7 @@ export mutation close(user: User, edit db: State, id: Text, left_out: Seen<List<
   )
 
   db.exercises.put(id, Exercise { ..exercise, stage: :closed })
+  for person in everyone { notices.add(edit tx, :closed, person.id, person.email) }
 }
 
 pub fn check_not_closed(exercise: Exercise) {

@@ -6,6 +6,7 @@ import email { Email }
 import server/backend { Tx, User }
 import ./access
 import ./exercises { check_not_closed }
+import ./notices
 import ./state { Invitation, State }
 
 // Withdrawn invitations count too, so this also limits how many people a participant can mail.
@@ -27,8 +28,20 @@ fn invite(edit db: State, edit tx: Tx, id: Text, email: Text) {
     fail calls.invalid("You can't be your own colleague, so leave out {email}.")
   }
 
-  earlier = db.invitations.get((id, email))
-  db.invitations.put((id, email), Invitation { asked_at: earlier?.asked_at else tx.now })
+  if db.is_invited(id, email) { return }
+
+  // Withdrawing someone and inviting them again isn't a way to mail them more often.
+  if db.invitations.get((id, email)) is some(earlier)
+      and notices.is_recent(earlier.asked_at, tx.now) {
+    db.invitations.put((id, email), Invitation { asked_at: earlier.asked_at })
+  } else {
+    ask(edit db, edit tx, id, email)
+  }
+}
+
+fn ask(edit db: State, edit tx: Tx, id: Text, email: Text) {
+  db.invitations.put((id, email), Invitation { asked_at: tx.now })
+  notices.add(edit tx, :reply, id, email)
 }
 
 // A reply that they've already given still counts.

@@ -5,6 +5,7 @@ import fields
 import server/backend { Tx, User }
 import ./access
 import ./exercises { check_not_closed }
+import ./notices
 import ./state { Participant, State }
 
 const max_participants = 500
@@ -64,6 +65,9 @@ export mutation add(user: User, edit db: State, edit tx: Tx, id: Text, addresses
 
     participant_id = tx.new_id()
     db.participants.insert(participant_id, participant)
+    if exercise.stage is :open {
+      notices.add(edit tx, :begin, participant_id, participant.email)
+    }
   }
 }
 

@@ -26,7 +26,6 @@ pub view CloseButton(id: Text, everyone: List<Progress>) {
   <button
     class="primary"
     on.click={
-      // The server is sent those whom the question named, and refuses if that's out of date.
       left_out = everyone.filter(person => not person.is_ready)
       detail = "{outcome(left_out)} Nobody can reply afterward, and it can't be opened again."
       if await dialog.confirm(
@@ -35,6 +34,7 @@ pub view CloseButton(id: Text, everyone: List<Progress>) {
         accept: "Close it",
         is_destructive: not left_out.is_empty(),
       ) {
+        // allow(unchecked-edit): These are the people whom the question has just named.
         await Server.exercises.close(id, calls.Seen.of(left_out.map(person => person.id)))
       }
     }

@@ -1,0 +1,64 @@
+import server/scenarios { Checkpoint, checkpoint, kill, last_as_reply, start, wait }
+import ./main { play }
+import ./participants
+import ./team { addresses, drafted, inviting, with_invitations, with_three_replies }
+import ./invitations
+
+with scenarios
+
+// Waits for the outbox to empty, and returns the text of each mail to them.
+pub fn mail_to(name: Str, since: Checkpoint) -> List<Text> {
+  wait(30s)
+  since.outgoing_calls("MAIL {name}@example.com").map(sent => last_as_reply([sent]).body)
+}
+
+test "a participant is mailed a link when the exercise opens, or when they're added after that" {
+  play(() => {
+    (since, spring) = (checkpoint(), drafted("ann"))
+    expect mail_to("ann", since).is_empty()
+    spring.open()
+    spring.coach.send(Server.participants.add(spring.id, addresses("ann bo")))
+    for name in ["ann", "bo"] {
+      expect mail_to(name, since) is [text]
+        and text.contains("https://app.example/me/{spring.id_of(name)}")
+    }
+  })
+}
+
+test "a colleague is mailed once, however often they're invited" {
+  play(() => {
+    (since, (_, ann, id)) = (checkpoint(), with_invitations("bo bo"))
+    ann.send(inviting(id, "bo"))
+    expect mail_to("bo", since) is [text]
+      and text.starts_with("ann (ann@example.com) has asked you")
+      and text.contains("https://app.example/reply/{id}")
+
+    ann.send(Server.invitations.withdraw(id, "bo@example.com"))
+    ann.send(inviting(id, "bo"))
+    expect mail_to("bo", since).size == 1
+  })
+}
+
+test "an invitation is still mailed if the server is killed just after it's saved" {
+  play(() => {
+    (since, _) = (checkpoint(), with_invitations("bo"))
+    kill()
+    start([])
+    expect not mail_to("bo", since).is_empty()
+  })
+}
+
+test "each participant is told whether they have a chart, but not what's in it" {
+  play(() => {
+    (spring, _, _) = with_three_replies()
+    spring.coach.send(Server.participants.add(spring.id, addresses("gus")))
+    wait(30s)
+    since = checkpoint()
+    spring.close()
+    expect mail_to("ann", since) is [text]
+      and text.contains("your chart is ready")
+      and not text.contains("bold")
+    expect mail_to("gus", since) is [text] and text.contains("There's no chart for you")
+    expect mail_to("bo", since).is_empty()
+  })
+}
