@@ -9,7 +9,7 @@ import server/mail
 import ./mail_settings { Mailer }
 import ./state { database, State }
 
-pub type Kind = begin | reply | closed
+pub type Kind = begin | catch_up | reply | closed
 
 Kind is Json { is_saved = true }
 
@@ -71,6 +71,10 @@ fn letter_for(db: State, notice: Notice, site_url: Href) -> Letter? {
     :begin => Letter {
       subject: "Find out how others see you",
       text: "{coach} has asked you to take part in “{title}”. Pick five strengths that describe you, and get at least three colleagues to pick five too.{deadline}{ending}",
+    }
+    :catch_up => Letter {
+      subject: "Your chart isn't ready yet",
+      text: "{coach} would like you to finish “{title}”. A chart needs your own five picks, and replies from at least three colleagues.{ending}",
     }
     :reply => Letter {
       subject: "A colleague would like your view of their strengths",

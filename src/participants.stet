@@ -6,7 +6,7 @@ import server/backend { Tx, User }
 import ./access
 import ./exercises { check_not_closed }
 import ./notices
-import ./state { Participant, State }
+import ./state { Exercise, Participant, State }
 
 const max_participants = 500
 
@@ -78,4 +78,20 @@ export mutation remove(user: User, edit db: State, id: Text) {
   }
 
   db.participants.remove(id)
+}
+
+export mutation remind(user: User, edit db: State, edit tx: Tx, id: Text) {
+  exercise = access.coached_exercise(db, user, id)
+  if exercise.stage is not :open { fail calls.invalid("This exercise isn't open.") }
+  if exercise.reminded_at is some(last) and notices.is_recent(last, tx.now) {
+    fail calls.invalid("You've sent a reminder in the last day. Try again tomorrow.")
+  }
+
+  behind = progress_in(db, id).filter(person => not person.is_ready)
+  if behind.is_empty() {
+    fail calls.invalid("Everyone is ready, so there's nobody to remind.")
+  }
+
+  for person in behind { notices.add(edit tx, :catch_up, person.id, person.email) }
+  db.exercises.put(id, Exercise { ..exercise, reminded_at: tx.now })
 }

@@ -39,6 +39,7 @@ pub data Exercise {
   details: Details,
   words: List<Text> = [],
   stage: Stage = :draft,
+  reminded_at: Moment? = none,
 }
 
 pub data ExerciseIndexes { coach: store.Index<Text> }

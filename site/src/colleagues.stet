@@ -1,6 +1,7 @@
 // Where a participant invites their colleagues.
 import icons { Icon }
 import widgets/dialog
+import widgets/toasts
 import ../../share/numbers { min_replies }
 import ../../src/assessments { Assessment }
 import ../../src/invitations
@@ -20,6 +21,7 @@ pub view Colleagues(assessment: Assessment) {
         <ul class="list invited">
           for email in assessment.invited { <InvitedRow id={assessment.id} email={email}/> }
         </ul>
+        <div><RemindButton id={assessment.id}/></div>
       }
     </div>
     <ReplyCount count={assessment.reply_count}/>
@@ -57,4 +59,17 @@ view InvitedRow(id: Text, email: Text) {
       <Icon name={icons.x}/>
     </button>
   </li>
+}
+
+view RemindButton(id: Text) {
+  <button
+    class="ghost"
+    on.click={
+      await Server.invitations.remind(id)
+      toasts.show("We'll remind anyone who hasn't answered.", kind: :success)
+    }
+  >
+    <Icon name={icons.bell}/>
+    "Send a reminder"
+  </button>
 }

@@ -1,6 +1,7 @@
 // The coach's table of participants.
 import icons { Icon }
 import extra/data_table
+import widgets/toasts
 import ../../share/numbers { min_replies }
 import ../../src/exercises { Stage }
 import ../../src/participants { Progress }
@@ -24,12 +25,13 @@ pub view Totals(stage: Stage, everyone: List<Progress>) {
 
 pub view Roster(id: Text, stage: Stage, everyone: List<Progress>) {
   <section>
-    <hgroup>
-      <h2>"Participants"</h2>
-      <p>
-        "Each invites their own colleagues. You see their progress, but never their picks or their chart."
-      </p>
-    </hgroup>
+    <header>
+      <hgroup>
+        <h2>"Participants"</h2>
+        <p>"Each invites their own colleagues. You never see their picks or their chart."</p>
+      </hgroup>
+      if stage is :open and everyone.any(person => not person.is_ready) { <RemindButton id={id}/> }
+    </header>
     if not everyone.is_empty() { <ProgressTable stage={stage} everyone={everyone}/> }
     if stage is not :closed {
       <AddressForm
@@ -105,5 +107,18 @@ view RemoveButton(person: Progress) {
     on.click={await Server.participants.remove(person.id)}
   >
     <Icon name={icons.x}/>
+  </button>
+}
+
+view RemindButton(id: Text) {
+  <button
+    class="ghost"
+    on.click={
+      await Server.participants.remind(id)
+      toasts.show("The reminders are on their way.", kind: :success)
+    }
+  >
+    <Icon name={icons.bell}/>
+    "Remind those who aren't ready"
   </button>
 }

@@ -1,0 +1,58 @@
+import calls { Seen }
+import test_tabs { css }
+import server/scenarios { checkpoint, wait }
+import ./account { joined }
+import ./invitations
+import ./main { play }
+import ./notices { mail_to }
+import ./participants
+import ./replies
+import ./team { addresses, inviting, listed, with_three_replies }
+
+with scenarios
+
+test "a participant reminds just the colleagues who haven't answered, at most once a day"
+    with test_tabs {
+  play(() => {
+    (_, ann, id) = with_three_replies()
+    joined("ed").send(Server.replies.decline(id, Seen.of(listed(""))))
+    ann.send(inviting(id, "gus"))
+    ann.send(Server.invitations.withdraw(id, "gus@example.com"))
+    wait(23h)
+    expect ann.send(Server.invitations.remind(id)) fails e and e.message.contains("in the last day")
+
+    wait(2h)
+    (since, tab) = (checkpoint(), ann.open_tab("/me/{id}"))
+    tab.click("Send a reminder")
+    expect tab.has_text(css(".toasts"), "We'll remind anyone who hasn't answered")
+    expect ann.send(Server.invitations.remind(id)) fails e and e.message.contains("in the last day")
+    expect ["bo", "ed", "flo", "gus"].map(name => mail_to(name, since).size) == [0, 0, 1, 0]
+  })
+}
+
+test "a coach reminds just the participants who aren't ready, at most once a day" with test_tabs {
+  play(() => {
+    (spring, _, _) = with_three_replies()
+    reminding = Server.participants.remind(spring.id)
+    expect spring.coach.send(reminding) fails e
+      and e.message == "Everyone is ready, so there's nobody to remind."
+    spring.coach.send(Server.participants.add(spring.id, addresses("gus")))
+    wait(30s)
+    since = checkpoint()
+    spring.coach_tab().click("Remind those who aren't ready")
+    expect spring.coach.send(reminding) fails e and e.message.contains("in the last day")
+    expect ["ann", "gus"].map(name => mail_to(name, since).size) == [0, 1]
+    wait(24h)
+    spring.coach.send(reminding)
+  })
+}
+
+test "nobody is reminded once the exercise has closed" {
+  play(() => {
+    (spring, ann, id) = with_three_replies()
+    spring.close()
+    expect ann.send(Server.invitations.remind(id)) fails e and e.message.contains("has closed")
+    expect spring.coach.send(Server.participants.remind(spring.id)) fails e
+      and e.message == "This exercise isn't open."
+  })
+}
