@@ -5,7 +5,7 @@ import server/backend { User }
 import server/private_rows { Private }
 import ./chart { Chart }
 import ./roles { Role }
-import ./state { ColleagueKey, Exercise, State }
+import ./state { ColleagueKey, Exercise, Reflection, State }
 
 // ## Coaches
 
@@ -107,6 +107,10 @@ pub fn own_picks(db: State, user: User, participant_id: Str) -> List<Text> {
 pub fn own_reply(db: State, user: User, key: ColleagueKey) -> List<Text> {
   picks = own(user, db.replies.get(key)) else return []
   picks
+}
+
+pub fn own_reflection(db: State, user: User, participant_id: Str) -> Reflection {
+  own(user, db.reflections.get(participant_id)) else ""
 }
 
 // This is the only way that a reply reaches anyone but its author.

@@ -112,3 +112,24 @@ test "a reply that races the closing is in the chart just if it was accepted" {
     expect ann.send(Server.results.one(id))?.chart.only_colleagues == listed(overlooked)
   })
 }
+
+test "a participant is asked about their own words, and keeps a reflection" with test_tabs {
+  play(() => {
+    (spring, ann, id) = with_three_replies()
+    reflecting = Server.results.reflect(id, Edit.of<Reflection>("", "Too soon."))
+    expect ann.send(reflecting) fails e and e.message == "You have no chart to reflect on."
+    spring.close()
+    expect spring.coach.send(reflecting) fails e and e.kind is :not_found
+
+    tab = ann.open_tab("/me/{id}")
+    expect tab.texts(css(".questions li")) == [
+      "What have you done lately that would make a colleague pick “kind” or “wise”?",
+      "How could you let more people see “fair” or “good”?",
+      "Where would “bold”, “calm” or “deft” help most this month?",
+    ]
+    tab.type("Your private reflection", "Speak up sooner.")
+    tab.click("Save my reflection")
+    expect ann.open_tab("/me/{id}", browser: "phone").value("Your private reflection")
+      == "Speak up sooner."
+  })
+}

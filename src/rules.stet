@@ -18,6 +18,7 @@ pub State is saved_state.Stored {
       invitations: _,
       replies,
       declines: _,
+      reflections: _,
     } = after
 
     only_own_profile = profiles.all_changes(before.profiles, (id, _, _) => id == tx.user_id)
@@ -61,6 +62,12 @@ pub State is saved_state.Stored {
       answers_changed_by_colleague(before, after, tx.user_id),
     )
     proved require kept_replies
+
+    kept_reflections = tx.keeps_rule(
+      "only a participant writes their reflection",
+      reflections_changed_by_participant(before, after, tx.user_id),
+    )
+    proved require kept_reflections
 
     // This looks inside private rows, which main.stet allows here but not in a helper.
     own_picks_listed = own_picks.all_changes(before.own_picks, (id, _, later) => {
@@ -136,6 +143,12 @@ fn answers_changed_by_colleague(before: State, after: State, user_id: Str) -> Bo
 
   only_own_replies
     and after.declines.all_changes(before.declines, (key, _, _) => before.may_answer(user_id, key))
+}
+
+fn reflections_changed_by_participant(before: State, after: State, user_id: Str) -> Bool {
+  after.reflections.all_changes(before.reflections, (id, _, later) => {
+    before.is_participant(user_id, id) and later?.owner == user_id
+  })
 }
 
 fn State.may_answer(self, user_id: Str, key: ColleagueKey) -> Bool {

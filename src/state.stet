@@ -19,6 +19,9 @@ pub type Title = Text
 
 pub type Message = Text where it.char_count() <= 1_000, "Keep the message to 1,000 characters."
 
+pub type Reflection = Text
+  where it.char_count() <= 5_000, "Keep your reflection to 5,000 characters."
+
 // An account's address never changes, and its owner has shown that they can read mail there. So
 // other rows can name someone by it before they've joined.
 pub data Profile { name: UserName, email: Text }
@@ -102,6 +105,9 @@ pub type State {
     store.Table(),
   pub replies: store.Table<ColleagueKey, Private<Picks>> = store.Table(),
   pub declines: store.Table<ColleagueKey, Moment> = store.Table(),
+
+  // What each participant wrote about their chart, by participant id.
+  pub reflections: store.Table<Text, Private<Reflection>> = store.Table(),
 }
 
 pub State is store.Tables

@@ -120,3 +120,14 @@ test "only an invited colleague answers, as themselves, while the exercise is op
   expect not is_allowed("ann", :open, db => db.replies.remove(("p1", "bo@x.org")))
   expect not is_allowed("ann", :open, db => db.declines.put(("p1", "cy@x.org"), Moment.epoch()))
 }
+
+fn reflect(edit db: State, owner: Str) {
+  reflection: Reflection = "Speak up sooner."
+  db.reflections.put("p1", Private(owner, reflection))
+}
+
+test "only a participant writes their reflection" {
+  expect is_allowed("ann", :closed, db => reflect(edit db, "ann"))
+  expect not is_allowed("ann", :closed, db => reflect(edit db, "cora"))
+  expect not is_allowed("cora", :closed, db => reflect(edit db, each("ann", "cora")))
+}

@@ -4,6 +4,7 @@ import ../../share/numbers { min_replies }
 import ../../src/assessments { Assessment }
 import ../../src/results { Chart, Results }
 import ./parts { Words }
+import ./reflection { ReflectionSection }
 
 pub view ChartPage(assessment: Assessment, found: Results) {
   <header>
@@ -19,6 +20,7 @@ pub view ChartPage(assessment: Assessment, found: Results) {
   <p class="muted">
     "{found.reply_count} colleagues replied, so a word counts as seen by them if at least {found.votes_needed} chose it."
   </p>
+  <ReflectionSection id={assessment.id} found={found}/>
 }
 
 fn headline(chart: Chart) -> Text {
