@@ -12,7 +12,13 @@ pub type Title = state.Title
 pub type Details = state.Details
 pub type Stage = state.Stage
 
-pub data Summary { key id: Text, details: Details, stage: Stage }
+pub data Summary {
+  key id: Text,
+  details: Details,
+  stage: Stage,
+  participant_count: Int,
+  ready_count: Int,
+}
 
 pub data Outline { id: Text, details: Details, stage: Stage, words: List<Text> }
 
@@ -21,8 +27,16 @@ fn Outline.new(id: Str, exercise: Exercise) -> Outline {
 }
 
 export query mine(user: User, db: State) -> List<Summary> {
-  access.coached_exercises(db, user)
-    .map(((id, exercise)) => Summary { id, details: exercise.details, stage: exercise.stage })
+  access.coached_exercises(db, user).map(((id, exercise)) => {
+    everyone = db.participants_in(id)
+    Summary {
+      id,
+      details: exercise.details,
+      stage: exercise.stage,
+      participant_count: everyone.size,
+      ready_count: everyone.count(((participant_id, _)) => db.is_ready(participant_id)),
+    }
+  })
 }
 
 export query one(user: User, db: State, id: Text) -> Outline {
@@ -35,6 +49,14 @@ export mutation create(user: User, edit db: State, edit tx: Tx, title: Title) ->
   id = tx.new_id()
   db.exercises.insert(id, Exercise { coach_id: user.id, details: Details { title } })
   id
+}
+
+// Starts a draft with another exercise's list, title and message, and returns its id.
+export mutation reuse(user: User, edit db: State, edit tx: Tx, id: Text) -> Text {
+  original = access.coached_exercise(db, user, id)
+  (new_id, details) = (tx.new_id(), Details { ..original.details, due: none })
+  db.exercises.insert(new_id, Exercise { coach_id: user.id, details, words: original.words })
+  new_id
 }
 
 export mutation update(

@@ -3,6 +3,7 @@ import server/scenarios { anonymous, kill, start }
 import ./account { joined, signed_in }
 import ./main { play }
 import ./people { invited }
+import ./team { addresses, ten_words, with_three_replies }
 
 with scenarios
 
@@ -77,5 +78,34 @@ test "someone who is no longer a coach loses their exercises" {
     signed_in("admin").send(Server.people.set_role(cora_id, :member))
     expect cora.send(Server.exercises.mine()).is_empty()
     expect cora.send(Server.exercises.one(id)) fails e and e.kind is :forbidden
+  })
+}
+
+test "a coach reuses a list for a new group, and sees where each exercise stands" with test_tabs {
+  play(() => {
+    (spring, _, _) = with_three_replies()
+    spring.coach.send(Server.participants.add(spring.id, addresses("gus hal")))
+    tab = spring.coach_tab()
+    tab.click("Use it in a new exercise")
+    new_id = spring.coach.send(Server.exercises.mine())[0].id
+    expect tab.address() == "/exercises/{new_id}" and new_id != spring.id
+    expect spring.coach.send(Server.exercises.one(new_id)).words == ten_words
+    tab.click("Home")
+    expect tab.texts(css(".coached .tile span"))
+      == ["0 participants", "Draft", "1 of 3 participants ready", "Open"]
+  })
+}
+
+test "a coach goes from nothing to an open exercise on the page" with test_tabs {
+  play(() => {
+    tab = invited("cora", :coach).0.open_tab("/")
+    tab.type("Title of a new exercise", "Spring")
+    tab.click("Start an exercise")
+    tab.click("Add 30 common strengths")
+    tab.type("Participants' email addresses", "ann@example.com")
+    tab.click("Add participants")
+    tab.click("Open the exercise")
+    tab.click("Open it")
+    expect tab.texts(css(".stats dd")) == ["0 of 1", "0", "0 of 1"]
   })
 }

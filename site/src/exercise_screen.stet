@@ -1,5 +1,6 @@
 // One exercise, as its coach sees it.
 import icons { Icon }
+import router
 import ../../src/exercises { Outline }
 import ../../src/participants { Progress }
 import ./details_dialog { DetailsDialog }
@@ -28,7 +29,10 @@ view ExerciseScreen(id: Text) at "/exercises/{id}" in Shell {
   }
   <Roster id={id} stage={@exercise.stage} everyone={@everyone}/>
   if @exercise.stage is not :draft {
-    <section><h2>"The list of strengths"</h2><Words words={@exercise.words}/></section>
+    <section>
+      <header><h2>"The list of strengths"</h2><ReuseButton id={id}/></header>
+      <Words words={@exercise.words}/>
+    </section>
   }
 }
 
@@ -58,4 +62,17 @@ view Heading(exercise: Outline, everyone: List<Progress>) {
   if @is_editing {
     <DetailsDialog id={exercise.id} details={exercise.details} on.close={@is_editing = false}/>
   }
+}
+
+view ReuseButton(id: Text) {
+  <button
+    class="ghost"
+    on.click={
+      new_id = await Server.exercises.reuse(id)
+      router.push("/exercises/{new_id}")
+    }
+  >
+    <Icon name={icons.files}/>
+    "Use it in a new exercise"
+  </button>
 }

@@ -97,18 +97,7 @@ view CoachedExercises(coached: List<Summary>) {
   <section class="coached">
     <h2>"Exercises that you coach"</h2>
     <ul class="tiles">
-      for exercise in coached {
-        <li>
-          <a
-            class="tile"
-            href="/exercises/{exercise.id}"
-            aria-label="Manage {exercise.details.title}"
-          >
-            <h3>{exercise.details.title}</h3>
-            <StageBadge stage={exercise.stage}/>
-          </a>
-        </li>
-      }
+      for exercise in coached { <li><ExerciseTile exercise={exercise}/></li> }
     </ul>
     <form
       class="row add-form"
@@ -128,4 +117,20 @@ view CoachedExercises(coached: List<Summary>) {
       <button class="primary">"Start an exercise"</button>
     </form>
   </section>
+}
+
+view ExerciseTile(exercise: Summary) {
+  live participants = exercise.participant_count.with_noun("participant", "participants")
+
+  <a class="tile" href="/exercises/{exercise.id}" aria-label="Manage {exercise.details.title}">
+    <h3>{exercise.details.title}</h3>
+    <span class="muted">
+      match exercise.stage {
+        :draft => "{@participants}"
+        :open => "{exercise.ready_count} of {@participants} ready"
+        :closed => "{exercise.ready_count} of {@participants} got a chart"
+      }
+    </span>
+    <StageBadge stage={exercise.stage}/>
+  </a>
 }
