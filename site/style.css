@@ -14,6 +14,11 @@
   --neither: #a8a29e;
 }
 
+.both { --tint: var(--both) }
+.only-me { --tint: var(--only-me) }
+.only-colleagues { --tint: var(--only-colleagues) }
+.neither { --tint: var(--neither) }
+
 main { overflow-wrap: anywhere }
 main.flow:not(.narrow) { max-width: 66rem }
 h1 { font-size: clamp(1.9rem, 5vw, 2.5rem); line-height: 1.15 }

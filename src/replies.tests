@@ -16,6 +16,7 @@ test "a colleague follows a link, joins and replies, and the participant's count
     expect anns_tab.texts(css(".reply-count p")) == ["0 replies", "Your chart needs 3 more."]
 
     tab = open_tab("/reply/{id}")
+    expect tab.has_text(css(".alert"), "Use the address that your invitation came to.")
     join_by_form(tab, "bo")
     expect tab.is_visible("Which five describe ann best?")
     tick(tab, "wise warm neat kind just")

@@ -11,13 +11,8 @@
   text-align: center;
 }
 
-.both { --tint: var(--both) }
-.only-me { --tint: var(--only-me) }
-.neither { --tint: var(--neither) }
-
 /* The overlooked strengths are the point of the exercise, so their pane is lit. */
 .pane.only-colleagues {
-  --tint: var(--only-colleagues);
   background: radial-gradient(at 50% 80%, color-mix(in srgb, var(--tint) 42%, var(--card)), color-mix(in srgb, var(--tint) 15%, var(--card)) 75%);
 }
 
