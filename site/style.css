@@ -22,8 +22,10 @@
 main { overflow-wrap: anywhere }
 main.flow:not(.narrow) { max-width: 66rem }
 h1 { font-size: clamp(1.9rem, 5vw, 2.5rem); line-height: 1.15 }
-h2 { font-size: 1.45rem }
-h3 { font-size: 1.25rem }
+h2 { font: 600 1.5rem / 1.25 var(--font-heading) }
+h3 { font: 600 1.3rem / 1.25 var(--font-heading) }
+main section { border-top: 1px solid var(--border); padding-top: 1.5rem }
+.columns { align-items: start }
 
 /* ## The frame */
 
@@ -39,6 +41,7 @@ h3 { font-size: 1.25rem }
 /* ## Signing in */
 
 .sign-in { width: 100%; max-width: 24rem; margin-inline: auto }
+.sign-in button { width: 100% }
 .signed-out { visibility: hidden }
 .sign-in-again { width: 26rem; border: 0; background: none; box-shadow: none }
 .sign-in-again[open] { display: grid; gap: 1rem }
@@ -58,7 +61,7 @@ fieldset[name=code] { display: contents }
 .tile:hover { border-color: var(--primary) }
 .tile > :nth-last-child(2) { margin-bottom: .5rem }
 .tile > .badge { align-self: start; margin-top: auto }
-blockquote { white-space: pre-line }
+blockquote { padding: .7rem 1rem; border-inline-start: 3px solid var(--only-colleagues); background: color-mix(in srgb, var(--only-colleagues) 9%, transparent); color: inherit; white-space: pre-line }
 .words { display: flex; flex-wrap: wrap; gap: .5rem; padding: 0; list-style: none }
 .words li { margin: 0; padding: .3em .85em; border-radius: 2em; background: var(--muted) }
 .picked .words li { background: color-mix(in srgb, var(--only-me) 18%, var(--card)); font: 1.2rem var(--font-heading) }
@@ -67,3 +70,4 @@ blockquote { white-space: pre-line }
 .figure { font: 2rem var(--font-heading) }
 .privacy { display: flex; gap: .5rem; color: var(--muted-foreground) }
 .privacy svg { flex: none; margin-top: .2em }
+.word-list .multi-select { gap: .45rem; padding: .75rem }

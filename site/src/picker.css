@@ -1,3 +1,5 @@
+form { max-width: none }
+
 .choices { display: grid; grid-template-columns: repeat(auto-fill, minmax(10rem, 1fr)); gap: .5rem }
 
 .choices label {

@@ -13,7 +13,7 @@ pub view ReflectionSection(id: Text, found: Results) {
         for question in questions_about(found.chart) { <li>{question}</li> }
       </ul>
       <form
-        class="wide no-print"
+        class="no-print"
         edits={edit @draft}
         key={id}
         on.submit={
@@ -22,7 +22,7 @@ pub view ReflectionSection(id: Text, found: Results) {
         }
       >
         <label>"Your private reflection" <textarea rows="5" value={edit @draft}></textarea></label>
-        <footer><button class="primary">"Save my reflection"</button></footer>
+        <button class="primary">"Save my reflection"</button>
       </form>
     </div>
     <p class="printed-reflection">{@draft.text()}</p>
