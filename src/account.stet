@@ -1,5 +1,5 @@
 // Joining, signing in, and a user's own account.
-import calls
+import calls { Edit }
 import server/backend { Password, Session, User }
 import ../share/joining { anyone_may_join }
 import ./access
@@ -9,16 +9,27 @@ import ./state { database, State }
 
 pub type UserName = state.UserName
 
-pub data Me { name: Text, email: Text, may_coach: Bool, is_admin: Bool }
+pub data Me { name: UserName, email: Text, may_coach: Bool, is_admin: Bool }
 
 export query me(user: User, db: State) -> Me {
-  profile = db.profiles.get(user.id) else panic("every account is saved with a profile")
+  profile = profile_of(db, user)
   Me {
     name: profile.name,
     email: profile.email,
     may_coach: access.may_coach(user),
     is_admin: user.role >= Role.admin.rank(),
   }
+}
+
+export mutation rename(user: User, edit db: State, change: Edit<UserName>) -> UserName {
+  profile = profile_of(db, user)
+  name = change.over(profile.name)
+  db.save_profile(user.id, name, profile.email)
+  name
+}
+
+fn profile_of(db: State, user: User) -> state.Profile {
+  db.profiles.get(user.id) else panic("every account is saved with a profile")
 }
 
 // The page calls this twice: the first call mails a code, and the second brings it. Without that, a

@@ -95,3 +95,24 @@ test "someone joins by the form, and signing out clears every tab" with scenario
     expect tab.is_visible("Sign in") and not tab.is_visible("Hello, ann")
   })
 }
+
+test "someone changes their name" with scenarios, test_tabs {
+  play(() => {
+    tab = signed_in("admin").open_tab("/account")
+    tab.type("Your name, as colleagues know it", "Cora Lee")
+    tab.click("Save my name")
+    tab.click("Home")
+    expect tab.is_visible("Hello, Cora Lee")
+  })
+}
+
+test "an address can't get a second account by being typed in another case" with scenarios {
+  play(() => {
+    _ = joined("ann")
+    scenarios.wait(1h)
+    since = checkpoint()
+    _ = post_join("ANN", none)
+    expect post_join("ANN", mailed_code("ann", since)).status() >= 400
+    expect scenarios.stored_rows("profiles").size == 2  // The other is the admin's.
+  })
+}

@@ -27,6 +27,13 @@ pub State is saved_state.Stored {
       only_own_profile or tx.role >= Role.admin.rank(),
     )
 
+    // Participants and colleagues are known by their addresses, so the other rules rest on this.
+    same_address = profiles.all_changes(before.profiles, (_, earlier, later) => {
+      earlier is none or later is none or later?.email == earlier?.email
+    })
+
+    tx.guard_rule("nobody's address changes", same_address)
+
     kept_coach = tx.keeps_rule(
       "only a coach has exercises, and only they can change theirs",
       exercises_changed_by_coach(before, after, tx.user_id, tx.role),

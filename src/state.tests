@@ -34,6 +34,10 @@ test "only an admin can set someone else's profile" {
   expect is_allowed("bo", :draft, :admin, db => db.save_profile("ann", "Ann", "ann@x.org"))
 }
 
+test "nobody's address changes" {
+  expect not is_allowed("bo", :open, :admin, db => db.save_profile("bo", "Bo", "ann@x.org"))
+}
+
 test "only a coach has exercises, and only they can change theirs" {
   expect is_allowed("bo", :draft, db => db.exercises.put("new", exercise_by("bo")))
   expect not is_allowed("bo", :draft, :member, db => db.exercises.put("new", exercise_by("bo")))

@@ -1,13 +1,43 @@
 // A user's own account.
+import editing { Draft }
+import widgets/toasts
 import ../../src/account
 import ./layout { Field, Shell }
 
 view AccountScreen() at "/account" in Shell {
   live me = await Server.account.me()
-  var is_changed = false
 
   <title>"Your account"</title>
-  <hgroup><h1>"Your account"</h1><p>"{@me.name} · {@me.email}"</p></hgroup>
+  <hgroup><h1>"Your account"</h1><p>{@me.email}</p></hgroup>
+  <NameForm name={@me.name}/>
+  <PasswordForm/>
+}
+
+view NameForm(name: account.UserName) {
+  var draft = Draft.of(name)
+
+  <form
+    class="card short-form"
+    edits={edit @draft}
+    key={1}
+    on.submit={
+      await Server.account.rename(form)
+      toasts.show("Your name is saved.", kind: :success)
+    }
+  >
+    <Field
+      label="Your name, as colleagues know it"
+      value={edit @draft}
+      required
+      autocomplete="name"
+    />
+    <button>"Save my name"</button>
+  </form>
+}
+
+view PasswordForm() {
+  var is_changed = false
+
   <form
     class="card short-form"
     on.submit={
