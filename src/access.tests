@@ -1,10 +1,15 @@
+import calls { Edit, Seen }
 import server/access_test { Customer }
-import server/scenarios { anonymous }
+import server/scenarios { TestClient, anonymous, wait }
 import server/two_worlds
 import ./account { joined, signed_in }
 import ./main { play }
 import ./people { invited }
-import ./team { inviting, opened, picking }
+import ./results { Reflection }
+import ./team { Team, addresses, draft_by, inviting, listed, picking, replying }
+import ./replies
+import ./participants
+import ./invitations
 
 // This fails if a user can see or change what's another's, or use what's only for admins. It finds
 // each export by itself.
@@ -17,8 +22,8 @@ test "each route keeps users apart" with scenarios {
 }
 
 // The test above lets a `:shared` route send anything. This one plays a scene twice, changing only
-// a secret, and fails if any route then sends an outsider something different. Copy it for each
-// thing that your app hides, such as a private title or a bid.
+// a secret, and fails if any route then sends an outsider something different. secrecy.tests does
+// the same for picks.
 test "only an admin can tell what a member's email address is" with scenarios {
   set_time_limit(5m)
   two_worlds.run(play, worlds => {
@@ -35,19 +40,47 @@ test "only an admin can tell what a member's email address is" with scenarios {
 // This is called for each of two teams, on one server. If the test can't make an export work, it
 // prints a line to add here, and a release waits for that.
 fn set_up_users(name: Str) -> Customer {
-  spring = opened("ann-{name} spare-{name} left-{name}", coach_name: name)
-  (ann, id) = (joined("ann-{name}"), spring.id_of("ann-{name}"))
-  _ = ann.send(picking(id))
-  ann.send(inviting(id, "bo-{name} left-{name}"))
-
+  (coach, ann) = (invited(name, :coach).0, joined("ann-{name}"))
   (signed_out, admin) = (joined("old-{name}"), signed_in("admin"))
   expect signed_out.post("/_calls/sign_out", "").status() == 204
   (leaver, leaver_id) = invited("left-{name}", :coach)
+  colleagues = [joined("bo-{name}"), joined("cy-{name}"), copy coach]
+
+  (winter, closed_id) = answered_round(name, coach, ann, colleagues)
+  winter.close()
+  reflection = Reflection.of("Thoughts of {name}") else panic("that's short enough")
+  _ = ann.send(Server.results.reflect(closed_id, Edit.of<Reflection>("", reflection)))
+
+  (spring, open_id) = answered_round(name, coach, ann, colleagues)
+  colleagues[1].send(Server.replies.decline(open_id, Seen.of(listed("bold calm deft fair good"))))
+  coach.send(Server.participants.add(spring.id, addresses("spare-{name}")))
+  coach.send(Server.participants.remove(spring.id_of("spare-{name}")))
+  coach.send(Server.participants.remind(spring.id))
+  wait(25h)
+  ann.send(Server.invitations.remind(open_id))
+  _ = draft_by(coach, "Draft of {name}", "ann-{name}")
+
   Customer {
-    people: [copy spring.coach, ann],
+    people: [coach, ann, colleagues[0], colleagues[1]],
     staff: [copy admin],
     staff_only: ["/_calls/people/*"],
     refused: [(signed_out, "/_calls/account/me")],
     leavers: [(leaver, admin.new_call(Server.people.set_disabled(leaver_id, true)))],
   }
+}
+
+// Returns an open exercise in which Ann is ready, and her id in it.
+fn answered_round(
+  name: Str,
+  coach: TestClient,
+  ann: TestClient,
+  colleagues: [TestClient],
+) -> (Team, Text) {
+  round = draft_by(coach, "Round of {name}", "ann-{name} {name}")
+  round.open()
+  id = round.id_of("ann-{name}")
+  _ = ann.send(picking(id))
+  ann.send(inviting(id, "bo-{name} cy-{name} {name} left-{name}"))
+  for colleague in colleagues { _ = colleague.send(replying(id)) }
+  (round, id)
 }

@@ -58,7 +58,12 @@ test "two participants who share colleagues each get their own chart" with test_
     spring.close()
 
     // Ann's four colleagues are split evenly, and half is enough.
-    expect boxes(ann.open_tab("/me/{ann_id}")) == [first, last, "", ""]
+    anns_tab = ann.open_tab("/me/{ann_id}")
+    expect boxes(anns_tab) == [first, last, "", ""]
+    expect anns_tab.has_text(
+      css("main"),
+      "4 colleagues replied, so a word counts as seen by them if at least 2 chose it.",
+    )
     tab = bo.open_tab("/me/{bo_id}")
     expect boxes(tab) == [last, "", "", first]
     expect tab.texts(css("h1")) == ["Your colleagues see 5 of your five"]

@@ -23,17 +23,18 @@ pub const ten_words = listed("bold calm deft fair good just kind neat warm wise"
 // An exercise, and its coach.
 pub data Team { coach: TestClient, id: Text }
 
-// Has a new coach draft an exercise for the people who are named.
-pub fn drafted(names: Str, coach_name: Str = "cora") -> Team {
-  coach = invited(coach_name, :coach).0
-  id = coach.send(Server.exercises.create("Spring"))
+// Has Cora draft an exercise for the people who are named.
+pub fn drafted(names: Str) -> Team { draft_by(invited("cora", :coach).0, "Spring", names) }
+
+pub fn draft_by(coach: TestClient, title: Str, names: Str) -> Team {
+  id = coach.send(Server.exercises.create(title))
   coach.send(Server.word_lists.change(id, ten_words, []))
   coach.send(Server.participants.add(id, addresses(names)))
   Team { coach, id }
 }
 
-pub fn opened(names: Str, coach_name: Str = "cora") -> Team {
-  team = drafted(names, coach_name)
+pub fn opened(names: Str) -> Team {
+  team = drafted(names)
   team.open()
   team
 }
