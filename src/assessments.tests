@@ -3,7 +3,7 @@ import server/scenarios
 import ./account { joined }
 import ./main { play }
 import ./participants
-import ./team { drafted, listed, opened, picking, tick }
+import ./team { drafted, inviting, listed, opened, picking, replying, tick }
 
 with scenarios
 
@@ -84,5 +84,19 @@ test "a participant who has begun can't be removed" with test_tabs {
     expect not spring.coach_tab().is_visible("Remove ann@example.com")
     expect spring.coach.send(Server.participants.remove(spring.id_of("ann"))) fails e
       and e.message == "They've already begun, so they can't be removed."
+  })
+}
+
+test "the home page says what a participant has to do next" with test_tabs {
+  play(() => {
+    (id, ann) = (opened("ann").id_of("ann"), joined("ann"))
+    expect ann.open_tab("/").texts(css(".own .badge")) == ["Pick your five"]
+    _ = ann.send(picking(id))
+    ann.send(inviting(id, "bo cy"))
+    expect ann.open_tab("/").texts(css(".own .badge")) == ["Invite your colleagues"]
+    ann.send(inviting(id, "di"))
+    expect ann.open_tab("/").texts(css(".own .badge")) == ["0 of 3 replies"]
+    for name in ["bo", "cy", "di"] { _ = joined(name).send(replying(id)) }
+    expect ann.open_tab("/").texts(css(".own .badge")) == ["Waiting for your coach"]
   })
 }

@@ -106,3 +106,20 @@ test "a due date that has passed doesn't close the exercise" with test_tabs {
     })))
   })
 }
+
+test "after closing, each colleague still sees just their own answer" with test_tabs {
+  play(() => {
+    ((spring, _, id), colleagues) = (with_invitations("bo cy di"), ["bo", "cy", "di"].map(joined))
+    _ = colleagues[0].send(replying(id, "wise bold kind calm neat"))
+    colleagues[1].send(Server.replies.decline(id, Seen.of(listed(""))))
+    tabs = colleagues.map(colleague => colleague.open_tab("/"))
+    expect tabs.flat_map(tab => tab.texts(css(".badge")))
+      == ["Replied", "Declined", "Waiting for you"]
+    spring.close()
+    wait(15s)
+    expect tabs.flat_map(tab => tab.texts(css(".badge"))) == ["Replied", "Declined", "Closed"]
+    for tab in tabs { tab.click("Reply about ann in Spring") }
+    expect tabs.map(tab => tab.texts(css(".words li")).join(" "))
+      == ["bold calm kind neat wise", "", ""]
+  })
+}

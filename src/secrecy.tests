@@ -38,6 +38,7 @@ test "a reply shows in the participant's chart after closing, and nowhere else" 
   is_closed = each(false, true)
   two_worlds.run(play, worlds => {
     ((spring, ann, id), bo, cy) = (with_invitations("bo cy di"), joined("bo"), joined("cy"))
+    _ = ann.send(picking(id))
     _ = (cy.send(replying(id, first_five)), joined("di").send(replying(id, last_five)))
     _ = worlds.secretly_either(
       owner: bo,
