@@ -1,5 +1,6 @@
 // What the server saves. Rows are held in memory, and each change is synced to a log on disk before
 // the reply is sent. rules.stet has the rules that every change has to follow.
+part lookups
 part rules
 
 import time
@@ -126,49 +127,4 @@ pub const store_options: saved_state.Options = saved_state.Options {
 
 pub fn State.save_profile(edit self, user_id: Str, name: UserName, email: Str) {
   @profiles.put(user_id, Profile { name, email: email.lower_ascii() })
-}
-
-pub fn State.name_of(self, user_id: Str) -> Text { @profiles.get(user_id)?.name else "" }
-
-pub fn State.email_of(self, user_id: Str) -> Text? { @profiles.get(user_id)?.email }
-
-// Returns the address itself for someone who hasn't joined.
-pub fn State.name_at(self, email: Str) -> Text {
-  @profiles.all_with_key(it => it.email, email).values().last()?.name else email
-}
-
-pub fn State.exercise_of(self, participant_id: Str) -> Exercise? {
-  participant = try @participants.get(participant_id)
-  @exercises.get(participant.exercise_id)
-}
-
-pub fn State.is_participant(self, user_id: Str, participant_id: Str) -> Bool {
-  participant = @participants.get(participant_id) else return false
-  @email_of(user_id) == participant.email
-}
-
-pub fn State.has_begun(self, participant_id: Str) -> Bool {
-  @own_picks.has(participant_id) or @invitations.count_under(participant_id) > 0
-}
-
-pub fn State.is_invited(self, participant_id: Str, email: Str) -> Bool {
-  @invitations.get((participant_id, email))?.is_withdrawn == false
-}
-
-// Returns their addresses, in alphabetical order.
-pub fn State.colleagues_of(self, participant_id: Str) -> List<Text> {
-  addresses = @invitations.all().under(participant_id).keys().map(key => key.1)
-  addresses.filter(email => @is_invited(participant_id, email))
-}
-
-pub fn State.participants_in(self, exercise_id: Str) -> List<(Text, Participant)> {
-  @participants.all_with_key(it => it.exercise, exercise_id).to_list()
-}
-
-pub fn State.reply_count(self, participant_id: Str) -> Size {
-  @replies.all().under(participant_id).keys().size
-}
-
-pub fn State.is_ready(self, participant_id: Str) -> Bool {
-  @own_picks.has(participant_id) and @reply_count(participant_id) >= min_replies
 }
