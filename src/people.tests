@@ -1,6 +1,6 @@
 import test_tabs { css, open_tab }
 import server/scenarios { TestClient, anonymous, checkpoint }
-import ./account { mailed_code, signed_in }
+import ./account { joined, mailed_code, signed_in }
 import ./main { play }
 import ./people
 import ./reset
@@ -60,5 +60,26 @@ test "an admin can disable another, even the first, but not themselves" with sce
     ann.send(Server.people.set_disabled(id_of(ann, "admin"), true))
     expect first.send(Server.people.list()) fails e and e.kind is :signed_out
     expect ann.send(Server.people.set_disabled(ann_id, true)) fails e and e.kind is :forbidden
+  })
+}
+
+test "an address keeps one profile when it's invited again, and is free once that's withdrawn"
+    with scenarios {
+  play(() => {
+    admin = signed_in("admin")
+    admin.send(Server.people.invite("Anne", "ann@example.com", :member))
+    admin.send(Server.people.invite("Annie", "ANN@example.com", :member))
+    expect admin.send(Server.people.list()).map(person => person.name).sorted()
+      == ["Admin", "Annie"]
+    expect scenarios.stored_rows("profiles").size == 2
+
+    admin.send(Server.people.withdraw(id_of(admin, "ann")))
+    expect scenarios.stored_rows("profiles").size == 1
+    scenarios.wait(1m)
+    ann = joined("ann")
+    expect admin.send(Server.people.invite("Mal", "Ann@example.com", :member)) fails e
+      and e.code == "taken"
+    expect admin.send(Server.people.withdraw(id_of(admin, "ann"))) fails e and e.code == "in_use"
+    expect ann.send(Server.account.me()).name == "ann"
   })
 }

@@ -32,7 +32,20 @@ pub State is saved_state.Stored {
       earlier is none or later is none or later?.email == earlier?.email
     })
 
-    tx.guard_rule("nobody's address changes", same_address)
+    kept_address = tx.keeps_rule("nobody's address changes", same_address)
+    proved require kept_address
+
+    // Otherwise an address could change in two steps, by removing a profile and adding another.
+    // This isn't proved, since accounts are saved by server/members.
+    follows_account = profiles.all_changes(before.profiles, (id, earlier, later) => {
+      (earlier is not none and later is not none)
+        or later?.email == tx.members.get(id)?.name.lower_ascii()
+    })
+
+    tx.guard_rule(
+      "a profile comes and goes with its account, and gets its address",
+      follows_account,
+    )
 
     kept_coach = tx.keeps_rule(
       "only a coach has exercises, and only they can change theirs",
@@ -90,6 +103,18 @@ pub State is saved_state.Stored {
     kept_listed =
       tx.keeps_rule("every pick is on the exercise's list", own_picks_listed and replies_listed)
     proved require kept_listed
+  }
+
+  // These are true of the rows themselves, so a new release also tests them before it starts.
+  fn invariants(before: State, after: State, edit checks: saved_state.Checks) {
+    one_account = after.profiles.all_new_values(
+      before.profiles,
+      profile => profile.email,
+      email => after.profiles.count_by(it => it.email, email) <= 1,
+    )
+
+    kept_one_account = checks.keeps_rule("an address belongs to one account", one_account)
+    proved require kept_one_account
   }
 }
 

@@ -125,6 +125,13 @@ pub const store_options: saved_state.Options = saved_state.Options {
   },
 }
 
+// An account that already has a profile only gets the new name.
 pub fn State.save_profile(edit self, user_id: Str, name: UserName, email: Str) {
-  @profiles.put(user_id, Profile { name, email: email.lower_ascii() })
+  if @profiles.update(user_id, profile => { profile.name = name }) { return }
+  address = email.lower_ascii()
+  if @profiles.count_by(it => it.email, address) > 0 {
+    panic("server/members refuses a second account for an address")
+  }
+
+  @profiles.insert(user_id, Profile { name, email: address })
 }

@@ -19,13 +19,26 @@ fn sample_state(stage: Stage) -> State {
   sample
 }
 
-// Returns whether the rules let `user_id` make this edit while the exercise is at `stage`.
-fn is_allowed(user_id: Str, stage: Stage, role: Role = :coach, make_edit: fn(edit State)) -> Bool {
+// Returns the rule that `user_id` would break by making this edit while the exercise is at `stage`.
+fn rule_against(
+  user_id: Str,
+  stage: Stage,
+  role: Role = :coach,
+  make_edit: fn(edit State),
+) -> Text? {
   before = sample_state(stage)
   var after = copy before, tx = saved_state.fake_tx(user_id, Moment.epoch(), role.rank())
   make_edit(edit after)
+  broken_rule(before, after, edit tx)
+}
+
+fn broken_rule(before: State, after: State, edit tx: saved_state.Tx) -> Text? {
   saved_state.run_rules(before, after, edit tx)
-  tx.broken_rule is none
+  tx.broken_rule.map(rule => "{rule.text()}")
+}
+
+fn is_allowed(user_id: Str, stage: Stage, role: Role = :coach, make_edit: fn(edit State)) -> Bool {
+  rule_against(user_id, stage, role, make_edit) is none
 }
 
 test "only an admin can set someone else's profile" {
@@ -34,8 +47,45 @@ test "only an admin can set someone else's profile" {
   expect is_allowed("bo", :draft, :admin, db => db.save_profile("ann", "Ann", "ann@x.org"))
 }
 
+fn set_address(edit db: State, id: Str, email: Str) {
+  db.profiles.put(id, Profile { name: "Someone", email })
+}
+
 test "nobody's address changes" {
-  expect not is_allowed("bo", :open, :admin, db => db.save_profile("bo", "Bo", "ann@x.org"))
+  email = each("ann@x.org", "unused@x.org")
+  expect rule_against("bo", :open, :admin, db => set_address(edit db, "bo", email))
+    == "nobody's address changes"
+}
+
+// Returns the rule that an admin breaks by adding an account for `email`, and editing its profile.
+fn rule_against_profile(email: Str, earlier: Str?, later: Str?) -> Text? {
+  var before = sample_state(:open)
+  var tx = saved_state.fake_tx("cora", Moment.epoch(), Role.admin.rank())
+  id = members.add_account(edit tx, email, members.no_password(), database).id
+  if earlier is some(address) { set_address(edit before, id, address) }
+  var after = copy before
+  if later is some(address) {
+    set_address(edit after, id, address)
+  } else {
+    after.profiles.remove(id)
+  }
+
+  broken_rule(before, after, edit tx)
+}
+
+test "a profile comes and goes with its account, and gets its address" {
+  rule = "a profile comes and goes with its account, and gets its address"
+  expect rule_against_profile("Ed@x.org", none, "ed@x.org") is none
+  expect rule_against_profile("Ed@x.org", none, each("Ed@x.org", "flo@x.org")) == rule
+  expect rule_against_profile("ed@x.org", "ed@x.org", none) == rule
+
+  // These ids have no account.
+  expect rule_against("cora", :open, :admin, db => set_address(edit db, "ed", "ed@x.org")) == rule
+  expect is_allowed("cora", :open, :admin, db => db.profiles.remove("di"))
+}
+
+test "an address belongs to one account" {
+  expect rule_against_profile("ann@x.org", none, "ann@x.org") == "an address belongs to one account"
 }
 
 test "only a coach has exercises, and only they can change theirs" {
