@@ -7,6 +7,7 @@ import ./access
 import ./notices
 import ./participants
 import ./state { Exercise, State }
+import ./word_lists
 
 pub type Title = state.Title
 pub type Details = state.Details
@@ -55,7 +56,8 @@ export mutation create(user: User, edit db: State, edit tx: Tx, title: Title) ->
 export mutation reuse(user: User, edit db: State, edit tx: Tx, id: Text) -> Text {
   original = access.coached_exercise(db, user, id)
   (new_id, details) = (tx.new_id(), Details { ..original.details, due: none })
-  db.exercises.insert(new_id, Exercise { coach_id: user.id, details, words: original.words })
+  words = word_lists.changed(original.words, [], [])
+  db.exercises.insert(new_id, Exercise { coach_id: user.id, details, words })
   new_id
 }
 

@@ -115,6 +115,16 @@ pub State is saved_state.Stored {
 
     kept_one_account = checks.keeps_rule("an address belongs to one account", one_account)
     proved require kept_one_account
+
+    kept_six_words = checks.keeps_rule(
+      "an opened list has at least six words",
+      opened_lists_leave_a_choice(before, after),
+    )
+    proved require kept_six_words
+
+    kept_no_repeats =
+      checks.keeps_rule("no list has a word twice", lists_have_no_repeats(before, after))
+    proved require kept_no_repeats
   }
 }
 
@@ -135,6 +145,24 @@ fn exercises_only_move_on(before: State, after: State) -> Bool {
       :closed => later == earlier
     }
   })
+}
+
+// A word that differs only in case is a repeat.
+fn lists_have_no_repeats(before: State, after: State) -> Bool {
+  after.exercises.all_new_values(
+    before.exercises,
+    exercise => exercise.words,
+    words => has_no_repeats(words.map(word => unicode.name_key(word))),
+  )
+}
+
+// This gives the number itself, so that it would notice a change to the constant.
+fn opened_lists_leave_a_choice(before: State, after: State) -> Bool {
+  after.exercises.all_new_values(
+    before.exercises,
+    exercise => exercise.stage is :draft or exercise.words.size >= 6,
+    is_long_enough => is_long_enough,
+  )
 }
 
 // A participant is never edited, since a new address would hand their chart to someone else.

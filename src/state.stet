@@ -4,6 +4,7 @@ part lookups
 part rules
 
 import time
+import unicode
 import server/members
 import server/private_rows { Private }
 import server/saved_state

@@ -115,6 +115,26 @@ test "an opened list never changes, and closing is final" {
   }
 }
 
+fn set_list(edit db: State, id: Str, stage: Stage, words: List<Text>) {
+  db.exercises.put(id, Exercise { ..exercise_by("cora", stage), words })
+}
+
+test "no list has a word twice" {
+  (id, stage) = (each("spring", "new"), each(Stage.draft, :open))
+  var words = six_words
+  words.push(each("bold", "Bold"))
+  expect rule_against("cora", :draft, db => set_list(edit db, id, stage, words))
+    == "no list has a word twice"
+}
+
+test "an opened list has at least six words" {
+  (id, stage) = (each("spring", "new"), each(Stage.open, :closed))
+  expect is_allowed("cora", :draft, db => set_list(edit db, id, :draft, []))
+  expect is_allowed("cora", :draft, db => set_list(edit db, id, :open, six_words))
+  expect rule_against("cora", :draft, db => set_list(edit db, id, stage, six_words[..5]))
+    == "an opened list has at least six words"
+}
+
 fn set_participant(edit db: State, id: Str, name: Str) {
   db.participants.put(id, Participant { exercise_id: "spring", email: "{name}@x.org" })
 }

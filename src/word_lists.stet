@@ -26,11 +26,16 @@ export mutation change(
   db.exercises.put(id, exercise)
 }
 
-// The list is kept in alphabetical order, which doesn't hint at the coach's favorites.
-fn changed(words: [Text], added: [Text], removed: [Text]) -> List<Text> {
+// Every saved list is made here. It's kept in alphabetical order, which doesn't hint at the coach's
+// favorites.
+pub fn changed(words: [Text], added: [Text], removed: [Text]) -> List<Text> {
+  claim if succeeds { result.all_distinct(word => unicode.name_key(word)) }
+
   kept = words.filter(word => not removed.has(word))
   var by_key = Map.of(kept, word => (unicode.name_key(word), word))
   for typed in added {
+    invariant every key, word in by_key { key == unicode.name_key(word) }
+
     word = unicode.trim(typed).words().list().join(" ")
     if word.is_empty() or by_key.has(unicode.name_key(word)) { continue }
     if word.char_count() > max_word_length {
