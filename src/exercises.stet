@@ -88,7 +88,16 @@ export mutation delete(user: User, edit db: State, seen: Seen<Outline>) {
   exercise = access.coached_exercise(db, user, id)
   if exercise.stage is not :draft { fail calls.invalid("Only a draft can be deleted.") }
   seen.check_unchanged(Outline(id, exercise))
-  for (participant_id, _) in db.participants_in(id) { db.participants.remove(participant_id) }
+  for (participant_id, _) in db.participants_in(id) {
+    invariant every key: Text {
+      if db.participants.row(key) != (old db).participants.row(key) {
+        db.own_picks.row(key) is none and db.invitations.count_in(:under(key)) == 0
+      }
+    }
+
+    participants.take_out(edit db, participant_id)
+  }
+
   db.exercises.remove(id)
 }
 

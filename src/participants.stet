@@ -73,6 +73,10 @@ export mutation add(user: User, edit db: State, edit tx: Tx, id: Text, addresses
 
 export mutation remove(user: User, edit db: State, id: Text) {
   check_not_closed(access.exercise_of_coached_participant(db, user, id))
+  take_out(edit db, id)
+}
+
+pub fn take_out(edit db: State, id: Str) {
   if db.has_begun(id) {
     fail calls.invalid("They've already begun, so they can't be removed.")
   }

@@ -84,7 +84,7 @@ pub State is saved_state.Stored {
     proved require kept_replies
 
     kept_reflections = tx.keeps_rule(
-      "only a participant writes their reflection",
+      "only a participant writes their reflection, after closing",
       reflections_changed_by_participant(before, after, tx.user_id),
     )
     proved require kept_reflections
@@ -125,6 +125,23 @@ pub State is saved_state.Stored {
     kept_no_repeats =
       checks.keeps_rule("no list has a word twice", lists_have_no_repeats(before, after))
     proved require kept_no_repeats
+
+    // These four leave no row behind. The first is only guarded, since a proof can't tell that
+    // deleting a draft finds all of its participants.
+    checks.guard_rule("a participant has an exercise", participants_have_exercises(before, after))
+
+    kept_participant = checks.keeps_rule(
+      "picks and invitations have a participant",
+      work_has_participants(before, after),
+    )
+    proved require kept_participant
+
+    kept_invitation =
+      checks.keeps_rule("an answer has an invitation", answers_have_invitations(before, after))
+    proved require kept_invitation
+
+    kept_picks = checks.keeps_rule("a reflection has picks", reflections_have_picks(before, after))
+    proved require kept_picks
   }
 }
 
@@ -145,24 +162,6 @@ fn exercises_only_move_on(before: State, after: State) -> Bool {
       :closed => later == earlier
     }
   })
-}
-
-// A word that differs only in case is a repeat.
-fn lists_have_no_repeats(before: State, after: State) -> Bool {
-  after.exercises.all_new_values(
-    before.exercises,
-    exercise => exercise.words,
-    words => has_no_repeats(words.map(word => unicode.name_key(word))),
-  )
-}
-
-// This gives the number itself, so that it would notice a change to the constant.
-fn opened_lists_leave_a_choice(before: State, after: State) -> Bool {
-  after.exercises.all_new_values(
-    before.exercises,
-    exercise => exercise.stage is :draft or exercise.words.size >= 6,
-    is_long_enough => is_long_enough,
-  )
 }
 
 // A participant is never edited, since a new address would hand their chart to someone else.
@@ -207,7 +206,9 @@ fn answers_changed_by_colleague(before: State, after: State, user_id: Str) -> Bo
 
 fn reflections_changed_by_participant(before: State, after: State, user_id: Str) -> Bool {
   after.reflections.all_changes(before.reflections, (id, _, later) => {
-    before.is_participant(user_id, id) and later?.owner == user_id
+    before.is_participant(user_id, id)
+      and before.exercise_of(id)?.stage == :closed
+      and later?.owner == user_id
   })
 }
 

@@ -8,7 +8,8 @@ fn exercise_by(coach_id: Str, stage: Stage = :draft) -> Exercise {
 }
 
 // Cora coaches the exercise "spring", in which Ann is the participant "p1". Bo has replied to
-// her, Cy is invited too, and Di's invitation was withdrawn.
+// her, Cy is invited too, and Di's invitation was withdrawn. Those three take part as well, each
+// under an id that says how far they've got.
 fn sample_state(stage: Stage) -> State {
   var sample = State {}
   for id in ["cora", "ann", "bo", "cy", "di"] { sample.save_profile(id, "Someone", "{id}@x.org") }
@@ -16,6 +17,14 @@ fn sample_state(stage: Stage) -> State {
   set_participant(edit sample, "p1", "ann")
   for name in ["bo", "cy", "di"] { invite(edit sample, name, is_withdrawn: name == "di") }
   reply(edit sample, "bo", picks_by("bo"))
+  sample.own_picks.put("p1", picks_by("ann", "wise"))
+
+  for (id, name) in [("picked", "bo"), ("invited", "cy"), ("idle", "di")] {
+    set_participant(edit sample, id, name)
+  }
+
+  sample.own_picks.put("picked", picks_by("bo"))
+  sample.invitations.put(("invited", "bo@x.org"), Invitation { asked_at: Moment.epoch() })
   sample
 }
 
@@ -42,8 +51,9 @@ fn is_allowed(user_id: Str, stage: Stage, role: Role = :coach, make_edit: fn(edi
 }
 
 test "only an admin can set someone else's profile" {
+  rule = "only an admin can set someone else's profile"
   expect is_allowed("ann", :draft, db => db.save_profile("ann", "Ann", "ann@x.org"))
-  expect not is_allowed("bo", :draft, db => db.save_profile("ann", "Ann", "ann@x.org"))
+  expect rule_against("bo", :draft, db => db.save_profile("ann", "Ann", "ann@x.org")) == rule
   expect is_allowed("bo", :draft, :admin, db => db.save_profile("ann", "Ann", "ann@x.org"))
 }
 
@@ -89,11 +99,14 @@ test "an address belongs to one account" {
 }
 
 test "only a coach has exercises, and only they can change theirs" {
+  rule = "only a coach has exercises, and only they can change theirs"
   expect is_allowed("bo", :draft, db => db.exercises.put("new", exercise_by("bo")))
-  expect not is_allowed("bo", :draft, :member, db => db.exercises.put("new", exercise_by("bo")))
-  expect not is_allowed("bo", :draft, db => db.exercises.put("new", exercise_by("cora")))
-  expect not is_allowed("bo", :draft, :admin, db => db.exercises.put("spring", exercise_by("bo")))
-  expect not is_allowed("bo", :draft, :admin, db => db.exercises.remove("spring"))
+  expect rule_against("bo", :draft, :member, db => db.exercises.put("new", exercise_by("bo")))
+    == rule
+  expect rule_against("bo", :draft, db => db.exercises.put("new", exercise_by("cora"))) == rule
+  expect rule_against("bo", :draft, :admin, db => db.exercises.put("spring", exercise_by("bo")))
+    == rule
+  expect rule_against("bo", :draft, :admin, db => db.exercises.remove("spring")) == rule
 }
 
 fn set_stage(edit db: State, stage: Stage) {
@@ -105,13 +118,14 @@ fn add_word(edit db: State) {
 }
 
 test "an opened list never changes, and closing is final" {
+  rule = "an opened list never changes, and closing is final"
   expect is_allowed("cora", :draft, add_word)
   expect is_allowed("cora", :open, db => set_stage(edit db, :closed))
-  expect not is_allowed("cora", :closed, db => set_stage(edit db, :open))
+  expect rule_against("cora", :closed, db => set_stage(edit db, :open)) == rule
   for stage in [Stage.open, Stage.closed] {
-    expect not is_allowed("cora", stage, add_word)
-    expect not is_allowed("cora", stage, db => set_stage(edit db, :draft))
-    expect not is_allowed("cora", stage, db => db.exercises.remove("spring"))
+    expect rule_against("cora", stage, add_word) == rule
+    expect rule_against("cora", stage, db => set_stage(edit db, :draft)) == rule
+    expect rule_against("cora", stage, db => db.exercises.remove("spring")) == rule
   }
 }
 
@@ -140,12 +154,14 @@ fn set_participant(edit db: State, id: Str, name: Str) {
 }
 
 test "only its coach says who takes part in an exercise, until it closes" {
+  rule = "only its coach says who takes part in an exercise, until it closes"
   expect is_allowed("cora", :open, db => set_participant(edit db, "p2", "bo"))
-  expect is_allowed("cora", :draft, db => db.participants.remove("p1"))
-  expect not is_allowed("bo", :open, db => set_participant(edit db, "p2", "bo"))
-  expect not is_allowed("bo", :draft, db => db.participants.remove("p1"))
-  expect not is_allowed("cora", :closed, db => set_participant(edit db, "p2", "bo"))
-  expect not is_allowed("cora", :open, db => set_participant(edit db, "p1", "cora"))
+  expect is_allowed("cora", :draft, db => db.participants.remove("idle"))
+  expect rule_against("bo", :open, db => set_participant(edit db, "p2", "bo")) == rule
+  expect rule_against("bo", :draft, db => db.participants.remove("idle")) == rule
+  expect rule_against("cora", :closed, db => db.participants.remove("idle")) == rule
+  expect rule_against("cora", :closed, db => set_participant(edit db, "p2", "bo")) == rule
+  expect rule_against("cora", :open, db => set_participant(edit db, "p1", "cora")) == rule
 }
 
 fn picks_by(owner: Str, last_word: Str = "warm") -> Private<Picks> {
@@ -154,15 +170,19 @@ fn picks_by(owner: Str, last_word: Str = "warm") -> Private<Picks> {
 }
 
 test "only a participant picks for themselves, while the exercise is open" {
+  rule = "only a participant picks for themselves, while the exercise is open"
   expect is_allowed("ann", :open, db => db.own_picks.put("p1", picks_by("ann")))
-  expect not is_allowed("ann", :open, db => db.own_picks.put("p1", picks_by("bo")))
-  expect not is_allowed("cora", :open, db => db.own_picks.put("p1", picks_by(each("ann", "cora"))))
-  expect not is_allowed("ann", each(:draft, :closed), db => db.own_picks.put("p1", picks_by("ann")))
+  expect rule_against("ann", :open, db => db.own_picks.put("p1", picks_by("bo"))) == rule
+  expect rule_against("cora", :open, db => db.own_picks.put("p1", picks_by(each("ann", "cora"))))
+    == rule
+  expect rule_against("ann", each(:draft, :closed), db => db.own_picks.put("p1", picks_by("ann")))
+    == rule
 }
 
 test "every pick is on the exercise's list" {
-  expect not is_allowed("ann", :open, db => db.own_picks.put("p1", picks_by("ann", "rude")))
-  expect not is_allowed("cy", :open, db => reply(edit db, "cy", picks_by("cy", "rude")))
+  rule = "every pick is on the exercise's list"
+  expect rule_against("ann", :open, db => db.own_picks.put("p1", picks_by("ann", "rude"))) == rule
+  expect rule_against("cy", :open, db => reply(edit db, "cy", picks_by("cy", "rude"))) == rule
 }
 
 fn invite(edit db: State, name: Str, is_withdrawn: Bool = false) {
@@ -170,10 +190,11 @@ fn invite(edit db: State, name: Str, is_withdrawn: Bool = false) {
 }
 
 test "only a participant invites their colleagues, and never themselves" {
+  rule = "only a participant invites their colleagues, and never themselves"
   expect is_allowed("ann", :open, db => invite(edit db, "cora"))
-  expect not is_allowed("ann", :open, db => invite(edit db, "ann"))
-  expect not is_allowed("cora", :open, db => invite(edit db, "cora"))
-  expect not is_allowed("ann", each(:draft, :closed), db => invite(edit db, "cora"))
+  expect rule_against("ann", :open, db => invite(edit db, "ann")) == rule
+  expect rule_against("cora", :open, db => invite(edit db, "cora")) == rule
+  expect rule_against("ann", each(:draft, :closed), db => invite(edit db, "cora")) == rule
 }
 
 fn reply(edit db: State, name: Str, picks: Private<Picks>) {
@@ -181,27 +202,56 @@ fn reply(edit db: State, name: Str, picks: Private<Picks>) {
 }
 
 test "only an invited colleague answers, as themselves, while the exercise is open" {
+  rule = "only an invited colleague answers, as themselves, while the exercise is open"
   expect is_allowed("cy", :open, db => reply(edit db, "cy", picks_by("cy")))
-  expect not is_allowed("cy", :closed, db => reply(edit db, "cy", picks_by("cy")))
-  expect not is_allowed("cy", :open, db => reply(edit db, "cy", picks_by("ann")))
-  expect not is_allowed("cy", :open, db => reply(edit db, "bo", picks_by("cy")))
+  expect rule_against("cy", :closed, db => reply(edit db, "cy", picks_by("cy"))) == rule
+  expect rule_against("cy", :open, db => reply(edit db, "cy", picks_by("ann"))) == rule
+  expect rule_against("cy", :open, db => reply(edit db, "bo", picks_by("cy"))) == rule
   for name in ["ann", "cora", "di"] {
-    expect not is_allowed(name, :open, db => reply(edit db, name, picks_by(name)))
+    expect rule_against(name, :open, db => reply(edit db, name, picks_by(name))) == rule
   }
 
   expect is_allowed("bo", :open, db => db.replies.remove(("p1", "bo@x.org")))
-  expect not is_allowed("bo", :closed, db => db.replies.remove(("p1", "bo@x.org")))
-  expect not is_allowed("ann", :open, db => db.replies.remove(("p1", "bo@x.org")))
-  expect not is_allowed("ann", :open, db => db.declines.put(("p1", "cy@x.org"), Moment.epoch()))
+  expect rule_against("bo", :closed, db => db.replies.remove(("p1", "bo@x.org"))) == rule
+  expect rule_against("ann", :open, db => db.replies.remove(("p1", "bo@x.org"))) == rule
+  expect rule_against("ann", :open, db => db.declines.put(("p1", "cy@x.org"), Moment.epoch()))
+    == rule
 }
 
-fn reflect(edit db: State, owner: Str) {
+test "a participant has an exercise" {
+  expect rule_against("cora", :draft, db => db.exercises.remove("spring"))
+    == "a participant has an exercise"
+}
+
+test "a participant who has picked or invited someone can't be removed" {
+  for id in ["picked", "invited", "p1"] {
+    expect rule_against("cora", :open, db => db.participants.remove(id))
+      == "picks and invitations have a participant"
+  }
+
+  expect is_allowed("cora", :open, db => db.participants.remove("idle"))
+}
+
+test "an invitation is never removed, whether or not it has been answered" {
+  email = each("bo@x.org", "cy@x.org")
+  expect rule_against("ann", :open, db => db.invitations.remove(("p1", email)))
+    == "an answer has an invitation"
+}
+
+fn reflect(edit db: State, owner: Str, id: Str = "p1") {
   reflection: Reflection = "Speak up sooner."
-  db.reflections.put("p1", Private(owner, reflection))
+  db.reflections.put(id, Private(owner, reflection))
 }
 
-test "only a participant writes their reflection" {
+test "a reflection has picks" {
+  expect rule_against("di", :closed, db => reflect(edit db, "di", "idle"))
+    == "a reflection has picks"
+}
+
+test "only a participant writes their reflection, after closing" {
+  rule = "only a participant writes their reflection, after closing"
+  expect rule_against("ann", :open, db => reflect(edit db, "ann")) == rule
   expect is_allowed("ann", :closed, db => reflect(edit db, "ann"))
-  expect not is_allowed("ann", :closed, db => reflect(edit db, "cora"))
-  expect not is_allowed("cora", :closed, db => reflect(edit db, each("ann", "cora")))
+  expect rule_against("ann", :closed, db => reflect(edit db, "cora")) == rule
+  expect rule_against("cora", :closed, db => reflect(edit db, each("ann", "cora"))) == rule
 }
