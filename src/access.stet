@@ -4,6 +4,7 @@ import calls
 import server/backend { User }
 import server/private_rows { Private }
 import ./chart { Chart }
+import ./chart_spec { is_chart_of, is_due_chart }
 import ./roles { Role }
 import ./state { ColleagueKey, Exercise, Reflection, State }
 
@@ -115,17 +116,14 @@ pub fn own_reflection(db: State, user: User, participant_id: Str) -> Reflection 
 
 // This is the only way that a reply reaches anyone but its author.
 pub fn own_chart(db: State, user: User, participant_id: Str) -> Chart? {
-  claim if result is not none {
-    db.participants.row(participant_id) is some(taking_part)
-      and db.profiles.row(user.id)?.email == taking_part.email
-      and db.exercises.row(taking_part.exercise_id)?.stage == :closed
-      and db.replies.count_under(participant_id) >= 3
-  }
+  claim (result is not none) == is_due_chart(db, user.id, participant_id)
+  claim if result is some(shown) { is_chart_of(db, participant_id, shown) }
 
   exercise = try db.exercise_of(participant_id)
   if exercise.stage is not :closed or not db.is_participant(user.id, participant_id) { return none }
   picks = try own(user, db.own_picks.get(participant_id))
-  replies: List<List<Text>> = db.replies.all().under(participant_id).values().map(row => {
+  replies: List<List<Text>> = db.replies.keys_in(:under(participant_id)).map(key => {
+    row = db.replies.get(key) else panic("it has just been listed")
     copy (row.read(private_rows.read_as(row.owner)) else panic("a row's owner can read it"))
   })
 

@@ -56,9 +56,13 @@ pub fn State.participants_in(self, exercise_id: Str) -> List<(Text, Participant)
 }
 
 pub fn State.reply_count(self, participant_id: Str) -> Size {
+  claim result == @replies.count_in(:under(participant_id))
+
   @replies.all().under(participant_id).keys().size
 }
 
 pub fn State.is_ready(self, participant_id: Str) -> Bool {
+  claim result == (@own_picks.row(participant_id) is not none and @replies.count_in(:under(participant_id)) >= 3)
+
   @own_picks.has(participant_id) and @reply_count(participant_id) >= min_replies
 }

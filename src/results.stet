@@ -4,6 +4,7 @@ import server/backend { User }
 import server/private_rows { Private }
 import ./access
 import ./chart
+import ./chart_spec { is_chart_of, is_due_chart }
 import ./state { State }
 
 pub type Chart = chart.Chart
@@ -13,6 +14,11 @@ pub data Results { chart: Chart, reply_count: Size, votes_needed: Int, reflectio
 
 // This is none until the exercise closes, and stays so for a participant who wasn't ready then.
 export query one(user: User, db: State, id: Text) -> Results? {
+  claim (succeeds and result is not none) == is_due_chart(db, user.id, id)
+  claim if succeeds and result is some(found) {
+    is_chart_of(db, id, found.chart) and found.reply_count == db.replies.count_in(:under(id))
+  }
+
   _ = access.exercise_as_participant(db, user, id)
   reply_count = db.reply_count(id)
   Results {
