@@ -127,5 +127,6 @@ pub fn own_chart(db: State, user: User, participant_id: Str) -> Chart? {
     copy (row.read(private_rows.read_as(row.owner)) else panic("a row's owner can read it"))
   })
 
+  proof chart_spec.boxes_match(db, participant_id, picks, replies)
   chart.sort_words(exercise.words, picks, replies)
 }

@@ -20,7 +20,9 @@ pub data Assessment {
 }
 
 export query mine(user: User, db: State) -> List<Assessment> {
-  access.own_participant_ids(db, user).map(id => assessment(user, db, id))
+  access.own_participant_ids(db, user).map(id => {
+    assessment(user, db, id) catch _ { panic("it has just been listed as theirs") }
+  })
 }
 
 export query one(user: User, db: State, id: Text) -> Assessment { assessment(user, db, id) }

@@ -26,6 +26,14 @@ pub fn sort_words(words: [Text], own: [Text], replies: [List<Text>]) -> Chart? {
     }
   }
 
+  // Each box keeps the list's order, so its order says nothing of the votes.
+  claim if result is some(chart) {
+    chart.both == box(words, own, replies, (true, true))
+      and chart.only_participant == box(words, own, replies, (true, false))
+      and chart.only_colleagues == box(words, own, replies, (false, true))
+      and chart.neither == box(words, own, replies, (false, false))
+  }
+
   // Whatever people picked, no word is lost, shown twice or made up.
   claim if result is some(chart) {
     every word: Text {
@@ -44,6 +52,15 @@ pub fn sort_words(words: [Text], own: [Text], replies: [List<Text>]) -> Chart? {
     only_colleagues: words.filter(word => not own.has(word) and is_seen_in(replies, word)),
     neither: words.filter(word => not own.has(word) and not is_seen_in(replies, word)),
   }
+}
+
+pub spec fn box(words: [Text], own: [Text], replies: [List<Text>], seen: (Bool, Bool)) -> [Text] {
+  words.filter(word => seen_by(own, replies, word) == seen)
+}
+
+// Whether the participant sees the word, and whether their colleagues do.
+pub spec fn seen_by(own: [Text], replies: [List<Text>], word: Text) -> (Bool, Bool) {
+  (own.has(word), 2 * replies.count(reply => reply.has(word)) >= replies.size)
 }
 
 spec fn times(word: Text, words: [Text]) -> Int { words.count(other => other == word) }

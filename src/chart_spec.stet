@@ -13,19 +13,31 @@ pub spec fn is_due_chart(db: State, user_id: Str, participant_id: Str) -> Bool {
     and db.replies.count_in(:under(participant_id)) >= 3
 }
 
-// Each box has just the listed words that this participant's picks and replies put there.
+// Each box has just the words that this participant's picks and replies put there, in the list's
+// order.
 pub spec fn is_chart_of(db: State, participant_id: Str, shown: Chart) -> Bool {
-  db.participants.row(participant_id) is some(participant)
-    and db.exercises.row(participant.exercise_id) is some(exercise)
-    and every word: Text {
-      is_listed = exercise.words.has(word)
-      is_own = has_word(db.own_picks.row(participant_id), word)
-      is_theirs = is_seen_by_colleagues(db, participant_id, word)
-      shown.both.has(word) == (is_listed and is_own and is_theirs)
-        and shown.only_participant.has(word) == (is_listed and is_own and not is_theirs)
-        and shown.only_colleagues.has(word) == (is_listed and not is_own and is_theirs)
-        and shown.neither.has(word) == (is_listed and not is_own and not is_theirs)
-    }
+  shown.both == box(db, participant_id, (true, true))
+    and shown.only_participant == box(db, participant_id, (true, false))
+    and shown.only_colleagues == box(db, participant_id, (false, true))
+    and shown.neither == box(db, participant_id, (false, false))
+}
+
+spec fn box(db: State, participant_id: Str, seen: (Bool, Bool)) -> [Text] {
+  list_of(db, participant_id).filter(word => seen_by(db, participant_id, word) == seen)
+}
+
+pub spec fn list_of(db: State, participant_id: Str) -> [Text] {
+  participant = db.participants.row(participant_id) else return []
+  exercise = db.exercises.row(participant.exercise_id) else return []
+  exercise.words
+}
+
+// Whether the participant sees the word, and whether their colleagues do.
+pub spec fn seen_by(db: State, participant_id: Str, word: Text) -> (Bool, Bool) {
+  (
+    has_word(db.own_picks.row(participant_id), word),
+    is_seen_by_colleagues(db, participant_id, word),
+  )
 }
 
 pub spec fn is_seen_by_colleagues(db: State, participant_id: Str, word: Text) -> Bool {
@@ -37,4 +49,31 @@ pub spec fn has_word(stored: Private<Picks>?, word: Text) -> Bool {
   stored is some(row)
     and row.read(private_rows.read_as(row.owner)) is some(picks)
     and picks.has(word)
+}
+
+// ## Lemmas
+
+pub proof fn boxes_match(db: State, id: Str, own: [Text], replies: [List<Text>]) {
+  require every word: Text { chart.seen_by(own, replies, word) == seen_by(db, id, word) }
+  claim every seen: (Bool, Bool) {
+    chart.box(list_of(db, id), own, replies, seen) == box(db, id, seen)
+  } by {
+    filter_same(
+      list_of(db, id),
+      word => chart.seen_by(own, replies, word) == seen,
+      word => seen_by(db, id, word) == seen,
+    )
+  }
+}
+
+pub proof fn same_boxes(a: State, b: State, id: Str) {
+  require list_of(a, id) == list_of(b, id)
+  require every word: Text { seen_by(a, id, word) == seen_by(b, id, word) }
+  claim every seen: (Bool, Bool) { box(a, id, seen) == box(b, id, seen) } by {
+    filter_same(
+      list_of(a, id),
+      word => seen_by(a, id, word) == seen,
+      word => seen_by(b, id, word) == seen,
+    )
+  }
 }

@@ -62,7 +62,9 @@ pub fn State.reply_count(self, participant_id: Str) -> Size {
 }
 
 pub fn State.is_ready(self, participant_id: Str) -> Bool {
-  claim result == (@own_picks.row(participant_id) is not none and @replies.count_in(:under(participant_id)) >= 3)
+  claim result
+    == (@own_picks.row(participant_id) is not none
+      and @replies.count_in(:under(participant_id)) >= 3)
 
   @own_picks.has(participant_id) and @reply_count(participant_id) >= min_replies
 }

@@ -20,7 +20,9 @@ pub data Request {
 }
 
 export query mine(user: User, db: State) -> List<Request> {
-  access.inviter_ids(db, user).map(id => request(user, db, id))
+  access.inviter_ids(db, user).map(id => {
+    request(user, db, id) catch _ { panic("it has just been listed as theirs") }
+  })
 }
 
 export query one(user: User, db: State, id: Text) -> Request { request(user, db, id) }

@@ -1,0 +1,111 @@
+// Proves that no query gives away a secret. Nothing calls this code. It asks the same query of any
+// two states that differ only in what the user mustn't know, and compares the answers or refusals.
+import server/backend { User }
+import server/private_rows { Private }
+import ./account
+import ./assessments
+import ./chart_spec { is_due_chart, is_seen_by_colleagues }
+import ./exercises
+import ./participants
+import ./replies
+import ./results
+import ./state { ColleagueKey, State }
+
+// This is all that a user's answers may depend on. So the two states can differ in anyone else's
+// picks and reflections, in who has replied or declined, and in the votes behind a chart.
+spec fn look_alike(a: State, b: State, user_id: Str) -> Bool {
+  have_same_people_and_lists(a, b)
+    and have_same_progress(a, b)
+    and have_same_own_rows(a, b, user_id)
+    and have_same_majorities(a, b, user_id)
+}
+
+// These tables have nobody's picks. access.stet says who sees which of their rows.
+spec fn have_same_people_and_lists(a: State, b: State) -> Bool {
+  identical(a.profiles, b.profiles)
+    and identical(a.exercises, b.exercises)
+    and identical(a.participants, b.participants)
+    and identical(a.invitations, b.invitations)
+}
+
+// That's whether each participant has picked, and how many replies they have.
+spec fn have_same_progress(a: State, b: State) -> Bool {
+  every id: Text {
+    (a.own_picks.row(id) is none) == (b.own_picks.row(id) is none)
+      and a.replies.count_in(:under(id)) == b.replies.count_in(:under(id))
+  }
+}
+
+spec fn have_same_own_rows(a: State, b: State, user_id: Str) -> Bool {
+  as_participant = every id: Text {
+    are_same_if_own(a.own_picks.row(id), b.own_picks.row(id), user_id)
+      and are_same_if_own(a.reflections.row(id), b.reflections.row(id), user_id)
+  }
+
+  as_colleague = every key: ColleagueKey {
+    are_same_if_own(a.replies.row(key), b.replies.row(key), user_id)
+      and (a.profiles.row(user_id)?.email != key.1 or a.declines.row(key) == b.declines.row(key))
+  }
+
+  as_participant and as_colleague
+}
+
+spec fn are_same_if_own<T>(a: Private<T>?, b: Private<T>?, user_id: Str) -> Bool {
+  (a?.owner != user_id and b?.owner != user_id) or identical(a, b)
+}
+
+// Once they're due a chart, a participant may know which words at least half of the replies have.
+spec fn have_same_majorities(a: State, b: State, user_id: Str) -> Bool {
+  every id: Text {
+    if is_due_chart(a, user_id, id) {
+      every word: Text {
+        is_seen_by_colleagues(a, id, word) == is_seen_by_colleagues(b, id, word)
+      }
+    }
+  }
+}
+
+// Every query that takes `db`, with its arguments. Add a case for each new one.
+pub type Query =
+  | me
+  | assessments
+  | assessment(id: Text)
+  | exercises
+  | exercise(id: Text)
+  | progress(id: Text)
+  | requests
+  | request(id: Text)
+  | results(id: Text)
+
+pub fn queries_keep_secrets(a: State, b: State, user: User, query: Query) -> ProofOnly<Bool>
+    fails nothing {
+  proved require look_alike(a, b, user.id)
+  claim result
+
+  match query {
+    :me => agree(a, b, db => account.me(user, db))
+    :assessments => agree(a, b, db => assessments.mine(user, db))
+    :assessment(id) => agree(a, b, db => assessments.one(user, db, id))
+    :exercises => agree(a, b, db => exercises.mine(user, db))
+    :exercise(id) => agree(a, b, db => exercises.one(user, db, id))
+    :progress(id) => agree(a, b, db => participants.list(user, db, id))
+    :requests => agree(a, b, db => replies.mine(user, db))
+    :request(id) => agree(a, b, db => replies.one(user, db, id))
+    :results(id) => {
+      prove is_due_chart(a, user.id, id) == is_due_chart(b, user.id, id)
+      proof if is_due_chart(a, user.id, id) { chart_spec.same_boxes(a, b, id) }
+      agree(a, b, db => results.one(user, db, id))
+    }
+  }
+}
+
+fn agree<T, E>(a: State, b: State, ask: fn(State) -> T fails E) -> ProofOnly<Bool> {
+  (first, second) = (outcome(() => ask(a)), outcome(() => ask(b)))
+  proof_only(identical(first, second))
+}
+
+type Outcome<T, E> = replied(T) | refused(E)
+
+fn outcome<T, E>(call: fn() -> T fails E) -> Outcome<T, E> {
+  :replied(call() catch failure { return :refused(failure) })
+}
