@@ -47,17 +47,16 @@ fn ask(edit db: State, edit tx: Tx, id: Text, email: Text) {
 // Everyone is treated alike here. Mail to those who have answered is dropped when it's due to go.
 export mutation remind(user: User, edit db: State, edit tx: Tx, id: Text) {
   check_not_closed(access.exercise_as_participant(db, user, id))
-  var has_asked = false
-  for email in db.colleagues_of(id) {
-    invitation = db.invitations.get((id, email)) else panic("it has just been listed")
-    if notices.is_recent(invitation.asked_at, tx.now) { continue }
-    ask(edit db, edit tx, id, email)
-    has_asked = true
-  }
+  due = db.colleagues_of(id).filter(email => {
+    db.invitations.get((id, email)) is some(invitation)
+      and not notices.is_recent(invitation.asked_at, tx.now)
+  })
 
-  if not has_asked {
+  if due.is_empty() {
     fail calls.invalid("Your colleagues were all asked in the last day. Try again tomorrow.")
   }
+
+  for email in due { ask(edit db, edit tx, id, email) }
 }
 
 // A reply that they've already given still counts.

@@ -13,14 +13,33 @@ import server/http
 import server/private_rows
 import server/saved_state
 import ./access
+import ./assessments
 import ./people
 import ./privacy
+import ./replies
+import ./results
 import ./routes
 import ./state { database }
 
 // Only these can look inside a private row. Each of those in access.stet claims whom it reads for,
 // and the rules show nobody anything.
 claim never uses private_rows.read_as except [access.own, access.own_chart, state.State.rules]
+
+// Only these exports get to a private row, and privacy.stet proves that each keeps it secret. Give
+// a new one a case there before you list it here.
+claim never uses access.own except [
+  assessments.mine,
+  assessments.one,
+  assessments.pick,
+  replies.mine,
+  replies.one,
+  replies.pick,
+  replies.decline,
+  results.one,
+  results.reflect,
+]
+
+claim never uses access.own_chart except [results.one, results.reflect]
 
 fn main() {
   system.private_file_modes()  // so that this machine's other users can't read what it saves

@@ -1,15 +1,18 @@
-// Proves that no query gives away a secret. Nothing calls this code. It asks the same query of any
+// Proves that no answer gives away a secret. Nothing calls this code. It makes the same call on any
 // two states that differ only in what the user mustn't know, and compares the answers or refusals.
-import server/backend { User }
+import calls { Edit, Seen }
+import server/backend { Tx, User }
 import server/private_rows { Private }
 import ./account
 import ./assessments
 import ./chart_spec { is_due_chart, is_seen_by_colleagues }
-import ./exercises
+import ./exercises { Details, Outline }
+import ./invitations
 import ./participants
 import ./replies
 import ./results
-import ./state { ColleagueKey, State }
+import ./state { ColleagueKey, Reflection, State }
+import ./word_lists
 
 // This is all that a user's answers may depend on. So the two states can differ in anyone else's
 // picks and reflections, in who has replied or declined, and in the votes behind a chart.
@@ -97,6 +100,85 @@ pub fn queries_keep_secrets(a: State, b: State, user: User, query: Query) -> Pro
       agree(a, b, db => results.one(user, db, id))
     }
   }
+}
+
+// Add a case for each new mutation. Those for accounts aren't here. Nor are exercises.delete,
+// participants.add and invitations.add, which can be refused partway through a loop that edits
+// rows, where a proof can't match up two runs. main.stet keeps all of those out of private rows.
+pub type Mutation =
+  | rename(change: Edit<account.UserName>)
+  | pick(id: Text, change: Edit<List<Text>>)
+  | reply(id: Text, change: Edit<List<Text>>)
+  | decline(id: Text, seen: Seen<List<Text>>)
+  | reflect(id: Text, change: Edit<Reflection>)
+  | create(title: exercises.Title)
+  | reuse(id: Text)
+  | update(id: Text, change: Edit<Details>)
+  | change_list(id: Text, added: List<Text>, removed: List<Text>)
+  | open(seen: Seen<Outline>)
+  | close(id: Text, seen: Seen<List<Text>>)
+  | remove_participant(id: Text)
+  | remind_participants(id: Text)
+  | remind_colleagues(id: Text)
+  | withdraw(id: Text, email: Text)
+
+pub fn mutations_keep_secrets(
+  edit a: State,
+  edit b: State,
+  user: User,
+  edit tx: Tx,
+  mutation: Mutation,
+) -> ProofOnly<Bool> fails nothing {
+  proved require look_alike(a, b, user.id)
+  claim result
+
+  now = tx.now
+  match mutation {
+    :rename(change) => agree_to(edit a, edit b, db => account.rename(user, edit db, change))
+    :pick(id, change) => agree_to(edit a, edit b, db => assessments.pick(user, edit db, id, change))
+    :reply(id, change) => agree_to(edit a, edit b, db => replies.pick(user, edit db, id, change))
+    :decline(id, seen) =>
+      agree_to(edit a, edit b, db => replies.decline(user, edit db, now, id, seen))
+    :reflect(id, change) =>
+      agree_to(edit a, edit b, db => results.reflect(user, edit db, id, change))
+
+    // These two return a random id, so only their refusals are compared.
+    :create(title) =>
+      agree_to(edit a, edit b, db => { _ = exercises.create(user, edit db, edit tx, title) })
+    :reuse(id) =>
+      agree_to(edit a, edit b, db => { _ = exercises.reuse(user, edit db, edit tx, id) })
+    :update(id, change) =>
+      agree_to(edit a, edit b, db => exercises.update(user, edit db, now, id, change))
+    :change_list(id, added, removed) =>
+      agree_to(edit a, edit b, db => word_lists.change(user, edit db, id, added, removed))
+    :open(seen) => agree_to(edit a, edit b, db => exercises.open(user, edit db, edit tx, seen))
+    :close(id, seen) => {
+      (first, second) = (participants.progress_in(a, id), participants.progress_in(b, id))
+      prove identical(first, second)
+      agree_to(edit a, edit b, db => exercises.close(user, edit db, edit tx, id, seen))
+    }
+    :remove_participant(id) =>
+      agree_to(edit a, edit b, db => participants.remove(user, edit db, id))
+    :remind_participants(id) => {
+      (first, second) = (participants.progress_in(a, id), participants.progress_in(b, id))
+      prove identical(first, second)
+      agree_to(edit a, edit b, db => participants.remind(user, edit db, edit tx, id))
+    }
+    :remind_colleagues(id) =>
+      agree_to(edit a, edit b, db => invitations.remind(user, edit db, edit tx, id))
+    :withdraw(id, email) =>
+      agree_to(edit a, edit b, db => invitations.withdraw(user, edit db, id, email))
+  }
+}
+
+fn agree_to<T, E>(
+  edit a: State,
+  edit b: State,
+  change: fn(edit State) -> T fails E,
+) -> ProofOnly<Bool> {
+  first = outcome(() => change(edit a))
+  second = outcome(() => change(edit b))
+  proof_only(identical(first, second))
 }
 
 fn agree<T, E>(a: State, b: State, ask: fn(State) -> T fails E) -> ProofOnly<Bool> {
