@@ -122,7 +122,9 @@ pub fn own_chart(db: State, user: User, participant_id: Str) -> Chart? {
   exercise = try db.exercise_of(participant_id)
   if exercise.stage is not :closed or not db.is_participant(user.id, participant_id) { return none }
   picks = try own(user, db.own_picks.get(participant_id))
-  replies: List<List<Text>> = db.replies.keys_in(:under(participant_id)).map(key => {
+  keys = db.replies.keys_in(:under(participant_id))
+  proof chart_spec.are_reply_keys(db, participant_id, keys)
+  replies: List<List<Text>> = keys.map(key => {
     row = db.replies.get(key) else panic("it has just been listed")
     copy (row.read(private_rows.read_as(row.owner)) else panic("a row's owner can read it"))
   })

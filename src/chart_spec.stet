@@ -2,10 +2,10 @@
 // of the app's code, so that a slip there can't change it too.
 import server/private_rows { Private }
 import ./chart { Chart }
-import ./state { Picks, State }
+import ./state { ColleagueKey, Picks, State }
 
 // The user is that participant, has picked, and had three replies when the exercise closed.
-pub spec fn is_due_chart(db: State, user_id: Str, participant_id: Str) -> Bool {
+pub spec fn is_due_chart(db: State, user_id: Text, participant_id: Text) -> Bool {
   db.participants.row(participant_id) is some(participant)
     and db.profiles.row(user_id)?.email == participant.email
     and db.exercises.row(participant.exercise_id)?.stage == :closed
@@ -15,34 +15,43 @@ pub spec fn is_due_chart(db: State, user_id: Str, participant_id: Str) -> Bool {
 
 // Each box has just the words that this participant's picks and replies put there, in the list's
 // order.
-pub spec fn is_chart_of(db: State, participant_id: Str, shown: Chart) -> Bool {
+pub spec fn is_chart_of(db: State, participant_id: Text, shown: Chart) -> Bool {
   shown.both == box(db, participant_id, (true, true))
     and shown.only_participant == box(db, participant_id, (true, false))
     and shown.only_colleagues == box(db, participant_id, (false, true))
     and shown.neither == box(db, participant_id, (false, false))
 }
 
-spec fn box(db: State, participant_id: Str, seen: (Bool, Bool)) -> [Text] {
+spec fn box(db: State, participant_id: Text, seen: (Bool, Bool)) -> [Text] {
   list_of(db, participant_id).filter(word => seen_by(db, participant_id, word) == seen)
 }
 
-pub spec fn list_of(db: State, participant_id: Str) -> [Text] {
+pub spec fn list_of(db: State, participant_id: Text) -> [Text] {
   participant = db.participants.row(participant_id) else return []
   exercise = db.exercises.row(participant.exercise_id) else return []
   exercise.words
 }
 
 // Whether the participant sees the word, and whether their colleagues do.
-pub spec fn seen_by(db: State, participant_id: Str, word: Text) -> (Bool, Bool) {
+pub spec fn seen_by(db: State, participant_id: Text, word: Text) -> (Bool, Bool) {
   (
     has_word(db.own_picks.row(participant_id), word),
     is_seen_by_colleagues(db, participant_id, word),
   )
 }
 
-pub spec fn is_seen_by_colleagues(db: State, participant_id: Str, word: Text) -> Bool {
-  keys = db.replies.keys_in(:under(participant_id))
+pub spec fn is_seen_by_colleagues(db: State, participant_id: Text, word: Text) -> Bool {
+  keys = reply_keys(db, participant_id)
   2 * keys.count(key => has_word(db.replies.row(key), word)) >= keys.size
+}
+
+pub spec fn reply_keys(db: State, participant_id: Text) -> [ColleagueKey] {
+  claim result.strictly_sorted((x, y) => x < y)
+  claim every key: ColleagueKey {
+    result.has(key) == (key.0 == participant_id and db.replies.row(key) is not none)
+  }
+
+  db.replies.entries().map(entry => entry.0).filter(key => key.0 == participant_id)
 }
 
 pub spec fn has_word(stored: Private<Picks>?, word: Text) -> Bool {
@@ -53,7 +62,18 @@ pub spec fn has_word(stored: Private<Picks>?, word: Text) -> Bool {
 
 // ## Lemmas
 
-pub proof fn boxes_match(db: State, id: Str, own: [Text], replies: [List<Text>]) {
+pub proof fn are_reply_keys(db: State, id: Text, keys: [ColleagueKey]) {
+  require keys.strictly_sorted((x, y) => x < y)
+  require every key: ColleagueKey {
+    keys.has(key) == (key.0 == id and db.replies.row(key) is not none)
+  }
+
+  claim identical(keys, reply_keys(db, id))
+
+  same_members_sorted(keys, reply_keys(db, id), (x, y) => x < y)
+}
+
+pub proof fn boxes_match(db: State, id: Text, own: [Text], replies: [List<Text>]) {
   require every word: Text { chart.seen_by(own, replies, word) == seen_by(db, id, word) }
   claim every seen: (Bool, Bool) {
     chart.box(list_of(db, id), own, replies, seen) == box(db, id, seen)
@@ -66,7 +86,7 @@ pub proof fn boxes_match(db: State, id: Str, own: [Text], replies: [List<Text>])
   }
 }
 
-pub proof fn same_boxes(a: State, b: State, id: Str) {
+pub proof fn same_boxes(a: State, b: State, id: Text) {
   require list_of(a, id) == list_of(b, id)
   require every word: Text { seen_by(a, id, word) == seen_by(b, id, word) }
   claim every seen: (Bool, Bool) { box(a, id, seen) == box(b, id, seen) } by {
@@ -76,4 +96,17 @@ pub proof fn same_boxes(a: State, b: State, id: Str) {
       word => seen_by(b, id, word) == seen,
     )
   }
+}
+
+// Replies about other participants make no difference to this one.
+pub proof fn same_majorities(a: State, b: State, id: Text) {
+  require every key: ColleagueKey {
+    key.0 != id or identical(a.replies.row(key), b.replies.row(key))
+  }
+
+  claim every word: Text {
+    is_seen_by_colleagues(a, id, word) == is_seen_by_colleagues(b, id, word)
+  }
+
+  same_members_sorted(reply_keys(a, id), reply_keys(b, id), (x, y) => x < y)
 }

@@ -1,7 +1,7 @@
 // Proves that no answer gives away a secret. Nothing calls this code. It makes the same call on any
 // two states that differ only in what the user mustn't know, and compares the answers or refusals.
 import calls { Edit, Seen }
-import server/backend { Tx, User }
+import server/backend { Now, Tx, User }
 import server/private_rows { Private }
 import ./account
 import ./assessments
@@ -14,9 +14,11 @@ import ./results
 import ./state { ColleagueKey, Reflection, State }
 import ./word_lists
 
+// ## What a user may know
+
 // This is all that a user's answers may depend on. So the two states can differ in anyone else's
 // picks and reflections, in who has replied or declined, and in the votes behind a chart.
-spec fn look_alike(a: State, b: State, user_id: Str) -> Bool {
+spec fn look_alike(a: State, b: State, user_id: Text) -> Bool {
   have_same_people_and_lists(a, b)
     and have_same_progress(a, b)
     and have_same_own_rows(a, b, user_id)
@@ -39,7 +41,7 @@ spec fn have_same_progress(a: State, b: State) -> Bool {
   }
 }
 
-spec fn have_same_own_rows(a: State, b: State, user_id: Str) -> Bool {
+spec fn have_same_own_rows(a: State, b: State, user_id: Text) -> Bool {
   as_participant = every id: Text {
     are_same_if_own(a.own_picks.row(id), b.own_picks.row(id), user_id)
       and are_same_if_own(a.reflections.row(id), b.reflections.row(id), user_id)
@@ -53,12 +55,12 @@ spec fn have_same_own_rows(a: State, b: State, user_id: Str) -> Bool {
   as_participant and as_colleague
 }
 
-spec fn are_same_if_own<T>(a: Private<T>?, b: Private<T>?, user_id: Str) -> Bool {
+spec fn are_same_if_own<T>(a: Private<T>?, b: Private<T>?, user_id: Text) -> Bool {
   (a?.owner != user_id and b?.owner != user_id) or identical(a, b)
 }
 
 // Once they're due a chart, a participant may know which words at least half of the replies have.
-spec fn have_same_majorities(a: State, b: State, user_id: Str) -> Bool {
+spec fn have_same_majorities(a: State, b: State, user_id: Text) -> Bool {
   every id: Text {
     if is_due_chart(a, user_id, id) {
       every word: Text {
@@ -67,6 +69,8 @@ spec fn have_same_majorities(a: State, b: State, user_id: Str) -> Bool {
     }
   }
 }
+
+// ## Answers and refusals
 
 // Every query that takes `db`, with its arguments. Add a case for each new one.
 pub type Query =
@@ -170,6 +174,94 @@ pub fn mutations_keep_secrets(
       agree_to(edit a, edit b, db => invitations.withdraw(user, edit db, id, email))
   }
 }
+
+// ## Saving a secret
+// The proofs above would miss a mutation that copied a secret to somewhere that others can see.
+// These show that whatever someone saves, the states still look alike to anyone else.
+
+pub fn picking_leaves_no_trace(
+  edit a: State,
+  edit b: State,
+  author: User,
+  viewer_id: Text,
+  id: Text,
+  first: Edit<List<Text>>,
+  second: Edit<List<Text>>,
+) -> ProofOnly<Bool> fails nothing {
+  proved require identical(a, b) and viewer_id != author.id
+  claim result
+
+  _ = assessments.pick(author, edit a, id, first) catch _ { return proof_only(true) }
+  _ = assessments.pick(author, edit b, id, second) catch _ { return proof_only(true) }
+  proof_only(look_alike(a, b, viewer_id))
+}
+
+// That includes the participant, who isn't due a chart until the exercise closes.
+pub fn replying_leaves_no_trace(
+  edit a: State,
+  edit b: State,
+  author: User,
+  viewer_id: Text,
+  id: Text,
+  first: Edit<List<Text>>,
+  second: Edit<List<Text>>,
+) -> ProofOnly<Bool> fails nothing {
+  proved require identical(a, b) and viewer_id != author.id
+  claim result
+
+  _ = replies.pick(author, edit a, id, first) catch _ { return proof_only(true) }
+  _ = replies.pick(author, edit b, id, second) catch _ { return proof_only(true) }
+  prove have_same_progress(a, b)
+  prove have_same_own_rows(a, b, viewer_id)
+  prove every other_id: Text {
+    if other_id != id {
+      every word: Text {
+        is_seen_by_colleagues(a, other_id, word) == is_seen_by_colleagues(b, other_id, word)
+      }
+    }
+  } by {
+    chart_spec.same_majorities(a, b, other_id)
+  }
+
+  proof_only(look_alike(a, b, viewer_id))
+}
+
+pub fn reflecting_leaves_no_trace(
+  edit a: State,
+  edit b: State,
+  author: User,
+  viewer_id: Text,
+  id: Text,
+  first: Edit<Reflection>,
+  second: Edit<Reflection>,
+) -> ProofOnly<Bool> fails nothing {
+  proved require identical(a, b) and viewer_id != author.id
+  claim result
+
+  _ = results.reflect(author, edit a, id, first) catch _ { return proof_only(true) }
+  _ = results.reflect(author, edit b, id, second) catch _ { return proof_only(true) }
+  proof_only(look_alike(a, b, viewer_id))
+}
+
+// If there's no reply to take back, declining looks like doing nothing.
+pub fn declining_leaves_no_trace(
+  edit db: State,
+  author: User,
+  viewer_id: Text,
+  now: Now,
+  id: Text,
+  seen: Seen<List<Text>>,
+) -> ProofOnly<Bool> fails nothing {
+  claim result
+
+  email = db.email_of(author.id) else return proof_only(true)
+  if db.email_of(viewer_id) == email or db.replies.has((id, email)) { return proof_only(true) }
+  before = copy db
+  replies.decline(author, edit db, now, id, seen) catch _ { return proof_only(true) }
+  proof_only(look_alike(before, db, viewer_id))
+}
+
+// ## Comparing two runs
 
 fn agree_to<T, E>(
   edit a: State,
