@@ -8,6 +8,31 @@ import ./chart_spec { is_chart_of, is_due_chart }
 import ./roles { Role }
 import ./state { ColleagueKey, Exercise, Reflection, State }
 
+// ## Who is who
+// These are for the queries' claims. They read the rows themselves, and call none of the code
+// below.
+
+pub spec fn is_coach_of(db: State, user: User, exercise_id: Text) -> Bool {
+  db.exercises.row(exercise_id)?.coach_id == user.id and user.role >= Role.coach.rank()
+}
+
+pub spec fn is_taking_part(db: State, user: User, participant_id: Text) -> Bool {
+  has_opened(db, participant_id)
+    and db.profiles.row(user.id)?.email == db.participants.row(participant_id)?.email
+}
+
+pub spec fn is_colleague_of(db: State, user: User, participant_id: Text) -> Bool {
+  has_opened(db, participant_id)
+    and db.profiles.row(user.id) is some(profile)
+    and db.invitations.row((participant_id, profile.email))?.is_withdrawn == false
+}
+
+spec fn has_opened(db: State, participant_id: Text) -> Bool {
+  db.participants.row(participant_id) is some(participant)
+    and db.exercises.row(participant.exercise_id) is some(exercise)
+    and exercise.stage is not :draft
+}
+
 // ## Coaches
 
 pub fn may_coach(user: User) -> Bool { user.role >= Role.coach.rank() }

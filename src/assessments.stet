@@ -28,6 +28,8 @@ export query mine(user: User, db: State) -> List<Assessment> {
 export query one(user: User, db: State, id: Text) -> Assessment { assessment(user, db, id) }
 
 fn assessment(user: User, db: State, id: Str) -> Assessment {
+  claim succeeds == access.is_taking_part(db, user, id)
+
   exercise = access.exercise_as_participant(db, user, id)
   Assessment {
     id,
@@ -43,6 +45,10 @@ fn assessment(user: User, db: State, id: Str) -> Assessment {
 }
 
 export mutation pick(user: User, edit db: State, id: Text, change: Edit<List<Text>>) -> List<Text> {
+  claim if succeeds {
+    access.own_picks(db, user, id) == change.over(access.own_picks(old db, user, id))
+  }
+
   exercise = access.exercise_as_participant(db, user, id)
   check_not_closed(exercise)
   chosen = picks.from_list(exercise.words, change.over(access.own_picks(db, user, id)))

@@ -28,6 +28,10 @@ fn Outline.new(id: Str, exercise: Exercise) -> Outline {
 }
 
 export query mine(user: User, db: State) -> List<Summary> {
+  claim if succeeds {
+    every shown in result { access.is_coach_of(db, user, shown.id) }
+  }
+
   access.coached_exercises(db, user).map(((id, exercise)) => {
     everyone = db.participants_in(id)
     Summary {
@@ -41,6 +45,8 @@ export query mine(user: User, db: State) -> List<Summary> {
 }
 
 export query one(user: User, db: State, id: Text) -> Outline {
+  claim succeeds == access.is_coach_of(db, user, id)
+
   Outline(id, access.coached_exercise(db, user, id))
 }
 

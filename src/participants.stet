@@ -24,6 +24,8 @@ pub data Progress {
 pub Progress is fields.Fields
 
 export query list(user: User, db: State, id: Text) -> List<Progress> {
+  claim succeeds == access.is_coach_of(db, user, id)
+
   _ = access.coached_exercise(db, user, id)
   progress_in(db, id)
 }

@@ -28,6 +28,8 @@ export query mine(user: User, db: State) -> List<Request> {
 export query one(user: User, db: State, id: Text) -> Request { request(user, db, id) }
 
 fn request(user: User, db: State, id: Str) -> Request {
+  claim succeeds == access.is_colleague_of(db, user, id)
+
   (exercise, key) = access.exercise_as_colleague(db, user, id)
   participant = db.participants.get(id) else panic("its exercise has just been found")
   Request {
@@ -44,6 +46,12 @@ fn request(user: User, db: State, id: Str) -> Request {
 
 // This replaces the colleague's earlier answer, if they gave one.
 export mutation pick(user: User, edit db: State, id: Text, change: Edit<List<Text>>) -> List<Text> {
+  claim if succeeds {
+    db.email_of(user.id) is some(email)
+      and access.own_reply(db, user, (id, email))
+        == change.over(access.own_reply(old db, user, (id, email)))
+  }
+
   (exercise, key) = access.exercise_as_colleague(db, user, id)
   check_not_closed(exercise)
   chosen = picks.from_list(exercise.words, change.over(access.own_reply(db, user, key)))
