@@ -28,12 +28,17 @@ test "only an admin can tell what a member's email address is" with scenarios {
   set_time_limit(5m)
   two_worlds.run(play, worlds => {
     (admin, (bo, _)) = (signed_in("admin"), invited("bo"))
+    spring = draft_by(admin, "Spring", "bo")
+    spring.open()
     _ = worlds.secretly_either(
       owner: admin,
       outsiders: [bo, anonymous()],
       () => admin.post_call(Server.people.invite("Ann", "ann@example.com", :member)),
       () => admin.post_call(Server.people.invite("Ann", "amy@example.com", :member)),
     )
+
+    // two_worlds can't make up this call.
+    for outsider in [bo, anonymous()] { _ = outsider.post_call(spring.closing()) }
   })
 }
 

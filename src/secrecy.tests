@@ -1,84 +1,152 @@
 // Each of these plays a scene twice, changing only a secret, and fails if any route then sends an
 // outsider something different. That covers routes that are added later.
-import calls { Edit }
-import server/scenarios
+import calls { Edit, ExportCall, Seen }
+import server/scenarios { TestClient }
 import server/two_worlds
 import ./account { joined, signed_in }
 import ./main { play }
 import ./results { Reflection }
-import ./team { picking, replying, with_invitations }
+import ./team { Team, draft_by, inviting, listed, picking, replying, with_invitations }
 import ./invitations
 import ./participants
+import ./assessments
+import ./exercises
+import ./replies
 
 with scenarios
 
 const first_five = "bold calm deft fair good"
 const last_five = "just kind neat warm wise"
+const first_thought: Reflection = "Speak up sooner."
+
+// Ann takes part in `summer` as `id`, and has invited the other three.
+data Cast {
+  summer: Team,
+  id: Text,
+  ann: TestClient,
+  bo: TestClient,
+  cy: TestClient,
+  di: TestClient,
+}
+
+// They've all been through an earlier round, since two_worlds only tries a mutation once it has
+// seen one that works.
+fn second_round() -> Cast {
+  (spring, ann, spring_id) = with_invitations("bo cy di")
+  (coach, bo, cy, di) = (spring.coach, joined("bo"), joined("cy"), joined("di"))
+  _ = ann.send(picking(spring_id))
+  for colleague in [bo, cy, di] { _ = colleague.send(replying(spring_id)) }
+
+  summer = draft_by(coach, "Summer", "ann gus")
+  coach.send(Server.participants.remove(summer.id_of("gus")))
+  summer.open()
+  id = summer.id_of("ann")
+  ann.send(inviting(id, "bo cy di"))
+
+  scenarios.wait(25h)  // so that reminders are allowed
+  ann.send(Server.invitations.remind(spring_id))
+  ann.send(Server.invitations.withdraw(spring_id, "di@example.com"))
+  spring.close()
+  _ = ann.send(reflecting(spring_id, "That was useful."))
+  Cast { summer, id, ann, bo, cy, di }
+}
+
+fn reflecting(id: Str, text: Reflection) -> ExportCall<Reflection> {
+  Server.results.reflect(id, Edit.of<Reflection>("", text))
+}
+
+// Has each outsider send the mutations that two_worlds can't make up, since their arguments have to
+// agree. One that says what its caller saw is sent with a guess at the secret, which is right in
+// just one world. The exercise stays as open or closed as it was.
+fn Cast.pry(self, outsiders: [TestClient]) {
+  (id, guess) = (@id, listed(first_five))
+  for outsider in outsiders {
+    _ = outsider.post_call(Server.assessments.pick(id, Edit.of(guess, guess)))
+    _ = outsider.post_call(Server.replies.pick(id, Edit.of(guess, guess)))
+    _ = outsider.post_call(Server.results.reflect(id, Edit.of<Reflection>(first_thought, "")))
+    _ = outsider.post_call(reflecting(id, "Hmm."))
+    if outsider.post_call(Server.replies.decline(id, Seen.of(guess))).status() == 200 {
+      _ = outsider.send(replying(id, first_five))  // It was their own reply, so they put it back.
+    }
+
+    _ = outsider.post_call(Server.invitations.remind(id))
+    _ = outsider.post_call(Server.invitations.withdraw(id, "bo@example.com"))
+    _ = outsider.post_call(inviting(id, "bo"))
+    _ = outsider.post_call(Server.participants.remind(@summer.id))
+    _ = outsider.post_call(Server.participants.remove(id))
+    _ = outsider.post_call(Server.exercises.close(@summer.id, Seen.of(listed("nobody"))))
+  }
+}
 
 test "nobody else can tell what a participant picked, before or after closing" {
-  set_time_limit(5m)
+  set_time_limit(10m)
   is_closed = each(false, true)
   two_worlds.run(play, worlds => {
-    ((spring, ann, id), colleagues) = (with_invitations("bo cy di"), ["bo", "cy", "di"].map(joined))
-    for colleague in colleagues { _ = colleague.send(replying(id)) }
+    cast = second_round()
+    Cast { summer, id, ann, bo, cy, di } = cast
+    for colleague in [bo, cy, di] { _ = colleague.send(replying(id)) }
+    outsiders = [bo, summer.coach, signed_in("admin")]
     _ = worlds.secretly_either(
       owner: ann,
-      outsiders: [colleagues[0], spring.coach, signed_in("admin")],
+      outsiders: outsiders,
       () => ann.post_call(picking(id, first_five)),
       () => ann.post_call(picking(id, last_five)),
     )
-    _ = spring.coach.post_call(Server.participants.remove(id))
-    if is_closed { spring.close() }
+    if is_closed { summer.close() }
+    cast.pry(outsiders)
   })
 }
 
 // The other two disagree, so Bo's reply decides the whole chart.
 test "a reply shows in the participant's chart after closing, and nowhere else" {
-  set_time_limit(5m)
+  set_time_limit(10m)
   is_closed = each(false, true)
   two_worlds.run(play, worlds => {
-    ((spring, ann, id), bo, cy) = (with_invitations("bo cy di"), joined("bo"), joined("cy"))
+    cast = second_round()
+    Cast { summer, id, ann, bo, cy, di } = cast
     _ = ann.send(picking(id))
-    _ = (cy.send(replying(id, first_five)), joined("di").send(replying(id, last_five)))
+    _ = (cy.send(replying(id, first_five)), di.send(replying(id, last_five)))
+    outsiders = [cy, summer.coach, if is_closed { signed_in("admin") } else { ann }]
     _ = worlds.secretly_either(
       owner: bo,
-      outsiders: [cy, spring.coach, if is_closed { signed_in("admin") } else { ann }],
+      outsiders: outsiders,
       () => bo.post_call(replying(id, first_five)),
       () => bo.post_call(replying(id, last_five)),
     )
-    _ = spring.coach.post_call(Server.participants.remove(id))
-    if is_closed { spring.close() }
+    if is_closed { summer.close() }
+    cast.pry(outsiders)
   })
 }
 
 test "with two replies, a participant learns nothing of them at closing" {
   set_time_limit(5m)
   two_worlds.run(play, worlds => {
-    ((spring, ann, id), bo) = (with_invitations("bo cy"), joined("bo"))
-    _ = (ann.send(picking(id)), joined("cy").send(replying(id)))
+    cast = second_round()
+    Cast { summer, id, ann, bo, cy, .. } = cast
+    _ = (ann.send(picking(id)), cy.send(replying(id)))
     _ = worlds.secretly_either(
       owner: bo,
       outsiders: [ann],
       () => bo.post_call(replying(id, first_five)),
       () => bo.post_call(replying(id, last_five)),
     )
-    spring.close()
-    _ = ann.post_call(Server.results.reflect(id, Edit.of<Reflection>("", "Hmm.")))
+    summer.close()
+    cast.pry([ann])
   })
 }
 
 test "neither the participant nor the coach is told which colleague has replied" {
   set_time_limit(5m)
   two_worlds.run(play, worlds => {
-    ((spring, ann, id), bo, cy) = (with_invitations("bo cy"), joined("bo"), joined("cy"))
+    cast = second_round()
+    Cast { summer, id, ann, bo, cy, .. } = cast
     _ = worlds.secretly_either(
       owner: bo,
-      outsiders: [ann, spring.coach],
+      outsiders: [ann, summer.coach],
       () => bo.post_call(replying(id)),
       () => cy.post_call(replying(id)),
     )
-    scenarios.wait(25h)
-    ann.send(Server.invitations.remind(id))
+    cast.pry([ann, summer.coach])
     ann.send(Server.invitations.withdraw(id, "cy@example.com"))
   })
 }
