@@ -56,6 +56,9 @@ fn set_up_users(name: Str) -> Customer {
   reflection = Reflection.of("Thoughts of {name}") else panic("that's short enough")
   _ = ann.send(Server.results.reflect(closed_id, Edit.of<Reflection>("", reflection)))
 
+  // The test copies this call. By itself, it would ask for a chart that isn't there yet.
+  expect ann.send(Server.results.one(closed_id))?.reflection == reflection
+
   (spring, open_id) = answered_round(name, coach, ann, colleagues)
   colleagues[1].send(Server.replies.decline(open_id, Seen.of(listed("bold calm deft fair good"))))
   coach.send(Server.participants.add(spring.id, addresses("spare-{name}")))
