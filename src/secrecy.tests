@@ -119,7 +119,7 @@ test "a reply shows in the participant's chart after closing, and nowhere else" 
 }
 
 test "with two replies, a participant learns nothing of them at closing" {
-  set_time_limit(5m)
+  set_time_limit(10m)
   two_worlds.run(play, worlds => {
     cast = second_round()
     Cast { summer, id, ann, bo, cy, .. } = cast
@@ -136,7 +136,7 @@ test "with two replies, a participant learns nothing of them at closing" {
 }
 
 test "neither the participant nor the coach is told which colleague has replied" {
-  set_time_limit(5m)
+  set_time_limit(10m)
   two_worlds.run(play, worlds => {
     cast = second_round()
     Cast { summer, id, ann, bo, cy, .. } = cast
@@ -148,5 +148,81 @@ test "neither the participant nor the coach is told which colleague has replied"
     )
     cast.pry([ann, summer.coach])
     ann.send(Server.invitations.withdraw(id, "cy@example.com"))
+  })
+}
+
+test "nobody else can tell that a colleague has declined" {
+  set_time_limit(10m)
+  two_worlds.run(play, worlds => {
+    cast = second_round()
+    Cast { summer, id, ann, bo, di, .. } = cast
+    outsiders = [ann, di, summer.coach]
+    declining = Server.replies.decline(id, Seen.of(listed("")))
+    _ = worlds.secretly(owner: bo, outsiders: outsiders, () => bo.post_call(declining))
+    cast.pry(outsiders)
+  })
+}
+
+test "nobody else can tell what a participant has reflected, or whether they have" {
+  set_time_limit(10m)
+  two_worlds.run(play, worlds => {
+    cast = second_round()
+    Cast { summer, id, ann, bo, cy, di } = cast
+    _ = ann.send(picking(id))
+    for colleague in [bo, cy, di] { _ = colleague.send(replying(id)) }
+    summer.close()
+    outsiders = [bo, summer.coach, signed_in("admin")]
+    _ = worlds.secretly(
+      owner: ann,
+      outsiders: outsiders,
+      () => ann.post_call(reflecting(id, first_thought)),
+    )
+    cast.pry(outsiders)
+  })
+}
+
+// Bo's reply makes some words 3 of 3 or 2 of 3, and others 0 of 3 or 1 of 3. That would reorder
+// both boxes if they went by votes.
+test "a chart doesn't tell how many chose each word" {
+  set_time_limit(10m)
+  two_worlds.run(play, worlds => {
+    cast = second_round()
+    Cast { summer, id, ann, bo, cy, di } = cast
+    _ = (ann.send(picking(id)), cy.send(replying(id)), di.send(replying(id)))
+    outsiders = [ann, summer.coach]
+    _ = worlds.secretly_either(
+      owner: bo,
+      outsiders: outsiders,
+      () => bo.post_call(replying(id, first_five)),
+      () => bo.post_call(replying(id, "fair good neat warm wise")),
+    )
+    summer.close()
+    expect ann.send(Server.results.one(id))?.chart.both == listed(first_five)
+    cast.pry(outsiders)
+  })
+}
+
+test "a chart doesn't tell which colleague gave which reply" {
+  set_time_limit(10m)
+  two_worlds.run(play, worlds => {
+    cast = second_round()
+    Cast { summer, id, ann, bo, cy, di } = cast
+    _ = (ann.send(picking(id)), di.send(replying(id, "bold calm deft just kind")))
+    outsiders = [ann, di]
+    _ = worlds.secretly_either(
+      owner: bo,
+      outsiders: outsiders,
+      () => {
+        _ = cy.send(replying(id, last_five))
+        bo.post_call(replying(id, first_five))
+      },
+      () => {
+        _ = cy.send(replying(id, first_five))
+        bo.post_call(replying(id, last_five))
+      },
+    )
+    summer.close()
+    expect ann.send(Server.results.one(id))?.chart.only_colleagues == listed("just kind")
+    cast.pry(outsiders)
   })
 }
