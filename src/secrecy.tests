@@ -182,7 +182,7 @@ test "nobody else can tell what a participant has reflected, or whether they hav
 }
 
 // Bo's reply makes some words 3 of 3 or 2 of 3, and others 0 of 3 or 1 of 3. That would reorder
-// both boxes if they went by votes.
+// both boxes if they went by votes, in either direction.
 test "a chart doesn't tell how many chose each word" {
   set_time_limit(10m)
   two_worlds.run(play, worlds => {
@@ -194,7 +194,7 @@ test "a chart doesn't tell how many chose each word" {
       owner: bo,
       outsiders: outsiders,
       () => bo.post_call(replying(id, first_five)),
-      () => bo.post_call(replying(id, "fair good neat warm wise")),
+      () => bo.post_call(replying(id, "calm fair kind neat warm")),
     )
     summer.close()
     expect ann.send(Server.results.one(id))?.chart.both == listed(first_five)
@@ -202,8 +202,10 @@ test "a chart doesn't tell how many chose each word" {
   })
 }
 
+// The two replies take turns through the list, so each box has words from both.
 test "a chart doesn't tell which colleague gave which reply" {
   set_time_limit(10m)
+  (odd_five, even_five) = ("bold deft good kind warm", "calm fair just neat wise")
   two_worlds.run(play, worlds => {
     cast = second_round()
     Cast { summer, id, ann, bo, cy, di } = cast
@@ -213,12 +215,12 @@ test "a chart doesn't tell which colleague gave which reply" {
       owner: bo,
       outsiders: outsiders,
       () => {
-        _ = cy.send(replying(id, last_five))
-        bo.post_call(replying(id, first_five))
+        _ = cy.send(replying(id, even_five))
+        bo.post_call(replying(id, odd_five))
       },
       () => {
-        _ = cy.send(replying(id, first_five))
-        bo.post_call(replying(id, last_five))
+        _ = cy.send(replying(id, odd_five))
+        bo.post_call(replying(id, even_five))
       },
     )
     summer.close()
