@@ -238,6 +238,27 @@ test "an invitation is never removed, whether or not it has been answered" {
     == "an answer has an invitation"
 }
 
+// A change would break another rule first, but the invariants are all that a start tests.
+test "a row that's added with nothing to belong to breaks an invariant" {
+  expect breaks(work_has_participants, db => db.own_picks.put("gone", picks_by("ann")))
+  expect breaks(work_has_participants, db => db.invitations.put(("gone", "bo@x.org"), Invitation {
+    asked_at: Moment.epoch(),
+  }))
+
+  expect breaks(answers_have_invitations, db => reply(edit db, "cora", picks_by("cora")))
+  expect breaks(
+    answers_have_invitations,
+    db => db.declines.put(("p1", "cora@x.org"), Moment.epoch()),
+  )
+}
+
+fn breaks(holds: fn(State, State) -> Bool, make_edit: fn(edit State)) -> Bool {
+  before = sample_state(:open)
+  var after = copy before
+  make_edit(edit after)
+  not holds(before, after)
+}
+
 fn reflect(edit db: State, owner: Str, id: Str = "p1") {
   reflection: Reflection = "Speak up sooner."
   db.reflections.put(id, Private(owner, reflection))
