@@ -26,15 +26,18 @@ One person can be several of these, even in the same exercise.
 6. A word counts as seen by colleagues only when at least half of those who replied chose it.
 7. Every word on the list lands in exactly one box.
 8. Only a coach can start an exercise, and only that coach can change it, say who takes part, open it or close it.
-9. The list doesn't change once the exercise is open.
+9. A list has no word twice. Once the exercise is open, it has at least six and doesn't change.
 10. Closing is final, and no pick changes afterward. Otherwise, comparing two charts would give away a late reply.
+11. Nobody is told which colleagues have replied or declined, or how many chose a word.
+12. A participant who has picked or invited someone is never removed, so nothing of theirs is left behind.
+13. An address belongs to one account, and an account's address never changes. Every rule about who someone is rests on that.
 
 ## Other rules
-- A chart shows which box a word is in, and never how many chose it. Each box keeps the list's order.
+- Each box of a chart keeps the list's order.
 - A participant and their coach are shown how many colleagues have replied, but not which. They may still guess, as when everyone has.
 - A list has 6 to 100 words when it opens, of up to 40 characters each. It's kept in alphabetical order, and a word that differs only in case is a repeat.
 - Only its coach sees a draft, and only a draft can be deleted. An exercise needs a participant to open, and can have 500.
-- Participants can be added until the exercise closes. One can be removed until they've picked or invited someone.
+- Participants can be added until the exercise closes. Until then, one who hasn't begun can be removed.
 - A due date closes nothing. It can't be set to a day that has passed.
 - Closing is refused if those who would get no chart aren't the ones that the coach was warned about.
 - People can change their picks until the exercise closes. A colleague who declines takes back their reply, and can still reply later.

@@ -14,26 +14,40 @@ Open http://127.0.0.1:8081 and sign in. An admin can run exercises, and makes ot
 Before landing a change, run `stet prove --thorough` and `stet test --thorough --scripts`, and `stet accept` if a saved type has changed.
 
 ## What's proved
-- **The sorting** (src/chart.stet). Given a list, someone's picks and their replies, no word is lost, repeated or made up, and each is in the box that the brief gives it. Colleagues see a word just when at least half of the replies have it, which is never only one reply. It gives a chart just when there are three replies or more.
-- **Who gets a chart** (src/access.stet). The function that makes a chart from saved picks gives one only to its participant, after closing, and when at least three replies are saved. The only other way for a query or a mutation to read saved picks or a reflection gives them only to their author.
-- **What can be saved,** by any mutation (src/rules.stet):
+These are about the server. They trust Stet's store, and that sign-in finds the right user.
+
+- **The sorting** (src/chart.stet). No word is lost, repeated or made up, and each is in the box that the brief gives it, in the list's order. Colleagues see a word just when at least half of the replies have it, which is never only one reply.
+- **Who gets which chart** (src/chart_spec.stet, src/results.stet). Someone is sent a chart just when they're its participant, they've picked, the exercise has closed and at least three replies are saved. It's made from their own picks and all of the replies about them, and from no others.
+- **That secrets are kept** (src/privacy.stet). An answer or a refusal is the same whatever anyone else has picked or reflected, and whoever has replied or declined. It can only depend on whether a participant has picked, how many replies they have, and, for someone who is due that chart, which words at least half chose. Saving picks, a reply or a reflection doesn't copy them to anywhere that those answers read.
+  - That covers every query but the admins' list of people. It covers every mutation but deleting a draft, adding participants, inviting colleagues and those for accounts. The compiler checks that none of those can open anyone's picks or reflection, and nor can the code that writes the mail, or a new export until it's listed in src/main.stet. They could still test an exact guess, or look at who has replied.
+  - It says nothing of how long an answer takes, of a panic, or of what someone can guess by watching the count go up.
+- **Who is shown an exercise** (src/access.stet, and the queries' claims). Its outline and progress go just to its coach, while they have that role. Once it has opened, a participant's part goes just to them, and a request for a reply just to a colleague who is still invited.
+- **What can be saved,** by any mutation (src/rules.stet, src/invariants.stet). The server also checks these on every change.
   - Only its coach changes an exercise, or who takes part in it. An opened list never changes, and closing is final.
-  - Only a participant makes their own picks, invites their colleagues and writes their reflection. They can't invite their own address.
+  - No list has a word twice, even in another case, and an opened one has at least six.
+  - Only a participant makes their own picks, invites their colleagues and, after closing, writes their reflection. They can't invite their own address.
   - Only an invited colleague makes or takes back their reply.
   - Picks and invitations change only while the exercise is open, and every pick is on its list.
-- **The check on picks** (src/picks.stet) accepts any five different words from the list, and nothing else.
+  - A participant who has picked or invited someone is never removed, and nor is an invitation. So no picks, reply or reflection is left behind.
+  - The address in someone's profile is never edited.
+- **The check on picks** (src/picks.stet) accepts any five different words from the list, and nothing else. Picks that are accepted are saved as they were sent.
+
+## What's checked on every change
+- No two profiles have the same address. That's proved too, but only because the one function that adds a profile tests it first.
+- A new profile has its account's address, and is only removed with that account.
+- Only an admin sets someone else's name.
+- Every participant's exercise exists.
 
 ## What's only tested
-- That a chart is made from the right participant's picks and replies, and that everyone who is due one gets it.
-- That no answer or refusal hints at someone's picks, or names who has replied. src/secrecy.tests plays each scene with two different secrets and compares the answers. `stet test` names a few mutations that it can't try there.
-- That strangers can't see an exercise, its progress or its invitations.
-- That an account's address never changes, and that only an admin sets someone else's name. The server also checks these two on every change.
-- The whole page, the tidying of a list, the mail and accounts, as well as races, lost replies and restarts.
+- That the calls which the secrecy proof leaves out give nothing away. src/secrecy.tests plays a scene twice, changing one secret, and has outsiders try the queries and mutations in both. The secrets are a participant's picks, a reply, who replied, a decline, a reflection, and the votes behind one and the same chart.
+- That valid changes are accepted, and that the home page's lists leave nothing out.
+- That only an admin can list or change accounts, and that nobody joins with an address that isn't theirs.
+- The whole page, a list's order and upper limits, the mail and reminders, as well as races, lost replies and restarts.
 
 Picks are private from other users, but not from whoever can read the server's disk.
 
 ## Finding your way
-The server is in src/. Start with state.stet for the data, rules.stet for how it may change, and access.stet for who may see it. The page is in site/, and starts in site/src/app.stet.
+The server is in src/. Start with state.stet for the data, rules.stet for how it may change, and access.stet for who may see it. The top of privacy.stet says all that a user may know. The page is in site/, and starts in site/src/app.stet.
 
 The page uses Stet's look, data_table, MultiSelect, dialog, toasts, avatar and icons. The five words are picked with checkboxes and not a MultiSelect, since people should read the whole list before they choose. The chart is four lists of words, so it isn't a data_table.
 

@@ -45,6 +45,7 @@ pub spec fn is_seen_by_colleagues(db: State, participant_id: Text, word: Text) -
   2 * keys.count(key => has_word(db.replies.row(key), word)) >= keys.size
 }
 
+// Every reply about this participant, once each.
 pub spec fn reply_keys(db: State, participant_id: Text) -> [ColleagueKey] {
   claim result.strictly_sorted((x, y) => x < y)
   claim every key: ColleagueKey {
@@ -54,6 +55,7 @@ pub spec fn reply_keys(db: State, participant_id: Text) -> [ColleagueKey] {
   db.replies.entries().map(entry => entry.0).filter(key => key.0 == participant_id)
 }
 
+// No code can call a spec function, so this shows nobody anything.
 pub spec fn has_word(stored: Private<Picks>?, word: Text) -> Bool {
   stored is some(row)
     and row.read(private_rows.read_as(row.owner)) is some(picks)

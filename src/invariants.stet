@@ -1,5 +1,4 @@
-// What's true of the saved rows, whoever saved them. `State.invariants` in rules.stet enforces
-// each.
+// What's true of the saved rows, whoever saved them. rules.stet enforces each of these.
 part of state
 
 // A word that differs only in case is a repeat.

@@ -106,7 +106,7 @@ pub fn queries_keep_secrets(a: State, b: State, user: User, query: Query) -> Pro
   }
 }
 
-// Add a case for each new mutation. Those for accounts aren't here. Nor are exercises.delete,
+// Add a case for each new mutation. Most for accounts aren't here. Nor are exercises.delete,
 // participants.add and invitations.add, which can be refused partway through a loop that edits
 // rows, where a proof can't match up two runs. main.stet keeps all of those out of private rows.
 pub type Mutation =
