@@ -37,6 +37,26 @@ test "a participant can't invite themselves, and then nobody is invited" {
   })
 }
 
+// With two replies of her own, Ann could read Bo's five off her chart.
+test "a participant can't invite themselves by adding a tag to their address" {
+  play(() => {
+    (id, ann) = (opened("ann").id_of("ann"), joined("ann"))
+    expect ann.send(inviting(id, "bo ann+1 ann+2")) fails e
+      and e.message == "You can't be your own colleague, so leave out ann+1@example.com."
+  })
+}
+
+test "a colleague can't be invited again with a tag, even once they've been withdrawn" {
+  play(() => {
+    (id, ann) = (opened("ann").id_of("ann"), joined("ann"))
+    refusal = "bo+2@example.com is the same mailbox as bo@example.com, so use just that address."
+    expect ann.send(inviting(id, "bo bo+2")) fails e and e.message == refusal
+    ann.send(inviting(id, "bo"))
+    ann.send(Server.invitations.withdraw(id, "bo@example.com"))
+    expect ann.send(inviting(id, "bo+2")) fails e and e.message == refusal
+  })
+}
+
 test "the coach can't invite or withdraw someone's colleagues, or remove them afterward" {
   play(() => {
     spring = opened("ann")
