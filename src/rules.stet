@@ -77,6 +77,13 @@ pub State is saved_state.Stored {
     )
     proved require kept_invitations
 
+    // This isn't an invariant, since an earlier release may have saved such invitations.
+    kept_mailboxes = tx.keeps_rule(
+      "a new colleague's mailbox isn't the participant's, or another colleague's",
+      new_colleagues_have_own_mailboxes(before, after),
+    )
+    proved require kept_mailboxes
+
     kept_replies = tx.keeps_rule(
       "only an invited colleague answers, as themselves, while the exercise is open",
       answers_changed_by_colleague(before, after, tx.user_id),
@@ -192,6 +199,17 @@ fn invitations_changed_by_participant(before: State, after: State, user_id: Str)
     before.is_participant(user_id, id)
       and before.is_open_for(id)
       and (earlier is not none or before.email_of(user_id) != email)
+  })
+}
+
+// Withdrawn invitations count too, since their replies do.
+fn new_colleagues_have_own_mailboxes(before: State, after: State) -> Bool {
+  after.invitations.all_changes(before.invitations, ((id, email), earlier, later) => {
+    if earlier is not none or later is none { return true }
+    participant = before.participants.get(id) else return false
+    mailbox_of(participant.email) != mailbox_of(email)
+      and after.invitations.keys_in(:under(id))
+        .all(other => { other.1 == email or mailbox_of(other.1) != mailbox_of(email) })
   })
 }
 

@@ -197,6 +197,15 @@ test "only a participant invites their colleagues, and never themselves" {
   expect rule_against("ann", each(:draft, :closed), db => invite(edit db, "cora")) == rule
 }
 
+test "a new colleague's mailbox isn't the participant's, or another colleague's" {
+  rule = "a new colleague's mailbox isn't the participant's, or another colleague's"
+  expect is_allowed("ann", :open, db => invite(edit db, "ed+work"))
+  expect rule_against("ann", :open, db => invite(edit db, each("ann+2", "bo+2", "di+2"))) == rule
+  expect rule_against("ann", :open, db => {
+    for name in ["ed+1", "ed+2"] { invite(edit db, name) }
+  }) == rule
+}
+
 fn reply(edit db: State, name: Str, picks: Private<Picks>) {
   db.replies.put(("p1", "{name}@x.org"), picks)
 }
