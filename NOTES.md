@@ -20,7 +20,7 @@ One person can be several of these, even in the same exercise.
 ## Rules that always hold
 1. Everyone picks exactly five different words, all from the exercise's list.
 2. Nobody sees my picks but me, whether I made them for myself or for a colleague. Nobody else can make or change them.
-3. Only a colleague whom I invited can reply about me, each counts once, and I can't be my own colleague.
+3. Only a colleague whom I invited can reply about me, each counts once, and I can't be my own colleague. Addresses that differ only by a +tag, or by dots at Gmail, are one person for this.
 4. Only I can read my chart and my reflection.
 5. No chart appears before the coach closes the exercise, or with fewer than three colleagues' replies.
 6. A word counts as seen by colleagues only when at least half of those who replied chose it.

@@ -25,7 +25,7 @@ These are about the server. They trust Stet's store, and that sign-in finds the 
 - **What can be saved,** by any mutation (src/rules.stet, src/invariants.stet). The server also checks these on every change.
   - Only its coach changes an exercise, or who takes part in it. An opened list never changes, and closing is final.
   - No list has a word twice, even in another case, and an opened one has at least six.
-  - Only a participant makes their own picks, invites their colleagues and, after closing, writes their reflection. They can't invite their own address.
+  - Only a participant makes their own picks, invites their colleagues and, after closing, writes their reflection. They can't add an invitation for their own mailbox, or a second one for a colleague's. Telling which addresses share a mailbox is only tested, and knows just +tags and Gmail's dots.
   - Only an invited colleague makes or takes back their reply.
   - Picks and invitations change only while the exercise is open, and every pick is on its list.
   - A participant who has picked or invited someone is never removed, and nor is an invitation. So no picks, reply or reflection is left behind.

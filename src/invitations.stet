@@ -6,8 +6,9 @@ import email { Email }
 import server/backend { Tx, User }
 import ./access
 import ./exercises { check_not_closed }
+import ./mailboxes { mailbox_of }
 import ./notices
-import ./state { Invitation, State }
+import ./state { ColleagueKey, Invitation, State }
 
 // Withdrawn invitations count too, so this also limits how many people a participant can mail.
 const max_invitations = 50
@@ -15,7 +16,15 @@ const max_invitations = 50
 // This skips anyone who is already invited.
 export mutation add(user: User, edit db: State, edit tx: Tx, id: Text, addresses: List<Email>) {
   check_not_closed(access.exercise_as_participant(db, user, id))
-  for address in addresses { invite(edit db, edit tx, id, "{address}") }
+  for address in addresses {
+    invariant identical(db.participants, (old db).participants)
+    invariant every key: ColleagueKey {
+      (old db).invitations.has(key) or not db.invitations.has(key) or has_own_mailbox(db, key)
+    }
+
+    invite(edit db, edit tx, id, "{address}")
+  }
+
   if db.invitations.count_under(id) > max_invitations {
     fail calls.invalid(
       "You can invite up to {max_invitations} colleagues, counting any that you've withdrawn."
@@ -24,11 +33,15 @@ export mutation add(user: User, edit db: State, edit tx: Tx, id: Text, addresses
 }
 
 fn invite(edit db: State, edit tx: Tx, id: Text, email: Text) {
-  if db.participants.get(id)?.email == email {
-    fail calls.invalid("You can't be your own colleague, so leave out {email}.")
+  claim identical(db, State { ..old db, invitations: db.invitations })
+  claim every key: ColleagueKey {
+    if db.invitations.has(key) != (old db).invitations.has(key) {
+      key == (id, email) and db.invitations.has(key) and has_own_mailbox(old db, key)
+    }
   }
 
   if db.is_invited(id, email) { return }
+  if not db.invitations.has((id, email)) { check_new_colleague(db, id, email) }
 
   // Withdrawing someone and inviting them again isn't a way to mail them more often.
   if db.invitations.get((id, email)) is some(earlier)
@@ -37,6 +50,32 @@ fn invite(edit db: State, edit tx: Tx, id: Text, email: Text) {
   } else {
     ask(edit db, edit tx, id, email)
   }
+}
+
+// Otherwise one person could give several of the three replies that a chart needs.
+fn check_new_colleague(db: State, id: Text, email: Text) {
+  claim if succeeds { has_own_mailbox(db, (id, email)) }
+
+  participant = db.participants.get(id) else panic("its exercise has just been found")
+  mailbox = mailbox_of(email)
+  if mailbox_of(participant.email) == mailbox {
+    fail calls.invalid("You can't be your own colleague, so leave out {email}.")
+  }
+
+  earlier = db.invitations.keys_in(:under(id))
+  if earlier.first_where(key => mailbox_of(key.1) == mailbox) is some((_, other)) {
+    fail calls.invalid("{email} is the same mailbox as {other}, so use just that address.")
+  }
+}
+
+spec fn has_own_mailbox(db: State, key: ColleagueKey) -> Bool {
+  db.participants.row(key.0) is some(participant)
+    and mailbox_of(participant.email) != mailbox_of(key.1)
+    and every other: ColleagueKey {
+      if other.0 == key.0 and other.1 != key.1 and db.invitations.has(other) {
+        mailbox_of(other.1) != mailbox_of(key.1)
+      }
+    }
 }
 
 fn ask(edit db: State, edit tx: Tx, id: Text, email: Text) {
@@ -56,7 +95,11 @@ export mutation remind(user: User, edit db: State, edit tx: Tx, id: Text) {
     fail calls.invalid("Your colleagues were all asked in the last day. Try again tomorrow.")
   }
 
-  for email in due { ask(edit db, edit tx, id, email) }
+  for email in due {
+    invariant every key: ColleagueKey { db.invitations.has(key) == (old db).invitations.has(key) }
+
+    ask(edit db, edit tx, id, email)
+  }
 }
 
 // A reply that they've already given still counts.
