@@ -1,10 +1,13 @@
 import test_tabs { css }
+import server/backend { fake_user }
+import server/saved_state { fake_tx }
 import server/scenarios
 import ./account { joined }
 import ./assessments
 import ./main { play }
 import ./participants
-import ./team { inviting, opened }
+import ./state { sample_state }
+import ./team { addresses, inviting, opened }
 
 with scenarios
 
@@ -76,4 +79,13 @@ test "a participant can invite up to 50 colleagues, counting those who were with
     ann.send(Server.invitations.withdraw(id, "c0@example.com"))
     expect ann.send(inviting(id, "bo")) fails e and e.message.contains("up to 50 colleagues")
   })
+}
+
+// Everyone else's saves wait for a change, even one that's refused in the end.
+test "a list that's far too long is refused as soon as it reaches the limit" {
+  var db = sample_state(:open), tx = fake_tx("ann", Moment.epoch())
+  thousand = addresses(List.filled_by(1_000, i => "c{i}").join(" "))
+  expect add(fake_user("ann"), edit db, edit tx, "p1", thousand) fails calls.CallError(e)
+    and e.message.contains("up to 50 colleagues")
+  expect db.invitations.count_under("p1") <= 50
 }

@@ -10,7 +10,7 @@ fn exercise_by(coach_id: Str, stage: Stage = :draft) -> Exercise {
 // Cora coaches the exercise "spring", in which Ann is the participant "p1". Bo has replied to
 // her, Cy is invited too, and Di's invitation was withdrawn. Those three take part as well, each
 // under an id that says how far they've got.
-fn sample_state(stage: Stage) -> State {
+pub fn sample_state(stage: Stage) -> State {
   var sample = State {}
   for id in ["cora", "ann", "bo", "cy", "di"] { sample.save_profile(id, "Someone", "{id}@x.org") }
   sample.exercises.insert("spring", exercise_by("cora", stage))
