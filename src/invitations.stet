@@ -15,6 +15,9 @@ const max_invitations = 50
 
 // This skips anyone who is already invited.
 export mutation add(user: User, edit db: State, edit tx: Tx, id: Text, addresses: List<Email>) {
+  // This holds for a call that's refused too, since everyone else's saves wait for what it writes.
+  claim db.invitations.count_in(:under(id)) <= max(50, (old db).invitations.count_in(:under(id)))
+
   check_not_closed(access.exercise_as_participant(db, user, id))
   for address in addresses {
     invariant identical(db.participants, (old db).participants)

@@ -51,10 +51,14 @@ fn progress_of(db: State, id: Str, participant: Participant) -> Progress {
 
 // This skips anyone who is already taking part.
 export mutation add(user: User, edit db: State, edit tx: Tx, id: Text, addresses: List<Email>) {
+  // This holds for a call that's refused too, since everyone else's saves wait for what it writes.
+  claim db.participants.size() <= (old db).participants.size() + 500
+
   exercise = access.coached_exercise(db, user, id)
   check_not_closed(exercise)
   var taking_part = Set.of(db.participants_in(id).map(row => row.1.email))
   for address in addresses {
+    invariant db.participants.size() <= (old db).participants.size() + min(500, taking_part.size)
     invariant every key: Text {
       if (old db).participants.has(key) { db.participants.has(key) }
     }
