@@ -20,6 +20,8 @@ export mutation add(user: User, edit db: State, edit tx: Tx, id: Text, addresses
 
   check_not_closed(access.exercise_as_participant(db, user, id))
   for address in addresses {
+    invariant db.invitations.count_in(:under(id))
+      <= max(50, (old db).invitations.count_in(:under(id)))
     invariant identical(db.participants, (old db).participants)
     invariant every key: ColleagueKey {
       (old db).invitations.has(key) or not db.invitations.has(key) or has_own_mailbox(db, key)
@@ -27,15 +29,10 @@ export mutation add(user: User, edit db: State, edit tx: Tx, id: Text, addresses
 
     invite(edit db, edit tx, id, "{address}")
   }
-
-  if db.invitations.count_under(id) > max_invitations {
-    fail calls.invalid(
-      "You can invite up to {max_invitations} colleagues, counting any that you've withdrawn."
-    )
-  }
 }
 
 fn invite(edit db: State, edit tx: Tx, id: Text, email: Text) {
+  claim db.invitations.count_in(:under(id)) <= max(50, (old db).invitations.count_in(:under(id)))
   claim identical(db, State { ..old db, invitations: db.invitations })
   claim every key: ColleagueKey {
     if db.invitations.has(key) != (old db).invitations.has(key) {
@@ -55,10 +52,16 @@ fn invite(edit db: State, edit tx: Tx, id: Text, email: Text) {
   }
 }
 
-// Otherwise one person could give several of the three replies that a chart needs.
 fn check_new_colleague(db: State, id: Text, email: Text) {
   claim if succeeds { has_own_mailbox(db, (id, email)) }
 
+  if db.invitations.count_under(id) >= max_invitations {
+    fail calls.invalid(
+      "You can invite up to {max_invitations} colleagues, counting any that you've withdrawn."
+    )
+  }
+
+  // One person mustn't give several of the three replies that a chart needs.
   participant = db.participants.get(id) else panic("its exercise has just been found")
   mailbox = mailbox_of(email)
   if mailbox_of(participant.email) == mailbox {
