@@ -1,4 +1,4 @@
-import server/scenarios { Checkpoint, checkpoint, kill, last_as_reply, start, wait }
+import server/scenarios { Checkpoint, checkpoint, kill, last_as_reply, set_peer, start, wait }
 import ./main { play }
 import ./participants
 import ./team { addresses, drafted, inviting, with_invitations, with_three_replies }
@@ -35,6 +35,22 @@ test "a colleague is mailed once, however often they're invited" {
 
     ann.send(Server.invitations.withdraw(id, "bo@example.com"))
     ann.send(inviting(id, "bo"))
+    expect mail_to("bo", since).size == 1
+  })
+}
+
+test "a colleague who is withdrawn before their mail goes gets it if they're invited again" {
+  play(() => {
+    (_, ann, id) = with_invitations("")
+    set_peer("smtp", :down)
+    ann.send(inviting(id, "bo"))
+    ann.send(Server.invitations.withdraw(id, "bo@example.com"))
+    since = checkpoint()
+    set_peer("smtp", :ok)
+    wait(1h)
+    expect mail_to("bo", since).is_empty()
+    ann.send(inviting(id, "bo"))
+    wait(15m)
     expect mail_to("bo", since).size == 1
   })
 }
