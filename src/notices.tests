@@ -55,6 +55,31 @@ test "a colleague who is withdrawn before their mail goes gets it if they're inv
   })
 }
 
+data Spell { is_invited: Bool, is_relay_up: Bool, is_long: Bool }
+
+// These last less than three days, after which a mail is given up.
+type Spells = List<Spell> where it.size <= 5
+
+test "whatever came before, an invited colleague has been mailed, and not over once a day" (
+  spells: Spells,
+) {
+  play(() => {
+    ((_, ann, id), since) = (with_invitations(""), checkpoint())
+    withdrawing = Server.invitations.withdraw(id, "bo@example.com")
+    for spell in spells {
+      set_peer("smtp", if spell.is_relay_up { :ok } else { :down }, optional: true)
+      ann.send(if spell.is_invited { inviting(id, "bo") } else { withdrawing })
+      wait(if spell.is_long { 13h } else { 15m })
+    }
+
+    set_peer("smtp", :ok, optional: true)
+    ann.send(inviting(id, "bo"))
+    wait(15m)
+    days = spells.count(spell => spell.is_long) / 2
+    expect 1 <= mail_to("bo", since).size <= 1 + days
+  })
+}
+
 test "an invitation is still mailed if the server is killed just after it's saved" {
   play(() => {
     (since, _) = (checkpoint(), with_invitations("bo"))
