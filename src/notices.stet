@@ -36,7 +36,7 @@ pub fn is_recent(asked_at: Moment, now: Moment) -> Bool { now < asked_at + 24h }
 pub fn send_all() {
   (mailer, site_url) = (mail_settings.mailer(), mail_settings.site_url()) catch _ { return }
   Outbox {}.run_calls(database, :one_peer, job => {
-    letter = letter_for(database.state(), job.value, site_url) else return
+    letter = letter_for(database.state(), job.value, Clock.now(), site_url) else return
     send(mailer, job.value.to, letter)
   })
 }
@@ -56,12 +56,13 @@ fn send(mailer: Mailer, to: Str, letter: Letter) {
 
 data Letter { subject: Text, text: Text }
 
-// Returns none if there's no longer any need for the notice.
-fn letter_for(db: State, notice: Notice, site_url: Href) -> Letter? {
+// Returns none if there's no longer any need for the notice, and fails if it has to wait.
+fn letter_for(db: State, notice: Notice, now: Moment, site_url: Href) -> Letter? {
   id = notice.participant_id
   (participant, exercise) = (try db.participants.get(id), try db.exercise_of(id))
   (title, coach) = (exercise.details.title, db.name_of(exercise.coach_id))
   if exercise.stage is :closed and notice.kind is not :closed { return none }
+  if is_on_hold(db, notice, now) { fail jobs.again_in(5m) }
   if notice.kind is :reply and not is_awaited(db, id, notice.to) { return none }
 
   link: Href = if notice.kind is :reply { "{site_url}/reply/{id}" } else { "{site_url}/me/{id}" }
@@ -95,4 +96,10 @@ fn is_awaited(db: State, participant_id: Str, email: Str) -> Bool {
   db.is_invited(participant_id, email)
     and not db.replies.has((participant_id, email))
     and not db.declines.has((participant_id, email))
+}
+
+// Inviting a withdrawn colleague again within the day adds no notice, so theirs is kept until then.
+fn is_on_hold(db: State, notice: Notice, now: Moment) -> Bool {
+  invitation = db.invitations.get((notice.participant_id, notice.to)) else return false
+  notice.kind is :reply and invitation.is_withdrawn and is_recent(invitation.asked_at, now)
 }

@@ -80,6 +80,22 @@ test "whatever came before, an invited colleague has been mailed, and not over o
   })
 }
 
+test "a withdrawn colleague's unsent mail holds up nobody else's, and is dropped after a day" {
+  play(() => {
+    (_, ann, id) = with_invitations("")
+    set_peer("smtp", :down)
+    ann.send(inviting(id, "bo"))
+    ann.send(Server.invitations.withdraw(id, "bo@example.com"))
+    since = checkpoint()
+    set_peer("smtp", :ok)
+    wait(1h)
+    ann.send(inviting(id, "cy"))
+    expect mail_to("cy", since).size == 1
+    wait(24h)
+    expect mail_to("bo", since).is_empty() and scenarios.stored_rows("kit_jobs").is_empty()
+  })
+}
+
 test "an invitation is still mailed if the server is killed just after it's saved" {
   play(() => {
     (since, _) = (checkpoint(), with_invitations("bo"))
