@@ -1,7 +1,13 @@
+import calls { Edit }
+import time
 import server/scenarios { Checkpoint, checkpoint, kill, last_as_reply, set_peer, start, wait }
+import ./account { joined }
+import ./exercises { Details }
 import ./main { play }
 import ./participants
-import ./team { addresses, drafted, inviting, with_invitations, with_three_replies }
+import ./team {
+  addresses, drafted, inviting, picking, replying, with_invitations, with_three_replies,
+}
 import ./invitations
 
 with scenarios
@@ -117,5 +123,33 @@ test "each participant is told whether they have a chart, but not what's in it" 
       and not text.contains("bold")
     expect mail_to("gus", since) is [text] and text.contains("There's no chart for you")
     expect mail_to("bo", since).is_empty()
+  })
+}
+
+test "a reminder that's held up isn't sent to a participant who has become ready" {
+  play(() => {
+    ((spring, ann, id), colleagues) = (with_invitations("bo cy di"), ["bo", "cy", "di"].map(joined))
+    set_peer("smtp", :down)
+    spring.coach.send(Server.participants.remind(spring.id))
+    _ = ann.send(picking(id))
+    for colleague in colleagues { _ = colleague.send(replying(id)) }
+    since = checkpoint()
+    set_peer("smtp", :ok)
+    wait(1h)
+    expect mail_to("ann", since).is_empty()
+  })
+}
+
+test "a mail gives the due date only until that has passed" {
+  play(() => {
+    ((spring, ann, id), since) = (with_invitations(""), checkpoint())
+    dated = Details { title: "Spring", due: time.Date.parse("2027-03-02") }
+    _ = spring.coach.send(
+      Server.exercises.update(spring.id, Edit.of(spring.outline().details, dated))
+    )
+    ann.send(inviting(id, "bo"))
+    wait(72h)
+    ann.send(Server.invitations.remind(id))
+    expect mail_to("bo", since).map(text => text.contains("by 2027-03-02")) == [true, false]
   })
 }
