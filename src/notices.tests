@@ -5,6 +5,7 @@ import ./account { joined }
 import ./exercises { Details }
 import ./main { play }
 import ./participants
+import ./state { picks_by, reply, sample_state, Stage }
 import ./team {
   addresses, drafted, inviting, picking, replying, with_invitations, with_three_replies,
 }
@@ -152,4 +153,31 @@ test "a mail gives the due date only until that has passed" {
     ann.send(Server.invitations.remind(id))
     expect mail_to("bo", since).map(text => text.contains("by 2027-03-02")) == [true, false]
   })
+}
+
+test "every kind of mail asks only for what's still to be done, by a day that's still to come" {
+  (kind, stage) = (each(Kind.all), each(Stage.open, :closed))
+  (is_done, is_overdue) = (each(false, true), each(false, true))
+  var db = sample_state(stage)
+  _ = db.exercises.update("spring", exercise => {
+    exercise.details.due = time.Date.parse("1970-01-02")
+  })
+
+  if is_done {
+    for name in ["cy", "di"] { reply(edit db, name, picks_by(name)) }
+  }
+
+  // The day ends in the last time zone at noon on the 3rd.
+  now = Moment.epoch() + if is_overdue { 60h } else { 59h }
+  notice = Notice {
+    kind,
+    participant_id: "p1",
+    to: if kind is :reply { "cy@x.org" } else { "ann@x.org" },
+  }
+
+  letter = letter_for(db, notice, now, "https://app.example")
+  expect (letter is not none) == (kind is :closed or (stage is :open and not is_done))
+  if letter is some(sent) {
+    expect sent.text.contains("1970") == (kind is :begin | :reply and not is_overdue)
+  }
 }

@@ -164,7 +164,7 @@ test "only its coach says who takes part in an exercise, until it closes" {
   expect rule_against("cora", :open, db => set_participant(edit db, "p1", "cora")) == rule
 }
 
-fn picks_by(owner: Str, last_word: Str = "warm") -> Private<Picks> {
+pub fn picks_by(owner: Str, last_word: Str = "warm") -> Private<Picks> {
   picks = Picks.of(["bold", "calm", "fair", "kind", last_word]) else panic("that's a repeat")
   Private(owner, picks)
 }
@@ -206,7 +206,7 @@ test "a new colleague's mailbox isn't the participant's, or another colleague's"
   }) == rule
 }
 
-fn reply(edit db: State, name: Str, picks: Private<Picks>) {
+pub fn reply(edit db: State, name: Str, picks: Private<Picks>) {
   db.replies.put(("p1", "{name}@x.org"), picks)
 }
 
