@@ -38,11 +38,11 @@ One person can be several of these, even in the same exercise.
 - A list has 6 to 100 words when it opens, of up to 40 characters each. It's kept in alphabetical order, and a word that differs only in case is a repeat.
 - Only its coach sees a draft, and only a draft can be deleted. An exercise needs a participant to open, and can have 500.
 - Participants can be added until the exercise closes. Until then, one who hasn't begun can be removed.
-- A due date closes nothing. It can't be set to a day that has passed.
+- A due date closes nothing. It can't be set to a day that has passed, and mail leaves it out once it has.
 - Closing is refused if those who would get no chart aren't the ones that the coach was warned about.
 - People can change their picks until the exercise closes. A colleague who declines takes back their reply, and can still reply later.
 - A participant can invite 50 addresses, counting withdrawn ones. Withdrawing an invitation shuts that colleague out, but a reply that they've given still counts, so that nobody can drop a view that they fear.
 - A participant is mailed when they can begin and when the exercise closes, and a colleague when they're invited. If a colleague is withdrawn before that mail has gone, it's only sent if they're invited again. No mail has anyone's picks.
-- A participant can ask each colleague once a day, and the mail goes only to those who haven't answered. A coach can remind those who aren't ready once a day.
+- A participant can ask each colleague once a day, and the mail goes only to those who haven't answered. A coach can remind those who aren't ready once a day. A mail that's held up is dropped if what it asks for has been done.
 - A coach sees a participant's name only once they've begun, and a participant sees only their colleagues' addresses, so that nobody can look up whose an address is.
 - A coach who loses that role can't manage their exercises until they get it back. Nobody else can close them.

@@ -1,6 +1,5 @@
 // What a coach does with an exercise, from writing it to closing it.
 import calls { Edit, Seen }
-import time
 import server/backend { Now, Tx, User }
 import ../share/numbers { min_words }
 import ./access
@@ -77,11 +76,7 @@ export mutation update(
   exercise = access.coached_exercise(db, user, id)
   check_not_closed(exercise)
   details = change.over(exercise.details)
-
-  // A day is only over once it has ended in every time zone.
-  if details.due != exercise.details.due
-      and details.due is some(due)
-      and due < time.date(now - 12h) {
+  if details.due != exercise.details.due and details.is_overdue(now) {
     fail calls.invalid("That date has already passed.")
   }
 

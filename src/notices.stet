@@ -64,10 +64,16 @@ fn letter_for(db: State, notice: Notice, now: Moment, site_url: Href) -> Letter?
   if exercise.stage is :closed and notice.kind is not :closed { return none }
   if is_on_hold(db, notice, now) { fail jobs.again_in(5m) }
   if notice.kind is :reply and not is_awaited(db, id, notice.to) { return none }
+  if notice.kind is :begin | :catch_up and db.is_ready(id) { return none }
 
   link: Href = if notice.kind is :reply { "{site_url}/reply/{id}" } else { "{site_url}/me/{id}" }
   ending = "\n\n{link}\n\nSign in or create an account there as {notice.to}.\n"
-  deadline = if exercise.details.due is some(due) { " Please do so by {due}." } else { "" }
+  deadline = if exercise.details.due is some(due) and not exercise.details.is_overdue(now) {
+    " Please do so by {due}."
+  } else {
+    ""
+  }
+
   match notice.kind {
     :begin => Letter {
       subject: "Find out how others see you",
