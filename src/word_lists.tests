@@ -9,6 +9,11 @@ test "a list is tidied and sorted, and has each word once however it's typed" {
     == ["a good listener", "kind", "Zesty"]
 }
 
+test "a pasted word isn't repeated for a no-break space, a soft hyphen or a zero-width space" {
+  pasted: List<Text> = ["good\u{a0}listener", "pa\u{ad}tient", "patient\u{200b}", "\u{200b}"]
+  expect changed(["good listener", "patient"], pasted, []) == ["good listener", "patient"]
+}
+
 test "a word's spelling can be corrected" {
   expect changed(["calm", "kind"], ["Kind"], ["kind"]) == ["calm", "Kind"]
 }
