@@ -14,6 +14,14 @@ test "a pasted word isn't repeated for a no-break space, a soft hyphen or a zero
   expect changed(["good listener", "patient"], pasted, []) == ["good listener", "patient"]
 }
 
+test "no kind of space or unseen mark makes a new word, wherever it is" {
+  spaces = ["\t", "\u{a0}", "\u{2009}", "\u{202f}", "\u{3000}"]
+  marks = ["", "\u{ad}", "\u{200b}", "\u{200e}", "\u{202c}", "\u{2060}", "\u{feff}"]
+  (space, mark, at) = (each(spaces), each(marks), each(0..=4))
+  typed = "{space}{"good"[..at]}{mark}{"good"[at..]}{space}{mark}{space}ear{mark}"
+  expect changed([], [typed, "{mark}{space}{mark}"], []) == ["good ear"]
+}
+
 test "a word's spelling can be corrected" {
   expect changed(["calm", "kind"], ["Kind"], ["kind"]) == ["calm", "Kind"]
 }
