@@ -36,7 +36,7 @@ pub fn changed(words: [Text], added: [Text], removed: [Text]) -> List<Text> {
   for typed in added {
     invariant every key, word in by_key { key == unicode.name_key(word) }
 
-    word = unicode.trim(typed).words().list().join(" ")
+    word = tidied(typed)
     if word.is_empty() or by_key.has(unicode.name_key(word)) { continue }
     if word.char_count() > max_word_length {
       fail calls.invalid("Keep each strength to {max_word_length} characters.")
@@ -51,3 +51,16 @@ pub fn changed(words: [Text], added: [Text], removed: [Text]) -> List<Text> {
 
   by_key.values().sorted_by(word => unicode.name_key(word))
 }
+
+// Pasted text can have odd spaces and unseen marks, which would hide a repeat. The two joiners
+// stay, since Persian and emoji are spelled with them.
+fn tidied(typed: Str) -> Text {
+  var seen = ""
+  for c in typed.chars {
+    if unicode.category(c) is not :format or c is '\u{200c}' | '\u{200d}' { seen.push_char(c) }
+  }
+
+  unicode.words(seen).join(" ")
+}
+
+expect tidied("خوش\u{200c}رو") == "خوش\u{200c}رو"
