@@ -52,3 +52,21 @@ test "a coach types, pastes and removes words, and adds the suggestions" with sc
     expect tab.is_visible("31 strengths")
   })
 }
+
+test "a pasted list that has one word too long is kept, to be corrected" with scenarios, test_tabs {
+  play(() => {
+    cora = invited("cora", :coach).0
+    id = cora.send(Server.exercises.create("Spring"))
+    tab = cora.open_tab("/exercises/{id}")
+    long = "always ready to lend a hand to anybody who asks"
+    tab.paste("Strengths", "patient, {long}, calm\n")
+    expect tab.count(css(".word-list .chip")) == 3 and tab.is_visible("0 strengths")
+    expect tab.has_text(css(".word-list"), "Keep each strength to 40 characters.")
+
+    tab.click(css(".word-list .chip button", showing: long))
+    tab.type("Strengths", "helpful")
+    tab.press("enter")
+    expect cora.send(Server.exercises.one(id)).words == ["calm", "helpful", "patient"]
+    expect tab.count(css(".word-list .chip")) == 3 and not tab.has_text(css("main"), "not saved")
+  })
+}
