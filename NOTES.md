@@ -36,6 +36,7 @@ One person can be several of these, even in the same exercise.
 - Each box of a chart keeps the list's order.
 - A participant and their coach are shown how many colleagues have replied, but not which. They may still guess, as when everyone has.
 - A list has 6 to 100 words when it opens, of up to 40 characters each. It's kept in alphabetical order, and a word that differs only in case, or in the spaces and unseen marks of pasted text, is a repeat.
+- Strengths that couldn't be saved stay on the coach's screen, marked, and aren't part of the list. The page asks before anyone leaves those, or addresses that they haven't sent.
 - Only its coach sees a draft, and only a draft can be deleted. An exercise needs a participant to open, and can have 500.
 - Participants can be added until the exercise closes. Until then, one who hasn't begun can be removed.
 - A due date closes nothing. It can't be set to a day that has passed, and mail leaves it out once it has.

@@ -63,10 +63,29 @@ test "a pasted list that has one word too long is kept, to be corrected" with sc
     expect tab.count(css(".word-list .chip")) == 3 and tab.is_visible("0 strengths")
     expect tab.has_text(css(".word-list"), "Keep each strength to 40 characters.")
 
-    tab.click(css(".word-list .chip button", showing: long))
+    tab.click("{long} (not saved)")
     tab.type("Strengths", "helpful")
     tab.press("enter")
     expect cora.send(Server.exercises.one(id)).words == ["calm", "helpful", "patient"]
     expect tab.count(css(".word-list .chip")) == 3 and not tab.has_text(css("main"), "not saved")
+  })
+}
+
+test "a word that's typed in an outage can be sent again afterward" with scenarios, test_tabs {
+  play(() => {
+    cora = invited("cora", :coach).0
+    id = cora.send(Server.exercises.create("Spring"))
+    tab = cora.open_tab("/exercises/{id}")
+    tab.set_network(:offline)
+    for word in ["zesty", "calm"] {
+      tab.type("Strengths", word)
+      tab.press("enter")
+    }
+
+    scenarios.wait(2m)
+    tab.set_network(:ok)
+    tab.click("Try again")
+    expect cora.send(Server.exercises.one(id)).words == ["calm", "zesty"]
+    expect not tab.is_visible("Try again")
   })
 }

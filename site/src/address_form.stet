@@ -1,10 +1,17 @@
 // A form for typing or pasting several email addresses.
 import calls
 import email { Email }
+import router
 import widgets/combobox
 
 pub view AddressForm(label: Str, button: Str, on.add: List<Email>) {
   var chips: List<combobox.Option> = []
+
+  task guard_unsent {
+    run while not @chips.is_empty()
+
+    await router.ask_before_leaving("Some addresses haven't been added yet. Leave anyway?")
+  }
 
   <form
     class="row add-form"

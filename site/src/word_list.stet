@@ -1,5 +1,6 @@
 // An exercise's list of strengths, as a coach writes it.
 import icons { Icon }
+import router
 import widgets/combobox
 import ../../src/word_lists
 
@@ -10,18 +11,33 @@ const common_strengths: List<Text> = [
   "patient", "persistent", "persuasive", "practical", "resourceful", "strategic", "thorough",
 ]
 
-// Each change is saved at once, so the list that the coach sees is the one that would be opened.
+// Each change is saved at once. Words that couldn't be saved stay as marked chips, and are sent again
+// with the next change.
 pub view WordListEditor(id: Text, words: List<Text>) {
-  live chips = words.map(word => combobox.Option { value: word, label: word })
+  var refused: List<Text> = []
+  var reason = ""
+  live unsaved = @refused.filter(word => not words.has(word))
+  live chips = (words + @unsaved).map(word => combobox.Option { value: word, label: word })
 
   action save(added: List<Text>, removed: List<Text>) {
     queue if running
 
-    await Server.word_lists.change(id, added, removed)
+    await Server.word_lists.change(id, added, removed) catch error {
+      if added.is_empty() { fail error }
+      @refused += added.filter(word => not @refused.has(word))
+      @reason = error.message
+    }
   }
 
   fn change_to(wanted: List<Text>) {
+    @refused = []
     save(wanted.filter(word => not words.has(word)), words.filter(word => not wanted.has(word)))
+  }
+
+  task guard_unsaved {
+    run while not @unsaved.is_empty()
+
+    await router.ask_before_leaving("Some strengths haven't been saved. Leave anyway?")
   }
 
   <div class="stack word-list">
@@ -33,7 +49,18 @@ pub view WordListEditor(id: Text, words: List<Text>) {
       no_options=""
       chosen={@chips}
       on.change={change_to(value.map(chip => chip.value))}
-    />
+    >
+      view chip(word) {
+        {word.label}
+        if not words.has(word.value) { <em>" (not saved)"</em> }
+      }
+    </combobox.MultiSelect>
+    if not @unsaved.is_empty() {
+      <div class="row alert" role="alert">
+        <span>"{@reason} You can click a strength to correct it."</span>
+        <button class="end" on.click={change_to(words + @unsaved)}>"Try again"</button>
+      </div>
+    }
     <div class="row">
       <span class="muted">{words.size.with_noun("strength", "strengths")}</span>
       if words.size < common_strengths.size {
