@@ -42,7 +42,9 @@ pub type Stage = draft | open | closed
 pub data Details { title: Title, message: Message = "", due: time.Date? = none }
 
 // A day is only over once it has ended in every time zone.
-pub fn Details.is_overdue(self, now: Moment) -> Bool { @due is some(due) and due < time.date(now - 12h) }
+pub fn Details.is_overdue(self, now: Moment) -> Bool {
+  @due is some(due) and due < time.date(now - 12h)
+}
 
 pub data Exercise {
   coach_id: Text,

@@ -11,8 +11,8 @@ const common_strengths: List<Text> = [
   "patient", "persistent", "persuasive", "practical", "resourceful", "strategic", "thorough",
 ]
 
-// Each change is saved at once. Words that couldn't be saved stay as marked chips, and are sent again
-// with the next change.
+// Each change is saved at once. Words that couldn't be saved stay as marked chips, and are sent
+// again with the next change.
 pub view WordListEditor(id: Text, words: List<Text>) {
   var refused: List<Text> = []
   var reason = ""
