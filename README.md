@@ -21,7 +21,7 @@ These are about the server. They trust Stet's store, and that sign-in finds the 
 - **That secrets are kept** (src/privacy.stet). An answer or a refusal is the same whatever anyone else has picked or reflected, and whoever has replied or declined. It can only depend on whether a participant has picked, how many replies they have, and, for someone who is due that chart, which words at least half chose. Saving picks, a reply or a reflection doesn't copy them to anywhere that those answers read.
   - That covers every query but the admins' list of people. It covers every mutation but deleting a draft, adding participants, inviting colleagues and those for accounts. The compiler checks that none of those can open anyone's picks or reflection, and nor can the code that writes the mail, or a new export until it's listed in src/main.stet. They could still test an exact guess, or look at who has replied.
   - It says nothing of how long an answer takes, of a panic, or of what someone can guess by watching the count go up.
-- **Who is shown an exercise** (src/access.stet, and the queries' claims). Its outline and progress go just to its coach, while they have that role. Once it has opened, a participant's part goes just to them, and a request for a reply just to a colleague who is still invited.
+- **Who is shown an exercise** (src/access.stet, and the queries' claims). Its outline and progress go just to its coach, while they have that role. Once it has opened, a participant's part goes just to them, and a request for a reply just to a colleague who is still invited. The details, list and addresses in each answer are those of the exercise or participant that was asked for. The names and counts beside them are only tested.
 - **What can be saved,** by any mutation (src/rules.stet, src/invariants.stet). The server also checks these on every change.
   - Only its coach changes an exercise, or who takes part in it. An opened list never changes, and closing is final.
   - No list has a word twice, even in another case, and an opened one has at least six.

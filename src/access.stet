@@ -6,7 +6,7 @@ import server/private_rows { Private }
 import ./chart { Chart }
 import ./chart_spec { is_chart_of, is_due_chart }
 import ./roles { Role }
-import ./state { ColleagueKey, Exercise, Reflection, State }
+import ./state { ColleagueKey, Details, Exercise, Reflection, State }
 
 // ## Who is who
 // These are for the queries' claims. They read the rows themselves, and call none of the code
@@ -25,6 +25,19 @@ pub spec fn is_colleague_of(db: State, user: User, participant_id: Text) -> Bool
   has_opened(db, participant_id)
     and db.profiles.row(user.id) is some(profile)
     and db.invitations.row((participant_id, profile.email))?.is_withdrawn == false
+}
+
+// These are the details and the list of that participant's exercise.
+pub spec fn are_from_exercise_of(
+  db: State,
+  participant_id: Text,
+  details: Details,
+  words: [Text],
+) -> Bool {
+  db.participants.row(participant_id) is some(participant)
+    and db.exercises.row(participant.exercise_id) is some(exercise)
+    and exercise.details == details
+    and exercise.words == words
 }
 
 spec fn has_opened(db: State, participant_id: Text) -> Bool {

@@ -29,6 +29,10 @@ export query one(user: User, db: State, id: Text) -> Assessment { assessment(use
 
 fn assessment(user: User, db: State, id: Str) -> Assessment {
   claim succeeds == access.is_taking_part(db, user, id)
+  claim if succeeds {
+    access.are_from_exercise_of(db, id, result.details, result.words)
+      and every email in result.invited { db.invitations.row((id, email))?.is_withdrawn == false }
+  }
 
   exercise = access.exercise_as_participant(db, user, id)
   Assessment {

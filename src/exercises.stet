@@ -28,7 +28,10 @@ fn Outline.new(id: Str, exercise: Exercise) -> Outline {
 
 export query mine(user: User, db: State) -> List<Summary> {
   claim if succeeds {
-    every shown in result { access.is_coach_of(db, user, shown.id) }
+    every shown in result {
+      access.is_coach_of(db, user, shown.id)
+        and db.exercises.row(shown.id)?.details == shown.details
+    }
   }
 
   access.coached_exercises(db, user).map(((id, exercise)) => {
@@ -45,6 +48,11 @@ export query mine(user: User, db: State) -> List<Summary> {
 
 export query one(user: User, db: State, id: Text) -> Outline {
   claim succeeds == access.is_coach_of(db, user, id)
+  claim if succeeds {
+    db.exercises.row(id) is some(row)
+      and result.details == row.details
+      and result.words == row.words
+  }
 
   Outline(id, access.coached_exercise(db, user, id))
 }

@@ -25,6 +25,11 @@ pub Progress is fields.Fields
 
 export query list(user: User, db: State, id: Text) -> List<Progress> {
   claim succeeds == access.is_coach_of(db, user, id)
+  claim if succeeds {
+    every shown in result {
+      db.participants.row(shown.id) == Participant { exercise_id: id, email: shown.email }
+    }
+  }
 
   _ = access.coached_exercise(db, user, id)
   progress_in(db, id)

@@ -29,6 +29,10 @@ export query one(user: User, db: State, id: Text) -> Request { request(user, db,
 
 fn request(user: User, db: State, id: Str) -> Request {
   claim succeeds == access.is_colleague_of(db, user, id)
+  claim if succeeds {
+    access.are_from_exercise_of(db, id, result.details, result.words)
+      and db.participants.row(id)?.email == result.email
+  }
 
   (exercise, key) = access.exercise_as_colleague(db, user, id)
   participant = db.participants.get(id) else panic("its exercise has just been found")
