@@ -19,7 +19,7 @@ These are about the server. They trust Stet's store, and that sign-in finds the 
 - **The sorting** (src/chart.stet). No word is lost, repeated or made up, and each is in the box that the brief gives it, in the list's order. Colleagues see a word just when at least half of the replies have it, which is never only one reply.
 - **Who gets which chart** (src/chart_spec.stet, src/results.stet). Someone is sent a chart just when they're its participant, they've picked, the exercise has closed and at least three replies are saved. It's made from their own picks and all of the replies about them, and from no others.
 - **That secrets are kept** (src/privacy.stet). An answer or a refusal is the same whatever anyone else has picked or reflected, and whoever has replied or declined. It can only depend on whether a participant has picked, how many replies they have, and, for someone who is due that chart, which words at least half chose. Saving picks, a reply or a reflection doesn't copy them to anywhere that those answers read.
-  - That covers every query but the admins' list of people. It covers every mutation but deleting a draft, adding participants, inviting colleagues and those for accounts. The compiler checks that none of those can open anyone's picks or reflection, and nor can the code that writes the mail, or a new export until it's listed in src/main.stet. They could still test an exact guess, or look at who has replied.
+  - That covers every query but the admins' list of people. It covers every mutation but deleting a draft, adding participants, inviting colleagues and those for accounts. The compiler checks that none of those can open anyone's picks or reflection, and nor can the code that writes the mail, or a new export until it's listed in src/main.stet. The exception is one in assessments, replies or results.stet, which can call a listed export for the same user. They could still test an exact guess, or look at who has replied.
   - It says nothing of how long an answer takes, of a panic, or of what someone can guess by watching the count go up.
 - **Who is shown an exercise** (src/access.stet, and the queries' claims). Its outline and progress go just to its coach, while they have that role. Once it has opened, a participant's part goes just to them, and a request for a reply just to a colleague who is still invited. The details, list and addresses in each answer are those of the exercise or participant that was asked for. The names and counts beside them are only tested.
 - **What can be saved,** by any mutation (src/rules.stet, src/invariants.stet). The server also checks these on every change.

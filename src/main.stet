@@ -41,6 +41,9 @@ claim never uses access.own except [
 
 claim never uses access.own_chart except [results.one, results.reflect]
 
+// Nor can another file's export or job get to one by calling those exports.
+claim never uses access.own except [assessments.add_routes, replies.add_routes, results.add_routes]
+
 fn main() {
   system.private_file_modes()  // so that this machine's other users can't read what it saves
   host = settings.host("HOST") else "127.0.0.1"
