@@ -1,10 +1,14 @@
 # Notes
 
 ## Open questions
+The first three let a participant get past a colleague's privacy, so settle them before a release.
+- **Should the coach approve each participant's colleagues?** They don't, and a person is whoever can read a mailbox. So a participant who replies from two spare mailboxes, and invites one real colleague, gets a chart from one real reply. It shows which of any ten words that colleague picked, which on a list of ten is their whole reply. Only someone who knows the people can stop that.
+- **Should the count of replies be shown while the exercise is open?** It is, so that people know whether to ask more colleagues. But a participant who invites one at a time, or withdraws all but one, knows for certain who has replied, and who then takes a reply back. Nobody is told of a withdrawal. The alternative is to show only whether there are enough, or nothing until closing.
+- **Should a withdrawn colleague be able to take back their reply?** They can't, and it still counts. So a participant can lock in a reply, though its author was told that they could change it until closing. The alternative is that withdrawing only stops reminders, which would leave a mistyped address able to reply.
 - **Should the coach see the charts?** The brief says that the participant reads theirs privately, so the coach sees only progress. A participant can print their chart and bring it along.
 - **Is "at least half" of those invited, or of those who replied?** Here it's of those who replied: 2 of 3, 2 of 4, 3 of 5.
 - **What if a participant never picks their own five?** They get no chart, since it would call every word overlooked. The coach is warned before closing.
-- **Should the coach approve each participant's colleagues?** They don't, and a person is whoever can read mail at an address. So a participant who replies from two spare addresses of their own, and invites one real colleague, can learn some of that colleague's picks.
+- **What should happen to an open exercise when its coach leaves?** Nobody else can close it, so its participants get no charts. An admin could be allowed to hand it to another coach.
 
 ## Who may see and do what
 One person can be several of these, even in the same exercise.
@@ -34,7 +38,7 @@ One person can be several of these, even in the same exercise.
 
 ## Other rules
 - Each box of a chart keeps the list's order.
-- A participant and their coach are shown how many colleagues have replied, but not which. They may still guess, as when everyone has.
+- A participant and their coach are shown how many colleagues have replied, but not which. They may still work it out, as the open questions say.
 - A list has 6 to 100 words when it opens, of up to 40 characters each. It's kept in alphabetical order, and a word that differs only in case, or in the spaces and unseen marks of pasted text, is a repeat.
 - Strengths that couldn't be saved stay on the coach's screen, marked, and aren't part of the list. The page asks before anyone leaves those, or addresses that they haven't sent.
 - Only its coach sees a draft, and only a draft can be deleted. An exercise needs a participant to open, and can have 500.

@@ -17,7 +17,7 @@ Before landing a change, run `stet prove --thorough` and `stet test --thorough -
 These are about the server. They trust Stet's store, and that sign-in finds the right user.
 
 - **The sorting** (src/chart.stet). No word is lost, repeated or made up, and each is in the box that the brief gives it, in the list's order. Colleagues see a word just when at least half of the replies have it, which is never only one reply.
-- **Who gets which chart** (src/chart_spec.stet, src/results.stet). Someone is sent a chart just when they're its participant, they've picked, the exercise has closed and at least three replies are saved. It's made from their own picks and all of the replies about them, and from no others.
+- **Who gets which chart** (src/chart_spec.stet, src/results.stet). Someone is sent a chart just when they're its participant, they've picked, the exercise has closed and at least three replies are saved. Those are from three addresses, which may not be three people (NOTES.md). It's made from their own picks and all of the replies about them, and from no others.
 - **That secrets are kept** (src/privacy.stet). An answer or a refusal is the same whatever anyone else has picked or reflected, and whoever has replied or declined. It can only depend on whether a participant has picked, how many replies they have, and, for someone who is due that chart, which words at least half chose. Saving picks, a reply or a reflection doesn't copy them to anywhere that those answers read.
   - That covers every query but the admins' list of people. It covers every mutation but deleting a draft, adding participants, inviting colleagues and those for accounts. The compiler checks that none of those can open anyone's picks or reflection, and nor can the code that writes the mail, or a new export until it's listed in src/main.stet. The exception is one in assessments, replies or results.stet, which can call a listed export for the same user. They could still test an exact guess, or look at who has replied.
   - It says nothing of how long an answer takes, of a panic, or of what someone can guess by watching the count go up.
@@ -30,6 +30,7 @@ These are about the server. They trust Stet's store, and that sign-in finds the 
   - Picks and invitations change only while the exercise is open, and every pick is on its list.
   - A participant who has picked or invited someone is never removed, and nor is an invitation. So no picks, reply or reflection is left behind.
   - The address in someone's profile is never edited.
+- **The limit on colleagues** (src/invitations.stet). Inviting never takes a participant past 50 invitations, even partway through a call that's refused.
 - **The check on picks** (src/picks.stet) accepts any five different words from the list, and nothing else. Picks that are accepted are saved as they were sent.
 
 ## What's checked on every change
@@ -44,7 +45,7 @@ These are about the server. They trust Stet's store, and that sign-in finds the 
 - That only an admin can list or change accounts, and that nobody joins with an address that isn't theirs.
 - The whole page, a list's order and upper limits, the mail and reminders, as well as races, lost replies and restarts.
 
-Picks are private from other users, but not from whoever can read the server's disk.
+Picks are private from other users, but not from whoever can read the server's disk. Its log has no picks, but does say who replied or declined, and about whom.
 
 ## Finding your way
 The server is in src/. Start with state.stet for the data, rules.stet for how it may change, and access.stet for who may see it. The top of privacy.stet says all that a user may know. The page is in site/, and starts in site/src/app.stet.
