@@ -1,14 +1,8 @@
 # Notes
 
 ## Open questions
-The first three let a participant get past a colleague's privacy, so settle them before a release.
-- **Should the coach approve each participant's colleagues?** They don't, and a person is whoever can read a mailbox. So a participant who replies from two spare mailboxes, and invites one real colleague, gets a chart from one real reply. It shows which of any ten words that colleague picked, which on a list of ten is their whole reply. Only someone who knows the people can stop that.
 - **Should the count of replies be shown while the exercise is open?** It is, so that people know whether to ask more colleagues. But a participant who invites one at a time, or withdraws all but one, knows for certain who has replied, and who then takes a reply back. Nobody is told of a withdrawal. The alternative is to show only whether there are enough, or nothing until closing.
 - **Should a withdrawn colleague be able to take back their reply?** They can't, and it still counts. So a participant can lock in a reply, though its author was told that they could change it until closing. The alternative is that withdrawing only stops reminders, which would leave a mistyped address able to reply.
-- **Should the coach see the charts?** The brief says that the participant reads theirs privately, so the coach sees only progress. A participant can print their chart and bring it along.
-- **Is "at least half" of those invited, or of those who replied?** Here it's of those who replied: 2 of 3, 2 of 4, 3 of 5.
-- **What if a participant never picks their own five?** They get no chart, since it would call every word overlooked. The coach is warned before closing.
-- **What should happen to an open exercise when its coach leaves?** Nobody else can close it, so its participants get no charts. An admin could be allowed to hand it to another coach.
 
 ## Who may see and do what
 One person can be several of these, even in the same exercise.
@@ -25,9 +19,9 @@ One person can be several of these, even in the same exercise.
 1. Everyone picks exactly five different words, all from the exercise's list.
 2. Nobody sees my picks but me, whether I made them for myself or for a colleague. Nobody else can make or change them.
 3. Only a colleague whom I invited can reply about me, each counts once, and I can't be my own colleague. Addresses that differ only by a +tag, or by dots at Gmail, are one person for this.
-4. Only I can read my chart and my reflection.
-5. No chart appears before the coach closes the exercise, or with fewer than three colleagues' replies.
-6. A word counts as seen by colleagues only when at least half of those who replied chose it.
+4. Only I can read my chart and my reflection. My coach isn't shown them.
+5. No chart appears before the coach closes the exercise, with fewer than three colleagues' replies, or for someone with no picks of their own.
+6. A word counts as seen by colleagues only when at least half of those who replied chose it: 2 of 3, 2 of 4, 3 of 5. How many were invited makes no difference.
 7. Every word on the list lands in exactly one box.
 8. Only a coach can start an exercise, and only that coach can change it, say who takes part, open it or close it.
 9. A list has no word twice. Once the exercise is open, it has at least six and doesn't change.
@@ -37,6 +31,7 @@ One person can be several of these, even in the same exercise.
 13. An address belongs to one account, and an account's address never changes. Every rule about who someone is rests on that.
 
 ## Other rules
+- A participant chooses their own colleagues, and the coach doesn't approve them.
 - Each box of a chart keeps the list's order.
 - A participant and their coach are shown how many colleagues have replied, but not which. They may still work it out, as the open questions say.
 - A list has 6 to 100 words when it opens, of up to 40 characters each. It's kept in alphabetical order, and a word that differs only in case, or in the spaces and unseen marks of pasted text, is a repeat.
@@ -50,4 +45,4 @@ One person can be several of these, even in the same exercise.
 - A participant is mailed when they can begin and when the exercise closes, and a colleague when they're invited. If a colleague is withdrawn before that mail has gone, it's only sent if they're invited again. No mail has anyone's picks.
 - A participant can ask each colleague once a day, and the mail goes only to those who haven't answered. A coach can remind those who aren't ready once a day. A mail that's held up is dropped if what it asks for has been done.
 - A coach sees a participant's name only once they've begun, and a participant sees only their colleagues' addresses, so that nobody can look up whose an address is.
-- A coach who loses that role can't manage their exercises until they get it back. Nobody else can close them.
+- A coach who loses that role can't manage their exercises until they get it back. Nobody else can close them, not even an admin, and they can't be handed over.

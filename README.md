@@ -2,7 +2,7 @@
 
 A coach writes a list of working strengths. Each participant picks five that describe them, and invites colleagues to pick five too. When the coach closes the exercise, each participant gets a private chart of what's seen by both, only by them, only by their colleagues, and by neither.
 
-NOTES.md has the rules, and the questions that the brief leaves open.
+NOTES.md has the rules.
 
 ## Starting it
 You need Stet, and Node 22.15 or later.
@@ -13,11 +13,17 @@ Open http://127.0.0.1:8081 and sign in. An admin can run exercises, and makes ot
 
 Before landing a change, run `stet prove --thorough` and `stet test --thorough --scripts`, and `stet accept` if a saved type has changed.
 
+## If a coach leaves
+Only an exercise's own coach can close it, so have them close their exercises before they go. If they've gone, an admin can enable their account and give back their role at /people, for long enough that they can sign in and close them. If they can't be reached, another coach has to start a new exercise, in which everyone picks and replies again. The old one stays open, and gives no charts.
+
+## What the app can't promise
+- **A participant with spare mailboxes can read a colleague's reply.** The app knows addresses and not people, and the coach doesn't approve colleagues. So someone who replies about themselves from two spare mailboxes, and invites one real colleague, gets a chart from that one reply. It shows which of any ten words the colleague picked, which on a list of ten is their exact five. Two friends who say what they picked would do as well as the mailboxes.
+
 ## What's proved
 These are about the server. They trust Stet's store, and that sign-in finds the right user.
 
 - **The sorting** (src/chart.stet). No word is lost, repeated or made up, and each is in the box that the brief gives it, in the list's order. Colleagues see a word just when at least half of the replies have it, which is never only one reply.
-- **Who gets which chart** (src/chart_spec.stet, src/results.stet). Someone is sent a chart just when they're its participant, they've picked, the exercise has closed and at least three replies are saved. Those are from three addresses, which may not be three people (NOTES.md). It's made from their own picks and all of the replies about them, and from no others.
+- **Who gets which chart** (src/chart_spec.stet, src/results.stet). Someone is sent a chart just when they're its participant, they've picked, the exercise has closed and at least three replies are saved. Those are from three addresses, which may not be three people. It's made from their own picks and all of the replies about them, and from no others.
 - **That secrets are kept** (src/privacy.stet). An answer or a refusal is the same whatever anyone else has picked or reflected, and whoever has replied or declined. It can only depend on whether a participant has picked, how many replies they have, and, for someone who is due that chart, which words at least half chose. Saving picks, a reply or a reflection doesn't copy them to anywhere that those answers read.
   - That covers every query but the admins' list of people. It covers every mutation but deleting a draft, adding participants, inviting colleagues and those for accounts. The compiler checks that none of those can open anyone's picks or reflection, and nor can the code that writes the mail, or a new export until it's listed in src/main.stet. The exception is one in assessments, replies or results.stet, which can call a listed export for the same user. They could still test an exact guess, or look at who has replied.
   - It says nothing of how long an answer takes, of a panic, or of what someone can guess by watching the count go up.
