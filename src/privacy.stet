@@ -8,6 +8,7 @@ import ./assessments
 import ./chart_spec { is_due_chart, is_seen_by_colleagues }
 import ./exercises { Details, Outline }
 import ./invitations
+import ./mailboxes { mailbox_of }
 import ./participants
 import ./replies
 import ./results
@@ -17,10 +18,11 @@ import ./word_lists
 // ## What a user may know
 
 // This is all that a user's answers may depend on. So the two states can differ in anyone else's
-// picks and reflections, in who has replied or declined, and in the votes behind a chart.
+// picks and reflections, in who has replied or declined, in most counts of replies, and in the votes
+// behind a chart.
 spec fn look_alike(a: State, b: State, user_id: Text) -> Bool {
   have_same_people_and_lists(a, b)
-    and have_same_progress(a, b)
+    and have_same_progress(a, b, user_id)
     and have_same_own_rows(a, b, user_id)
     and have_same_majorities(a, b, user_id)
 }
@@ -33,12 +35,24 @@ spec fn have_same_people_and_lists(a: State, b: State) -> Bool {
     and identical(a.invitations, b.invitations)
 }
 
-// That's whether each participant has picked, and how many replies they have.
-spec fn have_same_progress(a: State, b: State) -> Bool {
+// That's whether each participant has picked, and whether they have three replies.
+spec fn have_same_progress(a: State, b: State, user_id: Text) -> Bool {
   every id: Text {
+    (in_a, in_b) = (a.replies.count_in(:under(id)), b.replies.count_in(:under(id)))
     (a.own_picks.row(id) is none) == (b.own_picks.row(id) is none)
-      and a.replies.count_in(:under(id)) == b.replies.count_in(:under(id))
+      and (in_a >= 3) == (in_b >= 3)
+      and (in_a == in_b or not may_know_count(a, user_id, id))
   }
+}
+
+// The number of replies is for the participant once they're due a chart, and for a coach who isn't
+// that participant.
+spec fn may_know_count(db: State, user_id: Text, id: Text) -> Bool {
+  is_due_chart(db, user_id, id)
+    or (db.participants.row(id) is some(participant)
+      and db.exercises.row(participant.exercise_id)?.coach_id == user_id
+      and db.profiles.row(user_id) is some(coach)
+      and mailbox_of(coach.email) != mailbox_of(participant.email))
 }
 
 spec fn have_same_own_rows(a: State, b: State, user_id: Text) -> Bool {
@@ -211,7 +225,7 @@ pub fn replying_leaves_no_trace(
 
   _ = replies.pick(author, edit a, id, first) catch _ { return proof_only(true) }
   _ = replies.pick(author, edit b, id, second) catch _ { return proof_only(true) }
-  prove have_same_progress(a, b)
+  prove have_same_progress(a, b, viewer_id)
   prove have_same_own_rows(a, b, viewer_id)
   prove every other_id: Text {
     if other_id != id {

@@ -6,7 +6,7 @@ import server/two_worlds
 import ./account { joined, signed_in }
 import ./main { play }
 import ./results { Reflection }
-import ./team { Team, draft_by, inviting, listed, picking, replying, with_invitations }
+import ./team { Team, addresses, draft_by, inviting, listed, picking, replying, with_invitations }
 import ./invitations
 import ./participants
 import ./assessments
@@ -148,6 +148,37 @@ test "neither the participant nor the coach is told which colleague has replied"
     )
     cast.pry([ann, summer.coach])
     ann.send(Server.invitations.withdraw(id, "cy@example.com"))
+  })
+}
+
+// Without picks of her own, Ann gets no chart, however many have replied.
+test "a participant who has no chart can't tell a reply from none, unless it's the third" {
+  set_time_limit(10m)
+  (has_enough, is_closed) = each((false, false), (true, true))
+  two_worlds.run(play, worlds => {
+    cast = second_round()
+    Cast { summer, id, ann, bo, cy, di } = cast
+    ann.send(inviting(id, "cora"))
+    if has_enough {
+      for colleague in [cy, di, summer.coach] { _ = colleague.send(replying(id)) }
+    }
+
+    _ = worlds.secretly(owner: bo, outsiders: [ann], () => bo.post_call(replying(id)))
+    if is_closed { summer.close() }
+    cast.pry([ann])
+  })
+}
+
+test "a coach who takes part can't tell a first reply about themselves from none" {
+  set_time_limit(10m)
+  two_worlds.run(play, worlds => {
+    cast = second_round()
+    Cast { summer, bo, .. } = cast
+    summer.coach.send(Server.participants.add(summer.id, addresses("cora")))
+    id = summer.id_of("cora")
+    summer.coach.send(inviting(id, "bo"))
+    _ = worlds.secretly(owner: bo, outsiders: [summer.coach], () => bo.post_call(replying(id)))
+    Cast { ..cast, id }.pry([summer.coach])
   })
 }
 
