@@ -1,7 +1,6 @@
 # Notes
 
 ## Open questions
-- **Should the count of replies be shown while the exercise is open?** It is, so that people know whether to ask more colleagues. But a participant who invites one at a time, or withdraws all but one, knows for certain who has replied, and who then takes a reply back. Nobody is told of a withdrawal. The alternative is to show only whether there are enough, or nothing until closing.
 - **Should a withdrawn colleague be able to take back their reply?** They can't, and it still counts. So a participant can lock in a reply, though its author was told that they could change it until closing. The alternative is that withdrawing only stops reminders, which would leave a mistyped address able to reply.
 
 ## Who may see and do what
@@ -11,7 +10,7 @@ One person can be several of these, even in the same exercise.
 |-|-|-|
 | A visitor | Join, with an address that they show is theirs, and sign in | Nothing |
 | A coach | Write an exercise and its list, add participants, open it, send reminders and close it | Their own exercises, and how far each participant has got |
-| A participant | Pick five for themselves, invite and remind colleagues, and keep a reflection | Their own picks, whom they invited, how many replied, and their own chart and reflection |
+| A participant | Pick five for themselves, invite and remind colleagues, and keep a reflection | Their own picks, whom they invited, whether three have replied, and their own chart and reflection |
 | A colleague | Pick five for someone who invited them, or decline | The list, and their own picks |
 | An admin | What a coach does. They also give roles, and invite and disable accounts | Everyone's name, address and role, and no more of an exercise than anyone else |
 
@@ -29,11 +28,12 @@ One person can be several of these, even in the same exercise.
 11. Nobody is told which colleagues have replied or declined, or how many chose a word.
 12. A participant who has picked or invited someone is never removed, so nothing of theirs is left behind.
 13. An address belongs to one account, and an account's address never changes. Every rule about who someone is rests on that.
+14. Unless I have my chart, nothing tells me more about my replies than whether there are three, even if I'm also the coach.
 
 ## Other rules
 - A participant chooses their own colleagues, and the coach doesn't approve them.
 - Each box of a chart keeps the list's order.
-- A participant and their coach are shown how many colleagues have replied, but not which. They may still work it out, as the open questions say.
+- A participant gets the number of their replies with their chart. A coach sees everyone else's number, but only "Enough" or "Not enough" in their own row, even after closing, and the total leaves that row out. A row is the coach's own if its address is theirs by rule 3.
 - A list has 6 to 100 words when it opens, of up to 40 characters each. It's kept in alphabetical order, and a word that differs only in case, or in the spaces and unseen marks of pasted text, is a repeat.
 - Strengths that couldn't be saved stay on the coach's screen, marked, and aren't part of the list. The page asks before anyone leaves those, or addresses that they haven't sent.
 - Only its coach sees a draft, and only a draft can be deleted. An exercise needs a participant to open, and can have 500.

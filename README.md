@@ -18,15 +18,16 @@ Only an exercise's own coach can close it, so have them close their exercises be
 
 ## What the app can't promise
 - **A participant with spare mailboxes can read a colleague's reply.** The app knows addresses and not people, and the coach doesn't approve colleagues. So someone who replies about themselves from two spare mailboxes, and invites one real colleague, gets a chart from that one reply. It shows which of any ten words the colleague picked, which on a list of ten is their exact five. Two friends who say what they picked would do as well as the mailboxes.
+- **Who replied can sometimes be guessed.** A participant sees the moment when they reach three replies, or drop below that. So if they've invited only three, they know that all three replied, and if they know of two replies, they can ask one more colleague and see whether that one replies. A chart gives the number, so if that's everyone who was invited, they all replied. A coach sees other people's counts change, and can pass them on. That includes their own count, if they take part under an unrelated address.
 
 ## What's proved
 These are about the server. They trust Stet's store, and that sign-in finds the right user.
 
 - **The sorting** (src/chart.stet). No word is lost, repeated or made up, and each is in the box that the brief gives it, in the list's order. Colleagues see a word just when at least half of the replies have it, which is never only one reply.
 - **Who gets which chart** (src/chart_spec.stet, src/results.stet). Someone is sent a chart just when they're its participant, they've picked, the exercise has closed and at least three replies are saved. Those are from three addresses, which may not be three people. It's made from their own picks and all of the replies about them, and from no others.
-- **That secrets are kept** (src/privacy.stet). An answer or a refusal is the same whatever anyone else has picked or reflected, and whoever has replied or declined. It can only depend on whether a participant has picked, how many replies they have, and, for someone who is due that chart, which words at least half chose. Saving picks, a reply or a reflection doesn't copy them to anywhere that those answers read.
-  - That covers every query but the admins' list of people. It covers every mutation but deleting a draft, adding participants, inviting colleagues and those for accounts. The compiler checks that none of those can open anyone's picks or reflection, and nor can the code that writes the mail, or a new export until it's listed in src/main.stet. The exception is one in assessments, replies or results.stet, which can call a listed export for the same user. They could still test an exact guess, or look at who has replied.
-  - It says nothing of how long an answer takes, of a panic, or of what someone can guess by watching the count go up.
+- **That secrets are kept** (src/privacy.stet). An answer or a refusal is the same whatever anyone else has picked or reflected, and whoever has replied or declined. It can only depend on whether a participant has picked, and whether they have three replies. For their coach it can depend on how many, unless that's the same mailbox. For someone who is due that chart, it can depend on how many, and on which words at least half chose. Saving picks, a reply or a reflection doesn't copy them to anywhere that those answers read.
+  - That covers every query but the admins' list of people. It covers every mutation but deleting a draft, adding participants, inviting colleagues and those for accounts. The compiler checks that none of those can open anyone's picks or reflection, and nor can the code that writes the mail, or a new export until it's listed in src/main.stet. The exception is one in assessments, replies or results.stet, which can call a listed export for the same user. They could still test an exact guess, or look at who has replied, and how many.
+  - It says nothing of how long an answer takes, of a panic, or of the guesses above.
 - **Who is shown an exercise** (src/access.stet, and the queries' claims). Its outline and progress go just to its coach, while they have that role. Once it has opened, a participant's part goes just to them, and a request for a reply just to a colleague who is still invited. The details, list and addresses in each answer are those of the exercise or participant that was asked for. The names and counts beside them are only tested.
 - **What can be saved,** by any mutation (src/rules.stet, src/invariants.stet). The server also checks these on every change.
   - Only its coach changes an exercise, or who takes part in it. An opened list never changes, and closing is final.
@@ -46,7 +47,7 @@ These are about the server. They trust Stet's store, and that sign-in finds the 
 - Every participant's exercise exists.
 
 ## What's only tested
-- That the calls which the secrecy proof leaves out give nothing away. src/secrecy.tests plays a scene twice, changing one secret, and has outsiders try the queries and mutations in both. The secrets are a participant's picks, a reply, who replied, a decline, a reflection, and the votes behind one and the same chart.
+- That the calls which the secrecy proof leaves out give nothing away. src/secrecy.tests plays a scene twice, changing one secret, and has outsiders try the queries and mutations in both. The secrets are a participant's picks, a reply, who replied, how many did, a decline, a reflection, and the votes behind one and the same chart.
 - That valid changes are accepted, and that the home page's lists leave nothing out.
 - That only an admin can list or change accounts, and that nobody joins with an address that isn't theirs.
 - The whole page, a list's order and upper limits, the mail and reminders, as well as races, lost replies and restarts.

@@ -5,6 +5,7 @@ import server/backend { User }
 import server/private_rows { Private }
 import ./chart { Chart }
 import ./chart_spec { is_chart_of, is_due_chart }
+import ./mailboxes { mailbox_of }
 import ./roles { Role }
 import ./state { ColleagueKey, Details, Exercise, Reflection, State }
 
@@ -72,6 +73,13 @@ pub fn coached_exercise(db: State, user: User, id: Str) -> Exercise {
 pub fn exercise_of_coached_participant(db: State, user: User, participant_id: Str) -> Exercise {
   participant = db.participants.get(participant_id) else fail not_coached()
   coached_exercise(db, user, participant.exercise_id)
+}
+
+// For a coach's table. It's none in their own row, even if that has another of their addresses.
+pub fn reply_count_for_coach(db: State, user: User, participant_id: Str) -> Size? {
+  (email, participant) = (try db.email_of(user.id), try db.participants.get(participant_id))
+  if mailbox_of(email) == mailbox_of(participant.email) { return none }
+  db.reply_count(participant_id)
 }
 
 fn not_coached() -> calls.CallError {

@@ -15,7 +15,7 @@ pub data Assessment {
   words: List<Text>,
   picks: List<Text>,
   invited: List<Text>,
-  reply_count: Size,
+  has_enough_replies: Bool,  // The number would tell them who has replied.
   is_ready: Bool,
 }
 
@@ -43,7 +43,7 @@ fn assessment(user: User, db: State, id: Str) -> Assessment {
     words: exercise.words,
     picks: access.own_picks(db, user, id),
     invited: db.colleagues_of(id),
-    reply_count: db.reply_count(id),
+    has_enough_replies: db.has_enough_replies(id),
     is_ready: db.is_ready(id),
   }
 }

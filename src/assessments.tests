@@ -95,7 +95,7 @@ test "the home page says what a participant has to do next" with test_tabs {
     ann.send(inviting(id, "bo cy"))
     expect ann.open_tab("/").texts(css(".own .badge")) == ["Invite your colleagues"]
     ann.send(inviting(id, "di"))
-    expect ann.open_tab("/").texts(css(".own .badge")) == ["0 of 3 replies"]
+    expect ann.open_tab("/").texts(css(".own .badge")) == ["Not enough replies yet"]
     for name in ["bo", "cy", "di"] { _ = joined(name).send(replying(id)) }
     expect ann.open_tab("/").texts(css(".own .badge")) == ["Waiting for your coach"]
   })

@@ -137,7 +137,7 @@ export mutation close(
 ) {
   exercise = access.coached_exercise(db, user, id)
   if exercise.stage is not :open { fail calls.invalid("This exercise isn't open.") }
-  everyone = participants.progress_in(db, id)
+  everyone = participants.progress_in(db, user, id)
   left_out.check_unchanged(
     everyone.filter(person => not person.is_ready).map(person => person.id),
     message: "Someone's progress has just changed, so the exercise is still open. Look again, and then close it.",

@@ -61,10 +61,16 @@ pub fn State.reply_count(self, participant_id: Str) -> Size {
   @replies.all().under(participant_id).keys().size
 }
 
+pub fn State.has_enough_replies(self, participant_id: Str) -> Bool {
+  claim result == (@replies.count_in(:under(participant_id)) >= 3)
+
+  @reply_count(participant_id) >= min_replies
+}
+
 pub fn State.is_ready(self, participant_id: Str) -> Bool {
   claim result
     == (@own_picks.row(participant_id) is not none
       and @replies.count_in(:under(participant_id)) >= 3)
 
-  @own_picks.has(participant_id) and @reply_count(participant_id) >= min_replies
+  @own_picks.has(participant_id) and @has_enough_replies(participant_id)
 }

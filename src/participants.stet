@@ -17,7 +17,8 @@ pub data Progress {
   has_begun: Bool,
   has_picked: Bool,
   invited_count: Int,
-  reply_count: Size,
+  reply_count: Size?,  // It's none in the coach's own row.
+  has_enough_replies: Bool,
   is_ready: Bool,  // They have all that a chart needs.
 }
 
@@ -32,14 +33,14 @@ export query list(user: User, db: State, id: Text) -> List<Progress> {
   }
 
   _ = access.coached_exercise(db, user, id)
-  progress_in(db, id)
+  progress_in(db, user, id)
 }
 
-pub fn progress_in(db: State, exercise_id: Str) -> List<Progress> {
-  db.participants_in(exercise_id).map(((id, participant)) => progress_of(db, id, participant))
+pub fn progress_in(db: State, coach: User, exercise_id: Str) -> List<Progress> {
+  db.participants_in(exercise_id).map(((id, participant)) => progress_of(db, coach, id, participant))
 }
 
-fn progress_of(db: State, id: Str, participant: Participant) -> Progress {
+fn progress_of(db: State, coach: User, id: Str, participant: Participant) -> Progress {
   (email, has_begun) = (participant.email, db.has_begun(id))
   Progress {
     id,
@@ -49,7 +50,8 @@ fn progress_of(db: State, id: Str, participant: Participant) -> Progress {
     has_begun,
     has_picked: db.own_picks.has(id),
     invited_count: db.colleagues_of(id).size,
-    reply_count: db.reply_count(id),
+    reply_count: access.reply_count_for_coach(db, coach, id),
+    has_enough_replies: db.has_enough_replies(id),
     is_ready: db.is_ready(id),
   }
 }
@@ -102,7 +104,7 @@ export mutation remind(user: User, edit db: State, edit tx: Tx, id: Text) {
     fail calls.invalid("You've sent a reminder in the last day. Try again tomorrow.")
   }
 
-  behind = progress_in(db, id).filter(person => not person.is_ready)
+  behind = progress_in(db, user, id).filter(person => not person.is_ready)
   if behind.is_empty() {
     fail calls.invalid("Everyone is ready, so there's nobody to remind.")
   }

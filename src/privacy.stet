@@ -3,6 +3,7 @@
 import calls { Edit, Seen }
 import server/backend { Now, Tx, User }
 import server/private_rows { Private }
+import ./access
 import ./account
 import ./assessments
 import ./chart_spec { is_due_chart, is_seen_by_colleagues }
@@ -171,15 +172,15 @@ pub fn mutations_keep_secrets(
       agree_to(edit a, edit b, db => word_lists.change(user, edit db, id, added, removed))
     :open(seen) => agree_to(edit a, edit b, db => exercises.open(user, edit db, edit tx, seen))
     :close(id, seen) => {
-      (first, second) = (participants.progress_in(a, id), participants.progress_in(b, id))
-      prove identical(first, second)
+      (first, second) = (participants.progress_in(a, user, id), participants.progress_in(b, user, id))
+      prove if access.is_coach_of(a, user, id) { identical(first, second) }
       agree_to(edit a, edit b, db => exercises.close(user, edit db, edit tx, id, seen))
     }
     :remove_participant(id) =>
       agree_to(edit a, edit b, db => participants.remove(user, edit db, id))
     :remind_participants(id) => {
-      (first, second) = (participants.progress_in(a, id), participants.progress_in(b, id))
-      prove identical(first, second)
+      (first, second) = (participants.progress_in(a, user, id), participants.progress_in(b, user, id))
+      prove if access.is_coach_of(a, user, id) { identical(first, second) }
       agree_to(edit a, edit b, db => participants.remind(user, edit db, edit tx, id))
     }
     :remind_colleagues(id) =>

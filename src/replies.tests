@@ -8,12 +8,14 @@ import ./team { listed, picking, replying, tick, with_invitations }
 
 with scenarios
 
-test "a colleague follows a link, joins and replies, and the participant's count goes up"
+test "a colleague follows a link, joins and gives the third reply, and the participant sees that"
     with test_tabs {
   play(() => {
-    (_, ann, id) = with_invitations("bo cy")
+    (_, ann, id) = with_invitations("bo cy di")
+    for name in ["cy", "di"] { _ = joined(name).send(replying(id)) }
     anns_tab = ann.open_tab("/me/{id}")
-    expect anns_tab.texts(css(".reply-count p")) == ["0 replies", "Your chart needs 3 more."]
+    expect anns_tab.texts(css(".reply-status p"))
+      == ["Not enough replies yet", "Your chart needs at least 3."]
 
     tab = open_tab("/reply/{id}")
     expect tab.has_text(css(".alert"), "Use the address that your invitation came to.")
@@ -23,7 +25,8 @@ test "a colleague follows a link, joins and replies, and the participant's count
     tab.click("Save my five")
     expect tab.texts(css(".picked li")) == ["just", "kind", "neat", "warm", "wise"]
     wait(15s)
-    expect anns_tab.texts(css(".reply-count p")) == ["1 reply", "Your chart needs 2 more."]
+    expect anns_tab.texts(css(".reply-status p"))
+      == ["3 or more replies", "That's enough for a chart."]
   })
 }
 

@@ -75,13 +75,14 @@ test "there's no chart with two replies" with test_tabs {
     (spring, ann, id) = with_invitations("bo cy di")
     _ = ann.send(picking(id))
     for name in ["bo", "cy"] { _ = joined(name).send(replying(id)) }
-    expect ann.open_tab("/").texts(css(".own .badge")) == ["2 of 3 replies"]
+    expect ann.open_tab("/").texts(css(".own .badge")) == ["Not enough replies yet"]
     spring.close()
     expect ann.send(Server.results.one(id)) is none
     tab = ann.open_tab("/")
     expect tab.texts(css(".own .badge")) == ["Closed without a chart"]
     tab.click("Open Spring")
-    expect tab.has_text(css("main"), "You had 2 replies") and tab.count(css(".pane")) == 0
+    expect tab.has_text(css("main"), "You had fewer than 3 replies")
+      and tab.count(css(".pane")) == 0
   })
 }
 

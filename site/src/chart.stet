@@ -66,9 +66,9 @@ pub view NoChart(assessment: Assessment) {
   <hgroup>
     <h1>"There's no chart this time"</h1><p>"{assessment.details.title} has closed."</p>
   </hgroup>
-  if assessment.reply_count < min_replies {
+  if not assessment.has_enough_replies {
     <p>
-      "You had {assessment.reply_count.with_noun("reply", "replies")}, and a chart needs {min_replies}. With fewer, it would give away what your colleagues picked."
+      "You had fewer than {min_replies} replies. A chart from so few would give away what your colleagues picked."
     </p>
   }
   if assessment.picks.is_empty() {

@@ -24,21 +24,21 @@ pub view Colleagues(assessment: Assessment) {
         <div><RemindButton id={assessment.id}/></div>
       }
     </div>
-    <ReplyCount count={assessment.reply_count}/>
+    <ReplyStatus has_enough={assessment.has_enough_replies}/>
   </div>
 }
 
-view ReplyCount(count: Size) {
-  <div class="card stack reply-count">
-    <p class="figure">{count.with_noun("reply", "replies")}</p>
-    <progress aria-label="Replies" max={min_replies} value={min(count, min_replies)}></progress>
-    if count < min_replies {
-      <p>"Your chart needs {min_replies - count} more."</p>
-    } else {
+view ReplyStatus(has_enough: Bool) {
+  <div class="card stack reply-status">
+    if has_enough {
+      <p class="figure">"{min_replies} or more replies"</p>
       <p>"That's enough for a chart."</p>
+    } else {
+      <p class="figure">"Not enough replies yet"</p>
+      <p>"Your chart needs at least {min_replies}."</p>
     }
     <small class="muted">
-      "You aren't shown who has replied, or what any one colleague picked."
+      "You aren't shown who has replied, or what any one colleague picked. The number of replies comes with your chart."
     </small>
   </div>
 }

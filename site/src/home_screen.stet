@@ -89,7 +89,7 @@ view NextStep(assessment: Assessment) {
   } else if assessment.invited.size < min_replies {
     <span class="badge warning">"Invite your colleagues"</span>
   } else {
-    <span class="badge">"{assessment.reply_count} of {min_replies} replies"</span>
+    <span class="badge">"Not enough replies yet"</span>
   }
 }
 

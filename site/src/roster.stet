@@ -8,12 +8,20 @@ import ../../src/participants { Progress }
 import ./address_form { AddressForm }
 
 pub view Totals(stage: Stage, everyone: List<Progress>) {
+  live counts = everyone.filter_map(person => person.reply_count)
+
   <dl class="stats">
     <div>
       <dt>"Picked their own five"</dt>
       <dd>"{everyone.count(person => person.has_picked)} of {everyone.size}"</dd>
     </div>
-    <div><dt>"Colleagues' replies"</dt><dd>"{everyone.sum(person => person.reply_count)}"</dd></div>
+    <div>
+      <dt>
+        "Colleagues' replies"
+        if @counts.size < everyone.size { " about others" }
+      </dt>
+      <dd>"{@counts.sum()}"</dd>
+    </div>
     <div>
       <dt>
         if stage is :closed { "Got a chart" } else { "Ready for a chart" }
@@ -69,6 +77,7 @@ view ProgressTable(stage: Stage, everyone: List<Progress>) {
         } else {
           <span class="muted">"Not picked"</span>
         }
+        "reply_count" => <ReplyCount person={person}/>
         "is_ready" => <ChartStatus stage={stage} person={person}/>
         "actions" => if not person.has_begun { <RemoveButton person={person}/> }
         else => "{@table.cell_text(person, field)}"
@@ -83,6 +92,13 @@ view Who(person: Progress) {
   if person.name != person.email { <small class="muted">{person.email}</small> }
 }
 
+view ReplyCount(person: Progress) {
+  match person.reply_count {
+    some(count) => "{count}"
+    none => if person.has_enough_replies { "Enough" } else { "Not enough" }
+  }
+}
+
 view ChartStatus(stage: Stage, person: Progress) {
   if person.is_ready {
     <span class="status success">
@@ -94,9 +110,11 @@ view ChartStatus(stage: Stage, person: Progress) {
     <span class="status">"Hasn't begun"</span>
   } else if not person.has_picked {
     <span class="status warning">"Needs their own five"</span>
-  } else {
-    missing = min_replies - person.reply_count
+  } else if person.reply_count is some(count) {
+    missing = min_replies - count
     <span class="status warning">"Needs {missing.with_noun("more reply", "more replies")}"</span>
+  } else {
+    <span class="status warning">"Needs more replies"</span>
   }
 }
 
