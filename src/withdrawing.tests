@@ -1,0 +1,90 @@
+// What a colleague can still do once their invitation has been withdrawn.
+import calls { Edit, Seen }
+import test_tabs { css }
+import server/scenarios { checkpoint, wait }
+import ./account { joined, signed_in }
+import ./assessments
+import ./chart { Chart }
+import ./invitations
+import ./main { play }
+import ./notices { mail_to }
+import ./replies
+import ./results
+import ./team { inviting, listed, replying, tick, with_three_replies }
+
+with scenarios
+
+test "a withdrawn colleague changes their reply, and can only read it after closing"
+    with test_tabs {
+  play(() => {
+    ((spring, ann, id), bo) = (with_three_replies(), signed_in("bo"))
+    ann.send(Server.invitations.withdraw(id, "bo@example.com"))
+    tab = bo.open_tab("/")
+    tab.click("Reply about ann in Spring")
+    tab.click("Change my picks")
+    tick(tab, "bold calm fair kind good neat warm wise")
+    tab.click("Save my five")
+    spring.close()
+    expect ann.send(Server.results.one(id))?.chart == Chart {
+      both: listed("bold deft"),
+      only_participant: listed("calm fair good"),
+      only_colleagues: listed("neat warm wise"),
+      neither: listed("just kind"),
+    }
+
+    tab.visit("/")
+    tab.click("Reply about ann in Spring")
+    expect tab.texts(css(".picked li")) == listed("good just neat warm wise")
+    expect not tab.is_visible("Change my picks") and not tab.is_visible("I'd rather not reply")
+    saved = bo.send(Server.replies.one(id)).picks
+    for refusal in [
+      bo.post_call(Server.replies.pick(id, Edit.of(saved, listed("bold calm deft fair good")))),
+      bo.post_call(Server.replies.decline(id, Seen.of(saved))),
+    ] {
+      expect refusal.contains("This exercise has closed")
+    }
+  })
+}
+
+test "a withdrawn colleague takes back their reply, and is shut out until they're invited again"
+    with test_tabs {
+  play(() => {
+    ((_, ann, id), bo, ed) = (with_three_replies(), signed_in("bo"), joined("ed"))
+    for name in ["bo", "ed"] {
+      ann.send(Server.invitations.withdraw(id, "{name}@example.com"))
+    }
+
+    expect ed.send(Server.replies.one(id)) fails e and e.kind is :not_found
+    expect ed.send(replying(id)) fails e and e.kind is :not_found
+
+    tab = bo.open_tab("/reply/{id}")
+    tab.click("I'd rather not reply")
+    expect tab.has_text(css("dialog"), "You can't reply again unless you're invited again.")
+    tab.set_network(each(:ok, :lost_request(1), :lost_reply(1)))
+    tab.click("Decline")
+    wait(45s)
+    expect tab.address() == "/" and tab.texts(css("h1")) == ["Hello, bo"]
+    expect tab.count(css(".tile")) == 0 and not tab.screen().contains("withdrawn")
+    expect not ann.send(Server.assessments.one(id)).has_enough_replies
+    expect bo.send(replying(id)) fails e and e.kind is :not_found
+
+    ann.send(inviting(id, "bo"))
+    _ = bo.send(replying(id))
+    expect ann.send(Server.assessments.one(id)).has_enough_replies
+  })
+}
+
+test "a withdrawn colleague isn't reminded, whether or not they have a reply" {
+  play(() => {
+    ((_, ann, id), bo) = (with_three_replies(), signed_in("bo"))
+    for name in ["bo", "cy", "ed"] {
+      ann.send(Server.invitations.withdraw(id, "{name}@example.com"))
+    }
+
+    bo.send(Server.replies.decline(id, Seen.of(listed("bold calm fair kind just"))))
+    wait(25h)
+    since = checkpoint()
+    ann.send(Server.invitations.remind(id))
+    expect ["bo", "cy", "ed", "flo"].map(name => mail_to(name, since).size) == [0, 0, 0, 1]
+  })
+}
