@@ -16,6 +16,7 @@ import ./access
 import ./assessments
 import ./people
 import ./privacy
+import ./promises
 import ./replies
 import ./results
 import ./routes

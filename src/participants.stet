@@ -37,7 +37,8 @@ export query list(user: User, db: State, id: Text) -> List<Progress> {
 }
 
 pub fn progress_in(db: State, coach: User, exercise_id: Str) -> List<Progress> {
-  db.participants_in(exercise_id).map(((id, participant)) => progress_of(db, coach, id, participant))
+  db.participants_in(exercise_id)
+    .map(((id, participant)) => progress_of(db, coach, id, participant))
 }
 
 fn progress_of(db: State, coach: User, id: Str, participant: Participant) -> Progress {

@@ -19,8 +19,8 @@ import ./word_lists
 // ## What a user may know
 
 // This is all that a user's answers may depend on. So the two states can differ in anyone else's
-// picks and reflections, in who has replied or declined, in most counts of replies, and in the votes
-// behind a chart.
+// picks and reflections, in who has replied or declined, in most counts of replies, and in the
+// votes behind a chart.
 spec fn look_alike(a: State, b: State, user_id: Text) -> Bool {
   have_same_people_and_lists(a, b)
     and have_same_progress(a, b, user_id)
@@ -172,14 +172,16 @@ pub fn mutations_keep_secrets(
       agree_to(edit a, edit b, db => word_lists.change(user, edit db, id, added, removed))
     :open(seen) => agree_to(edit a, edit b, db => exercises.open(user, edit db, edit tx, seen))
     :close(id, seen) => {
-      (first, second) = (participants.progress_in(a, user, id), participants.progress_in(b, user, id))
+      (first, second) =
+        (participants.progress_in(a, user, id), participants.progress_in(b, user, id))
       prove if access.is_coach_of(a, user, id) { identical(first, second) }
       agree_to(edit a, edit b, db => exercises.close(user, edit db, edit tx, id, seen))
     }
     :remove_participant(id) =>
       agree_to(edit a, edit b, db => participants.remove(user, edit db, id))
     :remind_participants(id) => {
-      (first, second) = (participants.progress_in(a, user, id), participants.progress_in(b, user, id))
+      (first, second) =
+        (participants.progress_in(a, user, id), participants.progress_in(b, user, id))
       prove if access.is_coach_of(a, user, id) { identical(first, second) }
       agree_to(edit a, edit b, db => participants.remind(user, edit db, edit tx, id))
     }
