@@ -1,7 +1,7 @@
 # Notes
 
 ## Open questions
-- **Should a withdrawn colleague be able to take back their reply?** They can't, and it still counts. So a participant can lock in a reply, though its author was told that they could change it until closing. The alternative is that withdrawing only stops reminders, which would leave a mistyped address able to reply.
+- **Should an admin who takes part be able to disable one of their own colleagues?** They can, as they can anyone. That colleague can't sign in to change or take back their reply until an admin enables them again, and it still counts. That's the one way around rule 15. It's left so, since disabling is for someone who has left, and refusing it for those with a reply would say who has replied.
 
 ## Who may see and do what
 One person can be several of these, even in the same exercise.
@@ -11,7 +11,7 @@ One person can be several of these, even in the same exercise.
 | A visitor | Join, with an address that they show is theirs, and sign in | Nothing |
 | A coach | Write an exercise and its list, add participants, open it, send reminders and close it | Their own exercises, and how far each participant has got |
 | A participant | Pick five for themselves, invite and remind colleagues, and keep a reflection | Their own picks, whom they invited, whether three have replied, and their own chart and reflection |
-| A colleague | Pick five for someone who invited them, or decline | The list, and their own picks |
+| A colleague | Pick five for someone who invited them, and change them or decline | The list, and their own picks |
 | An admin | What a coach does. They also give roles, and invite and disable accounts | Everyone's name, address and role, and no more of an exercise than anyone else |
 
 ## Rules that always hold
@@ -29,6 +29,7 @@ One person can be several of these, even in the same exercise.
 12. A participant who has picked or invited someone is never removed, so nothing of theirs is left behind.
 13. An address belongs to one account, and an account's address never changes. Every rule about who someone is rests on that.
 14. Unless I have my chart, nothing tells me more about my replies than whether there are three, even if I'm also the coach.
+15. While my reply counts and the exercise is open, I can change it or take it back, whatever the participant does.
 
 ## Other rules
 - A participant chooses their own colleagues, and the coach doesn't approve them.
@@ -40,8 +41,10 @@ One person can be several of these, even in the same exercise.
 - Participants can be added until the exercise closes. Until then, one who hasn't begun can be removed.
 - A due date closes nothing. It can't be set to a day that has passed, and mail leaves it out once it has.
 - Closing is refused if those who would get no chart aren't the ones that the coach was warned about.
-- People can change their picks until the exercise closes. A colleague who declines takes back their reply, and can still reply later.
-- A participant can invite 50 addresses, counting withdrawn ones. Withdrawing an invitation shuts that colleague out, but a reply that they've given still counts, so that nobody can drop a view that they fear.
+- People can change their picks until the exercise closes. A colleague who declines takes back their reply, and can still reply later if they're invited.
+- A participant can invite 50 addresses, counting withdrawn ones.
+- Withdrawing an invitation shuts out a colleague who has no saved reply. One who has keeps the request on their home page, and can read their five even after closing. Their reply still counts, so that nobody can drop a view that they fear. Neither is reminded, and it looks the same to the participant either way.
+- A withdrawn colleague who takes back their reply is shut out until they're invited again. The page warns them first, and asks again if they were withdrawn while it was asking. Taking it back is declining, so a new invitation puts the request on their home page, but sends no mail.
 - A participant is mailed when they can begin and when the exercise closes, and a colleague when they're invited. If a colleague is withdrawn before that mail has gone, it's only sent if they're invited again. No mail has anyone's picks.
 - A participant can ask each colleague once a day, and the mail goes only to those who haven't answered. A coach can remind those who aren't ready once a day. A mail that's held up is dropped if what it asks for has been done.
 - A coach sees a participant's name only once they've begun, and a participant sees only their colleagues' addresses, so that nobody can look up whose an address is.

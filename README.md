@@ -19,6 +19,7 @@ Only an exercise's own coach can close it, so have them close their exercises be
 ## What the app can't promise
 - **A participant with spare mailboxes can read a colleague's reply.** The app knows addresses and not people, and the coach doesn't approve colleagues. So someone who replies about themselves from two spare mailboxes, and invites one real colleague, gets a chart from that one reply. It shows which of any ten words the colleague picked, which on a list of ten is their exact five. Two friends who say what they picked would do as well as the mailboxes.
 - **Who replied can sometimes be guessed.** A participant sees the moment when they reach three replies, or drop below that. So if they've invited only three, they know that all three replied, and if they know of two replies, they can ask one more colleague and see whether that one replies. A chart gives the number, so if that's everyone who was invited, they all replied. A coach sees other people's counts change, and can pass them on. That includes their own count, if they take part under an unrelated address.
+- **A disabled account can't change its reply,** which still counts. So an admin who takes part could lock one in (NOTES.md).
 
 ## What's proved
 These are about the server. They trust Stet's store, and that sign-in finds the right user.
@@ -28,12 +29,13 @@ These are about the server. They trust Stet's store, and that sign-in finds the 
 - **That secrets are kept** (src/privacy.stet). An answer or a refusal is the same whatever anyone else has picked or reflected, and whoever has replied or declined. It can only depend on whether a participant has picked, and whether they have three replies. For their coach it can depend on how many, unless that's the same mailbox. For someone who is due that chart, it can depend on how many, and on which words at least half chose. Saving picks, a reply or a reflection doesn't copy them to anywhere that those answers read.
   - That covers every query but the admins' list of people. It covers every mutation but deleting a draft, adding participants, inviting colleagues and those for accounts. The compiler checks that none of those can open anyone's picks or reflection, and nor can the code that writes the mail, or a new export until it's listed in src/main.stet. The exception is one in assessments, replies or results.stet, which can call a listed export for the same user. They could still test an exact guess, or look at who has replied, and how many.
   - It says nothing of how long an answer takes, of a panic, or of the guesses above.
-- **Who is shown an exercise** (src/access.stet, and the queries' claims). Its outline and progress go just to its coach, while they have that role. Once it has opened, a participant's part goes just to them, and a request for a reply just to a colleague who is still invited. The details, list and addresses in each answer are those of the exercise or participant that was asked for. The names and counts beside them are only tested.
+- **Who is shown an exercise** (src/access.stet, and the queries' claims). Its outline and progress go just to its coach, while they have that role. Once it has opened, a participant's part goes just to them, and a request for a reply just to a colleague who is still invited or has a saved reply. A colleague's home page gets all of those requests. The details, list and addresses in each answer are those of the exercise or participant that was asked for. The names and counts beside them are only tested.
+- **That a reply isn't locked in** (src/promises.stet). While the exercise is open, its author can get the request, replace the reply with any five from the list, and take it back, whether or not they've been withdrawn. Taking it back only shuts them out if the call says that they were warned. That the page does warn them is only tested.
 - **What can be saved,** by any mutation (src/rules.stet, src/invariants.stet). The server also checks these on every change.
   - Only its coach changes an exercise, or who takes part in it. An opened list never changes, and closing is final.
   - No list has a word twice, even in another case, and an opened one has at least six.
   - Only a participant makes their own picks, invites their colleagues and, after closing, writes their reflection. They can't add an invitation for their own mailbox, or a second one for a colleague's. Telling which addresses share a mailbox is only tested, and knows just +tags and Gmail's dots.
-  - Only an invited colleague makes or takes back their reply.
+  - Only an invited colleague makes a reply, and only its author changes it or takes it back.
   - Picks and invitations change only while the exercise is open, and every pick is on its list.
   - A participant who has picked or invited someone is never removed, and nor is an invitation. So no picks, reply or reflection is left behind.
   - The address in someone's profile is never edited.
@@ -48,7 +50,7 @@ These are about the server. They trust Stet's store, and that sign-in finds the 
 
 ## What's only tested
 - That the calls which the secrecy proof leaves out give nothing away. src/secrecy.tests plays a scene twice, changing one secret, and has outsiders try the queries and mutations in both. The secrets are a participant's picks, a reply, who replied, how many did, a decline, a reflection, and the votes behind one and the same chart.
-- That valid changes are accepted, and that the home page's lists leave nothing out.
+- That valid changes are accepted, and that the home page's other lists leave nothing out.
 - That only an admin can list or change accounts, and that nobody joins with an address that isn't theirs.
 - The whole page, a list's order and upper limits, the mail and reminders, as well as races, lost replies and restarts.
 

@@ -25,7 +25,9 @@ pub spec fn is_taking_part(db: State, user: User, participant_id: Text) -> Bool 
 pub spec fn is_colleague_of(db: State, user: User, participant_id: Text) -> Bool {
   has_opened(db, participant_id)
     and db.profiles.row(user.id) is some(profile)
-    and db.invitations.row((participant_id, profile.email))?.is_withdrawn == false
+    and db.invitations.row((participant_id, profile.email)) is some(invitation)
+    and (not invitation.is_withdrawn
+      or db.replies.row((participant_id, profile.email))?.owner == user.id)
 }
 
 // These are the details and the list of that participant's exercise.
@@ -117,20 +119,25 @@ fn not_yours() -> calls.CallError {
 
 // ## Colleagues
 
-// Returns the ids of the participants who have invited the user, newest first.
+// Returns the ids of the participants who have ever invited the user, newest first.
 pub fn inviter_ids(db: State, user: User) -> List<Text> {
+  claim every id: Text {
+    if is_colleague_of(db, user, id) { result.has(id) }
+  }
+
   email = db.email_of(user.id) else return []
   db.invitations.all_with_key(it => it.email, email).reversed().keys().map(key => key.0)
 }
 
-// Fails unless that participant has invited the user. It also returns the key for their reply.
+// Fails unless the user is invited by that participant, or has a reply about them. It also returns
+// the key for their reply.
 pub fn exercise_as_colleague(
   db: State,
   user: User,
   participant_id: Str,
 ) -> (Exercise, ColleagueKey) {
   email = db.email_of(user.id) else fail not_yours()
-  if not db.is_invited(participant_id, email) { fail not_yours() }
+  if not db.is_colleague(user.id, participant_id) { fail not_yours() }
   exercise = opened_exercise(db, participant_id) else fail not_yours()
   (exercise, (participant_id, email))
 }

@@ -108,7 +108,7 @@ export mutation remind(user: User, edit db: State, edit tx: Tx, id: Text) {
   }
 }
 
-// A reply that they've already given still counts.
+// A reply that they've already given still counts, and they can still change it or take it back.
 export mutation withdraw(user: User, edit db: State, id: Text, email: Text) {
   check_not_closed(access.exercise_as_participant(db, user, id))
   invitation = db.invitations.get((id, email)) else return

@@ -45,7 +45,19 @@ pub fn State.is_invited(self, participant_id: Str, email: Str) -> Bool {
   @invitations.get((participant_id, email))?.is_withdrawn == false
 }
 
-// Returns their addresses, in alphabetical order.
+// Withdrawing an invitation only shuts out a colleague who has no reply.
+pub fn State.is_colleague(self, user_id: Str, participant_id: Str) -> Bool {
+  claim result
+    == (@profiles.row(user_id) is some(profile)
+      and @invitations.row((participant_id, profile.email)) is some(row)
+      and (not row.is_withdrawn or @replies.row((participant_id, profile.email))?.owner == user_id))
+
+  email = @email_of(user_id) else return false
+  invitation = @invitations.get((participant_id, email)) else return false
+  not invitation.is_withdrawn or @replies.get((participant_id, email))?.owner == user_id
+}
+
+// Returns the addresses of those who are still invited, in alphabetical order.
 pub fn State.colleagues_of(self, participant_id: Str) -> List<Text> {
   addresses = @invitations.all().under(participant_id).keys().map(key => key.1)
   addresses.filter(email => @is_invited(participant_id, email))

@@ -128,7 +128,7 @@ pub type Mutation =
   | rename(change: Edit<account.UserName>)
   | pick(id: Text, change: Edit<List<Text>>)
   | reply(id: Text, change: Edit<List<Text>>)
-  | decline(id: Text, seen: Seen<List<Text>>)
+  | decline(id: Text, seen: Seen<List<Text>>, is_warned: Bool)
   | reflect(id: Text, change: Edit<Reflection>)
   | create(title: exercises.Title)
   | reuse(id: Text)
@@ -156,8 +156,8 @@ pub fn mutations_keep_secrets(
     :rename(change) => agree_to(edit a, edit b, db => account.rename(user, edit db, change))
     :pick(id, change) => agree_to(edit a, edit b, db => assessments.pick(user, edit db, id, change))
     :reply(id, change) => agree_to(edit a, edit b, db => replies.pick(user, edit db, id, change))
-    :decline(id, seen) =>
-      agree_to(edit a, edit b, db => replies.decline(user, edit db, now, id, seen))
+    :decline(id, seen, is_warned) =>
+      agree_to(edit a, edit b, db => replies.decline(user, edit db, now, id, seen, is_warned))
     :reflect(id, change) =>
       agree_to(edit a, edit b, db => results.reflect(user, edit db, id, change))
 
@@ -268,13 +268,14 @@ pub fn declining_leaves_no_trace(
   now: Now,
   id: Text,
   seen: Seen<List<Text>>,
+  is_warned: Bool,
 ) -> ProofOnly<Bool> fails nothing {
   claim result
 
   email = db.email_of(author.id) else return proof_only(true)
   if db.email_of(viewer_id) == email or db.replies.has((id, email)) { return proof_only(true) }
   before = copy db
-  replies.decline(author, edit db, now, id, seen) catch _ { return proof_only(true) }
+  replies.decline(author, edit db, now, id, seen, is_warned) catch _ { return proof_only(true) }
   proof_only(look_alike(before, db, viewer_id))
 }
 

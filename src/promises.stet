@@ -7,9 +7,11 @@ import ./chart_spec { has_word, list_of }
 import ./replies
 import ./state { Picks, State }
 
+// invariants.stet sees to it that every reply has an invitation, which may be withdrawn.
 spec fn has_open_reply(db: State, user: User, id: Text, email: Text) -> Bool {
   db.profiles.row(user.id)?.email == email
     and db.replies.row((id, email))?.owner == user.id
+    and db.invitations.row((id, email)) is not none
     and db.participants.row(id) is some(participant)
     and db.exercises.row(participant.exercise_id)?.stage == :open
 }
@@ -46,15 +48,18 @@ pub fn reply_can_be_taken_back(
   claim result
 
   shown = replies.one(user, db, id) catch _ { return proof_only(false) }
-  replies.decline(user, edit db, now, id, Seen.of(shown.picks)) catch _ { return proof_only(false) }
+  replies.decline(user, edit db, now, id, Seen.of(shown.picks), is_warned: true) catch _ {
+    return proof_only(false)
+  }
+
   proof_only(db.replies.row((id, email)) is none)
 }
 
-// invariants.stet sees to it that a reply has an invitation, which may be withdrawn.
 pub fn request_stays_listed(db: State, user: User, id: Text, email: Text) -> ProofOnly<Bool>
     fails nothing {
-  proved require has_open_reply(db, user, id, email) and db.invitations.row((id, email)) is not none
+  proved require has_open_reply(db, user, id, email)
   claim result
 
-  proof_only(replies.mine(user, db).any(shown => shown.id == id))
+  listed = replies.mine(user, db) catch _ { return proof_only(false) }
+  proof_only(listed.any(shown => shown.id == id))
 }

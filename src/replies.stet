@@ -17,12 +17,17 @@ pub data Request {
   words: List<Text>,
   picks: List<Text>,
   is_declined: Bool,
+  is_withdrawn: Bool,  // Declining would shut them out.
 }
 
+// This leaves out the requests that the user has been shut out of.
 export query mine(user: User, db: State) -> List<Request> {
-  access.inviter_ids(db, user).map(id => {
-    request(user, db, id) catch _ { panic("it has just been listed as theirs") }
-  })
+  claim every id: Text {
+    succeeds and result.any(shown => shown.id == id) == access.is_colleague_of(db, user, id)
+  }
+
+  found = access.inviter_ids(db, user).map(id => some(request(user, db, id)) catch _ { none })
+  found.filter_map(it => it)
 }
 
 export query one(user: User, db: State, id: Text) -> Request { request(user, db, id) }
@@ -30,7 +35,8 @@ export query one(user: User, db: State, id: Text) -> Request { request(user, db,
 fn request(user: User, db: State, id: Str) -> Request {
   claim succeeds == access.is_colleague_of(db, user, id)
   claim if succeeds {
-    access.are_from_exercise_of(db, id, result.details, result.words)
+    result.id == id
+      and access.are_from_exercise_of(db, id, result.details, result.words)
       and db.participants.row(id)?.email == result.email
   }
 
@@ -45,6 +51,7 @@ fn request(user: User, db: State, id: Str) -> Request {
     words: exercise.words,
     picks: access.own_reply(db, user, key),
     is_declined: db.declines.has(key),
+    is_withdrawn: not db.is_invited(id, key.1),
   }
 }
 
@@ -65,10 +72,26 @@ export mutation pick(user: User, edit db: State, id: Text, change: Edit<List<Tex
 }
 
 // This takes back any picks, so it's refused if there are some that the colleague hasn't seen.
-export mutation decline(user: User, edit db: State, now: Now, id: Text, seen: Seen<List<Text>>) {
+// `is_warned` says that they've been told that it will shut them out. That isn't part of `seen`, or
+// a participant could hold them up by withdrawing and inviting them in turn.
+export mutation decline(
+  user: User,
+  edit db: State,
+  now: Now,
+  id: Text,
+  seen: Seen<List<Text>>,
+  is_warned: Bool = false,
+) {
+  claim if succeeds and not is_warned { access.is_colleague_of(db, user, id) }
+
   (exercise, key) = access.exercise_as_colleague(db, user, id)
   check_not_closed(exercise)
   seen.check_unchanged(access.own_reply(db, user, key))
+  if not is_warned and not db.is_invited(id, key.1) {
+    message = "Your invitation has been withdrawn, so you couldn't reply again."
+    fail calls.invalid(message).with_code("withdrawn")
+  }
+
   db.replies.remove(key)
   db.declines.put(key, now)
 }

@@ -80,7 +80,7 @@ test "the participant, the coach and a stranger can't reply without an invitatio
   })
 }
 
-test "a withdrawn colleague can't reply, but a reply that they gave still counts" {
+test "a withdrawn colleague can't give a first reply, but one that they gave still counts" {
   play(() => {
     ((spring, ann, id), cy) = (with_invitations("bo cy"), joined("cy"))
     _ = joined("bo").send(replying(id))

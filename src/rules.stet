@@ -85,7 +85,7 @@ pub State is saved_state.Stored {
     proved require kept_mailboxes
 
     kept_replies = tx.keeps_rule(
-      "only an invited colleague answers, as themselves, while the exercise is open",
+      "only a colleague who is invited or has a reply answers, as themselves, while the exercise is open",
       answers_changed_by_colleague(before, after, tx.user_id),
     )
     proved require kept_replies
@@ -232,7 +232,7 @@ fn reflections_changed_by_participant(before: State, after: State, user_id: Str)
 
 fn State.may_answer(self, user_id: Str, key: ColleagueKey) -> Bool {
   (id, email) = key
-  @email_of(user_id) == email and @is_invited(id, email) and @is_open_for(id)
+  @email_of(user_id) == email and @is_colleague(user_id, id) and @is_open_for(id)
 }
 
 fn State.is_open_for(self, participant_id: Str) -> Bool {

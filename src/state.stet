@@ -81,9 +81,7 @@ pub data Invitation { asked_at: Moment, is_withdrawn: Bool = false }
 pub data InvitationIndexes { email: store.Index<Text> }
 
 pub InvitationIndexes is store.Indexes<ColleagueKey, Invitation> {
-  fn add_keys(edit self, key: ColleagueKey, invitation: Invitation) {
-    if not invitation.is_withdrawn { @email.add(key.1) }
-  }
+  fn add_keys(edit self, key: ColleagueKey, _invitation: Invitation) { @email.add(key.1) }
 }
 
 pub type Picks = List<Text> where it.size == pick_count and has_no_repeats(it)

@@ -210,8 +210,8 @@ pub fn reply(edit db: State, name: Str, picks: Private<Picks>) {
   db.replies.put(("p1", "{name}@x.org"), picks)
 }
 
-test "only an invited colleague answers, as themselves, while the exercise is open" {
-  rule = "only an invited colleague answers, as themselves, while the exercise is open"
+test "only a colleague who is invited or has a reply answers, as themselves, while the exercise is open" {
+  rule = "only a colleague who is invited or has a reply answers, as themselves, while the exercise is open"
   expect is_allowed("cy", :open, db => reply(edit db, "cy", picks_by("cy")))
   expect rule_against("cy", :closed, db => reply(edit db, "cy", picks_by("cy"))) == rule
   expect rule_against("cy", :open, db => reply(edit db, "cy", picks_by("ann"))) == rule
@@ -225,6 +225,20 @@ test "only an invited colleague answers, as themselves, while the exercise is op
   expect rule_against("ann", :open, db => db.replies.remove(("p1", "bo@x.org"))) == rule
   expect rule_against("ann", :open, db => db.declines.put(("p1", "cy@x.org"), Moment.epoch()))
     == rule
+}
+
+test "a withdrawn colleague may change or take back their reply, but only while it's open" {
+  (stage, is_taken_back) = (each(Stage.open, :closed), each(false, true))
+  var before = sample_state(stage)
+  reply(edit before, "di", picks_by("di"))
+  var after = copy before, tx = saved_state.fake_tx("di", Moment.epoch())
+  if is_taken_back {
+    after.replies.remove(("p1", "di@x.org"))
+  } else {
+    reply(edit after, "di", picks_by("di", "wise"))
+  }
+
+  expect (broken_rule(before, after, edit tx) is none) == (stage is :open)
 }
 
 test "a participant has an exercise" {

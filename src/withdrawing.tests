@@ -1,5 +1,6 @@
 // What a colleague can still do once their invitation has been withdrawn.
 import calls { Edit, Seen }
+import tasks
 import test_tabs { css }
 import server/scenarios { checkpoint, wait }
 import ./account { joined, signed_in }
@@ -81,10 +82,64 @@ test "a withdrawn colleague isn't reminded, whether or not they have a reply" {
       ann.send(Server.invitations.withdraw(id, "{name}@example.com"))
     }
 
-    bo.send(Server.replies.decline(id, Seen.of(listed("bold calm fair kind just"))))
+    bo.send(
+      Server.replies.decline(id, Seen.of(listed("bold calm fair kind just")), is_warned: true)
+    )
     wait(25h)
     since = checkpoint()
     ann.send(Server.invitations.remind(id))
     expect ["bo", "cy", "ed", "flo"].map(name => mail_to(name, since).size) == [0, 0, 0, 1]
+  })
+}
+
+test "a colleague who is withdrawn while they're declining is warned, and can't be held up again"
+    with test_tabs {
+  play(() => {
+    ((spring, ann, id), bo) = (with_three_replies(), signed_in("bo"))
+    tab = bo.open_tab("/reply/{id}")
+    tab.click("I'd rather not reply")
+    expect not tab.has_text(css("dialog"), "can't reply again")
+    ann.send(Server.invitations.withdraw(id, "bo@example.com"))
+    wait(each(0s, 15s))
+    tab.click("Decline")
+    expect tab.has_text(css("dialog"), "can't reply again")
+      and spring.progress()[0].reply_count == 3
+
+    if each(false, true) { ann.send(inviting(id, "bo")) }
+    wait(15s)
+    tab.click("Decline")
+    expect tab.address() == "/" and spring.progress()[0].reply_count == 2
+  })
+}
+
+test "a first reply that races its withdrawal is either refused, or counts and can be taken back" {
+  play(() => {
+    ((spring, ann, id), ed) = (with_three_replies(), joined("ed"))
+    requests = [
+      ed.new_call(replying(id)),
+      ann.new_call(Server.invitations.withdraw(id, "ed@example.com")),
+    ]
+    answers = simulate(only: [], () => tasks.map_index(2, i => requests[i].send()))
+    is_saved = answers[0].status() == 200
+    expect spring.progress()[0].reply_count == if is_saved { 4 } else { 3 }
+    seen = Seen.of(listed("bold calm deft fair good"))
+    taking_back = ed.post_call(Server.replies.decline(id, seen, is_warned: true))
+    expect taking_back.status() == if is_saved { 200 } else { 404 }
+    expect spring.progress()[0].reply_count == 3
+  })
+}
+
+test "withdrawing looks the same to the participant, whether or not the colleague has replied"
+    with test_tabs {
+  play(() => {
+    ((_, ann, id), name) = (with_three_replies(), each("bo", "ed"))
+    tab = ann.open_tab("/me/{id}")
+    tab.click("Withdraw the invitation to {name}@example.com")
+    expect tab.texts(css("dialog p")) == [
+      "If {name}@example.com hasn't replied, they'll no longer be able to. If they have, their reply still counts, and they can change it or take it back until the exercise closes. Either way, they won't be reminded.",
+    ]
+    tab.click("Withdraw it")
+    expect tab.count(css(".invited .who")) == 4 and not tab.screen().contains("{name}@")
+    expect tab.is_visible("That's enough for a chart.")
   })
 }

@@ -1,6 +1,7 @@
 // Where a colleague picks five words for the participant who invited them.
 import calls
 import icons { Icon }
+import router
 import widgets/dialog
 import ../../src/replies { Request }
 import ./layout { Shell }
@@ -49,14 +50,26 @@ view OpenRequest(request: Request) {
 view DeclineButton(request: Request) {
   live decision = calls.deciding_on(request.picks)
 
+  fn ask_and_decline(is_withdrawn: Bool) {
+    var detail = "Any picks that you've saved will be taken back. {request.name} won't be notified."
+    if is_withdrawn {
+      detail.add(
+        " Your invitation has been withdrawn. You can't reply again unless you're invited again."
+      )
+    }
+
+    if not await dialog.confirm("Decline to reply?", detail, accept: "Decline") { return }
+    await Server.replies.decline(request.id, @decision.seen, is_warned: is_withdrawn)
+    if is_withdrawn { router.replace("/") }
+  }
+
   <button
     class="ghost end"
-    on.click={
-      detail = "Any picks that you've saved will be taken back. {request.name} won't be notified."
-      if await dialog.confirm("Decline to reply?", detail, accept: "Decline") {
-        await Server.replies.decline(request.id, @decision.seen)
-      }
-    }
+    on.click={await ask_and_decline(request.is_withdrawn) catch e {
+      // They were withdrawn after the question was put, so it lacked the warning.
+      if e.code != "withdrawn" { fail e }
+      await ask_and_decline(true)
+    }}
   >
     "I'd rather not reply"
   </button>
