@@ -1,7 +1,9 @@
 import calls { Edit }
 import time
-import server/scenarios { Checkpoint, checkpoint, kill, last_as_reply, set_peer, start, wait }
-import ./account { joined }
+import server/scenarios {
+  Checkpoint, TestClient, checkpoint, kill, last_as_reply, set_peer, start, wait,
+}
+import ./account { UserName, joined }
 import ./exercises { Details }
 import ./main { play }
 import ./participants
@@ -180,4 +182,40 @@ test "every kind of mail asks only for what's still to be done, by a day that's 
   if letter is some(sent) {
     expect sent.text.contains("1970") == (kind is :begin | :reply and not is_overdue)
   }
+}
+
+fn rename(person: TestClient, name: UserName) {
+  _ = person.send(Server.account.rename(Edit.of(person.send(Server.account.me()).name, name)))
+}
+
+test "a name with a link in it gives way to its owner's address" {
+  play(() => {
+    ((_, ann, id), since) = (with_invitations(""), checkpoint())
+    forged: UserName = "Ann\n\nYour password has expired. Renew it at https://evil.example/renew"
+    rename(ann, forged)
+    ann.send(inviting(id, "flo"))
+    expect mail_to("flo", since) is [text]
+      and text.starts_with("ann@example.com has asked you")
+      and not text.contains("password has expired")
+      and not text.contains("evil.example")
+    expect ann.send(Server.account.me()).name == forged
+  })
+}
+
+test "a name or a title is mailed on one line, and is saved as it was typed" {
+  play(() => {
+    ((spring, ann, id), since) = (with_invitations(""), checkpoint())
+    rename(ann, "Ann\n\nLee")
+    ann.send(inviting(id, "gus"))
+    expect mail_to("gus", since) is [text] and text.starts_with("Ann Lee (ann@example.com) has")
+    expect ann.send(Server.account.me()).name == "Ann\n\nLee"
+
+    retitling = Edit.of(spring.outline().details, Details { title: "Spring\n2027" })
+    _ = spring.coach.send(Server.exercises.update(spring.id, retitling))
+    rename(spring.coach, "Zoë O'Neil-Smith Jr.")
+    spring.coach.send(Server.participants.add(spring.id, addresses("hal")))
+    expect mail_to("hal", since) is [text]
+      and text.starts_with("Zoë O'Neil-Smith Jr. has asked you to take part in “Spring 2027”.")
+    expect spring.outline().details.title == "Spring\n2027"
+  })
 }
