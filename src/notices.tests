@@ -219,3 +219,69 @@ test "a name or a title is mailed on one line, and is saved as it was typed" {
     expect spring.outline().details.title == "Spring\n2027"
   })
 }
+
+// Returns each mail that can be sent, with this name for everyone, and this title.
+fn every_mail(name: Str, title: Str) -> List<Letter> {
+  var letters = List<Letter>()
+  for (stage, is_ready) in [(Stage.open, false), (Stage.closed, false), (Stage.closed, true)] {
+    var db = sample_state(stage)
+    for id in ["cora", "ann"] {
+      db.save_profile(id, UserName.of(name) else panic("that isn't a name"), "{id}@x.org")
+    }
+
+    _ = db.exercises.update("spring", exercise => {
+      exercise.details.title = exercises.Title.of(title) else panic("that isn't a title")
+    })
+
+    if is_ready {
+      for id in ["cy", "di"] { reply(edit db, id, picks_by(id)) }
+    }
+
+    for kind in Kind.all {
+      to = if kind is :reply { "cy@x.org" } else { "ann@x.org" }
+      notice = Notice { kind, participant_id: "p1", to }
+      letter = letter_for(db, notice, Moment.epoch(), "https://app.example") catch _ { none }
+      if letter is some(sent) { letters.push(sent) }
+    }
+  }
+
+  expect Set.of(letters.map(letter => letter.subject)).size == 5
+  letters
+}
+
+// These are Unicode's control characters, those that turn the text after them, and its spaces.
+const gap_codes = [
+  (0, 0x20), (0x7f, 0xa0), (0x202a, 0x202e), (0x2066, 0x2069), (0x1680, 0x1680), (0x2000, 0x200a),
+  (0x2028, 0x2029), (0x202f, 0x202f), (0x205f, 0x205f), (0x3000, 0x3000),
+]
+
+test "in every mail, any run of spaces, line breaks and control characters is one space" {
+  plain = every_mail("Ann Lee", "Spring 2027")
+  for (first, last) in gap_codes {
+    for code in first..=last {
+      c = Char.of(code) else panic("that isn't a character")
+      for gap in ["{c}", "{c}{c}", " {c}\r\n"] {
+        expect every_mail("Ann{gap}Lee", "Spring{gap}2027") == plain
+        expect every_mail("{gap}Ann Lee{gap}", "{gap}Spring 2027{gap}") == plain
+      }
+    }
+  }
+}
+
+test "no mail has any part of a name with a link in it" {
+  link = each("https://e.example", "FTP://e", "://", "www.e.example", "WWW.E", "wWw.")
+  name = "{each("", "Zed", "Zed\n")}{link}{each("", " Zed")}"
+  for letter in every_mail(name, "Spring") {
+    expect letter.text.cut(' ').0 is "cora@x.org" | "ann@x.org"
+    expect not letter.text.contains("Zed") and letter.text.split_text("://").list().size == 2
+  }
+}
+
+test "a name with nothing left of it gives way to the address too" {
+  expect every_mail("\u{7}", "Spring") == every_mail("www.", "Spring")
+}
+
+test "every mail has an ordinary name as it is" {
+  name = each("Zoë O'Neil-Smith Jr.", "Awww Lee", "A/B: C", "علی\u{200c}رضا", "李 小龍")
+  expect every_mail(name, "Spring").all(letter => letter.text.starts_with("{name} "))
+}
