@@ -46,6 +46,7 @@ One person can be several of these, even in the same exercise.
 - Withdrawing an invitation shuts out a colleague who has no saved reply. One who has keeps the request on their home page, and can read their five even after closing. Their reply still counts, so that nobody can drop a view that they fear. Neither is reminded, and it looks the same to the participant either way.
 - A withdrawn colleague who takes back their reply is shut out until they're invited again. The page warns them first, and asks again if they were withdrawn while it was asking. Taking it back is declining, so a new invitation puts the request on their home page, but sends no mail.
 - A participant is mailed when they can begin and when the exercise closes, and a colleague when they're invited. If a colleague is withdrawn before that mail has gone, it's only sent if they're invited again. No mail has anyone's picks.
+- In every mail, a name or a title is on one line. Each run of spaces, line breaks and control characters becomes one space, or nothing at either end. That includes the controls that set the direction of text. A name that has "://" or "www." in it, in any case, gives way to its owner's address, and so does one with nothing left. Saved names and titles stay as they are.
 - A participant can ask each colleague once a day, and the mail goes only to those who haven't answered. A coach can remind those who aren't ready once a day. A mail that's held up is dropped if what it asks for has been done.
 - A coach sees a participant's name only once they've begun, and a participant sees only their colleagues' addresses, so that nobody can look up whose an address is.
 - A coach who loses that role can't manage their exercises until they get it back. Nobody else can close them, not even an admin, and they can't be handed over.

@@ -3,6 +3,7 @@
 import error
 import json { Json }
 import smtp
+import unicode
 import server/backend { Tx }
 import server/jobs
 import server/mail
@@ -60,7 +61,9 @@ data Letter { subject: Text, text: Text }
 fn letter_for(db: State, notice: Notice, now: Moment, site_url: Href) -> Letter? {
   id = notice.participant_id
   (participant, exercise) = (try db.participants.get(id), try db.exercise_of(id))
-  (title, coach) = (exercise.details.title, db.name_of(exercise.coach_id))
+  title = on_one_line(exercise.details.title)
+  coach = name_for_mail(db.name_of(exercise.coach_id)) else db.email_of(exercise.coach_id) else ""
+  asker = name_for_mail(db.name_at(participant.email)).map(name => "{name} ({participant.email})")
   if exercise.stage is :closed and notice.kind is not :closed { return none }
   if is_on_hold(db, notice, now) { fail jobs.again_in(5m) }
   if notice.kind is :reply and not is_awaited(db, id, notice.to) { return none }
@@ -85,7 +88,7 @@ fn letter_for(db: State, notice: Notice, now: Moment, site_url: Href) -> Letter?
     }
     :reply => Letter {
       subject: "A colleague would like your view of their strengths",
-      text: "{db.name_at(participant.email)} ({participant.email}) has asked you to pick five strengths that describe them. It takes two minutes, and nobody else is shown your reply.{deadline}{ending}",
+      text: "{asker else participant.email} has asked you to pick five strengths that describe them. It takes two minutes, and nobody else is shown your reply.{deadline}{ending}",
     }
     :closed if db.is_ready(id) => Letter {
       subject: "Your chart is ready",
@@ -96,6 +99,23 @@ fn letter_for(db: State, notice: Notice, now: Moment, site_url: Href) -> Letter?
       text: "{coach} has closed “{title}”. There's no chart for you this time, and your page says why.{ending}",
     }
   }
+}
+
+// Returns none if the mail has to give their address instead.
+fn name_for_mail(name: Str) -> Text? {
+  line = on_one_line(name)
+  if line.is_empty() or line.contains("://") or line.lower_ascii().contains("www.") { return none }
+  line
+}
+
+// This keeps what someone has typed from passing for a paragraph of the mail's own.
+fn on_one_line(text: Str) -> Text {
+  unicode.words(unicode.split_where(text, is_control).join(" ")).join(" ")
+}
+
+// The two ranges set the direction of whatever follows, even past the end of a name.
+fn is_control(c: Char) -> Bool {
+  unicode.category(c) is :control or c is '\u{202a}'..='\u{202e}' | '\u{2066}'..='\u{2069}'
 }
 
 fn is_awaited(db: State, participant_id: Str, email: Str) -> Bool {
