@@ -41,7 +41,7 @@ One person can be several of these, even in the same exercise.
 - Participants can be added until the exercise closes. Until then, one who hasn't begun can be removed.
 - A due date closes nothing. It can't be set to a day that has passed, and mail leaves it out once it has.
 - Closing is refused if those who would get no chart aren't the ones that the coach was warned about.
-- People can change their picks until the exercise closes. A colleague who declines takes back their reply, and can still reply later if they're invited.
+- People can change their picks until the exercise closes. A colleague who declines takes back their reply, and gets an empty form, with which they can still reply later.
 - A participant can invite 50 addresses, counting withdrawn ones.
 - Withdrawing an invitation shuts out a colleague who has no saved reply. One who has keeps the request on their home page, and can read their five even after closing. Their reply still counts, so that nobody can drop a view that they fear. Neither is reminded, and it looks the same to the participant either way.
 - A withdrawn colleague who takes back their reply is shut out until they're invited again. The page warns them first, and asks again if they were withdrawn while it was asking. Taking it back is declining, so a new invitation puts the request on their home page, but sends no mail.

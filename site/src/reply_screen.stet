@@ -28,6 +28,9 @@ view ReplyScreen(id: Text) at "/reply/{id}" in Shell {
 }
 
 view OpenRequest(request: Request) {
+  // Each decline here starts the form afresh. One from another tab is a change to ask about.
+  var decline_count = 0
+
   <CoachMessage details={request.details}/>
   if request.is_declined {
     <p class="alert">
@@ -40,14 +43,22 @@ view OpenRequest(request: Request) {
     <Icon name={icons.lock}/>
     "Nobody else is shown your reply. If three or more colleagues reply, {request.name} will see the words that at least half of them chose."
   </p>
-  <Picker about={:colleague} id={request.id} words={request.words} picks={request.picks}/>
+  <Picker
+    key={@decline_count}
+    about={:colleague}
+    id={request.id}
+    words={request.words}
+    picks={request.picks}
+  />
   <div class="row">
     <a href="/">"Back to your home page"</a>
-    if not request.is_declined { <DeclineButton request={request}/> }
+    if not request.is_declined {
+      <DeclineButton request={request} on.decline={@decline_count += 1}/>
+    }
   </div>
 }
 
-view DeclineButton(request: Request) {
+view DeclineButton(request: Request, on.decline) {
   live decision = calls.deciding_on(request.picks)
 
   fn ask_and_decline(is_withdrawn: Bool) {
@@ -60,7 +71,7 @@ view DeclineButton(request: Request) {
 
     if not await dialog.confirm("Decline to reply?", detail, accept: "Decline") { return }
     await Server.replies.decline(request.id, @decision.seen, is_warned: is_withdrawn)
-    if is_withdrawn { router.replace("/") }
+    if is_withdrawn { router.replace("/") } else { await on.decline() }
   }
 
   <button
