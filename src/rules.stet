@@ -96,6 +96,12 @@ pub State is saved_state.Stored {
     )
     proved require kept_reflections
 
+    kept_apart = tx.keeps_rule(
+      "a change that saves a secret saves nothing that others can see",
+      keeps_secrets_apart(before, after),
+    )
+    proved require kept_apart
+
     // This looks inside private rows, which main.stet allows here but not in a helper.
     own_picks_listed = own_picks.all_changes(before.own_picks, (id, _, later) => {
       row = later else return true
@@ -228,6 +234,21 @@ fn reflections_changed_by_participant(before: State, after: State, user_id: Str)
       and before.exercise_of(id)?.stage == :closed
       and later?.owner == user_id
   })
+}
+
+// Otherwise a mutation could pass picks on to one that saves them, and keep a copy.
+fn keeps_secrets_apart(before: State, after: State) -> Bool {
+  saves_no_secret = after.own_picks.all_changes(before.own_picks, (_, _, _) => false)
+    and after.replies.all_changes(before.replies, (_, _, _) => false)
+    and after.declines.all_changes(before.declines, (_, _, _) => false)
+    and after.reflections.all_changes(before.reflections, (_, _, _) => false)
+
+  saves_nothing_else = after.profiles.all_changes(before.profiles, (_, _, _) => false)
+    and after.exercises.all_changes(before.exercises, (_, _, _) => false)
+    and after.participants.all_changes(before.participants, (_, _, _) => false)
+    and after.invitations.all_changes(before.invitations, (_, _, _) => false)
+
+  saves_no_secret or saves_nothing_else
 }
 
 fn State.may_answer(self, user_id: Str, key: ColleagueKey) -> Bool {

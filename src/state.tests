@@ -299,3 +299,28 @@ test "only a participant writes their reflection, after closing" {
   expect rule_against("ann", :closed, db => reflect(edit db, "cora")) == rule
   expect rule_against("cora", :closed, db => reflect(edit db, each("ann", "cora"))) == rule
 }
+
+test "a change that saves a secret saves nothing that others can see" {
+  rule = "a change that saves a secret saves nothing that others can see"
+  for (user_id, stage, secret) in [
+    ("ann", Stage.open, "picks"),
+    ("cy", Stage.open, "reply"),
+    ("cy", Stage.open, "decline"),
+    ("ann", Stage.closed, "reflection"),
+  ] {
+    expect rule_against(user_id, stage, db => {
+      match secret {
+        "picks" => db.own_picks.put("p1", picks_by("ann"))
+        "reply" => reply(edit db, "cy", picks_by("cy"))
+        "decline" => db.declines.put(("p1", "cy@x.org"), Moment.epoch())
+        else => reflect(edit db, "ann")
+      }
+
+      if each(false, true) {
+        db.save_profile(user_id, "bold calm fair kind warm", "{user_id}@x.org")
+      } else {
+        db.exercises.put("new", exercise_by(user_id))
+      }
+    }) == rule
+  }
+}
