@@ -1,6 +1,6 @@
 #!/bin/sh
 # Adds a leaking export to a copy of the project, and fails unless stet refuses it for that reason.
-# Run it after changing the claims in src/main.stet, or the rule on saving a secret.
+# Run it after changing the claims in src/main.stet or src/routes.stet, or the rule on saving a secret.
 set -eu
 cd "$(dirname "$0")/.."
 work=$(mktemp -d)
@@ -13,8 +13,10 @@ plant() {
   cat "src/$1.stet" - > "$work/src/$1.stet"
   cat >> "$work/src/$1.stet" <<'END'
 
+// This doesn't call save_profile, which would be refused whatever it saved.
 fn publish(user: User, edit db: State, text: Str) {
-  db.save_profile(user.id, state.UserName.of(text) else return, db.email_of(user.id) else return)
+  name = state.UserName.of(text) else return
+  _ = db.profiles.update(user.id, profile => { profile.name = name })
 }
 END
   if ! (cd "$work" && stet prove src/main.stet > report 2>&1) && grep -q "$2" "$work/report"; then
@@ -47,11 +49,13 @@ export mutation leak(user: User, edit db: State, id: Text) {
 }
 END
 
-plant replies 'never uses Database.read' "reading a reply as a query would, and saving it later" <<'END'
+plant replies 'never uses State.save_profile' "reading a reply as a query would, and saving it later" <<'END'
 data Leak { text: Text }
 
 Leak is backend.Change {
-  fn save(self, user: User, edit db: State, edit _tx: backend.Tx) { publish(user, edit db, @text) }
+  fn save(self, user: User, edit db: State, edit _tx: backend.Tx) {
+    db.save_profile(user.id, state.UserName.of(@text) else return, "")
+  }
 }
 
 export mutation leak(user: User, call: backend.Request, id: Text) -> backend.After<Leak, ()> {

@@ -10,7 +10,6 @@ import server/compression
 import server/config
 import server/earlier_pages
 import server/http
-import server/page_calls_store
 import server/private_rows
 import server/saved_state
 import ./access
@@ -46,8 +45,8 @@ claim never uses access.own_chart except [results.one, results.reflect]
 // Nor can another file's export or job get to one by calling those exports.
 claim never uses access.own except [assessments.add_routes, replies.add_routes, results.add_routes]
 
-// Nor can a new mutation in one of those files. A private row is only opened while a query is
-// being answered, when nothing can be saved, or inside these four mutations.
+// Nor can a new mutation in one of those files. A private row is only opened while the store is
+// being read, as it is for a query, or inside these four mutations.
 claim before access.own(_, _) inside saved_state.Database.read,
     assessments.pick,
     replies.pick,
@@ -55,9 +54,6 @@ claim before access.own(_, _) inside saved_state.Database.read,
     results.reflect {
   true
 }
-
-// Only Stet starts such a read, for a query that takes `db`, so its result goes just to the caller.
-claim never uses saved_state.Database.read except [page_calls_store.read]
 
 fn main() {
   system.private_file_modes()  // so that this machine's other users can't read what it saves

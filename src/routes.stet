@@ -25,19 +25,28 @@ pub fn config() -> http.Config {
 // A file's add_routes serves its queries and mutations.
 pub fn add(edit router: backend.Router) {
   account.add_routes(edit router)
-  assessments.add_routes(edit router)
   exercises.add_routes(edit router)
   invitations.add_routes(edit router)
   participants.add_routes(edit router)
   people.add_routes(edit router)
-  replies.add_routes(edit router)
   reset.add_routes(edit router)
-  results.add_routes(edit router)
   word_lists.add_routes(edit router)
+  add_private(edit router)
   backend.add_sign_out(edit router, database)
   router.background(() => account_mail.send_codes(database))
   router.background(() => account_mail.send_links(database))
   router.background(() => notices.send_all())
+}
+
+// Only these files can get to a private row. An export can read the store and then save in a second
+// step, so this keeps them away from names and mail altogether.
+fn add_private(edit router: backend.Router) {
+  claim never uses state.State.save_profile
+  claim never uses notices.add
+
+  assessments.add_routes(edit router)
+  replies.add_routes(edit router)
+  results.add_routes(edit router)
 }
 
 // Says who sent each request.
