@@ -2,7 +2,7 @@
 
 A coach writes a list of working strengths. Each participant picks five that describe them, and invites colleagues to pick five too. When the coach closes the exercise, each participant gets a private chart of what's seen by both, only by them, only by their colleagues, and by neither.
 
-NOTES.md has the rules.
+NOTES.md has the rules, and any open question.
 
 ## Starting it
 You need Stet, and Node 22.15 or later.
@@ -29,7 +29,7 @@ These are about the server. They trust Stet's store, and that sign-in finds the 
 - **Who gets which chart** (src/chart_spec.stet, src/results.stet). Someone is sent a chart just when they're its participant, they've picked, the exercise has closed and at least three replies are saved. Those are from three addresses, which may not be three people. It's made from their own picks and all of the replies about them, and from no others.
 - **That secrets are kept** (src/privacy.stet). An answer or a refusal is the same whatever anyone else has picked or reflected, and whoever has replied or declined. It can only depend on whether a participant has picked, and whether they have three replies. For their coach it can depend on how many, unless that's the same mailbox. For someone who is due that chart, it can depend on how many, and on which words at least half chose. Saving picks, a reply or a reflection doesn't copy them to anywhere that those answers read.
   - That covers every query but the admins' list of people. It covers every mutation but deleting a draft, adding participants, inviting colleagues and those for accounts. The compiler checks that none of those can open anyone's picks or reflection, and nor can the code that writes the mail, or a new export until it's listed in src/main.stet. They could still test an exact guess, or look at who has replied, and how many.
-  - A new export in assessments, replies or results.stet needs no listing to be held to that. A query there that takes `db` can call a listed one, but can only answer the same user. A change to the store can't call a query that reads picks or a reflection. It can pass on what it's sent to a mutation that saves them, but then can't change a name, an exercise, a participant or an invitation too. No export there can call `save_profile` or add a notice. What's left is one that calls `database.read` itself, which none does, and then logs the result or edits a table directly in a second step.
+  - A new export in assessments, replies or results.stet can reach those rows, and is limited without being listed (src/main.stet, src/routes.stet). A query there that takes `db` can call a listed one, but can only answer the same user. A change to the store can't call a query that reads picks or a reflection. It can pass on what it's sent to a mutation that saves them, but then can't change a name, an exercise, a participant or an invitation too. No export there can call `save_profile` or add a notice. What's left is one that calls `database.read` itself, which none does, and then logs the result or edits a table directly in a second step.
   - It says nothing of how long an answer takes, of a panic, or of the guesses above.
 - **Who is shown an exercise** (src/access.stet, and the queries' claims). Its outline and progress go just to its coach, while they have that role. Once it has opened, a participant's part goes just to them, and a request for a reply just to a colleague who is still invited or has a saved reply. A colleague's home page gets all of those requests. The details, list and addresses in each answer are those of the exercise or participant that was asked for. The names and counts beside them are only tested.
 - **That a reply isn't locked in** (src/promises.stet). While the exercise is open, its author can get the request, replace the reply with any five from the list, and take it back, whether or not they've been withdrawn. Taking it back only shuts them out if the call says that they were warned. That the page does warn them is only tested.
