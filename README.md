@@ -19,7 +19,7 @@ Only an exercise's own coach can close it, so have them close their exercises be
 ## What the app can't promise
 - **A participant with spare mailboxes can read a colleague's reply.** The app knows addresses and not people, and the coach doesn't approve colleagues. So someone who replies about themselves from two spare mailboxes, and invites one real colleague, gets a chart from that one reply. It shows which of any ten words the colleague picked, which on a list of ten is their exact five. Two friends who say what they picked would do as well as the mailboxes.
 - **Who replied can sometimes be guessed.** A participant sees the moment when they reach three replies, or drop below that. So if they've invited only three, they know that all three replied, and if they know of two replies, they can ask one more colleague and see whether that one replies. A chart gives the number, so if that's everyone who was invited, they all replied. A coach sees other people's counts change, and can pass them on. That includes their own count, if they take part under an unrelated address.
-- **A disabled account can't change its reply,** which still counts. So an admin who takes part could lock one in (NOTES.md).
+- **A disabled account can't change its reply,** which still counts. An admin may disable any account, so one who takes part could lock in their own colleague's reply. Refusing that would say who has replied.
 - **A name or a title can still mislead in a mail.** It's kept to one line, and a name with "://" or "www." gives way to the address. But either can be any other 100 characters, such as "Renew your password at evil.example", which some mail programs show as a link. A title, which only a coach writes, can have a full link, and an address is given as it is.
 
 ## What's proved

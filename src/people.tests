@@ -4,7 +4,9 @@ import ./account { joined, mailed_code, signed_in }
 import ./main { play }
 import ./people
 import ./reset
+import ./results
 import ./roles { Role }
+import ./team { draft_by, inviting, picking, replying }
 
 // Returns someone whom the admin has invited, and their account's id.
 pub fn invited(name: Str, role: Role = :member) -> (TestClient, Text) {
@@ -81,5 +83,22 @@ test "an address keeps one profile when it's invited again, and is free once tha
       and e.code == "taken"
     expect admin.send(Server.people.withdraw(id_of(admin, "ann"))) fails e and e.code == "in_use"
     expect ann.send(Server.account.me()).name == "ann"
+  })
+}
+
+test "an admin can disable their own colleague, whose reply still counts" with scenarios {
+  play(() => {
+    admin = signed_in("admin")
+    spring = draft_by(admin, "Spring", "admin")
+    spring.open()
+    id = spring.id_of("admin")
+    _ = admin.send(picking(id))
+    admin.send(inviting(id, "bo cy di"))
+    colleagues = ["bo", "cy", "di"].map(joined)
+    for colleague in colleagues { _ = colleague.send(replying(id)) }
+    admin.send(Server.people.set_disabled(id_of(admin, "bo"), true))
+    expect colleagues[0].send(Server.account.me()) fails e and e.kind is :signed_out
+    spring.close()
+    expect admin.send(Server.results.one(id))?.reply_count == 3
   })
 }
