@@ -173,7 +173,8 @@ pub fn own_chart(db: State, user: User, participant_id: Str) -> Chart? {
   claim if result is some(shown) { is_chart_of(db, participant_id, shown) }
 
   exercise = try db.exercise_of(participant_id)
-  if exercise.stage is not :closed or not db.is_participant(user.id, participant_id) { return none }
+  if db.stage_of_part(exercise, participant_id) is not :closed { return none }
+  if not db.is_participant(user.id, participant_id) { return none }
   picks = try own(user, db.own_picks.get(participant_id))
   keys = db.replies.keys_in(:under(participant_id))
   proof chart_spec.are_reply_keys(db, participant_id, keys)

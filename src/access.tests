@@ -64,6 +64,8 @@ fn set_up_users(name: Str) -> Customer {
   coach.send(Server.participants.add(spring.id, addresses("spare-{name}")))
   coach.send(Server.participants.remove(spring.id_of("spare-{name}")))
   coach.send(Server.participants.remind(spring.id))
+  _ = coach.send(picking(spring.id_of(name)))
+  spring.close_for(name)
   wait(25h)
   ann.send(Server.invitations.remind(open_id))
   _ = draft_by(coach, "Draft of {name}", "ann-{name}")

@@ -3,7 +3,7 @@ import calls { Edit }
 import server/backend { User }
 import server/private_rows { Private }
 import ./access
-import ./exercises { check_not_closed, Details, Stage }
+import ./exercises { check_part_not_closed, Details, Stage }
 import ./picks
 import ./state { State }
 
@@ -11,7 +11,7 @@ pub data Assessment {
   key id: Text,
   details: Details,
   coach: Text,
-  stage: Stage,
+  stage: Stage,  // This is their part's, which can close before the exercise does.
   words: List<Text>,
   picks: List<Text>,
   invited: List<Text>,
@@ -39,7 +39,7 @@ fn assessment(user: User, db: State, id: Str) -> Assessment {
     id,
     details: exercise.details,
     coach: db.name_of(exercise.coach_id),
-    stage: exercise.stage,
+    stage: db.stage_of_part(exercise, id),
     words: exercise.words,
     picks: access.own_picks(db, user, id),
     invited: db.colleagues_of(id),
@@ -54,7 +54,7 @@ export mutation pick(user: User, edit db: State, id: Text, change: Edit<List<Tex
   }
 
   exercise = access.exercise_as_participant(db, user, id)
-  check_not_closed(exercise)
+  check_part_not_closed(db, exercise, id)
   chosen = picks.from_list(exercise.words, change.over(access.own_picks(db, user, id)))
   db.own_picks.put(id, Private(user.id, chosen))
   chosen

@@ -4,13 +4,21 @@ import server/private_rows { Private }
 import ./chart { Chart }
 import ./state { ColleagueKey, Picks, State }
 
-// The user is that participant, has picked, and had three replies when the exercise closed.
+// The user is that participant, has picked, and had three replies when their part closed.
 pub spec fn is_due_chart(db: State, user_id: Text, participant_id: Text) -> Bool {
   db.participants.row(participant_id) is some(participant)
     and db.profiles.row(user_id)?.email == participant.email
-    and db.exercises.row(participant.exercise_id)?.stage == :closed
+    and has_closed(db, participant_id)
     and db.own_picks.row(participant_id)?.owner == user_id
     and db.replies.count_in(:under(participant_id)) >= 3
+}
+
+// The coach has closed the whole exercise, or this part of an open one.
+pub spec fn has_closed(db: State, participant_id: Text) -> Bool {
+  db.participants.row(participant_id) is some(participant)
+    and db.exercises.row(participant.exercise_id) is some(exercise)
+    and (exercise.stage is :closed
+      or (exercise.stage is :open and db.closed_parts.row(participant_id) is not none))
 }
 
 // Each box has just the words that this participant's picks and replies put there, in the list's

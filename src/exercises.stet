@@ -127,7 +127,8 @@ export mutation open(user: User, edit db: State, edit tx: Tx, seen: Seen<Outline
   }
 }
 
-// `left_out` has the ids of the participants who the coach was told would get no chart.
+// This closes the parts that are still open. `left_out` has the ids of those who the coach was told
+// would get no chart.
 export mutation close(
   user: User,
   edit db: State,
@@ -137,18 +138,25 @@ export mutation close(
 ) {
   exercise = access.coached_exercise(db, user, id)
   if exercise.stage is not :open { fail calls.invalid("This exercise isn't open.") }
-  everyone = participants.progress_in(db, user, id)
+  remaining = participants.progress_in(db, user, id).filter(person => person.status is not :closed)
   left_out.check_unchanged(
-    everyone.filter(person => not person.is_ready).map(person => person.id),
+    remaining.filter(person => not person.is_ready).map(person => person.id),
     message: "Someone's progress has just changed, so the exercise is still open. Look again, and then close it.",
   )
 
   db.exercises.put(id, Exercise { ..exercise, stage: :closed })
-  for person in everyone { notices.add(edit tx, :closed, person.id, person.email) }
+  for person in remaining { notices.add(edit tx, :closed, person.id, person.email) }
 }
 
 pub fn check_not_closed(exercise: Exercise) {
   if exercise.stage is :closed {
     fail calls.invalid("This exercise has closed, so that wasn't saved.")
+  }
+}
+
+pub fn check_part_not_closed(db: State, exercise: Exercise, participant_id: Str) {
+  check_not_closed(exercise)
+  if db.closed_parts.has(participant_id) {
+    fail calls.invalid("This part of the exercise has closed, so that wasn't saved.")
   }
 }

@@ -63,3 +63,16 @@ fn reflections_have_picks(before: State, after: State) -> Bool {
       (id, _, later) => later is not none or not reflections.has(id),
     )
 }
+
+// So its participant is never removed. An invitation never goes, so only picks could undo a start.
+fn closed_parts_have_begun(before: State, after: State) -> Bool {
+  State { own_picks, closed_parts, .. } = after
+  closed_parts.all_changes(
+    before.closed_parts,
+    (id, _, later) => later is none or after.has_begun(id),
+  )
+    and own_picks.all_changes(
+      before.own_picks,
+      (id, _, later) => later is not none or not closed_parts.has(id),
+    )
+}

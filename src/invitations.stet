@@ -5,7 +5,7 @@ import calls
 import email { Email }
 import server/backend { Tx, User }
 import ./access
-import ./exercises { check_not_closed }
+import ./exercises { check_part_not_closed }
 import ./mailboxes { mailbox_of }
 import ./notices
 import ./state { ColleagueKey, Invitation, State }
@@ -18,7 +18,7 @@ export mutation add(user: User, edit db: State, edit tx: Tx, id: Text, addresses
   // This holds for a call that's refused too, since everyone else's saves wait for what it writes.
   claim db.invitations.count_in(:under(id)) <= max(50, (old db).invitations.count_in(:under(id)))
 
-  check_not_closed(access.exercise_as_participant(db, user, id))
+  check_part_not_closed(db, access.exercise_as_participant(db, user, id), id)
   for address in addresses {
     invariant db.invitations.count_in(:under(id))
       <= max(50, (old db).invitations.count_in(:under(id)))
@@ -91,7 +91,7 @@ fn ask(edit db: State, edit tx: Tx, id: Text, email: Text) {
 
 // Everyone is treated alike here. Mail to those who have answered is dropped when it's due to go.
 export mutation remind(user: User, edit db: State, edit tx: Tx, id: Text) {
-  check_not_closed(access.exercise_as_participant(db, user, id))
+  check_part_not_closed(db, access.exercise_as_participant(db, user, id), id)
   due = db.colleagues_of(id).filter(email => {
     db.invitations.get((id, email)) is some(invitation)
       and not notices.is_recent(invitation.asked_at, tx.now)
@@ -110,7 +110,7 @@ export mutation remind(user: User, edit db: State, edit tx: Tx, id: Text) {
 
 // A reply that they've already given still counts, and they can still change it or take it back.
 export mutation withdraw(user: User, edit db: State, id: Text, email: Text) {
-  check_not_closed(access.exercise_as_participant(db, user, id))
+  check_part_not_closed(db, access.exercise_as_participant(db, user, id), id)
   invitation = db.invitations.get((id, email)) else return
   db.invitations.put((id, email), Invitation { ..invitation, is_withdrawn: true })
 }

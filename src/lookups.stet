@@ -26,6 +26,15 @@ pub fn State.exercise_of(self, participant_id: Str) -> Exercise? {
   @exercises.get(participant.exercise_id)
 }
 
+// A part is at its exercise's stage, unless it has been closed sooner.
+pub fn State.stage_of_part(self, exercise: Exercise, participant_id: Str) -> Stage {
+  claim (result is :open) == (exercise.stage is :open and @closed_parts.row(participant_id) is none)
+  claim (result is :draft) == (exercise.stage is :draft)
+
+  if exercise.stage is :open and @closed_parts.has(participant_id) { return :closed }
+  exercise.stage
+}
+
 pub fn State.is_participant(self, user_id: Str, participant_id: Str) -> Bool {
   claim result
     == (@participants.row(participant_id) is some(row)

@@ -64,7 +64,7 @@ fn letter_for(db: State, notice: Notice, now: Moment, site_url: Href) -> Letter?
   title = on_one_line(exercise.details.title)
   coach = name_for_mail(db.name_of(exercise.coach_id)) else db.email_of(exercise.coach_id) else ""
   asker = name_for_mail(db.name_at(participant.email)).map(name => "{name} ({participant.email})")
-  if exercise.stage is :closed and notice.kind is not :closed { return none }
+  if db.stage_of_part(exercise, id) is :closed and notice.kind is not :closed { return none }
   if is_on_hold(db, notice, now) { fail jobs.again_in(5m) }
   if notice.kind is :reply and not is_awaited(db, id, notice.to) { return none }
   if notice.kind is :begin | :catch_up and db.is_ready(id) { return none }

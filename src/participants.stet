@@ -1,5 +1,5 @@
 // Who takes part in an exercise, and what its coach may know of how they're getting on.
-import calls
+import calls { Seen }
 import email { Email }
 import fields
 import server/backend { Tx, User }
@@ -10,6 +10,9 @@ import ./state { Exercise, Participant, State }
 
 const max_participants = 500
 
+// Where someone's part stands.
+pub type Status = open | closed
+
 pub data Progress {
   key id: Text,
   name: Text,
@@ -19,7 +22,8 @@ pub data Progress {
   invited_count: Int,
   reply_count: Size?,  // It's none in the coach's own row.
   has_enough_replies: Bool,
-  is_ready: Bool,  // They have all that a chart needs.
+  is_ready: Bool,  // They have all that a chart needs, and so a chart once their part has closed.
+  status: Status,
 }
 
 pub Progress is fields.Fields
@@ -37,11 +41,12 @@ export query list(user: User, db: State, id: Text) -> List<Progress> {
 }
 
 pub fn progress_in(db: State, coach: User, exercise_id: Str) -> List<Progress> {
+  exercise = db.exercises.get(exercise_id) else return []
   db.participants_in(exercise_id)
-    .map(((id, participant)) => progress_of(db, coach, id, participant))
+    .map(((id, participant)) => progress_of(db, coach, exercise, id, participant))
 }
 
-fn progress_of(db: State, coach: User, id: Str, participant: Participant) -> Progress {
+fn progress_of(db: State, coach: User, exercise: Exercise, id: Str, participant: Participant) -> Progress {
   (email, has_begun) = (participant.email, db.has_begun(id))
   Progress {
     id,
@@ -54,6 +59,7 @@ fn progress_of(db: State, coach: User, id: Str, participant: Participant) -> Pro
     reply_count: access.reply_count_for_coach(db, coach, id),
     has_enough_replies: db.has_enough_replies(id),
     is_ready: db.is_ready(id),
+    status: if db.stage_of_part(exercise, id) is :closed { :closed } else { :open },
   }
 }
 
@@ -96,6 +102,36 @@ pub fn take_out(edit db: State, id: Str) {
   }
 
   db.participants.remove(id)
+}
+
+// What the coach's question said of someone whose part would close.
+pub data Named { id: Text, is_ready: Bool }
+
+// This closes the part of everyone who is named, or else nobody's. `id` is the exercise's.
+export mutation close(user: User, edit db: State, edit tx: Tx, id: Text, seen: Seen<List<Named>>) {
+  exercise = access.coached_exercise(db, user, id)
+  named = seen.value
+  seen.check_unchanged(
+    named.filter(person => is_as_named(db, id, exercise, person)),
+    message: "Something has just changed for someone who was named, so nothing was closed. Look again.",
+  )
+
+  if not named.all(person => db.has_begun(person.id)) {
+    fail calls.invalid("Someone who hasn't begun can only be removed.")
+  }
+
+  for person in named {
+    if db.closed_parts.has(person.id) { continue }  // They were named twice.
+    participant = db.participants.get(person.id) else panic("they've just been found")
+    db.closed_parts.insert(person.id, tx.now)
+    notices.add(edit tx, :closed, person.id, participant.email)
+  }
+}
+
+fn is_as_named(db: State, exercise_id: Str, exercise: Exercise, person: Named) -> Bool {
+  db.participants.get(person.id)?.exercise_id == exercise_id
+    and db.stage_of_part(exercise, person.id) is :open
+    and db.is_ready(person.id) == person.is_ready
 }
 
 export mutation remind(user: User, edit db: State, edit tx: Tx, id: Text) {

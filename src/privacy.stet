@@ -34,6 +34,7 @@ spec fn have_same_people_and_lists(a: State, b: State) -> Bool {
     and identical(a.exercises, b.exercises)
     and identical(a.participants, b.participants)
     and identical(a.invitations, b.invitations)
+    and identical(a.closed_parts, b.closed_parts)
 }
 
 // That's whether each participant has picked, and whether they have three replies.
@@ -136,6 +137,7 @@ pub type Mutation =
   | change_list(id: Text, added: List<Text>, removed: List<Text>)
   | open(seen: Seen<Outline>)
   | close(id: Text, seen: Seen<List<Text>>)
+  | close_parts(id: Text, seen: Seen<List<participants.Named>>)
   | remove_participant(id: Text)
   | remind_participants(id: Text)
   | remind_colleagues(id: Text)
@@ -177,6 +179,8 @@ pub fn mutations_keep_secrets(
       prove if access.is_coach_of(a, user, id) { identical(first, second) }
       agree_to(edit a, edit b, db => exercises.close(user, edit db, edit tx, id, seen))
     }
+    :close_parts(id, seen) =>
+      agree_to(edit a, edit b, db => participants.close(user, edit db, edit tx, id, seen))
     :remove_participant(id) =>
       agree_to(edit a, edit b, db => participants.remove(user, edit db, id))
     :remind_participants(id) => {
@@ -213,7 +217,7 @@ pub fn picking_leaves_no_trace(
   proof_only(look_alike(a, b, viewer_id))
 }
 
-// That includes the participant, who isn't due a chart until the exercise closes.
+// That includes the participant, who isn't due a chart until their part closes.
 pub fn replying_leaves_no_trace(
   edit a: State,
   edit b: State,

@@ -1,6 +1,6 @@
-// Proves what a colleague is promised: while their reply counts and the exercise is open, they can
-// see it, change it and take it back. Nothing calls this code. It doesn't ask whether they're still
-// invited, so it holds whatever the participant has done.
+// Proves what a colleague is promised: while their reply counts and that person's part is open, they
+// can see it, change it and take it back. Nothing calls this code. It doesn't ask whether they're
+// still invited, so it holds whatever the participant has done.
 import calls { Edit, Seen }
 import server/backend { Now, User }
 import ./chart_spec { has_word, list_of }
@@ -14,6 +14,7 @@ spec fn has_open_reply(db: State, user: User, id: Text, email: Text) -> Bool {
     and db.invitations.row((id, email)) is not none
     and db.participants.row(id) is some(participant)
     and db.exercises.row(participant.exercise_id)?.stage == :open
+    and db.closed_parts.row(id) is none
 }
 
 pub fn reply_can_be_changed(

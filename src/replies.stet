@@ -3,7 +3,7 @@ import calls { Edit, Seen }
 import server/backend { Now, User }
 import server/private_rows { Private }
 import ./access
-import ./exercises { check_not_closed, Details, Stage }
+import ./exercises { check_part_not_closed, Details, Stage }
 import ./picks
 import ./state { State }
 
@@ -13,7 +13,7 @@ pub data Request {
   name: Text,
   email: Text,
   details: Details,
-  stage: Stage,
+  stage: Stage,  // This is the part's, which can close before the exercise does.
   words: List<Text>,
   picks: List<Text>,
   is_declined: Bool,
@@ -47,7 +47,7 @@ fn request(user: User, db: State, id: Str) -> Request {
     name: db.name_at(participant.email),
     email: participant.email,
     details: exercise.details,
-    stage: exercise.stage,
+    stage: db.stage_of_part(exercise, id),
     words: exercise.words,
     picks: access.own_reply(db, user, key),
     is_declined: db.declines.has(key),
@@ -64,7 +64,7 @@ export mutation pick(user: User, edit db: State, id: Text, change: Edit<List<Tex
   }
 
   (exercise, key) = access.exercise_as_colleague(db, user, id)
-  check_not_closed(exercise)
+  check_part_not_closed(db, exercise, id)
   chosen = picks.from_list(exercise.words, change.over(access.own_reply(db, user, key)))
   db.replies.put(key, Private(user.id, chosen))
   db.declines.remove(key)
@@ -85,7 +85,7 @@ export mutation decline(
   claim if succeeds and not is_warned { access.is_colleague_of(db, user, id) }
 
   (exercise, key) = access.exercise_as_colleague(db, user, id)
-  check_not_closed(exercise)
+  check_part_not_closed(db, exercise, id)
   seen.check_unchanged(access.own_reply(db, user, key))
   if not is_warned and not db.is_invited(id, key.1) {
     message = "Your invitation has been withdrawn, so you couldn't reply again."

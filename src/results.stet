@@ -1,4 +1,4 @@
-// What a participant reads once the exercise has closed. Each `id` here is a participant's.
+// What a participant reads once their part has closed. Each `id` here is a participant's.
 import calls { Edit }
 import server/backend { User }
 import server/private_rows { Private }
@@ -12,7 +12,7 @@ pub type Reflection = state.Reflection
 
 pub data Results { chart: Chart, reply_count: Size, votes_needed: Int, reflection: Reflection }
 
-// This is none until the exercise closes, and stays so for a participant who wasn't ready then.
+// This is none until their part closes, and stays so for a participant who wasn't ready then.
 export query one(user: User, db: State, id: Text) -> Results? {
   claim (succeeds and result is not none) == is_due_chart(db, user.id, id)
   claim if succeeds and result is some(found) {

@@ -19,6 +19,7 @@ pub State is saved_state.Stored {
       replies,
       declines: _,
       reflections: _,
+      closed_parts: _,
     } = after
 
     only_own_profile = profiles.all_changes(before.profiles, (id, _, _) => id == tx.user_id)
@@ -65,8 +66,14 @@ pub State is saved_state.Stored {
     )
     proved require kept_roster
 
+    kept_parts = tx.keeps_rule(
+      "only its coach closes a part, while the exercise is open, and for good",
+      parts_closed_by_coach(before, after, tx.user_id, tx.role),
+    )
+    proved require kept_parts
+
     kept_own_picks = tx.keeps_rule(
-      "only a participant picks for themselves, while the exercise is open",
+      "only a participant picks for themselves, while their part is open",
       own_picks_changed_by_participant(before, after, tx.user_id),
     )
     proved require kept_own_picks
@@ -85,7 +92,7 @@ pub State is saved_state.Stored {
     proved require kept_mailboxes
 
     kept_replies = tx.keeps_rule(
-      "only a colleague who is invited or has a reply answers, as themselves, while the exercise is open",
+      "only a colleague who is invited or has a reply answers, as themselves, while the part is open",
       answers_changed_by_colleague(before, after, tx.user_id),
     )
     proved require kept_replies
@@ -139,7 +146,7 @@ pub State is saved_state.Stored {
       checks.keeps_rule("no list has a word twice", lists_have_no_repeats(before, after))
     proved require kept_no_repeats
 
-    // These four leave no row behind. The first is only guarded, since a proof can't tell that
+    // These five leave no row behind. The first is only guarded, since a proof can't tell that
     // deleting a draft finds all of its participants.
     checks.guard_rule("a participant has an exercise", participants_have_exercises(before, after))
 
@@ -155,6 +162,10 @@ pub State is saved_state.Stored {
 
     kept_picks = checks.keeps_rule("a reflection has picks", reflections_have_picks(before, after))
     proved require kept_picks
+
+    kept_begun =
+      checks.keeps_rule("a closed part has begun", closed_parts_have_begun(before, after))
+    proved require kept_begun
   }
 }
 
@@ -194,6 +205,16 @@ fn State.is_running(self, coach_id: Str, exercise_id: Str) -> Bool {
   exercise.coach_id == coach_id and exercise.stage is not :closed
 }
 
+fn parts_closed_by_coach(before: State, after: State, user_id: Str, rank: Int) -> Bool {
+  after.closed_parts.all_changes(before.closed_parts, (id, earlier, _) => {
+    exercise = before.exercise_of(id) else return false
+    earlier is none
+      and exercise.stage is :open
+      and exercise.coach_id == user_id
+      and rank >= Role.coach.rank()
+  })
+}
+
 fn own_picks_changed_by_participant(before: State, after: State, user_id: Str) -> Bool {
   after.own_picks.all_changes(before.own_picks, (id, _, later) => {
     before.is_participant(user_id, id) and before.is_open_for(id) and later?.owner == user_id
@@ -231,7 +252,8 @@ fn answers_changed_by_colleague(before: State, after: State, user_id: Str) -> Bo
 fn reflections_changed_by_participant(before: State, after: State, user_id: Str) -> Bool {
   after.reflections.all_changes(before.reflections, (id, _, later) => {
     before.is_participant(user_id, id)
-      and before.exercise_of(id)?.stage == :closed
+      and before.exercise_of(id) is some(exercise)
+      and before.stage_of_part(exercise, id) is :closed
       and later?.owner == user_id
   })
 }
@@ -247,6 +269,7 @@ fn keeps_secrets_apart(before: State, after: State) -> Bool {
     and after.exercises.all_changes(before.exercises, (_, _, _) => false)
     and after.participants.all_changes(before.participants, (_, _, _) => false)
     and after.invitations.all_changes(before.invitations, (_, _, _) => false)
+    and after.closed_parts.all_changes(before.closed_parts, (_, _, _) => false)
 
   saves_no_secret or saves_nothing_else
 }
@@ -257,7 +280,8 @@ fn State.may_answer(self, user_id: Str, key: ColleagueKey) -> Bool {
 }
 
 fn State.is_open_for(self, participant_id: Str) -> Bool {
-  @exercise_of(participant_id)?.stage == :open
+  @exercise_of(participant_id) is some(exercise)
+    and @stage_of_part(exercise, participant_id) is :open
 }
 
 fn State.are_listed(self, participant_id: Str, picks: [Text]) -> Bool {

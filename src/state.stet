@@ -38,7 +38,7 @@ pub ProfileIndexes is store.Indexes<Text, Profile> {
 
 pub type Stage = draft | open | closed
 
-// `due` only tells people when to aim for. It's the coach who closes an exercise.
+// `due` only tells people when to aim for. It's the coach who closes an exercise or a part.
 pub data Details { title: Title, message: Message = "", due: time.Date? = none }
 
 // A day is only over once it has ended in every time zone.
@@ -115,6 +115,10 @@ pub type State {
 
   // What each participant wrote about their chart, by participant id.
   pub reflections: store.Table<Text, Private<Reflection>> = store.Table(),
+
+  // When each part was closed ahead of its exercise, by participant id. Closing an exercise adds no
+  // rows here, so ask `stage_of_part` whether a part has closed.
+  pub closed_parts: store.Table<Text, Moment> = store.Table(),
 }
 
 pub State is store.Tables

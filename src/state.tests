@@ -164,13 +164,57 @@ test "only its coach says who takes part in an exercise, until it closes" {
   expect rule_against("cora", :open, db => set_participant(edit db, "p1", "cora")) == rule
 }
 
+pub fn close_part(edit db: State, id: Str = "p1") { db.closed_parts.put(id, Moment.epoch()) }
+
+// Returns the rule that `user_id` would break by making this edit once just Ann's part has closed.
+fn rule_against_closed_part(user_id: Str, make_edit: fn(edit State)) -> Text? {
+  var before = sample_state(:open)
+  close_part(edit before)
+  var after = copy before, tx = saved_state.fake_tx(user_id, Moment.epoch(), Role.coach.rank())
+  make_edit(edit after)
+  broken_rule(before, after, edit tx)
+}
+
+test "only its coach closes a part, while the exercise is open, and for good" {
+  rule = "only its coach closes a part, while the exercise is open, and for good"
+  expect is_allowed("cora", :open, db => close_part(edit db))
+  expect rule_against(each("ann", "bo"), :open, :admin, db => close_part(edit db)) == rule
+  expect rule_against("cora", :open, :member, db => close_part(edit db)) == rule
+  expect rule_against("cora", each(:draft, :closed), db => close_part(edit db)) == rule
+  expect rule_against("cora", :open, db => close_part(edit db, "gone")) == rule
+  expect rule_against_closed_part("cora", db => db.closed_parts.remove("p1")) == rule
+}
+
+test "a closed part has begun" {
+  expect is_allowed("cora", :open, db => close_part(edit db, each("picked", "invited")))
+  expect rule_against("cora", :open, db => close_part(edit db, "idle")) == "a closed part has begun"
+}
+
+test "a closed part takes a reflection and nothing else, and the other parts go on" {
+  expect rule_against_closed_part("ann", db => db.own_picks.put("p1", picks_by("ann")))
+    == "only a participant picks for themselves, while their part is open"
+  expect rule_against_closed_part("ann", db => invite(edit db, "cora"))
+    == "only a participant invites their colleagues, and never themselves"
+
+  rule =
+    "only a colleague who is invited or has a reply answers, as themselves, while the part is open"
+  expect rule_against_closed_part("cy", db => reply(edit db, "cy", picks_by("cy"))) == rule
+  expect rule_against_closed_part("bo", db => db.replies.remove(("p1", "bo@x.org"))) == rule
+
+  expect rule_against_closed_part("ann", db => reflect(edit db, "ann")) is none
+  expect rule_against_closed_part("bo", db => reflect(edit db, "bo", "picked"))
+    == "only a participant writes their reflection, after closing"
+  expect rule_against_closed_part("bo", db => db.own_picks.put("picked", picks_by("bo", "wise")))
+    is none
+}
+
 pub fn picks_by(owner: Str, last_word: Str = "warm") -> Private<Picks> {
   picks = Picks.of(["bold", "calm", "fair", "kind", last_word]) else panic("that's a repeat")
   Private(owner, picks)
 }
 
-test "only a participant picks for themselves, while the exercise is open" {
-  rule = "only a participant picks for themselves, while the exercise is open"
+test "only a participant picks for themselves, while their part is open" {
+  rule = "only a participant picks for themselves, while their part is open"
   expect is_allowed("ann", :open, db => db.own_picks.put("p1", picks_by("ann")))
   expect rule_against("ann", :open, db => db.own_picks.put("p1", picks_by("bo"))) == rule
   expect rule_against("cora", :open, db => db.own_picks.put("p1", picks_by(each("ann", "cora"))))
@@ -210,8 +254,9 @@ pub fn reply(edit db: State, name: Str, picks: Private<Picks>) {
   db.replies.put(("p1", "{name}@x.org"), picks)
 }
 
-test "only a colleague who is invited or has a reply answers, as themselves, while the exercise is open" {
-  rule = "only a colleague who is invited or has a reply answers, as themselves, while the exercise is open"
+test "only a colleague who is invited or has a reply answers, as themselves, while the part is open" {
+  rule =
+    "only a colleague who is invited or has a reply answers, as themselves, while the part is open"
   expect is_allowed("cy", :open, db => reply(edit db, "cy", picks_by("cy")))
   expect rule_against("cy", :closed, db => reply(edit db, "cy", picks_by("cy"))) == rule
   expect rule_against("cy", :open, db => reply(edit db, "cy", picks_by("ann"))) == rule

@@ -67,15 +67,32 @@ pub fn Team.progress(self) -> List<participants.Progress> {
 pub fn Team.coach_tab(self) -> BrowserTab { @coach.open_tab("/exercises/{@id}") }
 
 pub fn Team.closing(self) -> ExportCall<()> {
-  left_out = @progress().filter(person => not person.is_ready).map(person => person.id)
+  remaining = @progress().filter(person => person.status is not :closed)
+  left_out = remaining.filter(person => not person.is_ready).map(person => person.id)
   Server.exercises.close(@id, Seen.of(left_out))
 }
 
 pub fn Team.close(self) { @coach.send(@closing()) }
 
+// The call that closes these people's parts, as they stand now.
+pub fn Team.closing_for(self, names: Str) -> ExportCall<()> {
+  named = listed(names).map(name => {
+    person = @row_of(name)
+    participants.Named { id: person.id, is_ready: person.is_ready }
+  })
+
+  Server.participants.close(@id, Seen.of(named))
+}
+
+pub fn Team.close_for(self, names: Str) { @coach.send(@closing_for(names)) }
+
+pub fn Team.row_of(self, name: Str) -> participants.Progress {
+  copy (@progress().first_where(row => row.email == "{name}@example.com") else panic("not listed"))
+}
+
 // Returns a participant's id.
 pub fn Team.id_of(self, name: Str) -> Text {
-  @progress().first_where(row => row.email == "{name}@example.com")?.id else panic("not listed")
+  @row_of(name).id
 }
 
 // The call with which a participant first picks for themselves.

@@ -1,0 +1,202 @@
+// Closing some participants' parts while the exercise stays open.
+import calls { Edit, Seen }
+import tasks
+import server/scenarios { TestClient, kill, start }
+import ./account { joined, signed_in }
+import ./assessments
+import ./chart { Chart }
+import ./invitations
+import ./main { play }
+import ./participants { Named }
+import ./people { invited }
+import ./replies
+import ./results { Reflection }
+import ./team { Team, addresses, draft_by, inviting, listed, opened, picking, replying }
+
+with scenarios
+
+// Ann and Hal are ready, Gus has two replies and has invited Ann, and Ivy hasn't begun.
+pub fn group_of_four() -> Team {
+  spring = opened("ann gus hal ivy")
+  (ann, gus, hal) = (joined("ann"), joined("gus"), joined("hal"))
+  (bo, cy, di) = (joined("bo"), joined("cy"), joined("di"))
+  (ann_id, gus_id, hal_id) = (spring.id_of("ann"), spring.id_of("gus"), spring.id_of("hal"))
+
+  _ = ann.send(picking(ann_id, "bold calm deft fair good"))
+  ann.send(inviting(ann_id, "bo cy di ed"))
+  _ = bo.send(replying(ann_id, "bold calm fair just kind"))
+  _ = cy.send(replying(ann_id, "bold deft kind neat wise"))
+  _ = di.send(replying(ann_id, "bold calm deft warm wise"))
+
+  _ = gus.send(picking(gus_id, "just kind neat warm wise"))
+  gus.send(inviting(gus_id, "ann bo cy"))
+  _ = bo.send(replying(gus_id, "bold calm just kind warm"))
+  _ = cy.send(replying(gus_id, "bold deft just neat warm"))
+
+  _ = hal.send(picking(hal_id))
+  hal.send(inviting(hal_id, "bo cy di"))
+  for colleague in [bo, cy, di] { _ = colleague.send(replying(hal_id)) }
+  spring
+}
+
+pub fn chart_of(spring: Team, name: Str) -> Chart? {
+  signed_in(name).send(Server.results.one(spring.id_of(name)))?.chart
+}
+
+pub const anns_chart = Chart {
+  both: listed("bold calm deft"),
+  only_participant: listed("fair good"),
+  only_colleagues: listed("kind wise"),
+  neither: listed("just neat warm"),
+}
+
+// Returns the names of those whose parts have closed.
+pub fn closed_in(spring: Team) -> Text {
+  closed = spring.progress().filter(person => person.status is :closed)
+  closed.map(person => Text(person.email.cut('@').0)).sorted().join(" ")
+}
+
+// This makes Gus ready.
+pub fn have_ann_reply(spring: Team) {
+  _ = signed_in("ann").send(replying(spring.id_of("gus"), "calm fair good just wise"))
+}
+
+// This leaves Ann with two replies.
+pub fn have_di_decline(spring: Team) {
+  seen = Seen.of(listed("bold calm deft warm wise"))
+  signed_in("di").send(Server.replies.decline(spring.id_of("ann"), seen))
+}
+
+test "a closed part refuses every change while the others go on, and lasts through a restart" {
+  play(() => {
+    spring = group_of_four()
+    (ann, bo, id) = (signed_in("ann"), signed_in("bo"), spring.id_of("ann"))
+    spring.close_for("ann")
+    expect ["ann", "gus", "hal"].map(name => chart_of(spring, name)) == [anns_chart, none, none]
+
+    (bos_five, other_five) =
+      (listed("bold calm fair just kind"), listed("just kind neat warm wise"))
+    for refusal in [
+      joined("ed").post_call(replying(id)),
+      bo.post_call(Server.replies.pick(id, Edit.of(bos_five, other_five))),
+      signed_in("di")
+        .post_call(Server.replies.decline(id, Seen.of(listed("bold calm deft warm wise")))),
+      ann.post_call(
+        Server.assessments.pick(id, Edit.of(listed("bold calm deft fair good"), other_five))
+      ),
+      ann.post_call(inviting(id, "flo")),
+      ann.post_call(Server.invitations.withdraw(id, "ed@example.com")),
+      ann.post_call(Server.invitations.remind(id)),
+    ] {
+      expect refusal.contains("This part of the exercise has closed")
+    }
+
+    expect bo.send(Server.replies.one(id)).picks == bos_five
+    expect bo.send(Server.replies.one(spring.id_of("gus"))).stage is :open
+    _ = ann.send(Server.results.reflect(id, Edit.of<Reflection>("", "Speak up sooner.")))
+    have_ann_reply(spring)
+    spring.close_for("gus")
+
+    kill()
+    start([])
+    expect chart_of(spring, "ann") == anns_chart
+    expect chart_of(spring, "gus") == Chart {
+      both: listed("just warm"),
+      only_participant: listed("kind neat wise"),
+      only_colleagues: listed("bold calm"),
+      neither: listed("deft fair good"),
+    }
+
+    expect ann.send(Server.results.one(id))?.reflection == "Speak up sooner."
+    expect closed_in(spring) == "ann gus" and spring.outline().stage is :open
+  })
+}
+
+test "nobody is closed if someone who was named has been closed, or become ready or unready" {
+  play(() => {
+    spring = group_of_four()
+    closing = spring.closing_for("hal ann gus")
+    change = each("closed", "ready", "unready", "all closed")
+    match change {
+      "closed" => spring.close_for("ann")
+      "ready" => have_ann_reply(spring)
+      "unready" => have_di_decline(spring)
+      else => spring.close()
+    }
+
+    before = closed_in(spring)
+    expect spring.coach.send(closing) fails e and e.code == "changed_elsewhere"
+    expect closed_in(spring) == before
+  })
+}
+
+test "one who hasn't begun can only be removed, and the exercise outlasts its parts" {
+  play(() => {
+    spring = group_of_four()
+    expect spring.close_for(each("ivy", "ann ivy")) fails e
+      and e.message == "Someone who hasn't begun can only be removed."
+    expect closed_in(spring) == ""
+    spring.coach.send(Server.participants.remove(spring.id_of("ivy")))
+    spring.close_for("ann gus hal")
+    expect spring.coach.send(Server.participants.remove(spring.id_of("gus"))) fails e
+      and e.message.contains("already begun")
+
+    spring.coach.send(Server.participants.add(spring.id, addresses("jo")))
+    _ = joined("jo").send(picking(spring.id_of("jo")))
+    expect closed_in(spring) == "ann gus hal"
+  })
+}
+
+test "only its own coach can close a part" {
+  play(() => {
+    (spring, kit) = (group_of_four(), invited("kit", :coach).0)
+    for other in [signed_in("ann"), signed_in("bo"), copy kit, signed_in("admin")] {
+      expect other.send(spring.closing_for("ann")) fails e and e.kind is :not_found
+    }
+
+    // Nor can a coach name her in an exercise of their own.
+    autumn = draft_by(kit, "Autumn", "ann")
+    autumn.open()
+    named: List<Named> = [Named { id: spring.id_of("ann"), is_ready: each(true, false) }]
+    expect kit.send(Server.participants.close(autumn.id, Seen.of(named))) fails e
+      and e.code == "changed_elsewhere"
+    expect closed_in(spring) == ""
+  })
+}
+
+test "replies that race the closing of a part are each counted or refused" {
+  play(() => {
+    spring = group_of_four()
+    (id, ann) = (spring.id_of("ann"), signed_in("ann"))
+    ann.send(inviting(id, "flo"))
+    requests = [
+      joined("ed").new_call(replying(id, "just kind neat warm wise")),
+      joined("flo").new_call(replying(id, "just kind neat warm wise")),
+      spring.coach.new_call(spring.closing_for("ann")),
+    ]
+    answers = simulate(only: [], () => tasks.map_index(3, i => requests[i].send()))
+    accepted = answers[..2].count(answer => answer.status() == 200)
+    found = ann.send(Server.results.one(id)) else panic("she was ready throughout")
+    expect found.reply_count == 3 + accepted
+    expect found.chart.only_colleagues
+      == listed(if accepted == 0 { "kind wise" } else { "just kind neat warm wise" })
+  })
+}
+
+test "a decline that races the closing of a part never costs its chart unannounced" {
+  play(() => {
+    spring = group_of_four()
+    declining =
+      Server.replies.decline(spring.id_of("ann"), Seen.of(listed("bold calm deft warm wise")))
+    requests = [
+      signed_in("di").new_call(declining),
+      spring.coach.new_call(spring.closing_for("ann hal")),
+    ]
+    answers = simulate(only: [], () => tasks.map_index(2, i => requests[i].send()))
+    if answers[0].status() == 200 {
+      expect answers[1].status() != 200 and closed_in(spring) == ""
+    } else {
+      expect closed_in(spring) == "ann hal" and chart_of(spring, "ann") == anns_chart
+    }
+  })
+}
