@@ -138,7 +138,7 @@ export mutation close(
 ) {
   exercise = access.coached_exercise(db, user, id)
   if exercise.stage is not :open { fail calls.invalid("This exercise isn't open.") }
-  remaining = participants.progress_in(db, user, id).filter(person => person.status is not :closed)
+  remaining = participants.remaining_in(db, user, id)
   left_out.check_unchanged(
     remaining.filter(person => not person.is_ready).map(person => person.id),
     message: "Someone's progress has just changed, so the exercise is still open. Look again, and then close it.",

@@ -72,7 +72,7 @@ fn letter_for(db: State, notice: Notice, now: Moment, site_url: Href) -> Letter?
   link: Href = if notice.kind is :reply { "{site_url}/reply/{id}" } else { "{site_url}/me/{id}" }
   ending = "\n\n{link}\n\nSign in or create an account there as {notice.to}.\n"
   deadline = if exercise.details.due is some(due) and not exercise.details.is_overdue(now) {
-    " Please do so by {due}."
+    " Please do so by {due}, though it may close sooner."
   } else {
     ""
   }
@@ -92,11 +92,11 @@ fn letter_for(db: State, notice: Notice, now: Moment, site_url: Href) -> Letter?
     }
     :closed if db.is_ready(id) => Letter {
       subject: "Your chart is ready",
-      text: "{coach} has closed “{title}”, and your chart is ready. Only you can read it.{ending}",
+      text: "{coach} has closed your part in “{title}”, and your chart is ready. Only you can read it.{ending}",
     }
     :closed => Letter {
-      subject: "Your exercise has closed",
-      text: "{coach} has closed “{title}”. There's no chart for you this time, and your page says why.{ending}",
+      subject: "Your part in an exercise has closed",
+      text: "{coach} has closed your part in “{title}”. There's no chart for you this time, and your page says why.{ending}",
     }
   }
 }

@@ -7,7 +7,8 @@ import ./account { UserName, joined }
 import ./exercises { Details }
 import ./main { play }
 import ./participants
-import ./state { picks_by, reply, sample_state, Stage }
+import ./parts { group_of_four }
+import ./state { close_part, picks_by, reply, sample_state, Stage }
 import ./team {
   addresses, drafted, inviting, picking, replying, with_invitations, with_three_replies,
 }
@@ -129,6 +130,51 @@ test "each participant is told whether they have a chart, but not what's in it" 
   })
 }
 
+test "a participant is mailed once, when their part closes, and not again with the exercise" {
+  play(() => {
+    (spring, names) = (group_of_four(), ["ann", "gus", "hal", "ivy", "jo"])
+    wait(30s)
+    var since = checkpoint()
+    spring.close_for(each("ann", "ann ann"))
+    expect mail_to("ann", since) is [text]
+      and text.starts_with("cora has closed your part in “Spring”, and your chart is ready.")
+    expect names.map(name => mail_to(name, since).size) == [1, 0, 0, 0, 0]
+
+    since = checkpoint()
+    before = spring.progress()
+    spring.coach.send(Server.participants.add(spring.id, addresses("ann")))
+    expect spring.progress() == before
+    spring.coach.send(Server.participants.add(spring.id, addresses("jo")))
+    expect mail_to("jo", since) is [begin] and begin.contains("has asked you to take part")
+    expect mail_to("ann", since).is_empty()
+
+    since = checkpoint()
+    spring.close()
+    expect names.map(name => mail_to(name, since).size) == [0, 1, 1, 1, 1]
+    expect mail_to("hal", since)[0].contains("your chart is ready")
+    expect mail_to("gus", since)[0].contains("There's no chart for you")
+  })
+}
+
+test "unsent invitations and reminders are dropped for a closed part, and for no other" {
+  play(() => {
+    spring = group_of_four()
+    wait(30s)
+    set_peer("smtp", :down)
+    for (name, colleague) in [("gus", "flo"), ("hal", "kit")] {
+      account.signed_in(name).send(inviting(spring.id_of(name), colleague))
+    }
+
+    spring.coach.send(Server.participants.remind(spring.id))
+    spring.close_for("gus")
+    since = checkpoint()
+    set_peer("smtp", :ok)
+    wait(1h)
+    expect ["flo", "kit", "ivy"].map(name => mail_to(name, since).size) == [0, 1, 1]
+    expect mail_to("gus", since) is [text] and text.contains("There's no chart for you")
+  })
+}
+
 test "a reminder that's held up isn't sent to a participant who has become ready" {
   play(() => {
     ((spring, ann, id), colleagues) = (with_invitations("bo cy di"), ["bo", "cy", "di"].map(joined))
@@ -161,6 +207,8 @@ test "every kind of mail asks only for what's still to be done, by a day that's 
   (kind, stage) = (each(Kind.all), each(Stage.open, :closed))
   (is_done, is_overdue) = (each(false, true), each(false, true))
   var db = sample_state(stage)
+  closed_id = each("p1", "picked")  // Only "p1" is the part that the mail is about.
+  close_part(edit db, closed_id)
   _ = db.exercises.update("spring", exercise => {
     exercise.details.due = time.Date.parse("1970-01-02")
   })
@@ -178,7 +226,8 @@ test "every kind of mail asks only for what's still to be done, by a day that's 
   }
 
   letter = letter_for(db, notice, now, "https://app.example")
-  expect (letter is not none) == (kind is :closed or (stage is :open and not is_done))
+  expect (letter is not none)
+    == (kind is :closed or (stage is :open and closed_id != "p1" and not is_done))
   if letter is some(sent) {
     expect sent.text.contains("1970") == (kind is :begin | :reply and not is_overdue)
   }

@@ -46,6 +46,11 @@ pub fn progress_in(db: State, coach: User, exercise_id: Str) -> List<Progress> {
     .map(((id, participant)) => progress_of(db, coach, exercise, id, participant))
 }
 
+// Leaves out those whose parts have closed.
+pub fn remaining_in(db: State, coach: User, exercise_id: Str) -> List<Progress> {
+  progress_in(db, coach, exercise_id).filter(person => person.status is not :closed)
+}
+
 fn progress_of(db: State, coach: User, exercise: Exercise, id: Str, participant: Participant) -> Progress {
   (email, has_begun) = (participant.email, db.has_begun(id))
   Progress {
@@ -141,9 +146,9 @@ export mutation remind(user: User, edit db: State, edit tx: Tx, id: Text) {
     fail calls.invalid("You've sent a reminder in the last day. Try again tomorrow.")
   }
 
-  behind = progress_in(db, user, id).filter(person => not person.is_ready)
+  behind = remaining_in(db, user, id).filter(person => not person.is_ready)
   if behind.is_empty() {
-    fail calls.invalid("Everyone is ready, so there's nobody to remind.")
+    fail calls.invalid("Everyone whose part is open is ready, so there's nobody to remind.")
   }
 
   for person in behind { notices.add(edit tx, :catch_up, person.id, person.email) }

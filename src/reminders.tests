@@ -6,6 +6,7 @@ import ./invitations
 import ./main { play }
 import ./notices { mail_to }
 import ./participants
+import ./parts { group_of_four }
 import ./replies
 import ./team { addresses, inviting, listed, with_three_replies }
 
@@ -35,7 +36,7 @@ test "a coach reminds just the participants who aren't ready, at most once a day
     (spring, _, _) = with_three_replies()
     reminding = Server.participants.remind(spring.id)
     expect spring.coach.send(reminding) fails e
-      and e.message == "Everyone is ready, so there's nobody to remind."
+      and e.message == "Everyone whose part is open is ready, so there's nobody to remind."
     spring.coach.send(Server.participants.add(spring.id, addresses("gus")))
     wait(30s)
     since = checkpoint()
@@ -44,6 +45,20 @@ test "a coach reminds just the participants who aren't ready, at most once a day
     expect ["ann", "gus"].map(name => mail_to(name, since).size) == [0, 1]
     wait(24h)
     spring.coach.send(reminding)
+  })
+}
+
+test "a coach's reminder skips closed parts" {
+  play(() => {
+    spring = group_of_four()
+    spring.close_for("gus")
+    wait(30s)
+    (since, reminding) = (checkpoint(), Server.participants.remind(spring.id))
+    spring.coach.send(reminding)
+    expect ["ann", "gus", "hal", "ivy"].map(name => mail_to(name, since).size) == [0, 0, 0, 1]
+    spring.coach.send(Server.participants.remove(spring.id_of("ivy")))
+    wait(24h)
+    expect spring.coach.send(reminding) fails e and e.message.contains("nobody to remind")
   })
 }
 
