@@ -3,6 +3,7 @@ import server/access_test { Customer }
 import server/scenarios { TestClient, anonymous, wait }
 import server/two_worlds
 import ./account { joined, signed_in }
+import ./assessments
 import ./main { play }
 import ./people { invited }
 import ./results { Reflection }
@@ -68,6 +69,7 @@ fn set_up_users(name: Str) -> Customer {
   spring.close_for(name)
   wait(25h)
   ann.send(Server.invitations.remind(open_id))
+  ann.send(Server.assessments.set_waiting(open_id, true))
   _ = draft_by(coach, "Draft of {name}", "ann-{name}")
 
   Customer {

@@ -1,6 +1,6 @@
 // A participant's own part in an exercise. Each `id` here is a participant's.
 import calls { Edit }
-import server/backend { User }
+import server/backend { Now, User }
 import server/private_rows { Private }
 import ./access
 import ./exercises { check_part_not_closed, Details, Stage }
@@ -17,6 +17,8 @@ pub data Assessment {
   invited: List<Text>,
   has_enough_replies: Bool,  // The number would tell them who has replied.
   is_ready: Bool,
+  has_begun: Bool,
+  is_waiting: Bool,  // They've asked their coach to wait.
 }
 
 export query mine(user: User, db: State) -> List<Assessment> {
@@ -45,6 +47,8 @@ fn assessment(user: User, db: State, id: Str) -> Assessment {
     invited: db.colleagues_of(id),
     has_enough_replies: db.has_enough_replies(id),
     is_ready: db.is_ready(id),
+    has_begun: db.has_begun(id),
+    is_waiting: db.is_waiting(exercise, id),
   }
 }
 
@@ -58,4 +62,14 @@ export mutation pick(user: User, edit db: State, id: Text, change: Edit<List<Tex
   chosen = picks.from_list(exercise.words, change.over(access.own_picks(db, user, id)))
   db.own_picks.put(id, Private(user.id, chosen))
   chosen
+}
+
+// Asks the coach to wait, or takes that back.
+export mutation set_waiting(user: User, edit db: State, now: Now, id: Text, is_waiting: Bool) {
+  check_part_not_closed(db, access.exercise_as_participant(db, user, id), id)
+  if not db.has_begun(id) {
+    fail calls.invalid("Pick your five or invite a colleague before you ask your coach to wait.")
+  }
+
+  if is_waiting { db.wait_requests.put(id, now) } else { db.wait_requests.remove(id) }
 }

@@ -3,6 +3,7 @@ import test_tabs { css }
 import time
 import server/scenarios { wait }
 import ./account { joined }
+import ./assessments
 import ./exercises { Details }
 import ./invitations
 import ./main { play }
@@ -62,6 +63,7 @@ test "nothing changes once an exercise has closed, and it can't be opened again"
       ann.post_call(picking(id)),
       ann.post_call(inviting(id, "cy")),
       ann.post_call(Server.invitations.withdraw(id, "bo@example.com")),
+      ann.post_call(Server.assessments.set_waiting(id, true)),
       bo.post_call(replying(id)),
       bo.post_call(Server.replies.decline(id, Seen.of(listed("")))),
       spring.coach.post_call(Server.participants.add(spring.id, addresses("cy"))),

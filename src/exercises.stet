@@ -128,13 +128,14 @@ export mutation open(user: User, edit db: State, edit tx: Tx, seen: Seen<Outline
 }
 
 // This closes the parts that are still open. `left_out` has the ids of those who the coach was told
-// would get no chart.
+// would get no chart, and `waiting` of those who they were told had asked to wait.
 export mutation close(
   user: User,
   edit db: State,
   edit tx: Tx,
   id: Text,
   left_out: Seen<List<Text>>,
+  waiting: List<Text> = [],
 ) {
   exercise = access.coached_exercise(db, user, id)
   if exercise.stage is not :open { fail calls.invalid("This exercise isn't open.") }
@@ -143,6 +144,10 @@ export mutation close(
     remaining.filter(person => not person.is_ready).map(person => person.id),
     message: "Someone's progress has just changed, so the exercise is still open. Look again, and then close it.",
   )
+
+  if remaining.any(person => person.status is :waiting and not waiting.has(person.id)) {
+    fail calls.invalid("Someone has just asked you to wait, so the exercise is still open. Look again.")
+  }
 
   db.exercises.put(id, Exercise { ..exercise, stage: :closed })
   for person in remaining { notices.add(edit tx, :closed, person.id, person.email) }

@@ -65,14 +65,17 @@ fn reflections_have_picks(before: State, after: State) -> Bool {
 }
 
 // So its participant is never removed. An invitation never goes, so only picks could undo a start.
-fn closed_parts_have_begun(before: State, after: State) -> Bool {
-  State { own_picks, closed_parts, .. } = after
+fn closed_and_waiting_parts_have_begun(before: State, after: State) -> Bool {
+  State { own_picks, closed_parts, wait_requests, .. } = after
   closed_parts.all_changes(
     before.closed_parts,
     (id, _, later) => later is none or after.has_begun(id),
   )
-    and own_picks.all_changes(
-      before.own_picks,
-      (id, _, later) => later is not none or not closed_parts.has(id),
+    and wait_requests.all_changes(
+      before.wait_requests,
+      (id, _, later) => later is none or after.has_begun(id),
     )
+    and own_picks.all_changes(before.own_picks, (id, _, later) => {
+      later is not none or not (closed_parts.has(id) or wait_requests.has(id))
+    })
 }

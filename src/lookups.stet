@@ -35,6 +35,10 @@ pub fn State.stage_of_part(self, exercise: Exercise, participant_id: Str) -> Sta
   exercise.stage
 }
 
+pub fn State.is_waiting(self, exercise: Exercise, participant_id: Str) -> Bool {
+  @wait_requests.has(participant_id) and @stage_of_part(exercise, participant_id) is :open
+}
+
 pub fn State.is_participant(self, user_id: Str, participant_id: Str) -> Bool {
   claim result
     == (@participants.row(participant_id) is some(row)

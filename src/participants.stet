@@ -10,8 +10,8 @@ import ./state { Exercise, Participant, State }
 
 const max_participants = 500
 
-// Where someone's part stands.
-pub type Status = open | closed
+// Where someone's part stands. One that's waiting is open, and they've asked the coach to wait.
+pub type Status = open | waiting | closed
 
 pub data Progress {
   key id: Text,
@@ -64,8 +64,13 @@ fn progress_of(db: State, coach: User, exercise: Exercise, id: Str, participant:
     reply_count: access.reply_count_for_coach(db, coach, id),
     has_enough_replies: db.has_enough_replies(id),
     is_ready: db.is_ready(id),
-    status: if db.stage_of_part(exercise, id) is :closed { :closed } else { :open },
+    status: status_of(db, exercise, id),
   }
+}
+
+fn status_of(db: State, exercise: Exercise, id: Str) -> Status {
+  if db.stage_of_part(exercise, id) is :closed { return :closed }
+  if db.is_waiting(exercise, id) { :waiting } else { :open }
 }
 
 // This skips anyone who is already taking part.
@@ -110,7 +115,7 @@ pub fn take_out(edit db: State, id: Str) {
 }
 
 // What the coach's question said of someone whose part would close.
-pub data Named { id: Text, is_ready: Bool }
+pub data Named { id: Text, is_ready: Bool, is_waiting: Bool }
 
 // This closes the part of everyone who is named, or else nobody's. `id` is the exercise's.
 export mutation close(user: User, edit db: State, edit tx: Tx, id: Text, seen: Seen<List<Named>>) {
@@ -133,10 +138,12 @@ export mutation close(user: User, edit db: State, edit tx: Tx, id: Text, seen: S
   }
 }
 
+// Taking back a request to wait is no surprise, since the coach has agreed to close anyway.
 fn is_as_named(db: State, exercise_id: Str, exercise: Exercise, person: Named) -> Bool {
   db.participants.get(person.id)?.exercise_id == exercise_id
     and db.stage_of_part(exercise, person.id) is :open
     and db.is_ready(person.id) == person.is_ready
+    and (person.is_waiting or not db.is_waiting(exercise, person.id))
 }
 
 export mutation remind(user: User, edit db: State, edit tx: Tx, id: Text) {

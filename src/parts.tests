@@ -15,7 +15,8 @@ import ./team { Team, addresses, draft_by, inviting, listed, opened, picking, re
 
 with scenarios
 
-// Ann and Hal are ready, Gus has two replies and has invited Ann, and Ivy hasn't begun.
+// Ann is ready, Gus has two replies and has invited Ann, Hal is ready but has asked to wait, and
+// Ivy hasn't begun.
 pub fn group_of_four() -> Team {
   spring = opened("ann gus hal ivy")
   (ann, gus, hal) = (joined("ann"), joined("gus"), joined("hal"))
@@ -36,6 +37,7 @@ pub fn group_of_four() -> Team {
   _ = hal.send(picking(hal_id))
   hal.send(inviting(hal_id, "bo cy di"))
   for colleague in [bo, cy, di] { _ = colleague.send(replying(hal_id)) }
+  hal.send(Server.assessments.set_waiting(hal_id, true))
   spring
 }
 
@@ -54,6 +56,10 @@ pub const anns_chart = Chart {
 pub fn closed_in(spring: Team) -> Text {
   closed = spring.progress().filter(person => person.status is :closed)
   closed.map(person => Text(person.email.cut('@').0)).sorted().join(" ")
+}
+
+pub fn set_waiting(spring: Team, name: Str, is_waiting: Bool) {
+  signed_in(name).send(Server.assessments.set_waiting(spring.id_of(name), is_waiting))
 }
 
 // This makes Gus ready.
@@ -87,6 +93,7 @@ test "a closed part refuses every change while the others go on, and lasts throu
       ann.post_call(inviting(id, "flo")),
       ann.post_call(Server.invitations.withdraw(id, "ed@example.com")),
       ann.post_call(Server.invitations.remind(id)),
+      ann.post_call(Server.assessments.set_waiting(id, true)),
     ] {
       expect refusal.contains("This part of the exercise has closed")
     }
@@ -112,15 +119,16 @@ test "a closed part refuses every change while the others go on, and lasts throu
   })
 }
 
-test "nobody is closed if someone who was named has been closed, or become ready or unready" {
+test "nobody is closed if one who was named has closed, become ready or unready, or asked to wait" {
   play(() => {
     spring = group_of_four()
     closing = spring.closing_for("hal ann gus")
-    change = each("closed", "ready", "unready", "all closed")
+    change = each("closed", "ready", "unready", "waiting", "all closed")
     match change {
       "closed" => spring.close_for("ann")
       "ready" => have_ann_reply(spring)
       "unready" => have_di_decline(spring)
+      "waiting" => set_waiting(spring, "ann", true)
       else => spring.close()
     }
 
@@ -157,7 +165,9 @@ test "only its own coach can close a part" {
     // Nor can a coach name her in an exercise of their own.
     autumn = draft_by(kit, "Autumn", "ann")
     autumn.open()
-    named: List<Named> = [Named { id: spring.id_of("ann"), is_ready: each(true, false) }]
+    named: List<Named> = [
+      Named { id: spring.id_of("ann"), is_ready: each(true, false), is_waiting: false },
+    ]
     expect kit.send(Server.participants.close(autumn.id, Seen.of(named))) fails e
       and e.code == "changed_elsewhere"
     expect closed_in(spring) == ""

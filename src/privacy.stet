@@ -19,11 +19,12 @@ import ./word_lists
 // ## What a user may know
 
 // This is all that a user's answers may depend on. So the two states can differ in anyone else's
-// picks and reflections, in who has replied or declined, in most counts of replies, and in the
-// votes behind a chart.
+// picks and reflections, in who has replied or declined, in most counts of replies and requests to
+// wait, and in the votes behind a chart.
 spec fn look_alike(a: State, b: State, user_id: Text) -> Bool {
   have_same_people_and_lists(a, b)
     and have_same_progress(a, b, user_id)
+    and have_same_waits(a, b, user_id)
     and have_same_own_rows(a, b, user_id)
     and have_same_majorities(a, b, user_id)
 }
@@ -55,6 +56,18 @@ spec fn may_know_count(db: State, user_id: Text, id: Text) -> Bool {
       and db.exercises.row(participant.exercise_id)?.coach_id == user_id
       and db.profiles.row(user_id) is some(coach)
       and mailbox_of(coach.email) != mailbox_of(participant.email))
+}
+
+spec fn have_same_waits(a: State, b: State, user_id: Text) -> Bool {
+  every id: Text {
+    a.wait_requests.row(id) == b.wait_requests.row(id) or not is_participant_or_coach(a, user_id, id)
+  }
+}
+
+spec fn is_participant_or_coach(db: State, user_id: Text, id: Text) -> Bool {
+  db.participants.row(id) is some(participant)
+    and (db.profiles.row(user_id)?.email == participant.email
+      or db.exercises.row(participant.exercise_id)?.coach_id == user_id)
 }
 
 spec fn have_same_own_rows(a: State, b: State, user_id: Text) -> Bool {
@@ -128,6 +141,7 @@ pub fn queries_keep_secrets(a: State, b: State, user: User, query: Query) -> Pro
 pub type Mutation =
   | rename(change: Edit<account.UserName>)
   | pick(id: Text, change: Edit<List<Text>>)
+  | set_waiting(id: Text, is_waiting: Bool)
   | reply(id: Text, change: Edit<List<Text>>)
   | decline(id: Text, seen: Seen<List<Text>>, is_warned: Bool)
   | reflect(id: Text, change: Edit<Reflection>)
@@ -136,7 +150,7 @@ pub type Mutation =
   | update(id: Text, change: Edit<Details>)
   | change_list(id: Text, added: List<Text>, removed: List<Text>)
   | open(seen: Seen<Outline>)
-  | close(id: Text, seen: Seen<List<Text>>)
+  | close(id: Text, seen: Seen<List<Text>>, waiting: List<Text>)
   | close_parts(id: Text, seen: Seen<List<participants.Named>>)
   | remove_participant(id: Text)
   | remind_participants(id: Text)
@@ -157,6 +171,8 @@ pub fn mutations_keep_secrets(
   match mutation {
     :rename(change) => agree_to(edit a, edit b, db => account.rename(user, edit db, change))
     :pick(id, change) => agree_to(edit a, edit b, db => assessments.pick(user, edit db, id, change))
+    :set_waiting(id, is_waiting) =>
+      agree_to(edit a, edit b, db => assessments.set_waiting(user, edit db, now, id, is_waiting))
     :reply(id, change) => agree_to(edit a, edit b, db => replies.pick(user, edit db, id, change))
     :decline(id, seen, is_warned) =>
       agree_to(edit a, edit b, db => replies.decline(user, edit db, now, id, seen, is_warned))
@@ -173,11 +189,11 @@ pub fn mutations_keep_secrets(
     :change_list(id, added, removed) =>
       agree_to(edit a, edit b, db => word_lists.change(user, edit db, id, added, removed))
     :open(seen) => agree_to(edit a, edit b, db => exercises.open(user, edit db, edit tx, seen))
-    :close(id, seen) => {
+    :close(id, seen, waiting) => {
       (first, second) =
         (participants.progress_in(a, user, id), participants.progress_in(b, user, id))
       prove if access.is_coach_of(a, user, id) { identical(first, second) }
-      agree_to(edit a, edit b, db => exercises.close(user, edit db, edit tx, id, seen))
+      agree_to(edit a, edit b, db => exercises.close(user, edit db, edit tx, id, seen, waiting))
     }
     :close_parts(id, seen) =>
       agree_to(edit a, edit b, db => participants.close(user, edit db, edit tx, id, seen))
@@ -280,6 +296,23 @@ pub fn declining_leaves_no_trace(
   if db.email_of(viewer_id) == email or db.replies.has((id, email)) { return proof_only(true) }
   before = copy db
   replies.decline(author, edit db, now, id, seen, is_warned) catch _ { return proof_only(true) }
+  proof_only(look_alike(before, db, viewer_id))
+}
+
+// To anyone but their coach, asking to wait or taking that back looks like doing nothing.
+pub fn waiting_leaves_no_trace(
+  edit db: State,
+  author: User,
+  viewer_id: Text,
+  now: Now,
+  id: Text,
+  is_waiting: Bool,
+) -> ProofOnly<Bool> fails nothing {
+  proved require not is_participant_or_coach(db, viewer_id, id)
+  claim result
+
+  before = copy db
+  assessments.set_waiting(author, edit db, now, id, is_waiting) catch _ { return proof_only(true) }
   proof_only(look_alike(before, db, viewer_id))
 }
 

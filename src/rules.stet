@@ -20,6 +20,7 @@ pub State is saved_state.Stored {
       declines: _,
       reflections: _,
       closed_parts: _,
+      wait_requests: _,
     } = after
 
     only_own_profile = profiles.all_changes(before.profiles, (id, _, _) => id == tx.user_id)
@@ -71,6 +72,12 @@ pub State is saved_state.Stored {
       parts_closed_by_coach(before, after, tx.user_id, tx.role),
     )
     proved require kept_parts
+
+    kept_waits = tx.keeps_rule(
+      "only a participant asks to wait or takes that back, while their part is open",
+      waits_changed_by_participant(before, after, tx.user_id),
+    )
+    proved require kept_waits
 
     kept_own_picks = tx.keeps_rule(
       "only a participant picks for themselves, while their part is open",
@@ -163,8 +170,10 @@ pub State is saved_state.Stored {
     kept_picks = checks.keeps_rule("a reflection has picks", reflections_have_picks(before, after))
     proved require kept_picks
 
-    kept_begun =
-      checks.keeps_rule("a closed part has begun", closed_parts_have_begun(before, after))
+    kept_begun = checks.keeps_rule(
+      "a closed or waiting part has begun",
+      closed_and_waiting_parts_have_begun(before, after),
+    )
     proved require kept_begun
   }
 }
@@ -212,6 +221,12 @@ fn parts_closed_by_coach(before: State, after: State, user_id: Str, rank: Int) -
       and exercise.stage is :open
       and exercise.coach_id == user_id
       and rank >= Role.coach.rank()
+  })
+}
+
+fn waits_changed_by_participant(before: State, after: State, user_id: Str) -> Bool {
+  after.wait_requests.all_changes(before.wait_requests, (id, _, _) => {
+    before.is_participant(user_id, id) and before.is_open_for(id)
   })
 }
 
@@ -270,6 +285,7 @@ fn keeps_secrets_apart(before: State, after: State) -> Bool {
     and after.participants.all_changes(before.participants, (_, _, _) => false)
     and after.invitations.all_changes(before.invitations, (_, _, _) => false)
     and after.closed_parts.all_changes(before.closed_parts, (_, _, _) => false)
+    and after.wait_requests.all_changes(before.wait_requests, (_, _, _) => false)
 
   saves_no_secret or saves_nothing_else
 }

@@ -119,6 +119,10 @@ pub type State {
   // When each part was closed ahead of its exercise, by participant id. Closing an exercise adds no
   // rows here, so ask `stage_of_part` whether a part has closed.
   pub closed_parts: store.Table<Text, Moment> = store.Table(),
+
+  // When each participant asked their coach to wait, by participant id. A row means nothing once
+  // that part has closed.
+  pub wait_requests: store.Table<Text, Moment> = store.Table(),
 }
 
 pub State is store.Tables

@@ -185,9 +185,27 @@ test "only its coach closes a part, while the exercise is open, and for good" {
   expect rule_against_closed_part("cora", db => db.closed_parts.remove("p1")) == rule
 }
 
-test "a closed part has begun" {
+fn ask_to_wait(edit db: State, id: Str = "p1") { db.wait_requests.put(id, Moment.epoch()) }
+
+test "only a participant asks to wait or takes that back, while their part is open" {
+  rule = "only a participant asks to wait or takes that back, while their part is open"
+  expect is_allowed("ann", :open, db => ask_to_wait(edit db))
+  expect rule_against(each("cora", "bo"), :open, :admin, db => ask_to_wait(edit db)) == rule
+  expect rule_against("ann", each(:draft, :closed), db => ask_to_wait(edit db)) == rule
+  expect rule_against_closed_part("ann", db => ask_to_wait(edit db)) == rule
+
+  var before = sample_state(:open), tx = saved_state.fake_tx("cora", Moment.epoch())
+  ask_to_wait(edit before)
+  var after = copy before
+  after.wait_requests.remove("p1")
+  expect broken_rule(before, after, edit tx) == rule
+}
+
+test "a closed or waiting part has begun" {
+  rule = "a closed or waiting part has begun"
+  expect rule_against("di", :open, db => ask_to_wait(edit db, "idle")) == rule
   expect is_allowed("cora", :open, db => close_part(edit db, each("picked", "invited")))
-  expect rule_against("cora", :open, db => close_part(edit db, "idle")) == "a closed part has begun"
+  expect rule_against("cora", :open, db => close_part(edit db, "idle")) == rule
 }
 
 test "a closed part takes a reflection and nothing else, and the other parts go on" {
@@ -368,4 +386,11 @@ test "a change that saves a secret saves nothing that others can see" {
       }
     }) == rule
   }
+}
+
+test "a change that saves picks can't also ask to wait, which the coach sees" {
+  expect rule_against("ann", :open, db => {
+    db.own_picks.put("p1", picks_by("ann"))
+    ask_to_wait(edit db)
+  }) == "a change that saves a secret saves nothing that others can see"
 }

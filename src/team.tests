@@ -69,7 +69,8 @@ pub fn Team.coach_tab(self) -> BrowserTab { @coach.open_tab("/exercises/{@id}") 
 pub fn Team.closing(self) -> ExportCall<()> {
   remaining = @progress().filter(person => person.status is not :closed)
   left_out = remaining.filter(person => not person.is_ready).map(person => person.id)
-  Server.exercises.close(@id, Seen.of(left_out))
+  waiting = remaining.filter(person => person.status is :waiting).map(person => person.id)
+  Server.exercises.close(@id, Seen.of(left_out), waiting)
 }
 
 pub fn Team.close(self) { @coach.send(@closing()) }
@@ -78,7 +79,7 @@ pub fn Team.close(self) { @coach.send(@closing()) }
 pub fn Team.closing_for(self, names: Str) -> ExportCall<()> {
   named = listed(names).map(name => {
     person = @row_of(name)
-    participants.Named { id: person.id, is_ready: person.is_ready }
+    participants.Named { id: person.id, is_ready: person.is_ready, is_waiting: person.status is :waiting }
   })
 
   Server.participants.close(@id, Seen.of(named))
