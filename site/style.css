@@ -71,3 +71,7 @@ blockquote { padding: .7rem 1rem; border-inline-start: 3px solid var(--only-coll
 .privacy { display: flex; gap: .5rem; color: var(--muted-foreground) }
 .privacy svg { flex: none; margin-top: .2em }
 .word-list .multi-select { gap: .45rem; padding: .75rem }
+
+/* A long name or address wraps, so that it can't push a row's button out of sight. */
+td.participant { min-width: 8rem; white-space: normal; overflow-wrap: anywhere }
+.standing { display: grid; justify-items: start; gap: .2rem }

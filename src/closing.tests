@@ -28,7 +28,7 @@ test "the coach sees everyone's progress, and is told who'd get no chart before 
     }
 
     tab = spring.coach_tab()
-    expect tab.texts(css(".stats dd")) == ["2 of 4", "8", "1 of 4"]
+    expect tab.texts(css(".stats dd")) == ["2 of 4", "8", "1 of 4", "0 of 4"]
     expect tab.texts(css("tbody .who")) == ["ann", "bo", "cy", "di@example.com"]
     expect tab.texts(css("tbody td:nth-child(2)"))
       == ["Picked", "Picked", "Not picked", "Not picked"]

@@ -17,7 +17,8 @@ pub data Summary {
   details: Details,
   stage: Stage,
   participant_count: Int,
-  ready_count: Int,
+  ready_count: Int,  // This leaves out those who have their chart.
+  chart_count: Int,
 }
 
 pub data Outline { id: Text, details: Details, stage: Stage, words: List<Text> }
@@ -35,13 +36,17 @@ export query mine(user: User, db: State) -> List<Summary> {
   }
 
   access.coached_exercises(db, user).map(((id, exercise)) => {
-    everyone = db.participants_in(id)
+    everyone = db.participants_in(id).map(row => row.0)
+    ready = everyone.filter(participant_id => db.is_ready(participant_id))
+    chart_count =
+      ready.count(participant_id => db.stage_of_part(exercise, participant_id) is :closed)
     Summary {
       id,
       details: exercise.details,
       stage: exercise.stage,
       participant_count: everyone.size,
-      ready_count: everyone.count(((participant_id, _)) => db.is_ready(participant_id)),
+      ready_count: ready.size - chart_count,
+      chart_count,
     }
   })
 }
@@ -146,7 +151,9 @@ export mutation close(
   )
 
   if remaining.any(person => person.status is :waiting and not waiting.has(person.id)) {
-    fail calls.invalid("Someone has just asked you to wait, so the exercise is still open. Look again.")
+    fail calls.invalid(
+      "Someone has just asked you to wait, so the exercise is still open. Look again."
+    )
   }
 
   db.exercises.put(id, Exercise { ..exercise, stage: :closed })

@@ -106,6 +106,6 @@ test "a coach goes from nothing to an open exercise on the page" with test_tabs 
     tab.click("Add participants")
     tab.click("Open the exercise")
     tab.click("Open it")
-    expect tab.texts(css(".stats dd")) == ["0 of 1", "0", "0 of 1"]
+    expect tab.texts(css(".stats dd")) == ["0 of 1", "0", "0 of 1", "0 of 1"]
   })
 }

@@ -51,7 +51,13 @@ pub fn remaining_in(db: State, coach: User, exercise_id: Str) -> List<Progress> 
   progress_in(db, coach, exercise_id).filter(person => person.status is not :closed)
 }
 
-fn progress_of(db: State, coach: User, exercise: Exercise, id: Str, participant: Participant) -> Progress {
+fn progress_of(
+  db: State,
+  coach: User,
+  exercise: Exercise,
+  id: Str,
+  participant: Participant,
+) -> Progress {
   (email, has_begun) = (participant.email, db.has_begun(id))
   Progress {
     id,

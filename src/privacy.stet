@@ -60,7 +60,8 @@ spec fn may_know_count(db: State, user_id: Text, id: Text) -> Bool {
 
 spec fn have_same_waits(a: State, b: State, user_id: Text) -> Bool {
   every id: Text {
-    a.wait_requests.row(id) == b.wait_requests.row(id) or not is_participant_or_coach(a, user_id, id)
+    a.wait_requests.row(id) == b.wait_requests.row(id)
+      or not is_participant_or_coach(a, user_id, id)
   }
 }
 

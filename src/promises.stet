@@ -1,6 +1,6 @@
-// Proves what a colleague is promised: while their reply counts and that person's part is open, they
-// can see it, change it and take it back. Nothing calls this code. It doesn't ask whether they're
-// still invited, so it holds whatever the participant has done.
+// Proves what a colleague is promised: while their reply counts and that person's part is open,
+// they can see it, change it and take it back. Nothing calls this code. It doesn't ask whether
+// they're still invited, so it holds whatever the participant has done.
 import calls { Edit, Seen }
 import server/backend { Now, User }
 import ./chart_spec { has_word, list_of }

@@ -77,7 +77,7 @@ test "a coach who takes part is only told whether they have enough replies thems
       )
       expect tab.texts(css("tbody td:nth-child(4)")) == ["3", "Not enough"]
       expect tab.texts(css("tbody .status")) == ["Ready", "Needs more replies"]
-      expect tab.texts(css(".stats dd")) == ["2 of 2", "3", "1 of 2"]
+      expect tab.texts(css(".stats dd")) == ["2 of 2", "3", "1 of 2", "0 of 2"]
       _ = account.signed_in(colleague).send(replying(id))
     }
 

@@ -79,7 +79,11 @@ pub fn Team.close(self) { @coach.send(@closing()) }
 pub fn Team.closing_for(self, names: Str) -> ExportCall<()> {
   named = listed(names).map(name => {
     person = @row_of(name)
-    participants.Named { id: person.id, is_ready: person.is_ready, is_waiting: person.status is :waiting }
+    participants.Named {
+      id: person.id,
+      is_ready: person.is_ready,
+      is_waiting: person.status is :waiting,
+    }
   })
 
   Server.participants.close(@id, Seen.of(named))
@@ -92,9 +96,7 @@ pub fn Team.row_of(self, name: Str) -> participants.Progress {
 }
 
 // Returns a participant's id.
-pub fn Team.id_of(self, name: Str) -> Text {
-  @row_of(name).id
-}
+pub fn Team.id_of(self, name: Str) -> Text { @row_of(name).id }
 
 // The call with which a participant first picks for themselves.
 pub fn picking(id: Str, words: Str = "bold calm deft fair good") -> ExportCall<List<Text>> {

@@ -127,8 +127,9 @@ view ExerciseTile(exercise: Summary) {
     <span class="muted">
       match exercise.stage {
         :draft => "{@participants}"
-        :open => "{exercise.ready_count} of {@participants} ready"
-        :closed => "{exercise.ready_count} of {@participants} got a chart"
+        :open if exercise.chart_count == 0 => "{exercise.ready_count} of {@participants} ready"
+        :open => "{exercise.chart_count} of {@participants} got a chart, and {exercise.ready_count.with_noun("is", "are")} ready"
+        :closed => "{exercise.chart_count} of {@participants} got a chart"
       }
     </span>
     <StageBadge stage={exercise.stage}/>

@@ -6,9 +6,11 @@ import ../../share/numbers { min_replies }
 import ../../src/exercises { Stage }
 import ../../src/participants { Progress }
 import ./address_form { AddressForm }
+import ./stage_buttons { ask_and_close_parts }
 
 pub view Totals(stage: Stage, everyone: List<Progress>) {
   live counts = everyone.filter_map(person => person.reply_count)
+  live ready = everyone.filter(person => person.is_ready)
 
   <dl class="stats">
     <div>
@@ -22,25 +24,45 @@ pub view Totals(stage: Stage, everyone: List<Progress>) {
       </dt>
       <dd>"{@counts.sum()}"</dd>
     </div>
+    if stage is :open {
+      <div>
+        <dt>"Ready, and still open"</dt>
+        <dd>"{@ready.count(person => person.status is not :closed)} of {everyone.size}"</dd>
+      </div>
+    }
     <div>
-      <dt>
-        if stage is :closed { "Got a chart" } else { "Ready for a chart" }
-      </dt>
-      <dd>"{everyone.count(person => person.is_ready)} of {everyone.size}"</dd>
+      <dt>"Got a chart"</dt>
+      <dd>"{@ready.count(person => person.status is :closed)} of {everyone.size}"</dd>
     </div>
   </dl>
 }
 
 pub view Roster(id: Text, stage: Stage, everyone: List<Progress>) {
+  live closable = everyone.filter(person => person.is_ready and person.status is :open)
+
   <section>
     <header>
       <hgroup>
         <h2>"Participants"</h2>
         <p>"Each invites their own colleagues. You never see their picks or their chart."</p>
       </hgroup>
-      if stage is :open and everyone.any(person => not person.is_ready) { <RemindButton id={id}/> }
+      if stage is :open {
+        <div class="row">
+          if everyone.any(person => not person.is_ready and person.status is not :closed) {
+            <RemindButton id={id}/>
+          }
+          <button
+            disabled={@closable.is_empty()}
+            on.click={await ask_and_close_parts(id, @closable)}
+          >
+            "Close for everyone who's ready"
+          </button>
+        </div>
+      }
     </header>
-    if not everyone.is_empty() { <ProgressTable stage={stage} everyone={everyone}/> }
+    if not everyone.is_empty() {
+      <ProgressTable id={id} stage={stage} everyone={everyone}/>
+    }
     if stage is not :closed {
       <AddressForm
         label="Participants' email addresses"
@@ -52,7 +74,9 @@ pub view Roster(id: Text, stage: Stage, everyone: List<Progress>) {
 }
 
 fn columns_for(stage: Stage) -> List<data_table.Column> {
-  var columns: List<data_table.Column> = [data_table.column("name", "Participant")]
+  var columns: List<data_table.Column> = [
+    data_table.column("name", "Participant", cell_class: "participant"),
+  ]
   if stage is not :draft {
     columns.push(data_table.column("has_picked", "Own five"))
     columns.push(data_table.column("invited_count", "Invited"))
@@ -60,11 +84,14 @@ fn columns_for(stage: Stage) -> List<data_table.Column> {
     columns.push(data_table.column("is_ready", "Chart"))
   }
 
-  if stage is not :closed { columns.push(data_table.actions_column("Remove")) }
+  if stage is not :closed {
+    columns.push(data_table.actions_column("Actions", width: 88))
+  }
+
   columns
 }
 
-view ProgressTable(stage: Stage, everyone: List<Progress>) {
+view ProgressTable(id: Text, stage: Stage, everyone: List<Progress>) {
   live columns = columns_for(stage)
   live table = data_table.table(everyone, person => person.id, @columns, default_sort: "name")
 
@@ -78,8 +105,21 @@ view ProgressTable(stage: Stage, everyone: List<Progress>) {
           <span class="muted">"Not picked"</span>
         }
         "reply_count" => <ReplyCount person={person}/>
-        "is_ready" => <ChartStatus stage={stage} person={person}/>
-        "actions" => if not person.has_begun { <RemoveButton person={person}/> }
+        "is_ready" => <div class="standing">
+          <ChartStatus person={person}/>
+          if person.status is :waiting { <span class="badge warning">"Asked to wait"</span> }
+        </div>
+        "actions" => if not person.has_begun {
+          <RemoveButton person={person}/>
+        } else if person.status is not :closed {
+          <button
+            class="small"
+            aria-label="Close for {person.email}"
+            on.click={await ask_and_close_parts(id, [person])}
+          >
+            "Close"
+          </button>
+        }
         else => "{@table.cell_text(person, field)}"
       }
     }
@@ -99,12 +139,12 @@ view ReplyCount(person: Progress) {
   }
 }
 
-view ChartStatus(stage: Stage, person: Progress) {
-  if person.is_ready {
-    <span class="status success">
-      if stage is :closed { "Has a chart" } else { "Ready" }
-    </span>
-  } else if stage is :closed {
+view ChartStatus(person: Progress) {
+  if person.is_ready and person.status is :closed {
+    <span class="status primary">"Has a chart"</span>
+  } else if person.is_ready {
+    <span class="status success">"Ready"</span>
+  } else if person.status is :closed {
     <span class="status">"No chart"</span>
   } else if not person.has_begun {
     <span class="status">"Hasn't begun"</span>

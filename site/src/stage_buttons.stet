@@ -3,8 +3,9 @@ import calls
 import icons { Icon }
 import router
 import widgets/dialog
+import widgets/toasts
 import ../../src/exercises { Outline }
-import ../../src/participants { Progress }
+import ../../src/participants { Named, Progress }
 
 pub view OpenButton(exercise: Outline) {
   live decision = calls.deciding_on(exercise)
@@ -26,16 +27,25 @@ pub view CloseButton(id: Text, everyone: List<Progress>) {
   <button
     class="primary"
     on.click={
-      left_out = everyone.filter(person => not person.is_ready)
-      detail = "{outcome(left_out)} Nobody can reply afterward, and it can't be opened again."
+      remaining = everyone.filter(person => person.status is not :closed)
+      left_out = remaining.filter(person => not person.is_ready)
+      waiting = remaining.filter(person => person.status is :waiting)
+      outcome = if remaining.is_empty() {
+        "No part is still open."
+      } else if left_out.is_empty() {
+        "Everyone whose part is still open will get their chart."
+      } else {
+        who_will_get("no chart", left_out)
+      }
+
       if await dialog.confirm(
         "Close the exercise?",
-        detail,
+        "{outcome}{who_asked(waiting)} Nobody can reply or be added afterward, and it can't be opened again.",
         accept: "Close it",
-        is_destructive: not left_out.is_empty(),
+        is_destructive: not left_out.is_empty() or not waiting.is_empty(),
       ) {
         // allow(unchecked-edit): These are the people whom the question has just named.
-        await Server.exercises.close(id, calls.Seen.of(left_out.map(person => person.id)))
+        await Server.exercises.close(id, calls.Seen.of(ids_of(left_out)), ids_of(waiting))
       }
     }
   >
@@ -43,11 +53,48 @@ pub view CloseButton(id: Text, everyone: List<Progress>) {
   </button>
 }
 
-fn outcome(left_out: [Progress]) -> Text {
-  if left_out.is_empty() { return "Everyone will get their chart." }
-  names = left_out.map(person => person.name).join(", ")
-  "{left_out.size.with_noun("participant", "participants")} will get no chart: {names}."
+// Asks, and then closes these people's parts. If there are several, they're all ready.
+pub fn ask_and_close_parts(id: Text, people: List<Progress>) {
+  waiting = people.filter(person => person.status is :waiting)
+  (title, outcome) = if people is [only] {
+    (
+      "Close for {only.name}?",
+      "{only.name} will get {if only.is_ready { "their chart" } else { "no chart" }}.",
+    )
+  } else {
+    ("Close for everyone who's ready?", who_will_get("their chart", people))
+  }
+
+  is_confirmed = await dialog.confirm(
+    title,
+    "{outcome}{who_asked(waiting)} Nobody can reply about them afterward, and a part can't be opened again. The exercise stays open.",
+    accept: "Close for them",
+    is_destructive: people.any(person => not person.is_ready) or not waiting.is_empty(),
+  )
+
+  if not is_confirmed { return }
+  named = people.map(person => Named {
+    id: person.id,
+    is_ready: person.is_ready,
+    is_waiting: person.status is :waiting,
+  })
+
+  // allow(unchecked-edit): These are the people whom the question has just named.
+  await Server.participants.close(id, calls.Seen.of(named))
+  toasts.show("{people.size.with_noun("part has", "parts have")} closed.", kind: :success)
 }
+
+fn who_will_get(what: Str, people: [Progress]) -> Text {
+  "{people.size.with_noun("participant", "participants")} will get {what}: {names_of(people)}."
+}
+
+fn who_asked(waiting: [Progress]) -> Text {
+  if waiting.is_empty() { return "" }
+  " {names_of(waiting)} {if waiting.size == 1 { "has" } else { "have" }} asked you to wait."
+}
+
+fn names_of(people: [Progress]) -> Text { people.map(person => person.name).join(", ") }
+fn ids_of(people: [Progress]) -> List<Text> { people.map(person => person.id) }
 
 pub view DeleteButton(exercise: Outline) {
   live decision = calls.deciding_on(exercise)
