@@ -87,7 +87,7 @@ test "a colleague whose reply is overtaken by the closing is told so" with test_
     tab.click("Save my five")
     spring.close()
     wait(15s)
-    expect tab.is_visible("This exercise has closed, so it's too late to reply.")
+    expect tab.is_visible("This request has closed, so it's too late to reply.")
     expect spring.progress()[0].reply_count == 0
   })
 }

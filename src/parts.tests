@@ -1,7 +1,8 @@
 // Closing some participants' parts while the exercise stays open.
 import calls { Edit, Seen }
 import tasks
-import server/scenarios { TestClient, kill, start }
+import test_tabs { css }
+import server/scenarios { kill, start, wait }
 import ./account { joined, signed_in }
 import ./assessments
 import ./chart { Chart }
@@ -116,6 +117,54 @@ test "a closed part refuses every change while the others go on, and lasts throu
 
     expect ann.send(Server.results.one(id))?.reflection == "Speak up sooner."
     expect closed_in(spring) == "ann gus" and spring.outline().stage is :open
+  })
+}
+
+test "a closed part shows its participant their chart, or only why there's none" with test_tabs {
+  play(() => {
+    spring = group_of_four()
+    tabs = ["ann", "gus", "hal"].map(name => signed_in(name).open_tab("/me/{spring.id_of(name)}"))
+    hals_page = tabs[2].screen()
+    spring.close_for("ann gus")
+    wait(15s)
+    expect tabs[0].has_text(css("main"), "3 colleagues replied")
+    expect tabs[0].texts(css(".pane.both li")) == anns_chart.both
+    expect tabs[0].is_visible("Your private reflection")
+    expect tabs[1].texts(css("main p")) == [
+      "Your part in Spring has closed.",
+      "You had fewer than 3 replies. A chart from so few would give away what your colleagues picked.",
+      "To try again, ask cora for another round.",
+    ]
+    expect tabs[2].screen() == hals_page
+    for tab in tabs { tab.visit("/") }
+    expect tabs.flat_map(tab => tab.texts(css(".own .badge")))
+      == ["Your chart is ready", "Closed without a chart", "You've asked your coach to wait"]
+  })
+}
+
+test "a closed part shows a colleague just their own five, whether or not there's a chart"
+    with test_tabs {
+  play(() => {
+    spring = group_of_four()
+    (ann, bo, gus_id) = (signed_in("ann"), signed_in("bo"), spring.id_of("gus"))
+    expect ann.open_tab("/").texts(css(".requests .badge")) == ["Waiting for you"]
+    spring.close_for("ann gus")
+    expect ann.open_tab("/").texts(css(".requests h2")) == ["Earlier requests"]
+    expect ann.open_tab("/reply/{gus_id}")
+      .is_visible("This request has closed, so it's too late to reply.")
+    expect ann.send(replying(gus_id)) fails e and e.message.contains("has closed")
+
+    for (name, five) in [("ann", "bold calm fair just kind"), ("gus", "bold calm just kind warm")] {
+      tab = bo.open_tab("/reply/{spring.id_of(name)}")
+      expect tab.is_visible(
+        "This request has closed. Thank you for replying. These were your five."
+      )
+      expect tab.texts(css(".picked li")) == listed(five) and not tab.screen().contains("chart")
+    }
+
+    still_open = bo.open_tab("/reply/{spring.id_of("hal")}")
+    expect still_open.is_visible("This request may close at any time, even before any due date.")
+    expect still_open.is_visible("Change my picks") and not still_open.screen().contains("wait")
   })
 }
 

@@ -1,5 +1,6 @@
 // A participant's request that their coach wait.
 import tasks
+import test_tabs { css }
 import server/scenarios { checkpoint, kill, start, wait }
 import ./account { joined, signed_in }
 import ./assessments
@@ -24,6 +25,24 @@ test "a participant who has begun asks to wait and takes it back, and nobody is 
     start([])
     expect ["ann", "hal", "ivy"].map(name => spring.row_of(name).status) == [:open, :open, :waiting]
     expect ivy.send(Server.assessments.one(spring.id_of("ivy"))).is_waiting
+  })
+}
+
+test "a participant asks to wait from their page, once they've begun" with test_tabs {
+  play(() => {
+    spring = group_of_four()
+    expect not joined("ivy")
+      .open_tab("/me/{spring.id_of("ivy")}")
+      .is_visible("Ask my coach to wait")
+    ann = signed_in("ann")
+    tab = ann.open_tab("/me/{spring.id_of("ann")}")
+    tab.click("Ask my coach to wait")
+    expect tab.has_text(css("main"), "You've asked cora to wait.")
+    expect spring.row_of("ann").status is :waiting
+    expect ann.open_tab("/").texts(css(".own .badge")) == ["You've asked your coach to wait"]
+    tab.click("Take back my request")
+    expect tab.is_visible("Ask my coach to wait") and spring.row_of("ann").status is :open
+    expect ann.open_tab("/").texts(css(".own .badge")) == ["Waiting for your coach"]
   })
 }
 

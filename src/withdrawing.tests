@@ -136,7 +136,7 @@ test "withdrawing looks the same to the participant, whether or not the colleagu
     tab = ann.open_tab("/me/{id}")
     tab.click("Withdraw the invitation to {name}@example.com")
     expect tab.texts(css("dialog p")) == [
-      "If {name}@example.com hasn't replied, they'll no longer be able to. If they have, their reply still counts, and they can change it or take it back until the exercise closes. Either way, they won't be reminded.",
+      "If {name}@example.com hasn't replied, they'll no longer be able to. If they have, their reply still counts, and they can change it or take it back until your part closes. Either way, they won't be reminded.",
     ]
     tab.click("Withdraw it")
     expect tab.count(css(".invited .who")) == 4 and not tab.screen().contains("{name}@")

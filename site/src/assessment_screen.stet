@@ -33,7 +33,7 @@ view Steps(assessment: Assessment) {
   <section>
     <hgroup>
       <h2>"1. Pick the five that describe you"</h2>
-      <p>"Only you will see these. You can change them until the exercise closes."</p>
+      <p>"Only you will see these. You can change them until your part closes."</p>
     </hgroup>
     <Picker about={:myself} id={assessment.id} words={assessment.words} picks={assessment.picks}/>
   </section>
@@ -46,4 +46,30 @@ view Steps(assessment: Assessment) {
     </hgroup>
     <Colleagues assessment={assessment}/>
   </section>
+  <section>
+    <hgroup>
+      <h2>"3. Get your chart"</h2>
+      <p>
+        "Your chart comes when your coach closes your part, if you have your five and three replies by then. That may be before any due date."
+      </p>
+    </hgroup>
+    if assessment.has_begun { <WaitRequest assessment={assessment}/> }
+  </section>
+}
+
+view WaitRequest(assessment: Assessment) {
+  <p role="status" class.alert={assessment.is_waiting}>
+    if assessment.is_waiting {
+      "You've asked {assessment.coach} to wait. They can still close your part, but they'll be told first."
+    } else {
+      "If you're hoping for more replies, you can ask {assessment.coach} to wait. Only the two of you see that, and it sends no mail."
+    }
+  </p>
+  <div>
+    <button
+      on.click={await Server.assessments.set_waiting(assessment.id, not assessment.is_waiting)}
+    >
+      if assessment.is_waiting { "Take back my request" } else { "Ask my coach to wait" }
+    </button>
+  </div>
 }

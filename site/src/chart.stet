@@ -64,7 +64,8 @@ view Pane(kind: Literal, title: Str, words: List<Text>, children: view()) {
 
 pub view NoChart(assessment: Assessment) {
   <hgroup>
-    <h1>"There's no chart this time"</h1><p>"{assessment.details.title} has closed."</p>
+    <h1>"There's no chart this time"</h1>
+    <p>"Your part in {assessment.details.title} has closed."</p>
   </hgroup>
   if not assessment.has_enough_replies {
     <p>

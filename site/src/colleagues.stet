@@ -50,7 +50,7 @@ view InvitedRow(id: Text, email: Text) {
       class="ghost icon small"
       aria-label="Withdraw the invitation to {email}"
       on.click={
-        detail = "If {email} hasn't replied, they'll no longer be able to. If they have, their reply still counts, and they can change it or take it back until the exercise closes. Either way, they won't be reminded."
+        detail = "If {email} hasn't replied, they'll no longer be able to. If they have, their reply still counts, and they can change it or take it back until your part closes. Either way, they won't be reminded."
         if await dialog.confirm("Withdraw this invitation?", detail, accept: "Withdraw it") {
           await Server.invitations.withdraw(id, email)
         }

@@ -19,7 +19,9 @@ pub view DetailsDialog(id: Text, details: Details, on.close) {
       <h2>"Details"</h2>
       <Field label="Title" value={edit @draft.title} required/>
       <Field label="Due date (optional)" type="date" value={edit @draft.due}/>
-      <small class="muted">"This only tells people when to aim for. You close the exercise."</small>
+      <small class="muted">
+        "This only tells people when to aim for. It doesn't close the exercise, or anyone's part."
+      </small>
       <label>
         "Message to everyone (optional)" <textarea rows="3" value={edit @draft.message}></textarea>
       </label>

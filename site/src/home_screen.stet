@@ -82,6 +82,8 @@ view NextStep(assessment: Assessment) {
     <span class="badge primary">"Your chart is ready"</span>
   } else if assessment.stage is :closed {
     <span class="badge">"Closed without a chart"</span>
+  } else if assessment.is_ready and assessment.is_waiting {
+    <span class="badge">"You've asked your coach to wait"</span>
   } else if assessment.is_ready {
     <span class="badge success">"Waiting for your coach"</span>
   } else if assessment.picks.is_empty() {

@@ -10,7 +10,7 @@ pub view StageBadge(stage: Stage) {
   }
 }
 
-// A date that has passed doesn't close an exercise, so this says that there's still time.
+// A date that has passed closes nothing, so this says that there's still time.
 pub view DueDate(details: Details) {
   var today = locale.local_date(Clock.now())
 

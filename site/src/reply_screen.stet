@@ -37,8 +37,9 @@ view OpenRequest(request: Request) {
       "You've declined, so you won't be reminded. If you change your mind, pick five below."
     </p>
   } else if not request.picks.is_empty() {
-    <p class="alert success">"Thank you. You can change your picks until the exercise closes."</p>
+    <p class="alert success">"Thank you. You can change your picks until this request closes."</p>
   }
+  <p class="muted">"This request may close at any time, even before any due date."</p>
   <p class="privacy">
     <Icon name={icons.lock}/>
     "Nobody else is shown your reply. If three or more colleagues reply, {request.name} will see the words that at least half of them chose."
@@ -88,9 +89,9 @@ view DeclineButton(request: Request, on.decline) {
 
 view ClosedRequest(request: Request) {
   if request.picks.is_empty() {
-    <p class="alert">"This exercise has closed, so it's too late to reply."</p>
+    <p class="alert">"This request has closed, so it's too late to reply."</p>
   } else {
-    <p class="alert">"This exercise has closed. Thank you for replying. These were your five."</p>
+    <p class="alert">"This request has closed. Thank you for replying. These were your five."</p>
     <div class="picked"><Words words={request.words.filter(word => request.picks.has(word))}/></div>
   }
 }
