@@ -8,7 +8,7 @@ import ./main { play }
 import ./results { Reflection }
 import ./team { Team, addresses, draft_by, inviting, listed, picking, replying, with_invitations }
 import ./invitations
-import ./participants
+import ./participants { Named }
 import ./assessments
 import ./exercises
 import ./replies
@@ -46,6 +46,8 @@ fn second_round() -> Cast {
   scenarios.wait(25h)  // so that reminders are allowed
   ann.send(Server.invitations.remind(spring_id))
   ann.send(Server.invitations.withdraw(spring_id, "di@example.com"))
+  ann.send(Server.assessments.set_waiting(spring_id, true))
+  spring.close_for("ann")
   spring.close()
   _ = ann.send(reflecting(spring_id, "That was useful."))
   Cast { summer, id, ann, bo, cy, di }
@@ -75,6 +77,9 @@ fn Cast.pry(self, outsiders: [TestClient]) {
     _ = outsider.post_call(Server.participants.remind(@summer.id))
     _ = outsider.post_call(Server.participants.remove(id))
     _ = outsider.post_call(Server.exercises.close(@summer.id, Seen.of(listed("nobody"))))
+    named = [id, "nobody"].map(it => Named { id: it, is_ready: true, is_waiting: false })
+    _ = outsider.post_call(Server.participants.close(@summer.id, Seen.of(named)))
+    _ = outsider.post_call(Server.assessments.set_waiting(id, false))
   }
 }
 
@@ -191,6 +196,34 @@ test "nobody else can tell that a colleague has declined" {
     declining = Server.replies.decline(id, Seen.of(listed("")))
     _ = worlds.secretly(owner: bo, outsiders: outsiders, () => bo.post_call(declining))
     cast.pry(outsiders)
+  })
+}
+
+test "only their coach can tell that a participant has asked to wait" {
+  set_time_limit(10m)
+  two_worlds.run(play, worlds => {
+    cast = second_round()
+    Cast { summer, id, ann, bo, .. } = cast
+    summer.coach.send(Server.participants.add(summer.id, addresses("bo")))
+    _ = bo.send(replying(id))
+    outsiders = [bo, signed_in("admin")]
+    asking = Server.assessments.set_waiting(id, true)
+    _ = worlds.secretly(owner: ann, outsiders: outsiders, () => ann.post_call(asking))
+    cast.pry(outsiders)
+  })
+}
+
+// Di's reply is the third, so it decides whether Ann gets one.
+test "a colleague can't tell whether a closed part had a chart" {
+  set_time_limit(10m)
+  two_worlds.run(play, worlds => {
+    cast = second_round()
+    Cast { summer, id, ann, bo, cy, di } = cast
+    _ = (ann.send(picking(id)), bo.send(replying(id)), cy.send(replying(id)))
+    _ = worlds.secretly(owner: di, outsiders: [bo], () => di.post_call(replying(id)))
+    cast.pry([bo])
+    summer.close_for("ann")
+    cast.pry([bo])
   })
 }
 
