@@ -59,6 +59,8 @@ pub fn check_may_coach(user: User) {
 
 // Returns them with their ids, newest first.
 pub fn coached_exercises(db: State, user: User) -> List<(Text, Exercise)> {
+  claim every row in result { db.exercises.row(row.0)?.coach_id == user.id }
+
   if not may_coach(user) { return [] }
   db.exercises.all_with_key(it => it.coach, user.id).reversed().to_list()
 }

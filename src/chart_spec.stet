@@ -70,6 +70,25 @@ pub spec fn has_word(stored: Private<Picks>?, word: Text) -> Bool {
     and picks.has(word)
 }
 
+// Everything that this participant's chart is made from is the same in both states.
+pub spec fn have_same_chart_rows(a: State, b: State, id: Text) -> Bool {
+  a.participants.row(id) == b.participants.row(id)
+    and list_of(a, id) == list_of(b, id)
+    and identical(a.own_picks.row(id), b.own_picks.row(id))
+    and every key: ColleagueKey {
+      key.0 != id or identical(a.replies.row(key), b.replies.row(key))
+    }
+}
+
+// Whoever had picked when their part closed still has a closed part, with the same rows.
+pub spec fn keeps_charts(before: State, after: State) -> Bool {
+  every id: Text {
+    if has_closed(before, id) and before.own_picks.row(id) is not none {
+      has_closed(after, id) and have_same_chart_rows(before, after, id)
+    }
+  }
+}
+
 // ## Lemmas
 
 pub proof fn are_reply_keys(db: State, id: Text, keys: [ColleagueKey]) {

@@ -21,6 +21,19 @@ pub data Summary {
   chart_count: Int,
 }
 
+pub fn Summary.new(db: State, id: Str, exercise: Exercise) -> Summary {
+  everyone =
+    db.participants_in(id).map(row => (db.is_ready(row.0), db.stage_of_part(exercise, row.0)))
+  Summary {
+    id,
+    details: exercise.details,
+    stage: exercise.stage,
+    participant_count: everyone.size,
+    ready_count: everyone.count(((is_ready, stage)) => is_ready and stage is not :closed),
+    chart_count: everyone.count(((is_ready, stage)) => is_ready and stage is :closed),
+  }
+}
+
 pub data Outline { id: Text, details: Details, stage: Stage, words: List<Text> }
 
 fn Outline.new(id: Str, exercise: Exercise) -> Outline {
@@ -35,20 +48,7 @@ export query mine(user: User, db: State) -> List<Summary> {
     }
   }
 
-  access.coached_exercises(db, user).map(((id, exercise)) => {
-    everyone = db.participants_in(id).map(row => row.0)
-    ready = everyone.filter(participant_id => db.is_ready(participant_id))
-    chart_count =
-      ready.count(participant_id => db.stage_of_part(exercise, participant_id) is :closed)
-    Summary {
-      id,
-      details: exercise.details,
-      stage: exercise.stage,
-      participant_count: everyone.size,
-      ready_count: ready.size - chart_count,
-      chart_count,
-    }
-  })
+  access.coached_exercises(db, user).map(((id, exercise)) => Summary(db, id, exercise))
 }
 
 export query one(user: User, db: State, id: Text) -> Outline {
@@ -142,6 +142,16 @@ export mutation close(
   left_out: Seen<List<Text>>,
   waiting: List<Text> = [],
 ) {
+  // Nobody loses their chart, or is closed against their wish, unless the coach was told.
+  claim if succeeds {
+    every key: Text {
+      if db.participants.row(key)?.exercise_id == id and db.closed_parts.row(key) is none {
+        (db.is_ready(key) or left_out.value.has(key))
+          and (db.wait_requests.row(key) is none or waiting.has(key))
+      }
+    }
+  }
+
   exercise = access.coached_exercise(db, user, id)
   if exercise.stage is not :open { fail calls.invalid("This exercise isn't open.") }
   remaining = participants.remaining_in(db, user, id)

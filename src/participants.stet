@@ -48,6 +48,18 @@ pub fn progress_in(db: State, coach: User, exercise_id: Str) -> List<Progress> {
 
 // Leaves out those whose parts have closed.
 pub fn remaining_in(db: State, coach: User, exercise_id: Str) -> List<Progress> {
+  claim every id: Text {
+    if db.participants.row(id)?.exercise_id == exercise_id
+        and db.exercises.row(exercise_id)?.stage == :open
+        and db.closed_parts.row(id) is none {
+      any person in result {
+        person.id == id
+          and person.is_ready == db.is_ready(id)
+          and (person.status is :waiting) == db.wait_requests.has(id)
+      }
+    }
+  }
+
   progress_in(db, coach, exercise_id).filter(person => person.status is not :closed)
 }
 
@@ -125,23 +137,56 @@ pub data Named { id: Text, is_ready: Bool, is_waiting: Bool }
 
 // This closes the part of everyone who is named, or else nobody's. `id` is the exercise's.
 export mutation close(user: User, edit db: State, edit tx: Tx, id: Text, seen: Seen<List<Named>>) {
+  claim succeeds
+    == (access.is_coach_of(old db, user, id)
+      and every person in seen.value { can_close(old db, id, person) })
+  claim if fails { identical(db, old db) }
+  claim identical(db, State { ..old db, closed_parts: db.closed_parts })
+  claim if succeeds {
+    every key: Text {
+      db.closed_parts.has(key)
+        == ((old db).closed_parts.has(key) or seen.value.any(person => person.id == key))
+    }
+  }
+
+  check_named(db, user, id, seen)
+  for person in seen.value { close_part(edit db, edit tx, person.id) }
+}
+
+fn close_part(edit db: State, edit tx: Tx, id: Text) {
+  if db.closed_parts.has(id) { return }  // They were named twice.
+  participant = db.participants.get(id) else panic("they've just been found")
+  db.closed_parts.insert(id, tx.now)
+  notices.add(edit tx, :closed, id, participant.email)
+}
+
+// This has all of the refusals, so that they come before any edit.
+pub fn check_named(db: State, user: User, id: Text, seen: Seen<List<Named>>) {
   exercise = access.coached_exercise(db, user, id)
   named = seen.value
+
+  // The rows are read with `map`, which is what privacy.stet's proof can follow.
+  unchanged =
+    named.map(person => if is_as_named(db, id, exercise, person) { some(person) } else { none })
   seen.check_unchanged(
-    named.filter(person => is_as_named(db, id, exercise, person)),
+    unchanged.filter_map(it => it),
     message: "Something has just changed for someone who was named, so nothing was closed. Look again.",
   )
 
-  if not named.all(person => db.has_begun(person.id)) {
+  if not named.map(person => db.has_begun(person.id)).all(it => it) {
     fail calls.invalid("Someone who hasn't begun can only be removed.")
   }
+}
 
-  for person in named {
-    if db.closed_parts.has(person.id) { continue }  // They were named twice.
-    participant = db.participants.get(person.id) else panic("they've just been found")
-    db.closed_parts.insert(person.id, tx.now)
-    notices.add(edit tx, :closed, person.id, participant.email)
-  }
+// They've begun, their part of this exercise is open, and closing it would be no surprise.
+spec fn can_close(db: State, exercise_id: Text, person: Named) -> Bool {
+  has_picked = db.own_picks.row(person.id) is not none
+  db.participants.row(person.id)?.exercise_id == exercise_id
+    and db.exercises.row(exercise_id)?.stage == :open
+    and db.closed_parts.row(person.id) is none
+    and (has_picked or db.invitations.count_in(:under(person.id)) > 0)
+    and person.is_ready == (has_picked and db.replies.count_in(:under(person.id)) >= 3)
+    and (person.is_waiting or db.wait_requests.row(person.id) is none)
 }
 
 // Taking back a request to wait is no surprise, since the coach has agreed to close anyway.

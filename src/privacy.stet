@@ -19,12 +19,11 @@ import ./word_lists
 // ## What a user may know
 
 // This is all that a user's answers may depend on. So the two states can differ in anyone else's
-// picks and reflections, in who has replied or declined, in most counts of replies and requests to
-// wait, and in the votes behind a chart.
+// picks and reflections, in who has replied or declined, in most counts of replies, in how far
+// other people have got, and in the votes behind a chart.
 spec fn look_alike(a: State, b: State, user_id: Text) -> Bool {
   have_same_people_and_lists(a, b)
     and have_same_progress(a, b, user_id)
-    and have_same_waits(a, b, user_id)
     and have_same_own_rows(a, b, user_id)
     and have_same_majorities(a, b, user_id)
 }
@@ -38,13 +37,17 @@ spec fn have_same_people_and_lists(a: State, b: State) -> Bool {
     and identical(a.closed_parts, b.closed_parts)
 }
 
-// That's whether each participant has picked, and whether they have three replies.
+// A participant and their coach may know whether they've picked, have three replies and have asked
+// to wait. Nobody else may, so a colleague can't tell whether there was a chart.
 spec fn have_same_progress(a: State, b: State, user_id: Text) -> Bool {
   every id: Text {
     (in_a, in_b) = (a.replies.count_in(:under(id)), b.replies.count_in(:under(id)))
-    (a.own_picks.row(id) is none) == (b.own_picks.row(id) is none)
-      and (in_a >= 3) == (in_b >= 3)
-      and (in_a == in_b or not may_know_count(a, user_id, id))
+    if is_participant_or_coach(a, user_id, id) {
+      (a.own_picks.row(id) is none) == (b.own_picks.row(id) is none)
+        and (in_a >= 3) == (in_b >= 3)
+        and (in_a == in_b or not may_know_count(a, user_id, id))
+        and a.wait_requests.row(id) == b.wait_requests.row(id)
+    }
   }
 }
 
@@ -56,13 +59,6 @@ spec fn may_know_count(db: State, user_id: Text, id: Text) -> Bool {
       and db.exercises.row(participant.exercise_id)?.coach_id == user_id
       and db.profiles.row(user_id) is some(coach)
       and mailbox_of(coach.email) != mailbox_of(participant.email))
-}
-
-spec fn have_same_waits(a: State, b: State, user_id: Text) -> Bool {
-  every id: Text {
-    a.wait_requests.row(id) == b.wait_requests.row(id)
-      or not is_participant_or_coach(a, user_id, id)
-  }
 }
 
 spec fn is_participant_or_coach(db: State, user_id: Text, id: Text) -> Bool {
@@ -123,7 +119,7 @@ pub fn queries_keep_secrets(a: State, b: State, user: User, query: Query) -> Pro
     :me => agree(a, b, db => account.me(user, db))
     :assessments => agree(a, b, db => assessments.mine(user, db))
     :assessment(id) => agree(a, b, db => assessments.one(user, db, id))
-    :exercises => agree(a, b, db => exercises.mine(user, db))
+    :exercises => summaries_keep_secrets(a, b, user)
     :exercise(id) => agree(a, b, db => exercises.one(user, db, id))
     :progress(id) => agree(a, b, db => participants.list(user, db, id))
     :requests => agree(a, b, db => replies.mine(user, db))
@@ -134,6 +130,22 @@ pub fn queries_keep_secrets(a: State, b: State, user: User, query: Query) -> Pro
       agree(a, b, db => results.one(user, db, id))
     }
   }
+}
+
+fn summaries_keep_secrets(a: State, b: State, user: User) -> ProofOnly<Bool> fails nothing {
+  proved require look_alike(a, b, user.id)
+  claim result
+
+  coached = access.coached_exercises(a, user)
+  first = coached.map(((id, exercise)) => exercises.Summary(a, id, exercise))
+  second = coached.map(((id, exercise)) => exercises.Summary(b, id, exercise))
+  prove every i in 0..coached.size { identical(first[i], second[i]) } by {
+    prove every row in a.participants_in(coached[i].0) {
+      is_participant_or_coach(a, user.id, row.0)
+    }
+  }
+
+  agree(a, b, db => exercises.mine(user, db))
 }
 
 // Add a case for each new mutation. Most for accounts aren't here. Nor are exercises.delete,
@@ -190,20 +202,18 @@ pub fn mutations_keep_secrets(
     :change_list(id, added, removed) =>
       agree_to(edit a, edit b, db => word_lists.change(user, edit db, id, added, removed))
     :open(seen) => agree_to(edit a, edit b, db => exercises.open(user, edit db, edit tx, seen))
-    :close(id, seen, waiting) => {
-      (first, second) =
-        (participants.progress_in(a, user, id), participants.progress_in(b, user, id))
-      prove if access.is_coach_of(a, user, id) { identical(first, second) }
-      agree_to(edit a, edit b, db => exercises.close(user, edit db, edit tx, id, seen, waiting))
-    }
-    :close_parts(id, seen) =>
-      agree_to(edit a, edit b, db => participants.close(user, edit db, edit tx, id, seen))
+    :close(id, seen, waiting) =>
+      closing_keeps_secrets(edit a, edit b, user, edit tx, id, seen, waiting)
+    :close_parts(id, seen) => closing_parts_keeps_secrets(edit a, edit b, user, edit tx, id, seen)
     :remove_participant(id) =>
       agree_to(edit a, edit b, db => participants.remove(user, edit db, id))
     :remind_participants(id) => {
       (first, second) =
         (participants.progress_in(a, user, id), participants.progress_in(b, user, id))
       prove if access.is_coach_of(a, user, id) { identical(first, second) }
+      (third, fourth) =
+        (participants.remaining_in(a, user, id), participants.remaining_in(b, user, id))
+      prove if access.is_coach_of(a, user, id) { identical(third, fourth) }
       agree_to(edit a, edit b, db => participants.remind(user, edit db, edit tx, id))
     }
     :remind_colleagues(id) =>
@@ -211,6 +221,42 @@ pub fn mutations_keep_secrets(
     :withdraw(id, email) =>
       agree_to(edit a, edit b, db => invitations.withdraw(user, edit db, id, email))
   }
+}
+
+// These two are proved by themselves, since that's quicker.
+fn closing_keeps_secrets(
+  edit a: State,
+  edit b: State,
+  user: User,
+  edit tx: Tx,
+  id: Text,
+  seen: Seen<List<Text>>,
+  waiting: List<Text>,
+) -> ProofOnly<Bool> fails nothing {
+  proved require look_alike(a, b, user.id)
+  claim result
+
+  (first, second) = (participants.progress_in(a, user, id), participants.progress_in(b, user, id))
+  prove if access.is_coach_of(a, user, id) { identical(first, second) }
+  (third, fourth) = (participants.remaining_in(a, user, id), participants.remaining_in(b, user, id))
+  prove if access.is_coach_of(a, user, id) { identical(third, fourth) }
+  agree_to(edit a, edit b, db => exercises.close(user, edit db, edit tx, id, seen, waiting))
+}
+
+fn closing_parts_keeps_secrets(
+  edit a: State,
+  edit b: State,
+  user: User,
+  edit tx: Tx,
+  id: Text,
+  seen: Seen<List<participants.Named>>,
+) -> ProofOnly<Bool> fails nothing {
+  proved require look_alike(a, b, user.id)
+  claim result
+
+  same_check = agree(a, b, db => participants.check_named(db, user, id, seen))
+  prove same_check
+  agree_to(edit a, edit b, db => participants.close(user, edit db, edit tx, id, seen))
 }
 
 // ## Saving a secret
@@ -329,7 +375,7 @@ fn agree_to<T, E>(
   proof_only(identical(first, second))
 }
 
-fn agree<T, E>(a: State, b: State, ask: fn(State) -> T fails E) -> ProofOnly<Bool> {
+pub fn agree<T, E>(a: State, b: State, ask: fn(State) -> T fails E) -> ProofOnly<Bool> {
   (first, second) = (outcome(() => ask(a)), outcome(() => ask(b)))
   proof_only(identical(first, second))
 }

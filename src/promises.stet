@@ -1,11 +1,18 @@
-// Proves what a colleague is promised: while their reply counts and that person's part is open,
-// they can see it, change it and take it back. Nothing calls this code. It doesn't ask whether
-// they're still invited, so it holds whatever the participant has done.
+// Proves what colleagues and participants are promised. Nothing calls this code.
 import calls { Edit, Seen }
-import server/backend { Now, User }
-import ./chart_spec { has_word, list_of }
+import server/backend { Now, Tx, User }
+import ./assessments
+import ./chart_spec { has_word, is_due_chart, keeps_charts, list_of }
+import ./participants { Named }
+import ./privacy { agree }
 import ./replies
+import ./results
 import ./state { Picks, State }
+
+// ## To a colleague
+// While their reply counts and that person's part is open, they can see it, change it and take it
+// back. This doesn't ask whether they're still invited, so it holds whatever the participant has
+// done.
 
 // invariants.stet sees to it that every reply has an invitation, which may be withdrawn.
 spec fn has_open_reply(db: State, user: User, id: Text, email: Text) -> Bool {
@@ -63,4 +70,44 @@ pub fn request_stays_listed(db: State, user: User, id: Text, email: Text) -> Pro
 
   listed = replies.mine(user, db) catch _ { return proof_only(false) }
   proof_only(listed.any(shown => shown.id == id))
+}
+
+// ## To a participant
+
+// Once they have their chart, its boxes and its number of replies stay the same. rules.stet proves
+// `keeps_charts` of every change, and that an address stays with its account.
+pub fn chart_never_changes(before: State, after: State, user: User, id: Text) -> ProofOnly<Bool>
+    fails nothing {
+  proved require is_due_chart(before, user.id, id) and keeps_charts(before, after)
+  proved require after.profiles.row(user.id)?.email == before.profiles.row(user.id)?.email
+  claim result
+
+  (earlier, later) = (before.replies.keys_in(:under(id)), after.replies.keys_in(:under(id)))
+  proof same_members_sorted(earlier, later, (x, y) => x < y)
+  proof chart_spec.same_majorities(before, after, id)
+  proof chart_spec.same_boxes(before, after, id)
+  first = results.one(user, before, id) catch _ { none } else return proof_only(false)
+  second = results.one(user, after, id) catch _ { none } else return proof_only(false)
+  proof_only(first.chart == second.chart and first.reply_count == second.reply_count)
+}
+
+// Closing other people's parts changes nothing that anyone is told about this one.
+pub fn other_parts_carry_on(
+  edit db: State,
+  edit tx: Tx,
+  coach: User,
+  exercise_id: Text,
+  seen: Seen<List<Named>>,
+  user: User,
+  id: Text,
+) -> ProofOnly<Bool> fails nothing {
+  proved require every person in seen.value { person.id != id }
+  claim result
+
+  before = copy db
+  participants.close(coach, edit db, edit tx, exercise_id, seen) catch _ { return proof_only(true) }
+  same_part = agree(before, db, it => assessments.one(user, it, id))
+  same_request = agree(before, db, it => replies.one(user, it, id))
+  same_chart = agree(before, db, it => results.one(user, it, id))
+  proof_only(same_part and same_request and same_chart)
 }

@@ -130,6 +130,11 @@ pub State is saved_state.Stored {
     kept_listed =
       tx.keeps_rule("every pick is on the exercise's list", own_picks_listed and replies_listed)
     proved require kept_listed
+
+    // This is what the rules are for. promises.stet shows that it keeps each chart as it was.
+    if not tx.skips_proof {
+      proved require chart_spec.keeps_charts(before, after)
+    }
   }
 
   // These are true of the rows themselves, so a new release also tests them before it starts.
