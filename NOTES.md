@@ -35,7 +35,7 @@ A *part* is one participant's picks, invitations and replies in one exercise. It
 16. An admin may disable any account but their own, even their own colleague's, and its reply still counts.
 17. Closing someone else's part changes nothing in mine, and gives me no chart.
 18. Closing some parts closes exactly the people named, or nobody. A reply that arrives meanwhile is either counted or refused.
-19. Only I can ask my coach to wait, or take that back, and only the two of us see it. My part doesn't close unless my coach has been told.
+19. Only I can ask my coach to wait, or take that back, and only the two of us see it. While I'm asking, my part only closes if my coach was told so first.
 20. A colleague isn't told whether there was a chart.
 
 ## Other rules
@@ -46,7 +46,7 @@ A *part* is one participant's picks, invitations and replies in one exercise. It
 - Strengths that couldn't be saved stay on the coach's screen, marked, and aren't part of the list. The page asks before anyone leaves those, or addresses that they haven't sent.
 - Only its coach sees a draft, and only a draft can be deleted. An exercise needs a participant to open, and can have 500.
 - Participants can be added until the exercise closes, even if every part has. Until then, one who hasn't begun can be removed, but their part can't be closed by itself. Adding someone again changes nothing, even if their part has closed.
-- A due date closes nothing, and an open request says that it may close sooner. It can't be set to a day that has passed, and mail leaves it out once it has.
+- A due date closes nothing, and an open request, or a mail that gives the date, says that it may close sooner. It can't be set to a day that has passed, and mail leaves it out once it has.
 - In an open exercise, the coach can close for one participant, or for everyone who's ready and hasn't asked to wait. The question names them, and says who'll get no chart and who has asked to wait. Closing is refused if one of them has since been closed, become ready or unready, or asked to wait. A change in anyone else doesn't matter.
 - Closing the exercise closes the parts that are still open, and its question speaks only of those. It's refused if those who would get no chart aren't the ones that the coach was warned about, or if someone has newly asked to wait.
 - A participant who has begun can ask to wait while their part is open, whether or not they're ready. It sends no mail, and is no longer shown once their part closes. Taking it back while the coach's question is open doesn't stop the closing.
