@@ -1,7 +1,7 @@
 # Notes
 
 ## Open questions
-None.
+- **Should a word that's added after someone's part has closed be on their chart?** The ticket on adding strengths says that a new word is sorted like any other, but rule 10 says that a chart never changes. Rule 10 is kept, so their chart leaves the word out, and rule 7 now speaks of the list as it was when their part closed. The other choices are to refuse additions once anyone has a chart, or to let "seen by neither" grow with words that nobody could pick.
 
 ## Who may see and do what
 One person can be several of these, even in the same exercise.
@@ -9,7 +9,7 @@ One person can be several of these, even in the same exercise.
 | Who | May do | May see |
 |-|-|-|
 | A visitor | Join, with an address that they show is theirs, and sign in | Nothing |
-| A coach | Write an exercise and its list, add participants, open it, send reminders, and close it or anyone's part in it | Their own exercises, how far each participant has got, and who has asked them to wait |
+| A coach | Write an exercise and its list, add participants, open it, add to its list, send reminders, and close it or anyone's part in it | Their own exercises, how far each participant has got, and who has asked them to wait |
 | A participant | Pick five for themselves, invite and remind colleagues, ask their coach to wait, and keep a reflection | Their own picks, whom they invited, whether three have replied, whether they've asked to wait, and their own chart and reflection |
 | A colleague | Pick five for someone who invited them, and change them or decline | The list, their own picks, and whether that part has closed |
 | An admin | What a coach does. They also give roles, and invite and disable accounts | Everyone's name, address and role, and no more of an exercise than anyone else |
@@ -23,9 +23,9 @@ A *part* is one participant's picks, invitations and replies in one exercise. It
 4. Only I can read my chart and my reflection. My coach isn't shown them.
 5. No chart appears before the coach closes that part, with fewer than three colleagues' replies, or for someone with no picks of their own.
 6. A word counts as seen by colleagues only when at least half of those who replied chose it: 2 of 3, 2 of 4, 3 of 5. How many were invited makes no difference.
-7. Every word on the list lands in exactly one box.
-8. Only a coach can start an exercise, and only that coach can change it, say who takes part, open it, or close it or a part of it.
-9. A list has no word twice. Once the exercise is open, it has at least six and doesn't change.
+7. Every word that was on the list when my part closed lands in exactly one box, and no other word does.
+8. Only a coach can start an exercise, and only that coach can change it, add to its list, say who takes part, open it, or close it or a part of it.
+9. A list has no word twice. Once the exercise is open, it has at least six, and no word leaves it or changes its spelling. Once the exercise has closed, it doesn't change at all.
 10. Closing a part or an exercise is final, and none of its picks changes afterward. So once I have my chart, its boxes and its number of replies never change, whatever anyone does. Otherwise, comparing two charts would give away a late reply.
 11. Nobody is told which colleagues have replied or declined, or how many chose a word.
 12. A participant who has picked or invited someone is never removed, so nothing of theirs is left behind.
@@ -37,13 +37,16 @@ A *part* is one participant's picks, invitations and replies in one exercise. It
 18. Closing some parts closes exactly the people named, or nobody. A reply that arrives meanwhile is either counted or refused.
 19. Only I can ask my coach to wait, or take that back, and only the two of us see it. While I'm asking, my part only closes if my coach was told so first.
 20. A colleague isn't told whether there was a chart.
+21. Adding a strength never changes or discards anyone's saved five.
 
 ## Other rules
 - A participant chooses their own colleagues, and the coach doesn't approve them.
 - Each box of a chart keeps the list's order.
 - A participant gets the number of their replies with their chart. A coach sees everyone else's number, but only "Enough" or "Not enough" in their own row, even after closing, and the total leaves that row out. A row is the coach's own if its address is theirs by rule 3.
 - A list has 6 to 100 words when it opens, of up to 40 characters each. It's kept in alphabetical order, and a word that differs only in case, or in the spaces and unseen marks of pasted text, is a repeat.
-- Strengths that couldn't be saved stay on the coach's screen, marked, and aren't part of the list. The page asks before anyone leaves those, or addresses that they haven't sent.
+- A coach can add words to an open list, within the same limits, even if every part has closed. Blanks and repeats are skipped, and if any word is refused, none is added. No mail is sent, and someone who is picking keeps their ticks.
+- The page asks before adding to an open list. The question names just the words that are new, as they'll be spelled, and says that they can't be taken off and that those who have picked didn't see them. If none is new, the page says so and doesn't ask. An edit from a draft's screen that arrives after opening is refused, since nobody was asked.
+- Strengths that couldn't be saved stay on the coach's screen with the reason, and aren't part of the list. The page asks before anyone leaves those, or strengths or addresses that they haven't sent.
 - Only its coach sees a draft, and only a draft can be deleted. An exercise needs a participant to open, and can have 500.
 - Participants can be added until the exercise closes, even if every part has. Until then, one who hasn't begun can be removed, but their part can't be closed by itself. Adding someone again changes nothing, even if their part has closed.
 - A due date closes nothing, and an open request, or a mail that gives the date, says that it may close sooner. It can't be set to a day that has passed, and mail leaves it out once it has.
