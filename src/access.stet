@@ -186,5 +186,5 @@ pub fn own_chart(db: State, user: User, participant_id: Str) -> Chart? {
   })
 
   proof chart_spec.boxes_match(db, participant_id, picks, replies)
-  chart.sort_words(exercise.words, picks, replies)
+  chart.sort_words(db.kept_lists.get(participant_id) else exercise.words, picks, replies)
 }

@@ -67,6 +67,7 @@ fn set_up_users(name: Str) -> Customer {
   coach.send(Server.participants.remind(spring.id))
   _ = coach.send(picking(spring.id_of(name)))
   spring.close_for(name)
+  spring.add("patient")
   wait(25h)
   ann.send(Server.invitations.remind(open_id))
   ann.send(Server.assessments.set_waiting(open_id, true))

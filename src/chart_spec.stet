@@ -31,7 +31,13 @@ pub spec fn is_chart_of(db: State, participant_id: Text, shown: Chart) -> Bool {
 }
 
 spec fn box(db: State, participant_id: Text, seen: (Bool, Bool)) -> [Text] {
-  list_of(db, participant_id).filter(word => seen_by(db, participant_id, word) == seen)
+  chart_list_of(db, participant_id).filter(word => seen_by(db, participant_id, word) == seen)
+}
+
+// This leaves out the words that were added after the part closed.
+spec fn chart_list_of(db: State, participant_id: Text) -> [Text] {
+  kept = db.kept_lists.row(participant_id) else return list_of(db, participant_id)
+  kept
 }
 
 pub spec fn list_of(db: State, participant_id: Text) -> [Text] {
@@ -73,7 +79,7 @@ pub spec fn has_word(stored: Private<Picks>?, word: Text) -> Bool {
 // Everything that this participant's chart is made from is the same in both states.
 pub spec fn have_same_chart_rows(a: State, b: State, id: Text) -> Bool {
   a.participants.row(id) == b.participants.row(id)
-    and list_of(a, id) == list_of(b, id)
+    and chart_list_of(a, id) == chart_list_of(b, id)
     and identical(a.own_picks.row(id), b.own_picks.row(id))
     and every key: ColleagueKey {
       key.0 != id or identical(a.replies.row(key), b.replies.row(key))
@@ -105,10 +111,10 @@ pub proof fn are_reply_keys(db: State, id: Text, keys: [ColleagueKey]) {
 pub proof fn boxes_match(db: State, id: Text, own: [Text], replies: [List<Text>]) {
   require every word: Text { chart.seen_by(own, replies, word) == seen_by(db, id, word) }
   claim every seen: (Bool, Bool) {
-    chart.box(list_of(db, id), own, replies, seen) == box(db, id, seen)
+    chart.box(chart_list_of(db, id), own, replies, seen) == box(db, id, seen)
   } by {
     filter_same(
-      list_of(db, id),
+      chart_list_of(db, id),
       word => chart.seen_by(own, replies, word) == seen,
       word => seen_by(db, id, word) == seen,
     )
@@ -116,11 +122,11 @@ pub proof fn boxes_match(db: State, id: Text, own: [Text], replies: [List<Text>]
 }
 
 pub proof fn same_boxes(a: State, b: State, id: Text) {
-  require list_of(a, id) == list_of(b, id)
+  require chart_list_of(a, id) == chart_list_of(b, id)
   require every word: Text { seen_by(a, id, word) == seen_by(b, id, word) }
   claim every seen: (Bool, Bool) { box(a, id, seen) == box(b, id, seen) } by {
     filter_same(
-      list_of(a, id),
+      chart_list_of(a, id),
       word => seen_by(a, id, word) == seen,
       word => seen_by(b, id, word) == seen,
     )

@@ -79,3 +79,13 @@ fn closed_and_waiting_parts_have_begun(before: State, after: State) -> Bool {
       later is not none or not (closed_parts.has(id) or wait_requests.has(id))
     })
 }
+
+// Otherwise an open part's chart would miss words that its people could pick.
+fn kept_lists_have_closed_parts(before: State, after: State) -> Bool {
+  State { closed_parts, kept_lists, .. } = after
+  kept_lists.all_changes(before.kept_lists, (id, _, later) => later is none or closed_parts.has(id))
+    and closed_parts.all_changes(
+      before.closed_parts,
+      (id, _, later) => later is not none or not kept_lists.has(id),
+    )
+}

@@ -68,11 +68,12 @@ test "a list that has changed since the coach saw it isn't opened" {
   })
 }
 
-test "an open exercise keeps its list and can't be deleted, but takes a latecomer" {
+test "an open exercise refuses a draft's edits and can't be deleted, but takes a latecomer" {
   play(() => {
     spring = opened("ann")
     expect spring.coach.send(Server.word_lists.change(spring.id, ["zesty"], [])) fails e
-      and e.message == "The list can't change once the exercise has opened."
+      and e.message
+        == "The exercise has opened, so that wasn't saved. You can add strengths from its page, but not remove or respell them."
     expect spring.coach.send(Server.exercises.delete(Seen.of(spring.outline()))) fails e
       and e.message == "Only a draft can be deleted."
     spring.coach.send(Server.participants.add(spring.id, addresses("bo")))

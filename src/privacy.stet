@@ -35,6 +35,7 @@ spec fn have_same_people_and_lists(a: State, b: State) -> Bool {
     and identical(a.participants, b.participants)
     and identical(a.invitations, b.invitations)
     and identical(a.closed_parts, b.closed_parts)
+    and identical(a.kept_lists, b.kept_lists)
 }
 
 // A participant and their coach may know whether they've picked, have three replies and have asked
@@ -162,6 +163,7 @@ pub type Mutation =
   | reuse(id: Text)
   | update(id: Text, change: Edit<Details>)
   | change_list(id: Text, added: List<Text>, removed: List<Text>)
+  | add_words(id: Text, added: List<Text>)
   | open(seen: Seen<Outline>)
   | close(id: Text, seen: Seen<List<Text>>, waiting: List<Text>)
   | close_parts(id: Text, seen: Seen<List<participants.Named>>)
@@ -201,6 +203,8 @@ pub fn mutations_keep_secrets(
       agree_to(edit a, edit b, db => exercises.update(user, edit db, now, id, change))
     :change_list(id, added, removed) =>
       agree_to(edit a, edit b, db => word_lists.change(user, edit db, id, added, removed))
+    :add_words(id, added) =>
+      agree_to(edit a, edit b, db => word_lists.add(user, edit db, id, added))
     :open(seen) => agree_to(edit a, edit b, db => exercises.open(user, edit db, edit tx, seen))
     :close(id, seen, waiting) =>
       closing_keeps_secrets(edit a, edit b, user, edit tx, id, seen, waiting)

@@ -21,6 +21,7 @@ pub State is saved_state.Stored {
       reflections: _,
       closed_parts: _,
       wait_requests: _,
+      kept_lists: _,
     } = after
 
     only_own_profile = profiles.all_changes(before.profiles, (id, _, _) => id == tx.user_id)
@@ -56,10 +57,16 @@ pub State is saved_state.Stored {
     proved require kept_coach
 
     kept_list = tx.keeps_rule(
-      "an opened list never changes, and closing is final",
+      "an opened list only grows, and closing is final",
       exercises_only_move_on(before, after),
     )
     proved require kept_list
+
+    kept_closed_lists = tx.keeps_rule(
+      "a closed part keeps the list that it closed with",
+      closed_parts_keep_their_lists(before, after),
+    )
+    proved require kept_closed_lists
 
     kept_roster = tx.keeps_rule(
       "only its coach says who takes part in an exercise, until it closes",
@@ -158,7 +165,7 @@ pub State is saved_state.Stored {
       checks.keeps_rule("no list has a word twice", lists_have_no_repeats(before, after))
     proved require kept_no_repeats
 
-    // These five leave no row behind. The first is only guarded, since a proof can't tell that
+    // These six leave no row behind. The first is only guarded, since a proof can't tell that
     // deleting a draft finds all of its participants.
     checks.guard_rule("a participant has an exercise", participants_have_exercises(before, after))
 
@@ -180,6 +187,12 @@ pub State is saved_state.Stored {
       closed_and_waiting_parts_have_begun(before, after),
     )
     proved require kept_begun
+
+    kept_closed = checks.keeps_rule(
+      "a kept list has a closed part",
+      kept_lists_have_closed_parts(before, after),
+    )
+    proved require kept_closed
   }
 }
 
@@ -196,9 +209,26 @@ fn exercises_only_move_on(before: State, after: State) -> Bool {
     was = earlier else return true
     match was.stage {
       :draft => true
-      :open => later is some(now) and now.words == was.words and now.stage is not :draft
+      :open => later is some(now) and match now.stage {
+        :draft => false
+        :open => was.words.all(word => now.words.has(word))
+        :closed => now.words == was.words
+      }
       :closed => later == earlier
     }
+  })
+}
+
+fn closed_parts_keep_their_lists(before: State, after: State) -> Bool {
+  are_true_copies = after.kept_lists.all_changes(before.kept_lists, (id, earlier, later) => {
+    earlier is none and before.closed_parts.has(id) and later == before.exercise_of(id)?.words
+  })
+
+  are_true_copies and after.exercises.all_changes(before.exercises, (id, earlier, later) => {
+    earlier?.stage != :open
+      or later?.words == earlier?.words
+      or before.participants_in(id)
+        .all(row => not before.closed_parts.has(row.0) or after.kept_lists.has(row.0))
   })
 }
 
@@ -291,6 +321,7 @@ fn keeps_secrets_apart(before: State, after: State) -> Bool {
     and after.invitations.all_changes(before.invitations, (_, _, _) => false)
     and after.closed_parts.all_changes(before.closed_parts, (_, _, _) => false)
     and after.wait_requests.all_changes(before.wait_requests, (_, _, _) => false)
+    and after.kept_lists.all_changes(before.kept_lists, (_, _, _) => false)
 
   saves_no_secret or saves_nothing_else
 }

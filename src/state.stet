@@ -124,6 +124,10 @@ pub type State {
   // When each participant asked their coach to wait, by participant id. A row means nothing once
   // that part has closed.
   pub wait_requests: store.Table<Text, Moment> = store.Table(),
+
+  // The list that each part closed with, by participant id, so that a later word can't change its
+  // chart. A part only gets a row once its exercise's list has grown since it closed.
+  pub kept_lists: store.Table<Text, List<Text>> = store.Table(),
 }
 
 pub State is store.Tables

@@ -117,13 +117,23 @@ fn add_word(edit db: State) {
   _ = db.exercises.update("spring", exercise => exercise.words.push("zesty"))
 }
 
-test "an opened list never changes, and closing is final" {
-  rule = "an opened list never changes, and closing is final"
-  expect is_allowed("cora", :draft, add_word)
+test "an opened list only grows, and closing is final" {
+  rule = "an opened list only grows, and closing is final"
+  for stage in [Stage.draft, Stage.open] { expect is_allowed("cora", stage, add_word) }
+  expect rule_against("cora", :closed, add_word) == rule
+  expect rule_against(
+    "cora",
+    :open,
+    db => set_list(edit db, "spring", :closed, six_words + ["zesty"]),
+  ) == rule
   expect is_allowed("cora", :open, db => set_stage(edit db, :closed))
   expect rule_against("cora", :closed, db => set_stage(edit db, :open)) == rule
   for stage in [Stage.open, Stage.closed] {
-    expect rule_against("cora", stage, add_word) == rule
+    for in_place_of_wise in ["Wise", "tidy"] {
+      words: List<Text> = ["bold", "calm", "fair", "kind", "warm", in_place_of_wise, "zesty"]
+      expect rule_against("cora", stage, db => set_list(edit db, "spring", stage, words)) == rule
+    }
+
     expect rule_against("cora", stage, db => set_stage(edit db, :draft)) == rule
     expect rule_against("cora", stage, db => db.exercises.remove("spring")) == rule
   }
@@ -183,6 +193,33 @@ test "only its coach closes a part, while the exercise is open, and for good" {
   expect rule_against("cora", each(:draft, :closed), db => close_part(edit db)) == rule
   expect rule_against("cora", :open, db => close_part(edit db, "gone")) == rule
   expect rule_against_closed_part("cora", db => db.closed_parts.remove("p1")) == rule
+}
+
+fn keep_list(edit db: State, id: Str = "p1") { db.kept_lists.put(id, six_words) }
+
+test "a closed part keeps the list that it closed with" {
+  rule = "a closed part keeps the list that it closed with"
+  expect rule_against_closed_part("cora", db => {
+    add_word(edit db)
+    keep_list(edit db)
+  }) is none
+
+  expect rule_against_closed_part("cora", add_word) == rule
+  expect rule_against_closed_part("cora", db => db.kept_lists.put("p1", six_words[..5])) == rule
+  expect rule_against_closed_part("cora", db => keep_list(edit db, "picked")) == rule
+
+  var before = sample_state(:open), tx = saved_state.fake_tx("cora", Moment.epoch())
+  close_part(edit before)
+  keep_list(edit before)
+  add_word(edit before)
+  var after = copy before
+  if each(false, true) {
+    after.kept_lists.remove("p1")
+  } else {
+    after.kept_lists.put("p1", six_words + ["zesty"])
+  }
+
+  expect broken_rule(before, after, edit tx) == rule
 }
 
 fn ask_to_wait(edit db: State, id: Str = "p1") { db.wait_requests.put(id, Moment.epoch()) }
@@ -331,6 +368,7 @@ test "a row that's added with nothing to belong to breaks an invariant" {
     asked_at: Moment.epoch(),
   }))
 
+  expect breaks(kept_lists_have_closed_parts, db => keep_list(edit db))
   expect breaks(answers_have_invitations, db => reply(edit db, "cora", picks_by("cora")))
   expect breaks(
     answers_have_invitations,

@@ -60,6 +60,9 @@ pub fn with_three_replies() -> (Team, TestClient, Text) {
 pub fn Team.outline(self) -> exercises.Outline { @coach.send(Server.exercises.one(@id)) }
 pub fn Team.open(self) { @coach.send(Server.exercises.open(Seen.of(@outline()))) }
 
+pub fn Team.adding(self, words: Str) -> ExportCall<()> { Server.word_lists.add(@id, listed(words)) }
+pub fn Team.add(self, words: Str) { @coach.send(@adding(words)) }
+
 pub fn Team.progress(self) -> List<participants.Progress> {
   @coach.send(Server.participants.list(@id))
 }

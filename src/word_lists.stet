@@ -4,12 +4,14 @@ import unicode
 import server/backend { User }
 import ../share/numbers { max_words }
 import ./access
-import ./state { State }
+import ./exercises { check_not_closed }
+import ./state { Exercise, State }
 
 const max_word_length = 40
 
-// This takes what has changed, and not the whole list, so that an edit from a screen that's out of
-// date doesn't undo another.
+// Edits a draft's list. This takes what has changed, and not the whole list, so that an edit from a
+// screen that's out of date doesn't undo another. A draft's screen saves without asking, so once
+// the exercise has opened, even an addition is refused here.
 export mutation change(
   user: User,
   edit db: State,
@@ -18,12 +20,36 @@ export mutation change(
   removed: List<Text>,
 ) {
   var exercise = access.coached_exercise(db, user, id)
-  if exercise.stage is not :draft {
-    fail calls.invalid("The list can't change once the exercise has opened.")
+  check_not_closed(exercise)
+  if exercise.stage is :open {
+    fail calls.invalid(
+      "The exercise has opened, so that wasn't saved. You can add strengths from its page, but not remove or respell them."
+    )
   }
 
   exercise.words = changed(exercise.words, added, removed)
   db.exercises.put(id, exercise)
+}
+
+// Adds to an open list, for good.
+export mutation add(user: User, edit db: State, id: Text, added: List<Text>) {
+  exercise = open_exercise(db, user, id)
+  words = changed(exercise.words, added, [])
+  if words.size == exercise.words.size { return }
+  for (participant_id, _) in db.participants_in(id) {
+    if db.closed_parts.has(participant_id) and not db.kept_lists.has(participant_id) {
+      db.kept_lists.insert(participant_id, exercise.words)
+    }
+  }
+
+  db.exercises.put(id, Exercise { ..exercise, words })
+}
+
+fn open_exercise(db: State, user: User, id: Str) -> Exercise {
+  exercise = access.coached_exercise(db, user, id)
+  check_not_closed(exercise)
+  if exercise.stage is :draft { fail calls.invalid("This exercise isn't open.") }
+  exercise
 }
 
 // Every saved list is made here. It's kept in alphabetical order, which doesn't hint at the coach's

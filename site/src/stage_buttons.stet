@@ -13,7 +13,7 @@ pub view OpenButton(exercise: Outline) {
   <button
     class="primary"
     on.click={
-      detail = "Participants can then begin, and the list of strengths can no longer change."
+      detail = "Participants can then begin. You can still add strengths to the list, but can't remove or respell any."
       if await dialog.confirm("Open the exercise?", detail, accept: "Open it") {
         await Server.exercises.open(@decision.seen)
       }
