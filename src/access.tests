@@ -19,6 +19,8 @@ test "each route keeps users apart" with scenarios {
   access_test.run(play, set_up_users, [
     :shared("/_calls/account/join"),
     :shared("/_calls/reset/*"),
+    // Any text can be a strength, even another user's id, and this sends it back tidied.
+    :shared_input("POST /_calls/word_lists/new_words", "typed"),
   ])
 }
 

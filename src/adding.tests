@@ -1,6 +1,7 @@
 // Adding strengths to the list of an open exercise.
 import calls { Edit }
 import tasks
+import test_tabs { BrowserTab, css }
 import server/scenarios { checkpoint, kill, start, wait }
 import ./account { joined, signed_in }
 import ./assessments
@@ -11,7 +12,7 @@ import ./parts { anns_chart, chart_of, group_of_four, have_ann_reply }
 import ./people { invited }
 import ./replies
 import ./results
-import ./team { Team, drafted, listed, replying, ten_words, with_three_replies }
+import ./team { Team, drafted, listed, replying, ten_words, tick, with_three_replies }
 import ./word_lists
 
 with scenarios
@@ -123,6 +124,8 @@ test "nobody removes or respells a word, and only its coach adds one, while it's
 
     for other in [copy ann, signed_in("bo"), invited("kit", :coach).0, signed_in("admin")] {
       expect other.send(spring.adding("patient")) fails e and e.kind is :not_found
+      expect other.send(Server.word_lists.new_words(spring.id, ["calm"])) fails e
+        and e.kind is :not_found
     }
 
     spring.close()
@@ -181,5 +184,127 @@ test "of three words that race for the last place, just one is added" {
     saved = spring.outline().words
     expect saved.size == 100
     expect words.map(word => saved.has(word)) == answers.map(answer => answer.status() == 200)
+  })
+}
+
+// ## On the page
+
+fn enter(tab: BrowserTab, words: Str) {
+  tab.paste("New strengths", "{words},")
+  tab.click("Add strengths")
+}
+
+fn unsent_count(tab: BrowserTab) -> Int { tab.count(css(".new-words .chip")) }
+
+test "the page names the new words and asks, and then everyone sees them" with test_tabs {
+  play(() => {
+    (spring, ann, id) = with_three_replies()
+    (tab, anns_tab) = (spring.coach_tab(), ann.open_tab("/me/{id}"))
+    enter(tab, "patient, brave")
+    expect tab.is_visible("Add 2 strengths to the list?")
+    expect tab.is_visible(
+      "You're adding “brave”, “patient”. Added words can't be taken off again, and those who have already picked didn't see them. Anyone who already has their chart keeps it as it is."
+    )
+
+    tab.click("Cancel")
+    expect spring.outline().words == ten_words and unsent_count(tab) == 2
+
+    tab.click("Add strengths")
+    tab.set_network(each(:ok, :lost_reply(1)))
+    tab.click("Add to the list")
+    wait(15s)
+    expect tab.texts(css(".words li")) == twelve_words and unsent_count(tab) == 0
+    expect anns_tab.texts(css(".picked li")) == listed("bold calm deft fair good")
+    anns_tab.click("Change my picks")
+    for picker in [anns_tab, joined("ed").open_tab("/reply/{id}")] {
+      expect picker.texts(css(".choices label")) == twelve_words
+    }
+  })
+}
+
+test "the question leaves out repeats, and isn't asked if nothing is new" with test_tabs {
+  play(() => {
+    tab = with_three_replies().0.coach_tab()
+    tab.click("Add strengths")
+    expect tab.is_visible("Enter a strength first.")
+    enter(tab, "Calm, patient , PATIENT")
+    expect tab.has_text(css("dialog"), "You're adding “patient”. Added")
+    tab.click("Add to the list")
+    expect tab.is_visible("1 strength was added.") and unsent_count(tab) == 0
+
+    enter(tab, "patient")
+    expect tab.is_visible("That's already on the list, so nothing was added.")
+    expect tab.count(css("dialog")) == 0 and unsent_count(tab) == 0
+    expect tab.texts(css(".words li"))
+      == listed("bold calm deft fair good just kind neat patient warm wise")
+  })
+}
+
+test "words that are refused stay on the page with the reason, to be corrected" with test_tabs {
+  play(() => {
+    (tab, long) = (with_three_replies().0.coach_tab(), "x".repeat(41))
+    enter(tab, "patient, {long}")
+    expect tab.has_text(css(".new-words"), "Keep each strength to 40 characters.")
+    expect tab.texts(css(".words li")) == ten_words and unsent_count(tab) == 2
+
+    tab.click(long)
+    tab.type("New strengths", "brave")
+    tab.click("Add strengths")
+    tab.click("Add to the list")
+    expect tab.texts(css(".words li")) == twelve_words
+    expect not tab.has_text(css(".new-words"), "Keep each")
+  })
+}
+
+test "words also stay if the list fills up while the question is open" with test_tabs {
+  play(() => {
+    spring = with_99_words()
+    tab = spring.coach_tab()
+    enter(tab, "patient")
+    spring.add("brave")
+    wait(15s)
+    tab.click("Add to the list")
+    expect tab.has_text(css(".new-words"), "A list can have up to 100 strengths.")
+    expect unsent_count(tab) == 1 and not spring.outline().words.has("patient")
+  })
+}
+
+test "someone who is picking keeps their ticks and can save, whether or not they see the new word"
+    with test_tabs {
+  play(() => {
+    ((spring, ann, id), is_ann) = (with_three_replies(), each(false, true))
+    tab = if is_ann { ann.open_tab("/me/{id}") } else { joined("ed").open_tab("/reply/{id}") }
+    if is_ann { tab.click("Change my picks") }
+    tick(tab, if is_ann { "good wise" } else { "bold calm deft fair good" })
+    five = listed(if is_ann { "bold calm deft fair wise" } else { "bold calm deft fair good" })
+
+    spring.add("brave")
+    if each(false, true) {
+      wait(15s)
+      expect tab.is_visible("brave")
+    }
+
+    expect tab.texts(css(".choices label")).filter(word => tab.is_checked(word)) == five
+    tab.click("Save my five")
+    tab.reload()
+    expect tab.texts(css(".picked li")) == five
+  })
+}
+
+test "opening says that words can still be added, and only an open list offers it" with test_tabs {
+  play(() => {
+    spring = drafted("ann")
+    tab = spring.coach_tab()
+    expect not tab.is_visible("Add strengths")
+    tab.click("Open the exercise")
+    expect tab.is_visible(
+      "Participants can then begin. You can still add strengths to the list, but can't remove or respell any."
+    )
+
+    tab.click("Open it")
+    expect tab.is_visible("Add strengths")
+    tab.click("Close the exercise")
+    tab.click("Close it")
+    expect not tab.is_visible("Add strengths")
   })
 }

@@ -106,6 +106,7 @@ pub type Query =
   | assessment(id: Text)
   | exercises
   | exercise(id: Text)
+  | new_words(id: Text, typed: List<Text>)
   | progress(id: Text)
   | requests
   | request(id: Text)
@@ -122,6 +123,7 @@ pub fn queries_keep_secrets(a: State, b: State, user: User, query: Query) -> Pro
     :assessment(id) => agree(a, b, db => assessments.one(user, db, id))
     :exercises => summaries_keep_secrets(a, b, user)
     :exercise(id) => agree(a, b, db => exercises.one(user, db, id))
+    :new_words(id, typed) => agree(a, b, db => word_lists.new_words(user, db, id, typed))
     :progress(id) => agree(a, b, db => participants.list(user, db, id))
     :requests => agree(a, b, db => replies.mine(user, db))
     :request(id) => agree(a, b, db => replies.one(user, db, id))

@@ -2,11 +2,11 @@
 import test_tabs { css }
 import server/scenarios { wait }
 import ./main { play }
-import ./team { drafted, with_invitations }
+import ./team { drafted, opened, with_invitations }
 
 with scenarios
 
-type ChipField = strengths | participants | colleagues
+type ChipField = strengths | new_strengths | participants | colleagues
 type Trouble = none_at_all | bad_entry | outage
 
 test "what's entered as chips is saved or stays on the screen, even at a link" with test_tabs {
@@ -14,6 +14,7 @@ test "what's entered as chips is saved or stays on the screen, even at a link" w
     (field, trouble) = (each(ChipField.all), each(Trouble.all))
     (tab, label, table) = match field {
       :strengths => (drafted("").coach_tab(), "Strengths", "exercises")
+      :new_strengths => (opened("ann").coach_tab(), "New strengths", "exercises")
       :participants => (drafted("").coach_tab(), "Participants' email addresses", "participants")
       :colleagues => {
         (_, ann, id) = with_invitations("")
@@ -23,6 +24,11 @@ test "what's entered as chips is saved or stays on the screen, even at a link" w
 
     if trouble is :outage { tab.set_network(:offline) }
     tab.paste(label, "zed@example.com, {if trouble is :bad_entry { "x".repeat(41) } else { "" }},")
+    if field is :new_strengths {
+      tab.click("Add strengths")
+      if trouble is :none_at_all { tab.click("Add to the list") }
+    }
+
     if field is :participants { tab.click("Add participants") }
     if field is :colleagues { tab.click("Send invitations") }
     wait(2m)

@@ -31,6 +31,12 @@ export mutation change(
   db.exercises.put(id, exercise)
 }
 
+// The words that `add` would put on the list, for the page's question. It has the same refusals.
+export query new_words(user: User, db: State, id: Text, typed: List<Text>) -> List<Text> {
+  exercise = open_exercise(db, user, id)
+  changed(exercise.words, typed, []).filter(word => not exercise.words.has(word))
+}
+
 // Adds to an open list, for good.
 export mutation add(user: User, edit db: State, id: Text, added: List<Text>) {
   exercise = open_exercise(db, user, id)

@@ -8,7 +8,7 @@ import ./layout { Shell }
 import ./parts { CoachMessage, DueDate, StageBadge, Words }
 import ./roster { Roster, Totals }
 import ./stage_buttons { CloseButton, DeleteButton, OpenButton }
-import ./word_list { WordListEditor }
+import ./word_list { AddWordsForm, WordListEditor }
 
 view ExerciseScreen(id: Text) at "/exercises/{id}" in Shell {
   live exercise = await Server.exercises.one(id)
@@ -32,6 +32,7 @@ view ExerciseScreen(id: Text) at "/exercises/{id}" in Shell {
     <section>
       <header><h2>"The list of strengths"</h2><ReuseButton id={id}/></header>
       <Words words={@exercise.words}/>
+      if @exercise.stage is :open { <AddWordsForm id={id}/> }
     </section>
   }
 }

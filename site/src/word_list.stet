@@ -1,7 +1,10 @@
 // An exercise's list of strengths, as a coach writes it.
+import calls
 import icons { Icon }
 import router
 import widgets/combobox
+import widgets/dialog
+import widgets/toasts
 import ../../src/word_lists
 
 const common_strengths: List<Text> = [
@@ -71,4 +74,51 @@ pub view WordListEditor(id: Text, words: List<Text>) {
       }
     </div>
   </div>
+}
+
+// Adding to an open list can't be undone, so this asks first. The chips stay until they're saved.
+pub view AddWordsForm(id: Text) {
+  var chips: List<combobox.Option> = []
+
+  fn ask_and_add() {
+    typed = @chips.map(chip => chip.value)
+    if typed.is_empty() { fail calls.invalid("Enter a strength first.") }
+    added = await Server.word_lists.new_words(id, typed)
+    if added.is_empty() {
+      toasts.show("That's already on the list, so nothing was added.")
+    } else {
+      is_confirmed = await dialog.confirm(
+        "Add {added.size.with_noun("strength", "strengths")} to the list?",
+        "You're adding {added.map(word => "“{word}”").join(", ")}. Added words can't be taken off again, and those who have already picked didn't see them. Anyone who already has their chart keeps it as it is.",
+        accept: "Add to the list",
+      )
+
+      if not is_confirmed { return }
+      await Server.word_lists.add(id, added)
+      toasts.show("{added.size.with_noun("strength was", "strengths were")} added.", kind: :success)
+    }
+
+    @chips.retain(chip => not typed.has(chip.value))
+  }
+
+  task guard_unsent {
+    run while not @chips.is_empty()
+
+    await router.ask_before_leaving("Some strengths haven't been added yet. Leave anyway?")
+  }
+
+  <form class="row add-form new-words" on.submit={await ask_and_add()}>
+    <div>
+      <combobox.MultiSelect
+        aria-label="New strengths"
+        placeholder="Strengths that the list lacks"
+        allows_custom={true}
+        options={[]}
+        no_options=""
+        chosen={@chips}
+        on.change={@chips = value}
+      />
+    </div>
+    <button>"Add strengths"</button>
+  </form>
 }
