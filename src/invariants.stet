@@ -1,13 +1,17 @@
 // What's true of the saved rows, whoever saved them. rules.stet enforces each of these.
 part of state
 
-// A word that differs only in case is a repeat.
 fn lists_have_no_repeats(before: State, after: State) -> Bool {
   after.exercises.all_new_values(
     before.exercises,
     exercise => exercise.words,
-    words => has_no_repeats(words.map(word => unicode.name_key(word))),
+    words => has_no_word_twice(words),
   )
+}
+
+// A word that differs only in case is a repeat.
+pub fn has_no_word_twice(words: [Text]) -> Bool {
+  has_no_repeats(words.map(word => unicode.name_key(word)))
 }
 
 // This gives the number itself, so that it would notice a change to the constant.

@@ -5,7 +5,7 @@ import server/backend { User }
 import ../share/numbers { max_words }
 import ./access
 import ./exercises { check_not_closed }
-import ./state { Exercise, State }
+import ./state { Exercise, State, has_no_word_twice }
 
 const max_word_length = 40
 
@@ -39,16 +39,40 @@ export query new_words(user: User, db: State, id: Text, typed: List<Text>) -> Li
 
 // Adds to an open list, for good.
 export mutation add(user: User, edit db: State, id: Text, added: List<Text>) {
+  claim if succeeds {
+    access.is_coach_of(old db, user, id) and (old db).exercises.row(id)?.stage == :open
+  } else {
+    identical(db, old db)
+  }
+
+  // Nobody's five is changed or discarded.
+  claim identical(db, State { ..old db, exercises: db.exercises, kept_lists: db.kept_lists })
+
   exercise = open_exercise(db, user, id)
+  if not has_no_word_twice(exercise.words) { panic("invariants.stet refuses such a list") }
   words = changed(exercise.words, added, [])
-  if words.size == exercise.words.size { return }
-  for (participant_id, _) in db.participants_in(id) {
-    if db.closed_parts.has(participant_id) and not db.kept_lists.has(participant_id) {
-      db.kept_lists.insert(participant_id, exercise.words)
+  if words.size > exercise.words.size {
+    keep_list_for_closed_parts(edit db, id, exercise.words)
+    db.exercises.put(id, Exercise { ..exercise, words })
+  }
+}
+
+// A chart is worked out whenever it's read, so it would otherwise gain each new word.
+fn keep_list_for_closed_parts(edit db: State, exercise_id: Str, words: List<Text>) {
+  claim identical(db, State { ..old db, kept_lists: db.kept_lists })
+  claim every id: Text {
+    if db.participants.row(id)?.exercise_id == exercise_id
+        and db.closed_parts.row(id) is not none
+        and (old db).kept_lists.row(id) is none {
+      db.kept_lists.row(id) == words
+    } else {
+      db.kept_lists.row(id) == (old db).kept_lists.row(id)
     }
   }
 
-  db.exercises.put(id, Exercise { ..exercise, words })
+  for (id, _) in db.participants_in(exercise_id) {
+    if db.closed_parts.has(id) and not db.kept_lists.has(id) { db.kept_lists.insert(id, words) }
+  }
 }
 
 fn open_exercise(db: State, user: User, id: Str) -> Exercise {
@@ -63,10 +87,18 @@ fn open_exercise(db: State, user: User, id: Str) -> Exercise {
 pub fn changed(words: [Text], added: [Text], removed: [Text]) -> List<Text> {
   claim if succeeds { result.all_distinct(word => unicode.name_key(word)) }
 
+  // A word that isn't removed stays, with its spelling.
+  claim if succeeds and words.all_distinct(word => unicode.name_key(word)) {
+    every word in words { removed.has(word) or result.has(word) }
+  }
+
   kept = words.filter(word => not removed.has(word))
   var by_key = Map.of(kept, word => (unicode.name_key(word), word))
   for typed in added {
     invariant every key, word in by_key { key == unicode.name_key(word) }
+    invariant if words.all_distinct(word => unicode.name_key(word)) {
+      every word in kept { by_key.get(unicode.name_key(word)) == word }
+    }
 
     word = tidied(typed)
     if word.is_empty() or by_key.has(unicode.name_key(word)) { continue }
