@@ -41,6 +41,13 @@ await serve(async () => {
   await closing(spring, openId);
   assert.deepEqual((await ann("results/one", { id: openId })).chart, annsChart);
   assert.deepEqual(await statusesIn(spring), ["closed", "open"]);
+
+  await assert.rejects(cora("word_lists/add", { id: winter.id, added: ["patient"] }), /has closed/);
+  await cora("word_lists/add", { id: spring.id, added: ["patient"] });
+  const { words } = await cora("exercises/one", { id: spring.id });
+  assert.deepEqual(words, listed("bold calm deft fair good just kind neat patient warm wise"));
+  assert.deepEqual((await ann("results/one", { id: openId })).chart, annsChart);
+
   await until(() => mail().length > 0);
   assert.deepEqual(mail(), ["ann@example.com: Your chart is ready"]);
 });
