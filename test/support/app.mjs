@@ -3,11 +3,13 @@ import assert from "node:assert/strict";
 import { spawn } from "node:child_process";
 import { randomUUID } from "node:crypto";
 import { once } from "node:events";
+import { createInterface } from "node:readline";
 import { setTimeout as sleep } from "node:timers/promises";
 
 const { PROGRAM, PORT } = process.env;
 const password = "a-password";
 let printed = "";
+let mails = [];
 
 export const listed = (text) => text.split(" ");
 export const address = (name) => `${name}@example.com`;
@@ -24,10 +26,19 @@ export async function until(find) {
   assert.fail(`gave up waiting for ${find}\n${printed.slice(-2000)}`);
 }
 
+// A mail is printed a line at a time, so what another core logs can come between its lines. Two
+// mails don't mix, since one core prints them all.
+function readLine(line) {
+  printed += `${line}\n`;
+  const [, to, subject] = line.match(/^mail: not sent, to "(.*?)": "(.*)"/) ?? [];
+  if (to) mails.push({ to, subject: subject.replaceAll("\\", ""), lines: [] });
+  const [, text] = line.match(/^mail:   (.*)/) ?? [];
+  if (text) mails.at(-1).lines.push(text);
+}
+
 // Returns each mail that has been printed since the server started, as "address: subject".
 export function mail() {
-  const lines = printed.matchAll(/not sent, to "(.*?)": "(.*)"/g);
-  return [...lines].map(([, to, subject]) => `${to}: ${subject.replaceAll("\\", "")}`);
+  return mails.map(({ to, subject }) => `${to}: ${subject}`);
 }
 
 // Runs `scene` against a server whose data is in ./data, and whose admin is Cora.
@@ -35,8 +46,8 @@ export async function serve(scene) {
   const settings = { DATA: "data", SMTP: "log", ADMIN_EMAIL: address("cora"), ADMIN_PASSWORD: password };
   const server = spawn(PROGRAM, { env: { ...process.env, ...settings } });
   const ended = once(server, "exit");
-  printed = "";
-  for (const stream of [server.stdout, server.stderr]) stream.on("data", (text) => (printed += text));
+  [printed, mails] = ["", []];
+  for (const input of [server.stdout, server.stderr]) createInterface({ input }).on("line", readLine);
   try {
     await until(() => printed.includes(`ready ${PORT}`));
     await scene();
@@ -76,7 +87,7 @@ export async function joined(name) {
   const form = { name, email: address(name), password, code: null };
   const asked = await post("account/join", form);
   assert.ok(asked.reply.ok, JSON.stringify(asked.body));
-  const mailed = `to "${form.email}": "Your code to join"\nmail:   `;
-  const code = await until(() => printed.split(mailed)[1]?.match(/^(\S+)\n/)?.[1]);
+  const isCode = ({ to, subject }) => to === form.email && subject === "Your code to join";
+  const code = await until(() => mails.find(isCode)?.lines[0]);
   return clientOf(await post("account/join", { ...form, code }));
 }
