@@ -38,3 +38,41 @@ I tried each of these. All but the second and third are gaps that README.md or N
 - **A name can mislead in a mail.** One began "Renew your password at evil.example (ann@example.com) has asked you…". Any participant can send that to 50 addresses.
 - **An exercise is stuck without its coach.** Once the coach had lost that role, neither they nor an admin could close it, so nobody in it could get a chart.
 - **The server's log says who replied about whom,** by their ids.
+
+## 2027-01-08, a second review, of 3f86ac8
+The program is the same as above, so I looked where that review didn't: mostly at the page, with real keys and pastes in Chromium, and at accounts. I used scenes for what takes days. I didn't retry the five bugs above, and didn't try a release or a backup.
+
+**What held.** Picking in any order, cancelling, and changing picks while a word is added or another device saves. Words with control characters. A reflection with odd text or over its limit, printing it in dark mode, and Back after signing out. Joining from a link with the address in capitals, an admin's invitation, and using its link twice. A session that ends, or a second account in the same browser, while someone is picking. Two admins demoting each other at once, 40 times. Pasting 500 addresses, closing on 500 at a phone's size, and a home page with 500 requests, which opened in 0.4 s. I saw no panic, no saved data lost, no wrong chart, and no picks shown to the wrong person.
+
+### Bugs, worst first
+1. **Addresses in front of a named address are dropped, with no warning.**
+   - Input: as a participant, enter `bo@example.com di@example.com Cy Dee <cy@example.com>` in the field for colleagues, as happens on typing two addresses and pasting a third from a mail program. Click "Send invitations".
+   - Right: all three are invited, or the entry is refused and stays on the page, as `bo@example.com cy@example.com` is. The page shouldn't accept three addresses and act on one.
+   - Seen: only Cy is invited and mailed. The field empties, with no error. Unless she checks her list, she waits for three replies that can't come, and gets no chart.
+   - The coach's field does the same: `gus@example.com Hal Ng <hal@example.com>` adds only Hal.
+2. **Strengths entered in a draft during an outage are lost on leaving, without a question.**
+   - Input: on a draft's page, go offline, paste `patient, brave, tidy,` and click Home within 30 seconds. Go back online after 40 seconds, and press Back.
+   - Right: the three stay on the screen, and the page asks before leaving. NOTES.md says both, of strengths that couldn't be saved or haven't been sent.
+   - Seen: they vanish as soon as they're pasted, and nothing is asked. The page says "Waiting for the server", then "The server can't be reached", and goes to Home. No notice names them, and they aren't in the draft after Back.
+   - If the coach waits until they're marked "(not saved)", Home does ask. But after "Try again", while still offline, they vanish again, and Home loses them in the same way.
+3. **While a draft has a refused strength, removing another one doesn't work.**
+   - Input: in a draft with 99 words, paste `patient, brave, tidy,`, which is refused since "A list can have up to 100 strengths." Make room by clicking × on three saved words, and then click "Try again".
+   - Right: the three go and the new ones are saved, which makes 99. Removing a word breaks no rule, and it's what the message calls for.
+   - Seen: none is removed, the new ones are still refused, and nothing says that a removal failed.
+   - It also happens on a list of ten, with `stays calm and thinks clearly under pressure` marked "(not saved)". Clicking × on neat tells a screen reader "Removed: neat", but neat stays, even once the long one is removed. If the coach opens it like that, neat stays for good.
+4. **The coach's table can hide participants, with no way to page to them.**
+   - Input: in a draft with 26 participants, set "Rows per page" to 10, and remove one of them.
+   - Right: all 25 are shown, or there are still buttons for the other pages.
+   - Seen: ten rows, with no count and no buttons for pages, so it looks as if 15 more were removed. A reload brings them back.
+
+The earlier review's third bug has a twin: "Close the exercise" throws away an address that's still in the field for participants, and its question doesn't mention it.
+
+### For the owner to decide
+I tried each of these. README.md and NOTES.md name none of them.
+- **On a short list, a chart can give away most of each reply.** On a list of seven, Ann invited three colleagues, and her chart had four words seen by them. The other three words can hold only three of the 15 votes, so she knows that each colleague picked all four. On a list of nine, a chart with three such words does the same. That follows from SPEC.md's rule, but rule 11 says that nobody is told how many chose a word. Should a list need more than six words, or README.md warn of this?
+- **A chart with nothing seen by colleagues says that they see something.** With three replies that share no word, both of the colleagues' boxes are empty, under the heading "Your colleagues see different strengths in you". Should it say that they didn't agree on any?
+- **Yesterday can be a due date.** At 09:00 UTC on 1 March, 28 February was accepted. Bo was then mailed "Please do so by 2027-02-28", while Ann's page said "Was due". The code waits until the day has ended in every time zone, but NOTES.md just says that a day which has passed is refused, and left out of mail.
+- **Mail doesn't recover well from a long outage.** After 50 hours with the relay down, and a reminder on each day, Bo got the same mail three times within 15 minutes. After 80 hours and no reminder, his invitation was never sent.
+- **The question on closing can't tell namesakes apart.** With two participants called Sam Lee, it says "Sam Lee will get no chart", with no address, and closing is final.
+- **Five unsaved ticks are lost without a question.** Bo ticked five and clicked "Back to your home page". Nothing was asked, and his form was empty when he came back. Unsent addresses do get a question.
+- **A disabled account is still mailed.** Ann invited Di after an admin had disabled her, and Di was told to sign in, which she can't.
