@@ -62,6 +62,13 @@ pub State is saved_state.Stored {
     )
     proved require kept_list
 
+    // This isn't an invariant, since an earlier release may have saved such words.
+    kept_distinct = tx.keeps_rule(
+      "no list gains a blank or a repeat, whatever unseen marks it has",
+      lists_gain_only_distinct_words(before, after),
+    )
+    proved require kept_distinct
+
     kept_closed_lists = tx.keeps_rule(
       "a closed part keeps the list that it closed with",
       closed_parts_keep_their_lists(before, after),
@@ -217,6 +224,33 @@ fn exercises_only_move_on(before: State, after: State) -> Bool {
       :closed => later == earlier
     }
   })
+}
+
+// All of a list counts as new when it opens, since none of it can be taken off after that.
+fn lists_gain_only_distinct_words(before: State, after: State) -> Bool {
+  after.exercises.all_changes(before.exercises, (_, earlier, later) => {
+    now = later else return true
+    was = earlier else return are_distinct_or_old(now.words, [])
+    is_opening = was.stage is :draft and now.stage is not :draft
+    if is_opening {
+      are_distinct_or_old(now.words, [])
+    } else {
+      are_distinct_or_old(now.words, was.words)
+    }
+  })
+}
+
+fn are_distinct_or_old(words: [Text], old_words: [Text]) -> Bool {
+  keys = words.map(word => visible_key(word))
+  for i, word in words {
+    if old_words.has(word) { continue }
+    if keys[i].is_empty() { return false }
+    for j, other in words {
+      if keys[j] == keys[i] and other != word { return false }
+    }
+  }
+
+  true
 }
 
 fn closed_parts_keep_their_lists(before: State, after: State) -> Bool {

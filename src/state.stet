@@ -11,6 +11,7 @@ import server/private_rows { Private }
 import server/saved_state
 import server/store
 import ../share/numbers { min_replies, pick_count }
+import ../share/spelling { visible_key }
 import ./chart_spec
 import ./mailboxes { mailbox_of }
 import ./roles { Role }

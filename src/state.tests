@@ -145,10 +145,31 @@ fn set_list(edit db: State, id: Str, stage: Stage, words: List<Text>) {
 
 test "no list has a word twice" {
   (id, stage) = (each("spring", "new"), each(Stage.draft, :open))
-  var words = six_words
-  words.push(each("bold", "Bold"))
+  repeat = each("bold", "Bold")
+  words = six_words + [repeat]
+  expect breaks(lists_have_no_repeats, db => set_list(edit db, id, stage, words))
   expect rule_against("cora", :draft, db => set_list(edit db, id, stage, words))
-    == "no list has a word twice"
+    == if repeat == "bold" { "no list has a word twice" } else { distinct_rule }
+}
+
+const distinct_rule = "no list gains a blank or a repeat, whatever unseen marks it has"
+
+test "no list gains a blank or a repeat, whatever unseen marks it has" {
+  (id, stage) = (each("spring", "new"), each(Stage.draft, :open))
+  words = six_words + [each("calm\u{200d}", "\u{0}Calm", "\u{3164}", "")]
+  expect rule_against("cora", stage, db => set_list(edit db, id, stage, words)) == distinct_rule
+}
+
+test "a list that already has such a word can still grow and close, but can't be opened" {
+  words = six_words + [each("calm\u{200d}", "\u{3164}")]
+  (from, to) =
+    each<(Stage, Stage)>((:draft, :draft), (:draft, :open), (:open, :open), (:open, :closed))
+  var before = sample_state(from)
+  set_list(edit before, "spring", from, words)
+  var after = copy before, tx = saved_state.fake_tx("cora", Moment.epoch(), Role.coach.rank())
+  set_list(edit after, "spring", to, if from == to { words + ["zesty"] } else { words })
+  is_opening = from is :draft and to is :open
+  expect broken_rule(before, after, edit tx) == if is_opening { some(distinct_rule) } else { none }
 }
 
 test "an opened list has at least six words" {

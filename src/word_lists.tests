@@ -22,6 +22,69 @@ test "no kind of space or unseen mark makes a new word, wherever it is" {
   expect changed([], [typed, "{mark}{space}{mark}"], []) == ["good ear"]
 }
 
+// These come from Unicode's own lists, and not from the code's test for an unseen mark.
+fn unseen_marks() -> List<Char> {
+  ranges = ["Cc", "Cf"].flat_map(name => unicode.category_ranges(name) else panic("no category"))
+    + [0x34f, 0x34f, 0x115f, 0x1160, 0x17b4, 0x17b5, 0x180b, 0x180f, 0x2060, 0x206f, 0x3164, 0x3164]
+    + [0xfe00, 0xfe0f, 0xffa0, 0xffa0, 0xfff0, 0xfff8, 0xe0000, 0xe0fff]
+  var marks = List<Char>()
+  for at in 0..ranges.size by 2 {
+    for code in ranges[at]..=ranges[at + 1] {
+      if code is not (0x9..=0xd | 0x85) { marks.push(Char(code)) }
+    }
+  }
+
+  marks
+}
+
+test "each of Unicode's unseen marks leaves a word a repeat, and is a blank by itself" {
+  marks = unseen_marks()
+  expect marks.size > 4_000
+  for mark in marks {
+    repeats: List<Text> = [
+      "{mark}good ear",
+      "go{mark}od ear",
+      "good {mark} ear {mark}",
+      "e{mark}\u{301}lan",
+    ]
+    expect changed(["good ear", "élan"], repeats + ["{mark}", "{mark} {mark}"], [])
+      == ["good ear", "élan"]
+  }
+}
+
+type Word = calm | good_ear | persian
+data Pasted { word: Word?, marks: List<(u8, u16)> }
+
+test "however words are marked, each is added once" (entries: List<Pasted>, at_once: Bool) {
+  all_marks = unseen_marks()
+  typed = entries.map(entry => {
+    var chars = List<Char>()
+    for c in (match entry.word {
+      some(:calm) => "calm"
+      some(:good_ear) => "good ear"
+      some(:persian) => "خوشرو"
+      none => " "
+    }).chars {
+      chars.push(c)
+    }
+
+    for (at, mark) in entry.marks[..min(entry.marks.size, 30)] {
+      chars.insert(at % (chars.size + 1), all_marks[mark % all_marks.size])
+    }
+
+    chars.map(c => "{c}").join("")
+  })
+
+  var words = List<Text>()
+  for batch in typed.chunks(if at_once { 100 } else { 1 }) { words = changed(words, batch, []) }
+  expect words.size == Set.of(entries.filter_map(entry => entry.word)).size
+}
+
+test "a space, an accent or a letter that only looks alike makes a different word" {
+  different: List<Text> = ["ca lm", "ca\nl\u{85}m", "cálm", "c\u{430}lm"]
+  expect changed(["calm"], different, []).size == 5
+}
+
 test "a word's spelling can be corrected" {
   expect changed(["calm", "kind"], ["Kind"], ["kind"]) == ["calm", "Kind"]
 }
