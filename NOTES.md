@@ -1,7 +1,7 @@
 # Notes
 
 ## Open questions
-- **Should a word that's added after someone's part has closed be on their chart?** The ticket on adding strengths says that a new word is sorted like any other, but rule 10 says that a chart never changes. Rule 10 is kept, so their chart leaves the word out, and rule 7 now speaks of the list as it was when their part closed. The other choices are to refuse additions once anyone has a chart, or to let "seen by neither" grow with words that nobody could pick.
+None.
 
 ## Who may see and do what
 One person can be several of these, even in the same exercise.
