@@ -38,12 +38,14 @@ A *part* is one participant's picks, invitations and replies in one exercise. It
 19. Only I can ask my coach to wait, or take that back, and only the two of us see it. While I'm asking, my part only closes if my coach was told so first.
 20. A colleague isn't told whether there was a chart.
 21. Adding a strength never changes or discards anyone's saved five.
+22. No list gains a word that differs from one of its words only by unseen marks, or a word with nothing else. An opened list that already has one stays as it is, and can still be added to.
 
 ## Other rules
 - A participant chooses their own colleagues, and the coach doesn't approve them.
 - Each box of a chart keeps the list's order.
 - A participant gets the number of their replies with their chart. A coach sees everyone else's number, but only "Enough" or "Not enough" in their own row, even after closing, and the total leaves that row out. A row is the coach's own if its address is theirs by rule 3.
-- A list has 6 to 100 words when it opens, of up to 40 characters each. It's kept in alphabetical order, and a word that differs only in case, or in the spaces and unseen marks of pasted text, is a repeat.
+- A list has 6 to 100 words when it opens, of up to 40 characters each. It's kept in alphabetical order, and a word that differs only in case, or in the spaces and unseen marks of pasted text, is a repeat. Unseen marks are the control characters other than spaces and line breaks, Unicode's format characters, and all that it calls default-ignorable.
+- A new word is saved without its unseen marks, apart from joiners inside it and marks that shape a character, as emoji have. A list from an earlier release loses any unseen repeat or blank when its draft opens, and a copy of it doesn't get them.
 - A coach can add words to an open list, within the same limits, even if every part has closed. Blanks and repeats are skipped, and if any word is refused, none is added. No mail is sent, and someone who is picking keeps their ticks.
 - The page asks before adding to an open list. The question names just the words that are new, as they'll be spelled, and says that they can't be taken off and that those who have picked didn't see them. If none is new, the page says so and doesn't ask. An edit from a draft's screen that arrives after opening is refused, since nobody was asked.
 - Strengths that couldn't be saved stay on the coach's screen with the reason, and aren't part of the list. In a draft, each is marked. The page asks before anyone leaves those, or strengths or addresses that they haven't sent.

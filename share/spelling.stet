@@ -7,6 +7,26 @@ pub fn visible_key(word: Str) -> Text {
   unicode.name_key(unicode.words(keeping(word, c => not is_unseen(c))).join(" "))
 }
 
+// Spells a new word without the odd spaces and unseen marks of pasted text, apart from those that
+// Persian and emoji are spelled with: a joiner inside it, or a mark that shapes a character.
+pub fn tidied(typed: Str) -> Text {
+  from_first_seen = unicode.split_prefix_where(typed, c => c.is_space() or is_unseen(c)).1
+  kept = keeping(
+    from_first_seen,
+    c => not is_unseen(c) or is_joiner(c) or unicode.category(c) is :nonspacing_mark,
+  )
+
+  unicode.words(unicode.trim_where(kept, c => c.is_space() or is_joiner(c))).join(" ")
+}
+
+test tidied {
+  "خوش\u{200c}رو"                       => "خوش\u{200c}رو"
+  "❤\u{fe0f}\u{200d}🔥 ❤\u{fe0f}"       => "❤\u{fe0f}\u{200d}🔥 ❤\u{fe0f}"
+  "\u{fe0f} \u{200d}ca\u{7}lm \u{200d}" => "calm"
+}
+
+fn is_joiner(c: Char) -> Bool { c is '\u{200c}' | '\u{200d}' }
+
 fn is_unseen(c: Char) -> Bool {
   unicode.is_default_ignorable(c)
     or (unicode.category(c) is :format | :control and not c.is_space())

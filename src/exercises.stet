@@ -74,7 +74,7 @@ export mutation create(user: User, edit db: State, edit tx: Tx, title: Title) ->
 export mutation reuse(user: User, edit db: State, edit tx: Tx, id: Text) -> Text {
   original = access.coached_exercise(db, user, id)
   (new_id, details) = (tx.new_id(), Details { ..original.details, due: none })
-  words = word_lists.changed(original.words, [], [])
+  words = word_lists.without_repeats(original.words)
   db.exercises.insert(new_id, Exercise { coach_id: user.id, details, words })
   new_id
 }
@@ -120,13 +120,14 @@ export mutation open(user: User, edit db: State, edit tx: Tx, seen: Seen<Outline
   exercise = access.coached_exercise(db, user, id)
   if exercise.stage is not :draft { fail calls.invalid("This exercise has already been opened.") }
   seen.check_unchanged(Outline(id, exercise))
-  if exercise.words.size < min_words {
+  words = word_lists.without_repeats(exercise.words)
+  if words.size < min_words {
     fail calls.invalid("Put at least {min_words} strengths on the list first.")
   }
 
   everyone = db.participants_in(id)
   if everyone.is_empty() { fail calls.invalid("Add at least one participant first.") }
-  db.exercises.put(id, Exercise { ..exercise, stage: :open })
+  db.exercises.put(id, Exercise { ..exercise, words, stage: :open })
   for (participant_id, person) in everyone {
     notices.add(edit tx, :begin, participant_id, person.email)
   }

@@ -3,6 +3,7 @@ import calls
 import unicode
 import server/backend { User }
 import ../share/numbers { max_words }
+import ../share/spelling { tidied, visible_key }
 import ./access
 import ./exercises { check_not_closed }
 import ./state { Exercise, State, has_no_word_twice }
@@ -82,6 +83,9 @@ fn open_exercise(db: State, user: User, id: Str) -> Exercise {
   exercise
 }
 
+// Leaves out any repeat or blank that an earlier release let in.
+pub fn without_repeats(words: [Text]) -> List<Text> { changed([], words, []) }
+
 // Every saved list is made here. It's kept in alphabetical order, which doesn't hint at the coach's
 // favorites.
 pub fn changed(words: [Text], added: [Text], removed: [Text]) -> List<Text> {
@@ -92,16 +96,36 @@ pub fn changed(words: [Text], added: [Text], removed: [Text]) -> List<Text> {
     every word in words { removed.has(word) or result.has(word) }
   }
 
+  // Any other word isn't blank, and differs from the rest by more than unseen marks.
+  claim if succeeds {
+    every word in result {
+      words.has(word)
+        or (not visible_key(word).is_empty()
+          and every other in result { other == word or visible_key(other) != visible_key(word) })
+    }
+  }
+
+  // A list from an earlier release may have two words with one visible key, and keeps them both.
   kept = words.filter(word => not removed.has(word))
   var by_key = Map.of(kept, word => (unicode.name_key(word), word))
+  var visible_keys = Set.of(kept.map(word => visible_key(word)))
   for typed in added {
+    invariant every _, word in by_key { visible_keys.has(visible_key(word)) }
+    invariant every _, word in by_key {
+      words.has(word)
+        or (not visible_key(word).is_empty()
+          and every _, other in by_key { other == word or visible_key(other) != visible_key(word) })
+    }
+
     invariant every key, word in by_key { key == unicode.name_key(word) }
     invariant if words.all_distinct(word => unicode.name_key(word)) {
       every word in kept { by_key.get(unicode.name_key(word)) == word }
     }
 
     word = tidied(typed)
-    if word.is_empty() or by_key.has(unicode.name_key(word)) { continue }
+    visible = visible_key(word)
+    is_repeat = by_key.has(unicode.name_key(word)) or visible_keys.has(visible)
+    if visible.is_empty() or is_repeat { continue }
     if word.char_count() > max_word_length {
       fail calls.invalid("Keep each strength to {max_word_length} characters.")
     }
@@ -111,20 +135,8 @@ pub fn changed(words: [Text], added: [Text], removed: [Text]) -> List<Text> {
     }
 
     by_key[unicode.name_key(word)] = word
+    _ = visible_keys.add(visible)
   }
 
   by_key.values().sorted_by(word => unicode.name_key(word))
 }
-
-// Pasted text can have odd spaces and unseen marks, which would hide a repeat. The two joiners
-// stay, since Persian and emoji are spelled with them.
-fn tidied(typed: Str) -> Text {
-  var seen = ""
-  for c in typed.chars {
-    if unicode.category(c) is not :format or c is '\u{200c}' | '\u{200d}' { seen.push_char(c) }
-  }
-
-  unicode.words(seen).join(" ")
-}
-
-expect tidied("خوش\u{200c}رو") == "خوش\u{200c}رو"

@@ -77,6 +77,7 @@ test "however words are marked, each is added once" (entries: List<Pasted>, at_o
 
   var words = List<Text>()
   for batch in typed.chunks(if at_once { 100 } else { 1 }) { words = changed(words, batch, []) }
+  expect without_repeats(words) == words
   expect words.size == Set.of(entries.filter_map(entry => entry.word)).size
 }
 
