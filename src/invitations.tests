@@ -31,6 +31,30 @@ test "a participant invites colleagues once each, withdraws one and asks them ag
   })
 }
 
+test "an entry with addresses in its name is refused, and nobody is invited" with test_tabs {
+  play(() => {
+    (id, field) = (opened("ann").id_of("ann"), "Colleagues' email addresses")
+    (tab, since) = (joined("ann").open_tab("/me/{id}"), scenarios.checkpoint())
+    entry = "bo@example.com di@example.com Cy Dee <cy@example.com>"
+    tab.type(field, entry)
+    tab.click("Send invitations")
+    scenarios.wait(30s)
+    expect scenarios.stored_rows("invitations").is_empty()
+    expect since.outgoing_calls("MAIL cy@example.com").is_empty()
+    expect tab.is_visible(entry) and tab.has_text(css(".add-form"), "has an @ in its name")
+
+    tab.click(css(".chip-remove"))
+    tab.paste(
+      field,
+      `"Dee, Cy" <cy@example.com>; bo@example.com; "di@example.com" <di@example.com>`,
+    )
+    tab.click("Send invitations")
+    scenarios.wait(30s)
+    expect tab.texts(css(".invited .who")) == ["bo@example.com", "cy@example.com", "di@example.com"]
+    expect since.outgoing_calls("MAIL cy@example.com").size == 1
+  })
+}
+
 test "a participant can't invite themselves, and then nobody is invited" {
   play(() => {
     (id, ann) = (opened("ann").id_of("ann"), joined("ann"))

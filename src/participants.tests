@@ -35,6 +35,17 @@ test "a mistyped address is pointed out, and nobody is added" with test_tabs {
   })
 }
 
+test "an entry with an address in its name is refused, and nobody is added" with test_tabs {
+  play(() => {
+    (spring, entry) = (opened("ann"), "gus@example.com Hal Ng <hal@example.com>")
+    tab = spring.coach_tab()
+    tab.paste("Participants' email addresses", "ivy@example.com, {entry},")
+    tab.click("Add participants")
+    expect spring.progress().map(person => person.email) == ["ann@example.com"]
+    expect tab.is_visible(entry) and tab.has_text(css("main"), "has an @ in its name")
+  })
+}
+
 test "a coach is asked before leaving addresses that they haven't added" with test_tabs {
   play(() => {
     tab = drafted("").coach_tab()
