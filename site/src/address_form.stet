@@ -2,6 +2,7 @@
 import calls
 import email { Email }
 import router
+import unicode
 import widgets/combobox
 
 pub view AddressForm(label: Str, button: Str, on.add: List<Email>) {
@@ -40,9 +41,32 @@ pub view AddressForm(label: Str, button: Str, on.add: List<Email>) {
 
 // This also reads an address as a mail program copies it, with a name in front.
 fn address_in(typed: Str) -> Email {
-  bare = if typed.cut('<').1 is some(rest) { rest.strip_suffix(">") else rest } else { typed }
-  Email.read(bare.trim())
+  (name, bare) = match typed.cut('<') {
+    (before, some(rest)) => (before, rest.strip_suffix(">") else rest)
+    (_, none) => ("", typed)
+  }
+
+  address = Email.read(bare.trim())
     else fail calls.invalid("“{typed}” isn't an email address. Click it to correct it.")
+
+  // Such a name may be other addresses, which would be dropped.
+  if name.has('@') and Email.read(unquoted(name)) != address {
+    fail calls.invalid(
+      "“{typed}” has an @ in its name. Click it to correct it, and put a comma between addresses."
+    )
+  }
+
+  address
+}
+
+// Some mail programs put one kind of quotes inside another.
+fn unquoted(name: Str) -> Str {
+  var inner = unicode.trim(name)
+  for (opening, closing) in [("\"", "\""), ("“", "”"), ("'", "'"), ("‘", "’")] {
+    inner = inner.strip_prefix(opening)?.strip_suffix(closing) else inner
+  }
+
+  inner
 }
 
 expect "{address_in("Ann Lee <Ann@example.com>")}" == "ann@example.com"
