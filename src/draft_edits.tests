@@ -1,0 +1,91 @@
+// Editing a draft's list on the page, while some of the edits can't be saved.
+import test_tabs { BrowserTab, css }
+import server/scenarios { wait }
+import ./main { play }
+import ./team { drafted, listed, ten_words }
+import ./word_lists
+
+with scenarios, test_tabs
+
+const too_long = "stays calm and thinks clearly under pressure"
+
+fn enter(tab: BrowserTab, word: Str) {
+  tab.type("Strengths", word)
+  tab.press("enter")
+}
+
+fn remove(tab: BrowserTab, word: Str) {
+  tab.click("Remove: {word}")
+  wait(1s)  // so that the next click isn't taken for half of a double click
+}
+
+fn warning(tab: BrowserTab) -> Text { tab.texts(css(".word-list .alert span")).join(" ") }
+
+test "a coach makes room on a full list for words that were refused" {
+  play(() => {
+    (spring, others) = (drafted("ann"), List.filled_by(89, i => "word {i}"))
+    spring.coach.send(Server.word_lists.change(spring.id, others, []))
+    tab = spring.coach_tab()
+    tab.paste("Strengths", "patient, brave, tidy,")
+    expect warning(tab).contains("A list can have up to 100 strengths.")
+    for word in ["bold", "calm", "deft"] { remove(tab, word) }
+    expect not tab.is_visible("Try again")
+
+    tab.reload()
+    expect tab.is_visible("99 strengths")
+    expect spring.outline().words.filter(word => not others.has(word))
+      == listed("brave fair good just kind neat patient tidy warm wise")
+  })
+}
+
+test "a word is removed while another is too long, and that one stays with its reason" {
+  play(() => {
+    spring = drafted("ann")
+    tab = spring.coach_tab()
+    enter(tab, too_long)
+    remove(tab, "neat")
+    expect spring.outline().words == listed("bold calm deft fair good just kind warm wise")
+    expect tab.is_visible("{too_long} (not saved)") and tab.is_visible("9 strengths")
+    expect warning(tab)
+      == "Keep each strength to 40 characters. You can click a strength to correct it."
+  })
+}
+
+test "a removal or a correction that fails is named, and trying again carries out all of it" {
+  play(() => {
+    spring = drafted("ann")
+    tab = spring.coach_tab()
+    tab.set_network(:offline)
+    remove(tab, "neat")
+    wait(1m)
+    expect warning(tab).ends_with("“neat” hasn't been removed.")
+    tab.click("kind")
+    enter(tab, "Kind")
+    wait(1m)
+    expect warning(tab).contains("“kind”, “neat” haven't been removed.")
+
+    tab.set_network(:ok)
+    tab.click("Try again")
+    expect spring.outline().words == listed("bold calm deft fair good just Kind warm wise")
+    expect warning(tab) == ""
+  })
+}
+
+test "edits stay on the screen while they're being sent, and leaving them asks" {
+  play(() => {
+    spring = drafted("ann")
+    tab = spring.coach_tab()
+    tab.set_network(:offline)
+    is_removal = each(false, true)
+    if is_removal { remove(tab, "neat") } else { tab.paste("Strengths", "patient, brave, tidy,") }
+    for is_retry in [false, true] {
+      if is_retry { tab.click("Try again") }
+      expect tab.count(css(".word-list .chip")) == if is_removal { 9 } else { 13 }
+      tab.click("Home")
+      wait(1m)
+      expect tab.address() == "/exercises/{spring.id}"
+    }
+
+    expect tab.browser_messages().size == 2 and spring.outline().words == ten_words
+  })
+}
