@@ -89,3 +89,61 @@ test "edits stay on the screen while they're being sent, and leaving them asks" 
     expect tab.browser_messages().size == 2 and spring.outline().words == ten_words
   })
 }
+
+table Word | typed: Str  | spelled: Str {
+  saved    | "neat"      | "neat"
+  new      | "tidy"      | "tidy"
+  untidy   | "good  ear" | "good ear"
+  refused  | too_long    | too_long
+}
+
+type Step = toggle(Word) | respell | go_offline | go_online | slow_down | pause | try_again
+
+fn chips(tab: BrowserTab) -> List<Text> {
+  tab.texts(css(".word-list .chip > :first-child"))
+    .map(text => Text(text.cut_text(" (").0))
+    .sorted()
+}
+
+test "whatever is entered and removed, the screen shows it, and it's saved or reported" (
+  steps: List<Step>,
+) {
+  play(() => {
+    spring = drafted("ann")
+    tab = spring.coach_tab()
+    var wanted = copy ten_words
+    for step in steps[..min(steps.size, 12)] {
+      match step {
+        :toggle(word) if wanted.has(word.spelled) => {
+          remove(tab, word.spelled)
+          wanted.retain(other => other != word.spelled)
+        }
+        :toggle(word) => {
+          enter(tab, word.typed)
+          wanted.push(word.spelled)
+        }
+        :respell => {
+          (from, to) = if wanted.has("kind") { ("kind", "Kind") } else { ("Kind", "kind") }
+          tab.click(css(".chip > :first-child", showing: from))
+          enter(tab, to)
+          wanted = wanted.filter(other => other != from) + [to]
+        }
+        :go_offline => tab.set_network(:offline)
+        :go_online => tab.set_network(:ok)
+        :slow_down => tab.set_network(:late_reply(5s), optional: true)
+        :pause => wait(40s)
+        :try_again => if tab.is_visible("Try again") { tab.click("Try again") }
+      }
+
+      expect chips(tab) == wanted.sorted()
+    }
+
+    tab.set_network(:ok)
+    wait(1m)
+    expect (warning(tab) == "") == (spring.outline().words.sorted() == wanted.sorted())
+    if tab.is_visible("Try again") { tab.click("Try again") }
+    expect spring.outline().words.all(word => wanted.has(word))
+    if wanted.has(too_long) { remove(tab, too_long) }
+    expect spring.outline().words.sorted() == wanted.filter(word => word != too_long).sorted()
+  })
+}
