@@ -48,6 +48,7 @@ A *part* is one participant's picks, invitations and replies in one exercise. It
 - A new word is saved without its unseen marks, apart from joiners inside it and marks that shape a character, as emoji have. A list from an earlier release loses any unseen repeat or blank when its draft opens, and a copy of it doesn't get them.
 - A coach can add words to an open list, within the same limits, even if every part has closed. Blanks and repeats are skipped, and if any word is refused, none is added. No mail is sent, and someone who is picking keeps their ticks.
 - The page asks before adding to an open list. The question names just the words that are new, as they'll be spelled, and says that they can't be taken off and that those who have picked didn't see them. If none is new, the page says so and doesn't ask. An edit from a draft's screen that arrives after opening is refused, since nobody was asked.
+- In a draft, each edit shows at once. A removal takes effect whatever else is unsaved, even as half of a correction whose new word is refused. If a removal can't be saved, the page names the word. "Try again", or the next edit, carries out all that's left.
 - Strengths that couldn't be saved stay on the coach's screen with the reason, and aren't part of the list. In a draft, each is marked. The page asks before anyone leaves those, or strengths or addresses that they haven't sent.
 - An address may have a name in front, as a mail program copies it. If that name has an @ in it, and isn't just the same address, with or without quotes, it's a bad address: the entry stays with the reason, and nobody is added.
 - Only its coach sees a draft, and only a draft can be deleted. An exercise needs a participant to open, and can have 500.

@@ -90,6 +90,28 @@ test "edits stay on the screen while they're being sent, and leaving them asks" 
   })
 }
 
+test "the common strengths are added even while another word is refused" {
+  play(() => {
+    tab = drafted("ann").coach_tab()
+    enter(tab, too_long)
+    tab.click("Add 30 common strengths")
+    expect tab.is_visible("38 strengths") and tab.is_visible("{too_long} (not saved)")
+  })
+}
+
+test "a word that's removed while it's being saved goes, and one that it held back is added" {
+  play(() => {
+    spring = drafted("ann")
+    tab = spring.coach_tab()
+    tab.set_network(:offline)
+    tab.paste("Strengths", "good  ear, Neat,")
+    for word in ["good ear", "neat"] { remove(tab, word) }
+    tab.set_network(:ok)
+    wait(30s)
+    expect spring.outline().words == listed("bold calm deft fair good just kind Neat warm wise")
+  })
+}
+
 table Word | typed: Str  | spelled: Str {
   saved    | "neat"      | "neat"
   new      | "tidy"      | "tidy"

@@ -5,6 +5,7 @@ import router
 import widgets/combobox
 import widgets/dialog
 import widgets/toasts
+import ../../share/spelling { tidied }
 import ../../src/word_lists
 
 const common_strengths: List<Text> = [
@@ -14,33 +15,60 @@ const common_strengths: List<Text> = [
   "patient", "persistent", "persuasive", "practical", "resourceful", "strategic", "thorough",
 ]
 
-// Each change is saved at once. Words that couldn't be saved stay as marked chips, and are sent
-// again with the next change.
+// Each edit shows and is sent at once. It's remembered until it's saved, and if that fails, it's
+// sent again with the next.
 pub view WordListEditor(id: Text, words: List<Text>) {
-  var refused: List<Text> = []
+  var to_add: List<Text> = []
+  var to_remove: List<Text> = []
   var reason = ""
-  live unsaved = @refused.filter(word => not words.has(word))
-  live chips = (words + @unsaved).map(word => combobox.Option { value: word, label: word })
+  live unsaved = @to_add.filter(word => not words.has(word))
+  live unremoved = words.filter(word => @to_remove.has(word))
+  live is_all_saved = @unsaved.is_empty() and @unremoved.is_empty()
+  live shown = words.filter(word => not @to_remove.has(word)) + @unsaved
 
-  action save(added: List<Text>, removed: List<Text>) {
+  action save(entered: List<Text>) {
     queue if running
 
-    await Server.word_lists.change(id, added, removed) catch error {
-      if added.is_empty() { fail error }
-      @refused += added.filter(word => not @refused.has(word))
-      @reason = error.message
-    }
+    await send(entered) catch error { @reason = error.message }
   }
 
-  fn change_to(wanted: List<Text>) {
-    @refused = []
-    save(wanted.filter(word => not words.has(word)), words.filter(word => not wanted.has(word)))
+  // Removals go first and by themselves, so that a word that's refused can't hold them up.
+  fn send(entered: List<Text>) {
+    removed = copy @to_remove
+    if not removed.is_empty() { await Server.word_lists.change(id, [], removed) }
+    @to_remove.retain(word => not removed.has(word))
+
+    added = entered.filter(word => @to_add.has(word))
+    if not added.is_empty() { await Server.word_lists.change(id, added, []) }
+
+    // A word may have been skipped as a repeat of one that's now to go, so it's sent again then.
+    if @to_remove.is_empty() { @to_add.retain(word => not added.has(word)) }
+    if @to_add.is_empty() { @reason = "" }
+  }
+
+  fn remember(added: List<Text>, removed: List<Text>) {
+    @to_add = @to_add.filter(word => not removed.has(word) and not added.has(word)) + added
+    @to_remove = @to_remove.filter(word => not added.has(word)) + removed
+  }
+
+  // A new word is spelled as the server will save it, so that it can be removed on its way there.
+  fn change_to(chosen: List<Text>) {
+    spelled = chosen.map(word => if @shown.has(word) { word } else { tidied(word) })
+    wanted = Set.of(spelled.filter(word => not word.is_empty())).keys()
+    remember(
+      wanted.filter(word => not @shown.has(word)),
+      @shown.filter(word => not wanted.has(word)),
+    )
+    @reason = ""
+    save(@to_add)
   }
 
   task guard_unsaved {
-    run while not @unsaved.is_empty()
+    run while not @is_all_saved
 
-    await router.ask_before_leaving("Some strengths haven't been saved. Leave anyway?")
+    await router.ask_before_leaving(
+      "Some changes to the strengths haven't been saved. Leave anyway?"
+    )
   }
 
   <div class="stack word-list">
@@ -50,24 +78,40 @@ pub view WordListEditor(id: Text, words: List<Text>) {
       allows_custom={true}
       options={[]}
       no_options=""
-      chosen={@chips}
+      chosen={@shown.map(word => combobox.Option { value: word, label: word })}
       on.change={change_to(value.map(chip => chip.value))}
     >
       view chip(word) {
         {word.label}
-        if not words.has(word.value) { <em>" (not saved)"</em> }
+        if not words.has(word.value) {
+          <em>
+            if @reason.is_empty() { " (saving…)" } else { " (not saved)" }
+          </em>
+        }
       }
     </combobox.MultiSelect>
-    if not @unsaved.is_empty() {
+    if not @is_all_saved and not @reason.is_empty() {
       <div class="row alert" role="alert">
-        <span>"{@reason} You can click a strength to correct it."</span>
-        <button class="end" on.click={change_to(words + @unsaved)}>"Try again"</button>
+        <span>
+          {@reason}
+          if not @unsaved.is_empty() { " You can click a strength to correct it." }
+          if not @unremoved.is_empty() {
+            " {quoted(@unremoved)} {if @unremoved.size == 1 { "hasn't" } else { "haven't" }} been removed."
+          }
+        </span>
+        <button class="end" on.click={change_to(@shown)}>"Try again"</button>
       </div>
     }
     <div class="row">
       <span class="muted">{words.size.with_noun("strength", "strengths")}</span>
       if words.size < common_strengths.size {
-        <button class="end" on.click={save(common_strengths, [])}>
+        <button
+          class="end"
+          on.click={
+            remember(common_strengths, [])
+            save(common_strengths)
+          }
+        >
           <Icon name={icons.sparkles}/>
           "Add {common_strengths.size} common strengths"
         </button>
@@ -75,6 +119,8 @@ pub view WordListEditor(id: Text, words: List<Text>) {
     </div>
   </div>
 }
+
+fn quoted(words: [Text]) -> Text { words.map(word => "“{word}”").join(", ") }
 
 // Adding to an open list can't be undone, so this asks first. The chips stay until they're saved.
 pub view AddWordsForm(id: Text) {
@@ -89,7 +135,7 @@ pub view AddWordsForm(id: Text) {
     } else {
       is_confirmed = await dialog.confirm(
         "Add {added.size.with_noun("strength", "strengths")} to the list?",
-        "You're adding {added.map(word => "“{word}”").join(", ")}. Added words can't be taken off again, and those who have already picked didn't see them. Anyone who already has their chart keeps it as it is.",
+        "You're adding {quoted(added)}. Added words can't be taken off again, and those who have already picked didn't see them. Anyone who already has their chart keeps it as it is.",
         accept: "Add to the list",
       )
 
