@@ -1,8 +1,11 @@
 // What the page says before or when it loses strengths and addresses that aren't saved.
+import calls { Seen }
 import test_tabs { BrowserTab, css }
 import server/scenarios { wait }
+import ./account { joined }
+import ./exercises
 import ./main { play }
-import ./team { drafted, ten_words }
+import ./team { Team, drafted, inviting, ten_words }
 
 with scenarios, test_tabs
 
@@ -34,5 +37,94 @@ test "opening and closing say what isn't saved, and cancelling keeps it" {
     tab.click("Cancel")
     expect spring.outline().stage is :open
     expect tab.count(css(".add-form .chip"), showing: "gus@example.com") == 1
+  })
+}
+
+type Screen = draft | open | participant
+
+// Opens a screen, and leaves something unsaved in each of its fields. Those entries are returned.
+fn with_unsaved(screen: Screen) -> (Team, BrowserTab, List<Text>) {
+  spring = drafted("ann hal")
+  if screen is not :draft {
+    spring.open()
+    (ann, id) = (joined("ann"), spring.id_of("ann"))
+    ann.send(inviting(id, "bo"))
+    if screen is :participant {
+      anns_tab = ann.open_tab("/me/{id}")
+      anns_tab.paste("Colleagues' email addresses", "gus@example,")
+      return (spring, anns_tab, ["gus@example"])
+    }
+  }
+
+  tab = spring.coach_tab()
+  tab.paste(if screen is :draft { "Strengths" } else { "New strengths" }, "tidy, {too_long},")
+  tab.paste(participants_field, "gus@example,")
+  (spring, tab, ["tidy", too_long, "gus@example"])
+}
+
+fn is_in_a_field(tab: BrowserTab, entry: Str) -> Bool {
+  tab.count(css(".chip"), showing: entry) == 1
+}
+
+fn notice(tab: BrowserTab) -> Text { tab.texts(css("[data-kind=warning]")).join(" ") }
+
+// This finds the buttons by itself, so it covers those that are added later.
+test "no button loses an entry unless its question named it, and cancelling keeps them all" {
+  play(() => {
+    (_, tab, entries) = with_unsaved(each(Screen.all))
+    buttons = "main button:not(.chip *, thead *, :disabled)"
+    tab.click(css(buttons, text: each(tab.texts(css(buttons)).filter(text => not text.is_empty()))))
+    asked = question(tab)
+    is_asking = tab.count(css("dialog")) > 0
+    is_cancelled = is_asking and each(false, true)
+    if is_cancelled {
+      tab.click("Cancel")
+    } else if is_asking {
+      tab.click(css("dialog button:last-child"))
+    }
+
+    wait(15s)
+    expect tab.count(css("dialog")) == 0 and notice(tab) == ""
+    for entry in entries {
+      expect is_in_a_field(tab, entry) == (is_cancelled or not asked.contains("“{entry}”"))
+    }
+  })
+}
+
+test "a link or signing out names every entry, and cancelling keeps them" {
+  play(() => {
+    (_, tab, entries) = with_unsaved(each(Screen.all))
+    tab.click(each("Home", "Sign out"))
+    wait(15s)
+    [asked] = tab.browser_messages() else panic("there wasn't just one question")
+    expect entries.all(entry => is_in_a_field(tab, entry) and asked.contains("“{entry}”"))
+  })
+}
+
+type Elsewhere = open | delete | close | close_part
+
+test "an entry that's lost to a change elsewhere is named in a notice that stays" {
+  play(() => {
+    (screen, change) = each<(Screen, Elsewhere)>(
+      (:draft, :open),
+      (:draft, :delete),
+      (:open, :close),
+      (:participant, :close),
+      (:participant, :close_part),
+    )
+
+    (spring, tab, entries) = with_unsaved(screen)
+    match change {
+      :open => spring.open()
+      :delete => spring.coach.send(Server.exercises.delete(Seen.of(spring.outline())))
+      :close => spring.close()
+      :close_part => spring.close_for("ann")
+    }
+
+    wait(5m)
+    expect not is_in_a_field(tab, entries[0])
+    for entry in entries {
+      expect is_in_a_field(tab, entry) != notice(tab).contains("“{entry}”")
+    }
   })
 }
