@@ -39,6 +39,7 @@ A *part* is one participant's picks, invitations and replies in one exercise. It
 20. A colleague isn't told whether there was a chart.
 21. Adding a strength never changes or discards anyone's saved five.
 22. No list gains a word that differs from one of its words only by unseen marks, or a word with nothing else. An opened list that already has one stays as it is, and can still be added to.
+23. No strength or address that I enter, and no removal that I ask for, is dropped without my being told. A blank or a repeat is just skipped.
 
 ## Other rules
 - A participant chooses their own colleagues, and the coach doesn't approve them.
@@ -49,7 +50,8 @@ A *part* is one participant's picks, invitations and replies in one exercise. It
 - A coach can add words to an open list, within the same limits, even if every part has closed. Blanks and repeats are skipped, and if any word is refused, none is added. No mail is sent, and someone who is picking keeps their ticks.
 - The page asks before adding to an open list. The question names just the words that are new, as they'll be spelled, and says that they can't be taken off and that those who have picked didn't see them. If none is new, the page says so and doesn't ask. An edit from a draft's screen that arrives after opening is refused, since nobody was asked.
 - In a draft, each edit shows at once. A removal takes effect whatever else is unsaved, even as half of a correction whose new word is refused. If a removal can't be saved, the page names the word. "Try again", or the next edit, carries out all that's left.
-- Strengths that couldn't be saved stay on the coach's screen with the reason, and aren't part of the list. In a draft, each is marked. The page asks before anyone leaves those, or strengths or addresses that they haven't sent.
+- Strengths that couldn't be saved stay on the coach's screen with the reason, and aren't part of the list. In a draft, each is marked.
+- Before a link, signing out, or opening, closing, deleting or reusing an exercise discards strengths, removals or addresses that aren't saved, the page names them, up to ten of each and then a count. Cancelling keeps them. If they're lost to a change elsewhere, as when the coach closes a participant's part, a notice names them until it's dismissed. A reload gets the browser's own question.
 - An address may have a name in front, as a mail program copies it. If that name has an @ in it, and isn't just the same address, with or without quotes, it's a bad address: the entry stays with the reason, and nobody is added.
 - Only its coach sees a draft, and only a draft can be deleted. An exercise needs a participant to open, and can have 500.
 - Participants can be added until the exercise closes, even if every part has. Until then, one who hasn't begun can be removed, but their part can't be closed by itself. Adding someone again changes nothing, even if their part has closed.

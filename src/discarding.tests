@@ -5,7 +5,7 @@ import server/scenarios { wait }
 import ./account { joined }
 import ./exercises
 import ./main { play }
-import ./team { Team, drafted, inviting, ten_words }
+import ./team { Team, drafted, inviting, opened, ten_words }
 
 with scenarios, test_tabs
 
@@ -126,5 +126,65 @@ test "an entry that's lost to a change elsewhere is named in a notice that stays
     for entry in entries {
       expect is_in_a_field(tab, entry) != notice(tab).contains("“{entry}”")
     }
+  })
+}
+
+test "opening names a removal that isn't saved, and a refusal keeps the warnings coming" {
+  play(() => {
+    spring = drafted("ann")
+    tab = spring.coach_tab()
+    tab.set_network(:offline)
+    tab.click("Remove: neat")
+    wait(1m)
+    tab.click("Open the exercise")
+    expect question(tab).starts_with(
+      "A strength hasn't been removed, and will stay on the list: “neat”. Participants"
+    )
+    tab.click("Open it")
+    wait(1m)
+    tab.set_network(:ok)
+    spring.open()
+    wait(1m)
+    expect notice(tab).contains("This page has changed. A strength hasn't been removed: “neat”.")
+  })
+}
+
+test "an address that's entered while a slow change is on its way is named once it's lost" {
+  play(() => {
+    tab = opened("ann").coach_tab()
+    tab.set_network(:offline)
+    for button in each<List<Text>>(
+      ["Close the exercise", "Close it"],
+      ["Use it in a new exercise"],
+    ) {
+      tab.click(button)
+    }
+
+    tab.paste(participants_field, "gus@example.com,")
+    tab.set_network(:ok)
+    wait(1m)
+    expect notice(tab)
+      == "This page has changed. An address hasn't been added: “gus@example.com”. ×"
+  })
+}
+
+test "a word that's still being typed is saved before opening asks, and isn't warned of" {
+  play(() => {
+    spring = drafted("ann")
+    tab = spring.coach_tab()
+    tab.type("Strengths", "zesty")
+    tab.click("Open the exercise")
+    expect question(tab).starts_with("Participants can then begin.")
+    expect spring.outline().words == ten_words + ["zesty"]
+  })
+}
+
+test "a question names ten entries, and counts the rest" {
+  play(() => {
+    tab = drafted("ann").coach_tab()
+    tab.paste(participants_field, "a, b, c, d, e, f, g, h, i, j, k, l,")
+    tab.click("Delete draft")
+    expect question(tab)
+      == "Some addresses haven't been added, and will be lost: “a”, “b”, “c”, “d”, “e”, “f”, “g”, “h”, “i”, “j” and 2 more."
   })
 }

@@ -1,19 +1,14 @@
 // A form for typing or pasting several email addresses.
 import calls
 import email { Email }
-import router
 import unicode
 import widgets/combobox
+import ./unsaved { Guard }
 
 pub view AddressForm(label: Str, button: Str, on.add: List<Email>) {
   var chips: List<combobox.Option> = []
 
-  task guard_unsent {
-    run while not @chips.is_empty()
-
-    await router.ask_before_leaving("Some addresses haven't been added yet. Leave anyway?")
-  }
-
+  <Guard kind={:address} entries={@chips.map(chip => chip.value)}/>
   <form
     class="row add-form"
     on.submit={

@@ -1,12 +1,12 @@
 // An exercise's list of strengths, as a coach writes it.
 import calls
 import icons { Icon }
-import router
 import widgets/combobox
 import widgets/dialog
 import widgets/toasts
 import ../../share/spelling { tidied }
 import ../../src/word_lists
+import ./unsaved { Guard, quoted }
 
 const common_strengths: List<Text> = [
   "adaptable", "analytical", "approachable", "brave", "calm", "candid", "clear", "collaborative",
@@ -21,10 +21,10 @@ pub view WordListEditor(id: Text, words: List<Text>) {
   var to_add: List<Text> = []
   var to_remove: List<Text> = []
   var reason = ""
-  live unsaved = @to_add.filter(word => not words.has(word))
+  live unadded = @to_add.filter(word => not words.has(word))
   live unremoved = words.filter(word => @to_remove.has(word))
-  live is_all_saved = @unsaved.is_empty() and @unremoved.is_empty()
-  live shown = words.filter(word => not @to_remove.has(word)) + @unsaved
+  live is_all_saved = @unadded.is_empty() and @unremoved.is_empty()
+  live shown = words.filter(word => not @to_remove.has(word)) + @unadded
 
   action save(entered: List<Text>) {
     queue if running
@@ -63,14 +63,8 @@ pub view WordListEditor(id: Text, words: List<Text>) {
     save(@to_add)
   }
 
-  task guard_unsaved {
-    run while not @is_all_saved
-
-    await router.ask_before_leaving(
-      "Some changes to the strengths haven't been saved. Leave anyway?"
-    )
-  }
-
+  <Guard kind={:strength} entries={@unadded} is_saving={save.running}/>
+  <Guard kind={:removal} entries={@unremoved}/>
   <div class="stack word-list">
     <combobox.MultiSelect
       aria-label="Strengths"
@@ -94,7 +88,7 @@ pub view WordListEditor(id: Text, words: List<Text>) {
       <div class="row alert" role="alert">
         <span>
           {@reason}
-          if not @unsaved.is_empty() { " You can click a strength to correct it." }
+          if not @unadded.is_empty() { " You can click a strength to correct it." }
           if not @unremoved.is_empty() {
             " {quoted(@unremoved)} {if @unremoved.size == 1 { "hasn't" } else { "haven't" }} been removed."
           }
@@ -119,8 +113,6 @@ pub view WordListEditor(id: Text, words: List<Text>) {
     </div>
   </div>
 }
-
-fn quoted(words: [Text]) -> Text { words.map(word => "“{word}”").join(", ") }
 
 // Adding to an open list can't be undone, so this asks first. The chips stay until they're saved.
 pub view AddWordsForm(id: Text) {
@@ -147,12 +139,7 @@ pub view AddWordsForm(id: Text) {
     @chips.retain(chip => not typed.has(chip.value))
   }
 
-  task guard_unsent {
-    run while not @chips.is_empty()
-
-    await router.ask_before_leaving("Some strengths haven't been added yet. Leave anyway?")
-  }
-
+  <Guard kind={:strength} entries={@chips.map(chip => chip.value)}/>
   <form class="row add-form new-words" on.submit={await ask_and_add()}>
     <div>
       <combobox.MultiSelect
