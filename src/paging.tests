@@ -1,7 +1,9 @@
 // Reaching every row of a table that's in pages.
 import test_tabs { BrowserTab, css }
 import server/scenarios { wait }
+import ./account { signed_in }
 import ./main { play }
+import ./people
 import ./team { drafted }
 
 with scenarios, test_tabs
@@ -29,5 +31,32 @@ test "with 10 rows per page, removing one of 26 participants leaves the other 25
     tab.type("Rows per page", "10")
     tab.click("Remove p00@example.com")
     expect reachable(tab, "tbody .who") == names(26)[1..].map(name => "{name}@example.com")
+  })
+}
+
+type Listing = participants | accounts
+
+test "each table keeps every row in reach as it shrinks, at any size of page and from any page" {
+  play(() => {
+    var left = names(26).map(name => "{name}@example.com")
+    (tab, cells, verb, others) = match each(Listing.all) {
+      :participants => (drafted(names(26).join(" ")).coach_tab(), "tbody .who", "Remove", 0)
+      :accounts => {
+        admin = signed_in("admin")
+        for address in left { admin.send(Server.people.invite(address, address, :member)) }
+        (admin.open_tab("/people"), "tbody td:nth-child(2)", "Delete", 1)
+      }
+    }
+
+    tab.type(
+      "Rows per page",
+      each(tab.texts(css("select:not(form *) option")).filter(size => size.to_int() is not none)),
+    )
+    while left.size > 8 {
+      // This ends on the last page, which the removal may empty.
+      expect reachable(tab, cells)[others..] == left
+      tab.click("{verb} {left.pop() else panic("there are more than eight")}")
+      wait(1s)
+    }
   })
 }
