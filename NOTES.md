@@ -59,6 +59,7 @@ A *part* is one participant's picks, invitations and replies in one exercise. It
 - In an open exercise, the coach can close for one participant, or for everyone who's ready and hasn't asked to wait. The question names them, and says who'll get no chart and who has asked to wait. Closing is refused if one of them has since been closed, become ready or unready, or asked to wait. A change in anyone else doesn't matter.
 - Closing the exercise closes the parts that are still open, and its question speaks only of those. It's refused if those who would get no chart aren't the ones that the coach was warned about, or if someone has newly asked to wait.
 - A participant who has begun can ask to wait while their part is open, whether or not they're ready. It sends no mail, and is no longer shown once their part closes. Taking it back while the coach's question is open doesn't stop the closing.
+- A table of people shows its count and its buttons for pages whenever it has more than 25 rows, or more than one page.
 - The coach's totals and tile count those who have a chart apart from those who are ready and still open. Someone who is ready and has asked to wait counts as ready.
 - In a closed part, nobody can pick, invite, withdraw, remind, reply or decline. Its colleagues can read their own five, and its participant can still reply about others.
 - People can change their picks until that part closes. A colleague who declines takes back their reply, and gets an empty form, with which they can still reply later.

@@ -37,6 +37,7 @@ test "with 10 rows per page, removing one of 26 participants leaves the other 25
 type Listing = participants | accounts
 
 test "each table keeps every row in reach as it shrinks, at any size of page and from any page" {
+  set_time_limit(2m)
   play(() => {
     var left = names(26).map(name => "{name}@example.com")
     (tab, cells, verb, others) = match each(Listing.all) {

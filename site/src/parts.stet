@@ -1,5 +1,7 @@
 // Small views that several screens use.
+import fields
 import locale
+import extra/data_table
 import ../../src/exercises { Details, Stage }
 
 pub view StageBadge(stage: Stage) {
@@ -33,4 +35,9 @@ pub view Words(words: List<Text>) {
 
 pub view CoachMessage(details: Details) {
   if not details.message.is_blank() { <blockquote>{details.message}</blockquote> }
+}
+
+// A short table needs no count or buttons, unless a smaller size of page has split it.
+pub view TableFooter<T: fields.Fields + Owned + Copy>(table: data_table.table<T>) {
+  if table.records.size > 25 or table.page_count > 1 { <data_table.Footer table={table}/> }
 }

@@ -3,6 +3,7 @@ import extra/data_table
 import ../../src/people { Person }
 import ../../src/roles { Role }
 import ./layout { Field, Shell }
+import ./parts { TableFooter }
 
 view PeopleScreen() at "/people" in Shell {
   live everyone = await Server.people.list()
@@ -32,7 +33,7 @@ view PeopleScreen() at "/people" in Shell {
         }
       }
     </data_table.Table>
-    if @everyone.size > 25 { <data_table.Footer table={@table}/> }
+    <TableFooter table={@table}/>
   </div>
   <section><h2>"Invite someone"</h2><InviteForm/></section>
 }

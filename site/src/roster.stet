@@ -6,6 +6,7 @@ import ../../share/numbers { min_replies }
 import ../../src/exercises { Stage }
 import ../../src/participants { Progress }
 import ./address_form { AddressForm }
+import ./parts { TableFooter }
 import ./stage_buttons { ask_and_close_parts }
 
 pub view Totals(stage: Stage, everyone: List<Progress>) {
@@ -124,7 +125,7 @@ view ProgressTable(id: Text, stage: Stage, everyone: List<Progress>) {
       }
     }
   </data_table.Table>
-  if everyone.size > 25 { <data_table.Footer table={@table}/> }
+  <TableFooter table={@table}/>
 }
 
 view Who(person: Progress) {
