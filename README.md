@@ -22,6 +22,8 @@ Only an exercise's own coach can close it or any part of it, so have them close 
 - **A colleague can guess that there was a chart.** They aren't told, but they see when a request closes, and a part that closes early was probably ready.
 - **A disabled account can't change its reply,** which still counts. An admin may disable any account, so one who takes part could lock in their own colleague's reply. Refusing that would say who has replied.
 - **A name or a title can still mislead in a mail.** It's kept to one line, and a name with "://" or "www." gives way to the address. But either can be any other 100 characters, such as "Renew your password at evil.example", which some mail programs show as a link. A title, which only a coach writes, can have a full link, and an address is given as it is.
+- **Two words on a list can still look alike.** A word is a repeat if it differs only in case, spacing or unseen marks. Other characters that only look alike, such as a Latin and a Cyrillic a, make different words, which can split the votes. An opened list that got an unseen repeat or a blank from an earlier release keeps it.
+- **A name in front of an address can't have an @ in it,** unless it's just that same address, with or without quotes. So `Bo @ work <bo@example.com>` is refused, since the app can't tell such a name from addresses with no comma between them.
 
 ## What's proved
 These are about the server, and trust Stet's store and that sign-in finds the right user. The page is only tested, including what its questions and warnings say. A *part* is one participant's picks, invitations and replies, and the coach closes it alone or with its exercise. Someone has *begun* once they've picked or invited a colleague, and is *ready* once they've picked and have three replies. Where a rule speaks of one *mailbox*, telling which addresses share one is only tested, and knows just +tags and Gmail's dots.
@@ -42,7 +44,8 @@ These are about the server, and trust Stet's store and that sign-in finds the ri
 - **What can be saved** (src/rules.stet, src/invariants.stet). The server also checks these on every change.
   - Only its coach changes an exercise or its list, says who takes part in it, or closes a part. Closing is final.
   - An opened list has at least six words, and none leaves it or changes its spelling. A closed exercise's list never changes.
-  - No list has a word twice, even in another case. It can still have two that look the same: removing odd spaces and unseen marks is only tested, and misses some (REVIEWS.md).
+  - No list has a word twice, even in another case.
+  - No list gains a blank, or a word that differs from another on it only by unseen marks, and no list that's opened now has one. Telling which marks are unseen, and comparing words without them, is only tested.
   - Only a participant makes their own picks, invites their colleagues, asks to wait or takes that back, and, once their part has closed, writes their reflection.
   - Nobody invites their own mailbox, or a second address at a colleague's.
   - Only an invited colleague makes a reply, and only its author changes it or takes it back.
@@ -69,7 +72,8 @@ These are about the server, and trust Stet's store and that sign-in finds the ri
 - That valid changes are accepted, and that nothing is left out of the coach's table, a participant's list of colleagues or the home page's other lists.
 - That only an admin can list or change accounts, and that nobody joins with an address that isn't theirs.
 - The whole page, a list's order and upper limits, the mail and reminders, as well as races, lost replies and restarts. That includes mailing each participant once when their part closes, mailing nobody when a word is added, and keeping the ticks of someone who is picking then.
-- That data saved before parts could close carries on (test/old_data.mjs), and that a full exercise can be added to and closed (test/largest.mjs). A release from before parts could close won't start once one has been closed by itself, or while a request to wait is saved. One from before words could be added won't start once a list has grown after one of its parts closed.
+- That no strength, removal or address is dropped without a word. src/draft_edits.tests plays random edits and outages against a plain list, and src/discarding.tests presses each button that has text while something is unsaved. Reading an address that has a name, and reaching every row of a table, are only tested too.
+- That data saved before parts could close carries on (test/old_data.mjs), as does a list that has an unseen repeat (test/doubled_words.mjs), and that a full exercise can be added to and closed (test/largest.mjs). A release from before parts could close won't start once one has been closed by itself, or while a request to wait is saved. One from before words could be added won't start once a list has grown after one of its parts closed.
 
 Picks are private from other users, but not from whoever can read the server's disk. Its log has no picks, but does say who replied or declined, and about whom, and who asked to wait or took that back.
 
