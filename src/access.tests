@@ -4,13 +4,13 @@ import server/scenarios { TestClient, anonymous, wait }
 import server/two_worlds
 import ./account { joined, signed_in }
 import ./assessments
-import ./main { play }
-import ./people { invited }
-import ./results { Reflection }
-import ./team { Team, addresses, draft_by, inviting, listed, picking, replying }
-import ./replies
-import ./participants
 import ./invitations
+import ./main { play }
+import ./participants
+import ./people { invited }
+import ./replies
+import ./results
+import ./helpers/team { Team, addresses, draft_by, inviting, listed, picking, replying }
 
 // This fails if a user can see or change what's another's, or use what's only for admins. It finds
 // each export by itself.

@@ -8,12 +8,13 @@ import ./assessments
 import ./chart { Chart }
 import ./exercises
 import ./main { play }
-import ./parts { anns_chart, chart_of, group_of_four, have_ann_reply }
 import ./people { invited }
 import ./replies
 import ./results
-import ./team { Team, drafted, listed, replying, ten_words, tick, with_three_replies }
 import ./word_lists
+import ./helpers/groups { anns_chart, group_of_four, have_ann_reply, with_three_replies }
+import ./helpers/screens { tick }
+import ./helpers/team { Team, chart_of, drafted, listed, replying, ten_words }
 
 with scenarios
 

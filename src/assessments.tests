@@ -3,7 +3,8 @@ import server/scenarios
 import ./account { joined }
 import ./main { play }
 import ./participants
-import ./team { drafted, inviting, listed, opened, picking, replying, tick }
+import ./helpers/screens { tick }
+import ./helpers/team { drafted, inviting, opened, picking, replying }
 
 with scenarios
 

@@ -1,4 +1,4 @@
-import ./team { listed }
+import ./helpers/team { listed }
 
 // Returns the four boxes, with a bar between them.
 fn boxes(words: Str, own: Str, replies: [Str]) -> Text? {

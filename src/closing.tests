@@ -9,7 +9,9 @@ import ./invitations
 import ./main { play }
 import ./participants
 import ./replies
-import ./team { addresses, inviting, listed, opened, picking, replying, tick, with_invitations }
+import ./helpers/groups { with_invitations }
+import ./helpers/screens { tick }
+import ./helpers/team { addresses, inviting, listed, opened, picking, replying }
 
 with scenarios
 

@@ -5,7 +5,9 @@ import server/scenarios { wait }
 import ./account { joined }
 import ./main { play }
 import ./replies
-import ./team { listed, replying, tick, with_invitations }
+import ./helpers/groups { with_invitations }
+import ./helpers/screens { tick }
+import ./helpers/team { listed, replying }
 
 with scenarios
 

@@ -5,14 +5,12 @@ import server/scenarios { wait }
 import ./account { joined }
 import ./exercises
 import ./main { play }
-import ./team { Team, drafted, inviting, opened, ten_words }
+import ./helpers/screens { question }
+import ./helpers/team { Team, drafted, inviting, opened, ten_words, too_long }
 
 with scenarios, test_tabs
 
-const too_long = "stays calm and thinks clearly under pressure"
 const participants_field = "Participants' email addresses"
-
-fn question(tab: BrowserTab) -> Text { tab.texts(css("dialog p")).join(" ") }
 
 test "opening and closing say what isn't saved, and cancelling keeps it" {
   play(() => {

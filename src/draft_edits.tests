@@ -2,12 +2,10 @@
 import test_tabs { BrowserTab, css }
 import server/scenarios { wait }
 import ./main { play }
-import ./team { drafted, listed, ten_words }
 import ./word_lists
+import ./helpers/team { drafted, listed, ten_words, too_long }
 
 with scenarios, test_tabs
-
-const too_long = "stays calm and thinks clearly under pressure"
 
 fn enter(tab: BrowserTab, word: Str) {
   tab.type("Strengths", word)

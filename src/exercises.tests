@@ -3,7 +3,8 @@ import server/scenarios { anonymous, kill, start }
 import ./account { joined, signed_in }
 import ./main { play }
 import ./people { invited }
-import ./team { addresses, ten_words, with_three_replies }
+import ./helpers/groups { with_three_replies }
+import ./helpers/team { addresses, ten_words }
 
 with scenarios
 

@@ -6,8 +6,8 @@ import ./account { joined }
 import ./assessments
 import ./main { play }
 import ./participants
-import ./state { sample_state }
-import ./team { addresses, inviting, opened }
+import ./helpers/rows { sample_state }
+import ./helpers/team { addresses, inviting, opened }
 
 with scenarios
 

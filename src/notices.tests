@@ -1,26 +1,18 @@
 import calls { Edit }
 import time
-import server/scenarios {
-  Checkpoint, TestClient, checkpoint, kill, last_as_reply, set_peer, start, wait,
-}
-import ./account { UserName, joined }
+import server/scenarios { TestClient, checkpoint, kill, set_peer, start, wait }
+import ./account { UserName, joined, signed_in }
 import ./exercises { Details }
+import ./invitations
 import ./main { play }
 import ./participants
-import ./parts { group_of_four }
-import ./state { close_part, picks_by, reply, sample_state, Stage }
-import ./team {
-  addresses, drafted, inviting, picking, replying, with_invitations, with_three_replies,
-}
-import ./invitations
+import ./state { Stage }
+import ./helpers/groups { group_of_four, with_invitations, with_three_replies }
+import ./helpers/outbox { mail_to }
+import ./helpers/rows { close_part, picks_by, reply, sample_state }
+import ./helpers/team { addresses, drafted, inviting, picking, replying }
 
 with scenarios
-
-// Waits for the outbox to empty, and returns the text of each mail to them.
-pub fn mail_to(name: Str, since: Checkpoint) -> List<Text> {
-  wait(30s)
-  since.outgoing_calls("MAIL {name}@example.com").map(sent => last_as_reply([sent]).body)
-}
 
 test "a participant is mailed a link when the exercise opens, or when they're added after that" {
   play(() => {
@@ -162,7 +154,7 @@ test "unsent invitations and reminders are dropped for a closed part, and for no
     wait(30s)
     set_peer("smtp", :down)
     for (name, colleague) in [("gus", "flo"), ("hal", "kit")] {
-      account.signed_in(name).send(inviting(spring.id_of(name), colleague))
+      signed_in(name).send(inviting(spring.id_of(name), colleague))
     }
 
     spring.coach.send(Server.participants.remind(spring.id))

@@ -4,7 +4,7 @@ import server/scenarios { wait }
 import ./account { signed_in }
 import ./main { play }
 import ./people
-import ./team { drafted }
+import ./helpers/team { drafted }
 
 with scenarios, test_tabs
 

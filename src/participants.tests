@@ -1,9 +1,8 @@
-import calls { Seen }
 import test_tabs { css }
 import server/scenarios
 import ./main { play }
-import ./team { addresses, drafted, listed, opened }
 import ./word_lists
+import ./helpers/team { addresses, drafted, listed, opened, ten_words }
 
 with scenarios
 
@@ -20,7 +19,7 @@ test "a coach adds participants once each, removes one, and opens the exercise" 
     tab.click("Open it")
     expect spring.outline().stage is :open
     expect not tab.is_visible("Strengths") and not tab.is_visible("Delete draft")
-    expect tab.texts(css(".words li")) == team.ten_words
+    expect tab.texts(css(".words li")) == ten_words
   })
 }
 

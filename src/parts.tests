@@ -12,67 +12,12 @@ import ./participants { Named }
 import ./people { invited }
 import ./replies
 import ./results { Reflection }
-import ./team { Team, addresses, draft_by, inviting, listed, opened, picking, replying }
+import ./helpers/groups { anns_chart, group_of_four, have_ann_reply, have_di_decline }
+import ./helpers/team {
+  addresses, chart_of, closed_in, draft_by, inviting, listed, picking, replying, set_waiting,
+}
 
 with scenarios
-
-// Ann is ready, Gus has two replies and has invited Ann, Hal is ready but has asked to wait, and
-// Ivy hasn't begun.
-pub fn group_of_four() -> Team {
-  spring = opened("ann gus hal ivy")
-  (ann, gus, hal) = (joined("ann"), joined("gus"), joined("hal"))
-  (bo, cy, di) = (joined("bo"), joined("cy"), joined("di"))
-  (ann_id, gus_id, hal_id) = (spring.id_of("ann"), spring.id_of("gus"), spring.id_of("hal"))
-
-  _ = ann.send(picking(ann_id, "bold calm deft fair good"))
-  ann.send(inviting(ann_id, "bo cy di ed"))
-  _ = bo.send(replying(ann_id, "bold calm fair just kind"))
-  _ = cy.send(replying(ann_id, "bold deft kind neat wise"))
-  _ = di.send(replying(ann_id, "bold calm deft warm wise"))
-
-  _ = gus.send(picking(gus_id, "just kind neat warm wise"))
-  gus.send(inviting(gus_id, "ann bo cy"))
-  _ = bo.send(replying(gus_id, "bold calm just kind warm"))
-  _ = cy.send(replying(gus_id, "bold deft just neat warm"))
-
-  _ = hal.send(picking(hal_id))
-  hal.send(inviting(hal_id, "bo cy di"))
-  for colleague in [bo, cy, di] { _ = colleague.send(replying(hal_id)) }
-  hal.send(Server.assessments.set_waiting(hal_id, true))
-  spring
-}
-
-pub fn chart_of(spring: Team, name: Str) -> Chart? {
-  signed_in(name).send(Server.results.one(spring.id_of(name)))?.chart
-}
-
-pub const anns_chart = Chart {
-  both: listed("bold calm deft"),
-  only_participant: listed("fair good"),
-  only_colleagues: listed("kind wise"),
-  neither: listed("just neat warm"),
-}
-
-// Returns the names of those whose parts have closed.
-pub fn closed_in(spring: Team) -> Text {
-  closed = spring.progress().filter(person => person.status is :closed)
-  closed.map(person => Text(person.email.cut('@').0)).sorted().join(" ")
-}
-
-pub fn set_waiting(spring: Team, name: Str, is_waiting: Bool) {
-  signed_in(name).send(Server.assessments.set_waiting(spring.id_of(name), is_waiting))
-}
-
-// This makes Gus ready.
-pub fn have_ann_reply(spring: Team) {
-  _ = signed_in("ann").send(replying(spring.id_of("gus"), "calm fair good just wise"))
-}
-
-// This leaves Ann with two replies.
-pub fn have_di_decline(spring: Team) {
-  seen = Seen.of(listed("bold calm deft warm wise"))
-  signed_in("di").send(Server.replies.decline(spring.id_of("ann"), seen))
-}
 
 test "a closed part refuses every change while the others go on, and lasts through a restart" {
   play(() => {

@@ -1,12 +1,10 @@
-import test_tabs { css, open_tab }
+import test_tabs { css }
 import server/scenarios { TestClient, anonymous, checkpoint }
 import ./account { joined, mailed_code, signed_in }
 import ./main { play }
-import ./people
 import ./reset
 import ./results
-import ./roles { Role }
-import ./team { draft_by, inviting, picking, replying }
+import ./helpers/team { draft_by, inviting, picking, replying }
 
 // Returns someone whom the admin has invited, and their account's id.
 pub fn invited(name: Str, role: Role = :member) -> (TestClient, Text) {

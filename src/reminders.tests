@@ -4,11 +4,11 @@ import server/scenarios { checkpoint, wait }
 import ./account { joined }
 import ./invitations
 import ./main { play }
-import ./notices { mail_to }
 import ./participants
-import ./parts { group_of_four }
 import ./replies
-import ./team { addresses, inviting, listed, with_three_replies }
+import ./helpers/groups { group_of_four, with_three_replies }
+import ./helpers/outbox { mail_to }
+import ./helpers/team { addresses, inviting, listed }
 
 with scenarios
 

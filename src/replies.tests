@@ -4,7 +4,9 @@ import server/scenarios { wait }
 import ./account { join_by_form, joined }
 import ./invitations
 import ./main { play }
-import ./team { listed, picking, replying, tick, with_invitations }
+import ./helpers/groups { with_invitations }
+import ./helpers/screens { tick }
+import ./helpers/team { listed, picking, replying }
 
 with scenarios
 

@@ -1,13 +1,14 @@
 // Who is told how many replies a participant has.
 import test_tabs { css }
 import server/scenarios { TestClient }
-import ./account { joined }
+import ./account { joined, signed_in }
 import ./assessments
 import ./exercises
 import ./main { play }
 import ./participants
 import ./results
-import ./team { addresses, inviting, picking, replying, with_invitations, with_three_replies }
+import ./helpers/groups { with_invitations, with_three_replies }
+import ./helpers/team { addresses, inviting, picking, replying }
 
 with scenarios
 
@@ -78,7 +79,7 @@ test "a coach who takes part is only told whether they have enough replies thems
       expect tab.texts(css("tbody td:nth-child(4)")) == ["3", "Not enough"]
       expect tab.texts(css("tbody .status")) == ["Ready", "Needs more replies"]
       expect tab.texts(css(".stats dd")) == ["2 of 2", "3", "1 of 2", "0 of 2"]
-      _ = account.signed_in(colleague).send(replying(id))
+      _ = signed_in(colleague).send(replying(id))
     }
 
     expect sent[1] == sent[0] and sent[2] == sent[0]

@@ -3,7 +3,8 @@ import test_tabs { BrowserTab, css }
 import server/scenarios { kill, start, wait }
 import ./account { joined, signed_in }
 import ./main { play }
-import ./team { inviting, listed, opened, picking, replying, with_invitations, with_three_replies }
+import ./helpers/groups { with_invitations, with_three_replies }
+import ./helpers/team { inviting, listed, opened, picking, replying }
 
 with scenarios
 

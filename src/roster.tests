@@ -4,11 +4,10 @@ import server/scenarios { wait }
 import ./account { joined, signed_in }
 import ./main { play }
 import ./participants
-import ./parts {
-  anns_chart, chart_of, closed_in, group_of_four, have_ann_reply, have_di_decline, set_waiting,
-}
 import ./results
-import ./team { addresses, inviting, picking, replying }
+import ./helpers/groups { anns_chart, group_of_four, have_ann_reply, have_di_decline }
+import ./helpers/screens { question }
+import ./helpers/team { addresses, chart_of, closed_in, inviting, picking, replying, set_waiting }
 
 with scenarios
 
@@ -16,7 +15,6 @@ const close_ready = "Close for everyone who's ready"
 const about_parts = "Nobody can reply about them afterward, and a part can't be opened again. The exercise stays open."
 const about_exercise = "Nobody can reply or be added afterward, and it can't be opened again."
 
-fn question(tab: BrowserTab) -> Text { tab.texts(css("dialog p")).join(" ") }
 fn column(tab: BrowserTab, n: Int) -> List<Text> { tab.texts(css("tbody td:nth-child({n})")) }
 
 test "the coach closes for everyone who's ready, and then closes what's left" with test_tabs {

@@ -4,14 +4,15 @@ import calls { Edit, ExportCall, Seen }
 import server/scenarios { TestClient }
 import server/two_worlds
 import ./account { joined, signed_in }
-import ./main { play }
-import ./results { Reflection }
-import ./team { Team, addresses, draft_by, inviting, listed, picking, replying, with_invitations }
-import ./invitations
-import ./participants { Named }
 import ./assessments
 import ./exercises
+import ./invitations
+import ./main { play }
+import ./participants { Named }
 import ./replies
+import ./results { Reflection }
+import ./helpers/groups { with_invitations }
+import ./helpers/team { Team, addresses, draft_by, inviting, listed, picking, replying }
 
 with scenarios
 

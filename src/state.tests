@@ -1,31 +1,7 @@
 // These tests break each rule in rules.stet on purpose. The mutations never do, so nothing else
 // would notice if a rule were weakened or removed.
-
-const six_words: List<Text> = ["bold", "calm", "fair", "kind", "warm", "wise"]
-
-fn exercise_by(coach_id: Str, stage: Stage = :draft) -> Exercise {
-  Exercise { coach_id, details: Details { title: "Spring" }, words: six_words, stage }
-}
-
-// Cora coaches the exercise "spring", in which Ann is the participant "p1". Bo has replied to
-// her, Cy is invited too, and Di's invitation was withdrawn. Those three take part as well, each
-// under an id that says how far they've got.
-pub fn sample_state(stage: Stage) -> State {
-  var sample = State {}
-  for id in ["cora", "ann", "bo", "cy", "di"] { sample.save_profile(id, "Someone", "{id}@x.org") }
-  sample.exercises.insert("spring", exercise_by("cora", stage))
-  set_participant(edit sample, "p1", "ann")
-  for name in ["bo", "cy", "di"] { invite(edit sample, name, is_withdrawn: name == "di") }
-  reply(edit sample, "bo", picks_by("bo"))
-  sample.own_picks.put("p1", picks_by("ann", "wise"))
-
-  for (id, name) in [("picked", "bo"), ("invited", "cy"), ("idle", "di")] {
-    set_participant(edit sample, id, name)
-  }
-
-  sample.own_picks.put("picked", picks_by("bo"))
-  sample.invitations.put(("invited", "bo@x.org"), Invitation { asked_at: Moment.epoch() })
-  sample
+import ./helpers/rows {
+  close_part, exercise_by, invite, picks_by, reply, sample_state, set_participant, six_words,
 }
 
 // Returns the rule that `user_id` would break by making this edit while the exercise is at `stage`.
@@ -180,10 +156,6 @@ test "an opened list has at least six words" {
     == "an opened list has at least six words"
 }
 
-fn set_participant(edit db: State, id: Str, name: Str) {
-  db.participants.put(id, Participant { exercise_id: "spring", email: "{name}@x.org" })
-}
-
 test "only its coach says who takes part in an exercise, until it closes" {
   rule = "only its coach says who takes part in an exercise, until it closes"
   expect is_allowed("cora", :open, db => set_participant(edit db, "p2", "bo"))
@@ -194,8 +166,6 @@ test "only its coach says who takes part in an exercise, until it closes" {
   expect rule_against("cora", :closed, db => set_participant(edit db, "p2", "bo")) == rule
   expect rule_against("cora", :open, db => set_participant(edit db, "p1", "cora")) == rule
 }
-
-pub fn close_part(edit db: State, id: Str = "p1") { db.closed_parts.put(id, Moment.epoch()) }
 
 // Returns the rule that `user_id` would break by making this edit once just Ann's part has closed.
 fn rule_against_closed_part(user_id: Str, make_edit: fn(edit State)) -> Text? {
@@ -284,11 +254,6 @@ test "a closed part takes a reflection and nothing else, and the other parts go 
     is none
 }
 
-pub fn picks_by(owner: Str, last_word: Str = "warm") -> Private<Picks> {
-  picks = Picks.of(["bold", "calm", "fair", "kind", last_word]) else panic("that's a repeat")
-  Private(owner, picks)
-}
-
 test "only a participant picks for themselves, while their part is open" {
   rule = "only a participant picks for themselves, while their part is open"
   expect is_allowed("ann", :open, db => db.own_picks.put("p1", picks_by("ann")))
@@ -303,10 +268,6 @@ test "every pick is on the exercise's list" {
   rule = "every pick is on the exercise's list"
   expect rule_against("ann", :open, db => db.own_picks.put("p1", picks_by("ann", "rude"))) == rule
   expect rule_against("cy", :open, db => reply(edit db, "cy", picks_by("cy", "rude"))) == rule
-}
-
-fn invite(edit db: State, name: Str, is_withdrawn: Bool = false) {
-  db.invitations.put(("p1", "{name}@x.org"), Invitation { asked_at: Moment.epoch(), is_withdrawn })
 }
 
 test "only a participant invites their colleagues, and never themselves" {
@@ -324,10 +285,6 @@ test "a new colleague's mailbox isn't the participant's, or another colleague's"
   expect rule_against("ann", :open, db => {
     for name in ["ed+1", "ed+2"] { invite(edit db, name) }
   }) == rule
-}
-
-pub fn reply(edit db: State, name: Str, picks: Private<Picks>) {
-  db.replies.put(("p1", "{name}@x.org"), picks)
 }
 
 test "only a colleague who is invited or has a reply answers, as themselves, while the part is open" {

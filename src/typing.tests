@@ -2,7 +2,8 @@
 import test_tabs { css }
 import server/scenarios { wait }
 import ./main { play }
-import ./team { drafted, opened, with_invitations }
+import ./helpers/groups { with_invitations }
+import ./helpers/team { drafted, opened }
 
 with scenarios
 

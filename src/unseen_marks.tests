@@ -2,9 +2,9 @@
 import server/scenarios
 import ./account { joined }
 import ./main { play }
-import ./parts { anns_chart, chart_of }
-import ./team { drafted, inviting, opened, picking, replying, ten_words }
 import ./word_lists
+import ./helpers/groups { anns_chart }
+import ./helpers/team { chart_of, drafted, inviting, opened, picking, replying, ten_words }
 
 with scenarios
 

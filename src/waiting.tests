@@ -5,9 +5,9 @@ import server/scenarios { checkpoint, kill, start, wait }
 import ./account { joined, signed_in }
 import ./assessments
 import ./main { play }
-import ./notices { mail_to }
-import ./parts { chart_of, closed_in, group_of_four, set_waiting }
-import ./team { inviting }
+import ./helpers/groups { group_of_four }
+import ./helpers/outbox { mail_to }
+import ./helpers/team { chart_of, closed_in, inviting, set_waiting }
 
 with scenarios
 

@@ -8,10 +8,12 @@ import ./assessments
 import ./chart { Chart }
 import ./invitations
 import ./main { play }
-import ./notices { mail_to }
 import ./replies
 import ./results
-import ./team { inviting, listed, replying, tick, with_three_replies }
+import ./helpers/groups { with_three_replies }
+import ./helpers/outbox { mail_to }
+import ./helpers/screens { tick }
+import ./helpers/team { inviting, listed, replying }
 
 with scenarios
 

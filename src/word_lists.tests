@@ -2,7 +2,6 @@ import test_tabs { css }
 import server/scenarios
 import ./main { play }
 import ./people { invited }
-import ./exercises
 
 test "a list is tidied and sorted, and has each word once however it's typed" {
   expect changed(["kind"], [" Zesty ", "KIND", "", "a  good\tlistener", "zesty"], [])

@@ -1,16 +1,18 @@
-// The people and the exercise that most scenes start from.
+// Cora's exercise, and the calls that people make in it.
 import calls { Edit, ExportCall, Seen }
 import email { Email }
 import test_tabs { BrowserTab }
 import server/scenarios { TestClient }
-import ./account { joined }
-import ./assessments
-import ./exercises
-import ./invitations
-import ./participants
-import ./people { invited }
-import ./replies
-import ./word_lists
+import ../account { signed_in }
+import ../assessments
+import ../chart { Chart }
+import ../exercises
+import ../invitations
+import ../participants
+import ../people { invited }
+import ../replies
+import ../results
+import ../word_lists
 
 pub fn listed(text: Str) -> List<Text> { text.words().list().map(word => Text(word)) }
 
@@ -19,6 +21,8 @@ pub fn addresses(names: Str) -> List<Email> {
 }
 
 pub const ten_words = listed("bold calm deft fair good just kind neat warm wise")
+
+pub const too_long = "stays calm and thinks clearly under pressure"
 
 // An exercise, and its coach.
 pub data Team { coach: TestClient, id: Text }
@@ -37,24 +41,6 @@ pub fn opened(names: Str) -> Team {
   team = drafted(names)
   team.open()
   team
-}
-
-// Opens an exercise in which Ann has invited these colleagues. It also returns Ann, and her id.
-pub fn with_invitations(names: Str) -> (Team, TestClient, Text) {
-  (team, ann) = (opened("ann"), joined("ann"))
-  id = team.id_of("ann")
-  ann.send(inviting(id, names))
-  (team, ann, id)
-}
-
-// The same, once Ann has picked and three of her five colleagues have replied.
-pub fn with_three_replies() -> (Team, TestClient, Text) {
-  (team, ann, id) = with_invitations("bo cy di ed flo")
-  _ = ann.send(picking(id, "bold calm deft fair good"))
-  _ = joined("bo").send(replying(id, "bold calm fair kind just"))
-  _ = joined("cy").send(replying(id, "bold deft kind wise neat"))
-  _ = joined("di").send(replying(id, "bold calm deft wise warm"))
-  (team, ann, id)
 }
 
 pub fn Team.outline(self) -> exercises.Outline { @coach.send(Server.exercises.one(@id)) }
@@ -101,6 +87,20 @@ pub fn Team.row_of(self, name: Str) -> participants.Progress {
 // Returns a participant's id.
 pub fn Team.id_of(self, name: Str) -> Text { @row_of(name).id }
 
+pub fn chart_of(spring: Team, name: Str) -> Chart? {
+  signed_in(name).send(Server.results.one(spring.id_of(name)))?.chart
+}
+
+// Returns the names of those whose parts have closed.
+pub fn closed_in(spring: Team) -> Text {
+  closed = spring.progress().filter(person => person.status is :closed)
+  closed.map(person => Text(person.email.cut('@').0)).sorted().join(" ")
+}
+
+pub fn set_waiting(spring: Team, name: Str, is_waiting: Bool) {
+  signed_in(name).send(Server.assessments.set_waiting(spring.id_of(name), is_waiting))
+}
+
 // The call with which a participant first picks for themselves.
 pub fn picking(id: Str, words: Str = "bold calm deft fair good") -> ExportCall<List<Text>> {
   Server.assessments.pick(id, Edit.of(listed(""), listed(words)))
@@ -113,8 +113,4 @@ pub fn inviting(id: Str, names: Str) -> ExportCall<()> {
 // The call with which a colleague first replies.
 pub fn replying(id: Str, words: Str = "bold calm deft fair good") -> ExportCall<List<Text>> {
   Server.replies.pick(id, Edit.of(listed(""), listed(words)))
-}
-
-pub fn tick(tab: BrowserTab, words: Str) {
-  for word in listed(words) { tab.click(word) }
 }
