@@ -1,4 +1,4 @@
-import calls { Edit, Seen }
+import calls { Edit }
 import server/access_test { Customer }
 import server/scenarios { TestClient, anonymous, wait }
 import server/two_worlds
@@ -8,9 +8,8 @@ import ./invitations
 import ./main { play }
 import ./participants
 import ./people { invited }
-import ./replies
 import ./results
-import ./helpers/team { Team, addresses, draft_by, inviting, listed, picking, replying }
+import ./helpers/team { Team, addresses, declining, draft_by, inviting, picking, replying }
 
 // This fails if a user can see or change what's another's, or use what's only for admins. It finds
 // each export by itself.
@@ -63,7 +62,7 @@ fn set_up_users(name: Str) -> Customer {
   expect ann.send(Server.results.one(closed_id))?.reflection == reflection
 
   (spring, open_id) = answered_round(name, coach, ann, colleagues)
-  colleagues[1].send(Server.replies.decline(open_id, Seen.of(listed("bold calm deft fair good"))))
+  colleagues[1].send(declining(open_id, "bold calm deft fair good"))
   coach.send(Server.participants.add(spring.id, addresses("spare-{name}")))
   coach.send(Server.participants.remove(spring.id_of("spare-{name}")))
   coach.send(Server.participants.remind(spring.id))

@@ -12,21 +12,15 @@ import ./people { invited }
 import ./replies
 import ./results
 import ./word_lists
-import ./helpers/groups { anns_chart, group_of_four, have_ann_reply, with_three_replies }
+import ./helpers/groups {
+  anns_chart, bos_five, cys_five, dis_five, group_of_four, have_ann_reply, with_three_replies,
+}
 import ./helpers/screens { tick }
-import ./helpers/team { Team, chart_of, drafted, listed, replying, ten_words }
+import ./helpers/team { chart_of, drafted, drafted_with_99_words, listed, replying, ten_words }
 
 with scenarios
 
 const twelve_words = listed("bold brave calm deft fair good just kind neat patient warm wise")
-
-// Opens an exercise whose list is one short of the limit.
-fn with_99_words() -> Team {
-  spring = drafted("ann")
-  spring.coach.send(Server.word_lists.change(spring.id, List.filled_by(89, i => "word {i}"), []))
-  spring.open()
-  spring
-}
 
 test "new words reach everyone, change nobody's five, send no mail, and last through a restart" {
   play(() => {
@@ -48,8 +42,7 @@ test "new words reach everyone, change nobody's five, send no mail, and last thr
 
     expect part.picks == listed("bold calm deft fair good") and part.is_ready
     fives = ["bo", "cy", "di"].map(name => signed_in(name).send(Server.replies.one(id)).picks)
-    expect fives.map(five => five.join(" "))
-      == ["bold calm fair kind just", "bold deft kind wise neat", "bold calm deft wise warm"]
+    expect fives.map(five => five.join(" ")) == [bos_five, cys_five, dis_five]
 
     new_id = spring.coach.send(Server.exercises.reuse(spring.id))
     expect spring.coach.send(Server.exercises.one(new_id)).words == twelve_words
@@ -60,7 +53,7 @@ test "colleagues can pick a new word, or change their reply to include it" {
   play(() => {
     (spring, ann, id) = with_three_replies()
     spring.add("patient brave")
-    change = Edit.of(listed("bold calm fair kind just"), listed("bold calm fair kind patient"))
+    change = Edit.of(listed(bos_five), listed("bold calm fair kind patient"))
     bo = signed_in("bo")
     _ = bo.send(Server.replies.pick(id, change))
     _ = joined("ed").send(replying(id, "bold brave calm patient wise"))
@@ -104,7 +97,8 @@ test "blanks and repeats are skipped, and the word that's there keeps its spelli
 
 test "if one word is too long, or one too many, none is added" {
   play(() => {
-    spring = with_99_words()
+    spring = drafted_with_99_words()
+    spring.open()
     expect spring.add("patient {"x".repeat(41)}") fails e
       and e.message == "Keep each strength to 40 characters."
     expect spring.add("patient brave") fails e
@@ -179,7 +173,8 @@ test "a word that races a closing and a look at the chart never changes what was
 
 test "of three words that race for the last place, just one is added" {
   play(() => {
-    (spring, words) = (with_99_words(), listed("brave patient tidy"))
+    (spring, words) = (drafted_with_99_words(), listed("brave patient tidy"))
+    spring.open()
     requests = words.map(word => spring.coach.new_call(spring.adding(word)))
     answers = simulate(only: [], () => tasks.map_index(3, i => requests[i].send()))
     saved = spring.outline().words
@@ -259,7 +254,8 @@ test "words that are refused stay on the page with the reason, to be corrected" 
 
 test "words also stay if the list fills up while the question is open" with test_tabs {
   play(() => {
-    spring = with_99_words()
+    spring = drafted_with_99_words()
+    spring.open()
     tab = spring.coach_tab()
     enter(tab, "patient")
     spring.add("brave")

@@ -1,17 +1,16 @@
-import calls { Edit, Seen }
+import calls { Edit }
 import test_tabs { css }
 import time
 import server/scenarios { wait }
 import ./account { joined }
 import ./assessments
 import ./exercises { Details }
-import ./invitations
 import ./main { play }
 import ./participants
-import ./replies
+import ./people { invited }
 import ./helpers/groups { with_invitations }
-import ./helpers/screens { tick }
-import ./helpers/team { addresses, inviting, listed, opened, picking, replying }
+import ./helpers/screens { column, tick }
+import ./helpers/team { addresses, declining, inviting, opened, picking, replying, withdrawing }
 
 with scenarios
 
@@ -32,10 +31,9 @@ test "the coach sees everyone's progress, and is told who'd get no chart before 
     tab = spring.coach_tab()
     expect tab.texts(css(".stats dd")) == ["2 of 4", "8", "1 of 4", "0 of 4"]
     expect tab.texts(css("tbody .who")) == ["ann", "bo", "cy", "di@example.com"]
-    expect tab.texts(css("tbody td:nth-child(2)"))
-      == ["Picked", "Picked", "Not picked", "Not picked"]
-    expect tab.texts(css("tbody td:nth-child(3)")) == ["4", "3", "3", "0"]
-    expect tab.texts(css("tbody td:nth-child(4)")) == ["3", "2", "3", "0"]
+    expect column(tab, "Own five") == ["Picked", "Picked", "Not picked", "Not picked"]
+    expect column(tab, "Invited") == ["4", "3", "3", "0"]
+    expect column(tab, "Replies") == ["3", "2", "3", "0"]
     expect tab.texts(css("tbody .status"))
       == ["Ready", "Needs 1 more reply", "Needs their own five", "Hasn't begun"]
 
@@ -64,10 +62,10 @@ test "nothing changes once an exercise has closed, and it can't be opened again"
     for refusal in [
       ann.post_call(picking(id)),
       ann.post_call(inviting(id, "cy")),
-      ann.post_call(Server.invitations.withdraw(id, "bo@example.com")),
+      ann.post_call(withdrawing(id, "bo")),
       ann.post_call(Server.assessments.set_waiting(id, true)),
       bo.post_call(replying(id)),
-      bo.post_call(Server.replies.decline(id, Seen.of(listed("")))),
+      bo.post_call(declining(id)),
       spring.coach.post_call(Server.participants.add(spring.id, addresses("cy"))),
       spring.coach.post_call(Server.participants.remove(id)),
       spring.coach.post_call(Server.exercises.update(spring.id, renaming)),
@@ -115,7 +113,7 @@ test "after closing, each colleague still sees just their own answer" with test_
   play(() => {
     ((spring, _, id), colleagues) = (with_invitations("bo cy di"), ["bo", "cy", "di"].map(joined))
     _ = colleagues[0].send(replying(id, "wise bold kind calm neat"))
-    colleagues[1].send(Server.replies.decline(id, Seen.of(listed(""))))
+    colleagues[1].send(declining(id))
     tabs = colleagues.map(colleague => colleague.open_tab("/"))
     expect tabs.flat_map(tab => tab.texts(css(".badge")))
       == ["Replied", "Declined", "Waiting for you"]

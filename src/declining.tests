@@ -1,5 +1,5 @@
 // What a colleague's form holds once they've declined.
-import calls { Edit, Seen }
+import calls { Edit }
 import test_tabs { BrowserTab, css }
 import server/scenarios { wait }
 import ./account { joined }
@@ -7,7 +7,7 @@ import ./main { play }
 import ./replies
 import ./helpers/groups { with_invitations }
 import ./helpers/screens { tick }
-import ./helpers/team { listed, replying }
+import ./helpers/team { declining, listed, replying }
 
 with scenarios
 
@@ -76,11 +76,11 @@ test "a change from another tab is still noticed, even after declining" with tes
     }
 
     prepare(tab, :fully_changed)
-    (saved, elsewhere) = (listed("bold calm fair just kind"), each("", "deft good neat warm wise"))
+    (saved, elsewhere) = ("bold calm fair just kind", each("", "deft good neat warm wise"))
     if elsewhere == "" {
-      bo.send(Server.replies.decline(id, Seen.of(saved)))
+      bo.send(declining(id, saved))
     } else {
-      _ = bo.send(Server.replies.pick(id, Edit.of(saved, listed(elsewhere))))
+      _ = bo.send(Server.replies.pick(id, Edit.of(listed(saved), listed(elsewhere))))
     }
 
     wait(15s)

@@ -2,8 +2,7 @@
 import test_tabs { BrowserTab, css }
 import server/scenarios { wait }
 import ./main { play }
-import ./word_lists
-import ./helpers/team { drafted, listed, ten_words, too_long }
+import ./helpers/team { drafted, drafted_with_99_words, listed, ten_words, too_long }
 
 with scenarios, test_tabs
 
@@ -21,8 +20,7 @@ fn warning(tab: BrowserTab) -> Text { tab.texts(css(".word-list .alert span")).j
 
 test "a coach makes room on a full list for words that were refused" {
   play(() => {
-    (spring, others) = (drafted("ann"), List.filled_by(89, i => "word {i}"))
-    spring.coach.send(Server.word_lists.change(spring.id, others, []))
+    spring = drafted_with_99_words()
     tab = spring.coach_tab()
     tab.paste("Strengths", "patient, brave, tidy,")
     expect warning(tab).contains("A list can have up to 100 strengths.")
@@ -31,7 +29,7 @@ test "a coach makes room on a full list for words that were refused" {
 
     tab.reload()
     expect tab.is_visible("99 strengths")
-    expect spring.outline().words.filter(word => not others.has(word))
+    expect spring.outline().words.filter(word => not word.starts_with("word "))
       == listed("brave fair good just kind neat patient tidy warm wise")
   })
 }

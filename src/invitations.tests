@@ -7,7 +7,7 @@ import ./assessments
 import ./main { play }
 import ./participants
 import ./helpers/rows { sample_state }
-import ./helpers/team { addresses, inviting, opened }
+import ./helpers/team { addresses, inviting, opened, withdrawing }
 
 with scenarios
 
@@ -79,7 +79,7 @@ test "a colleague can't be invited again with a tag, even once they've been with
     refusal = "bo+2@example.com is the same mailbox as bo@example.com, so use just that address."
     expect ann.send(inviting(id, "bo bo+2")) fails e and e.message == refusal
     ann.send(inviting(id, "bo"))
-    ann.send(Server.invitations.withdraw(id, "bo@example.com"))
+    ann.send(withdrawing(id, "bo"))
     expect ann.send(inviting(id, "bo+2")) fails e and e.message == refusal
   })
 }
@@ -90,8 +90,7 @@ test "the coach can't invite or withdraw someone's colleagues, or remove them af
     id = spring.id_of("ann")
     joined("ann").send(inviting(id, "bo"))
     expect spring.coach.send(inviting(id, "cora")) fails e and e.kind is :not_found
-    expect spring.coach.send(Server.invitations.withdraw(id, "bo@example.com")) fails e
-      and e.kind is :not_found
+    expect spring.coach.send(withdrawing(id, "bo")) fails e and e.kind is :not_found
     expect spring.coach.send(Server.participants.remove(id)) fails e and e.message.contains("begun")
   })
 }
@@ -100,7 +99,7 @@ test "a participant can invite up to 50 colleagues, counting those who were with
   play(() => {
     (id, ann) = (opened("ann").id_of("ann"), joined("ann"))
     ann.send(inviting(id, List.filled_by(50, i => "c{i}").join(" ")))
-    ann.send(Server.invitations.withdraw(id, "c0@example.com"))
+    ann.send(withdrawing(id, "c0"))
     expect ann.send(inviting(id, "bo")) fails e and e.message.contains("up to 50 colleagues")
   })
 }

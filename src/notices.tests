@@ -10,7 +10,7 @@ import ./state { Stage }
 import ./helpers/groups { group_of_four, with_invitations, with_three_replies }
 import ./helpers/outbox { mail_to }
 import ./helpers/rows { close_part, picks_by, reply, sample_state }
-import ./helpers/team { addresses, drafted, inviting, picking, replying }
+import ./helpers/team { addresses, drafted, inviting, picking, replying, withdrawing }
 
 with scenarios
 
@@ -35,7 +35,7 @@ test "a colleague is mailed once, however often they're invited" {
       and text.starts_with("ann (ann@example.com) has asked you")
       and text.contains("https://app.example/reply/{id}")
 
-    ann.send(Server.invitations.withdraw(id, "bo@example.com"))
+    ann.send(withdrawing(id, "bo"))
     ann.send(inviting(id, "bo"))
     expect mail_to("bo", since).size == 1
   })
@@ -46,7 +46,7 @@ test "a colleague who is withdrawn before their mail goes gets it if they're inv
     (_, ann, id) = with_invitations("")
     set_peer("smtp", :down)
     ann.send(inviting(id, "bo"))
-    ann.send(Server.invitations.withdraw(id, "bo@example.com"))
+    ann.send(withdrawing(id, "bo"))
     since = checkpoint()
     set_peer("smtp", :ok)
     wait(1h)
@@ -67,10 +67,9 @@ test "whatever came before, an invited colleague has been mailed, and not over o
 ) {
   play(() => {
     ((_, ann, id), since) = (with_invitations(""), checkpoint())
-    withdrawing = Server.invitations.withdraw(id, "bo@example.com")
     for spell in spells {
       set_peer("smtp", if spell.is_relay_up { :ok } else { :down }, optional: true)
-      ann.send(if spell.is_invited { inviting(id, "bo") } else { withdrawing })
+      ann.send(if spell.is_invited { inviting(id, "bo") } else { withdrawing(id, "bo") })
       wait(if spell.is_long { 13h } else { 15m })
     }
 
@@ -87,7 +86,7 @@ test "a withdrawn colleague's unsent mail holds up nobody else's, and is dropped
     (_, ann, id) = with_invitations("")
     set_peer("smtp", :down)
     ann.send(inviting(id, "bo"))
-    ann.send(Server.invitations.withdraw(id, "bo@example.com"))
+    ann.send(withdrawing(id, "bo"))
     since = checkpoint()
     set_peer("smtp", :ok)
     wait(1h)

@@ -4,20 +4,21 @@ import server/scenarios { wait }
 import ./account { signed_in }
 import ./main { play }
 import ./people
+import ./helpers/screens { column }
 import ./helpers/team { drafted }
 
 with scenarios, test_tabs
 
 // Pages through the table from its start, and returns the addresses that it shows.
-fn reachable(tab: BrowserTab, cells: Str) -> List<Text> {
+fn reachable(tab: BrowserTab, heading: Str) -> List<Text> {
   while tab.is_visible("Previous page") and tab.is_enabled("Previous page") {
     tab.click("Previous page")
   }
 
-  var found = tab.texts(css(cells))
+  var found = column(tab, heading)
   while tab.is_visible("Next page") and tab.is_enabled("Next page") {
     tab.click("Next page")
-    found += tab.texts(css(cells))
+    found += column(tab, heading)
   }
 
   found
@@ -30,7 +31,7 @@ test "with 10 rows per page, removing one of 26 participants leaves the other 25
     tab = drafted(names(26).join(" ")).coach_tab()
     tab.type("Rows per page", "10")
     tab.click("Remove p00@example.com")
-    expect reachable(tab, "tbody .who") == names(26)[1..].map(name => "{name}@example.com")
+    expect reachable(tab, "Participant") == names(26)[1..].map(name => "{name}@example.com")
   })
 }
 
@@ -40,12 +41,12 @@ test "each table keeps every row in reach as it shrinks, at any size of page and
   set_time_limit(2m)
   play(() => {
     var left = names(26).map(name => "{name}@example.com")
-    (tab, cells, verb, others) = match each(Listing.all) {
-      :participants => (drafted(names(26).join(" ")).coach_tab(), "tbody .who", "Remove", 0)
+    (tab, heading, verb, others) = match each(Listing.all) {
+      :participants => (drafted(names(26).join(" ")).coach_tab(), "Participant", "Remove", 0)
       :accounts => {
         admin = signed_in("admin")
         for address in left { admin.send(Server.people.invite(address, address, :member)) }
-        (admin.open_tab("/people"), "tbody td:nth-child(2)", "Delete", 1)
+        (admin.open_tab("/people"), "Email", "Delete", 1)
       }
     }
 
@@ -55,7 +56,7 @@ test "each table keeps every row in reach as it shrinks, at any size of page and
     )
     while left.size > 8 {
       // This ends on the last page, which the removal may empty.
-      expect reachable(tab, cells)[others..] == left
+      expect reachable(tab, heading)[others..] == left
       tab.click("{verb} {left.pop() else panic("there are more than eight")}")
       wait(1s)
     }

@@ -12,9 +12,12 @@ import ./participants { Named }
 import ./people { invited }
 import ./replies
 import ./results { Reflection }
-import ./helpers/groups { anns_chart, group_of_four, have_ann_reply, have_di_decline }
+import ./helpers/groups {
+  anns_chart, bos_five, dis_five, group_of_four, have_ann_reply, have_di_decline,
+}
 import ./helpers/team {
-  addresses, chart_of, closed_in, draft_by, inviting, listed, picking, replying, set_waiting,
+  addresses, chart_of, closed_in, declining, draft_by, inviting, listed, picking, replying,
+  set_waiting, withdrawing,
 }
 
 with scenarios
@@ -26,25 +29,23 @@ test "a closed part refuses every change while the others go on, and lasts throu
     spring.close_for("ann")
     expect ["ann", "gus", "hal"].map(name => chart_of(spring, name)) == [anns_chart, none, none]
 
-    (bos_five, other_five) =
-      (listed("bold calm fair just kind"), listed("just kind neat warm wise"))
+    other_five = listed("just kind neat warm wise")
     for refusal in [
       joined("ed").post_call(replying(id)),
-      bo.post_call(Server.replies.pick(id, Edit.of(bos_five, other_five))),
-      signed_in("di")
-        .post_call(Server.replies.decline(id, Seen.of(listed("bold calm deft warm wise")))),
+      bo.post_call(Server.replies.pick(id, Edit.of(listed(bos_five), other_five))),
+      signed_in("di").post_call(declining(id, dis_five)),
       ann.post_call(
         Server.assessments.pick(id, Edit.of(listed("bold calm deft fair good"), other_five))
       ),
       ann.post_call(inviting(id, "flo")),
-      ann.post_call(Server.invitations.withdraw(id, "ed@example.com")),
+      ann.post_call(withdrawing(id, "ed")),
       ann.post_call(Server.invitations.remind(id)),
       ann.post_call(Server.assessments.set_waiting(id, true)),
     ] {
       expect refusal.contains("This part of the exercise has closed")
     }
 
-    expect bo.send(Server.replies.one(id)).picks == bos_five
+    expect bo.send(Server.replies.one(id)).picks == listed(bos_five)
     expect bo.send(Server.replies.one(spring.id_of("gus"))).stage is :open
     _ = ann.send(Server.results.reflect(id, Edit.of<Reflection>("", "Speak up sooner.")))
     have_ann_reply(spring)
@@ -190,10 +191,8 @@ test "replies that race the closing of a part are each counted or refused" {
 test "a decline that races the closing of a part never costs its chart unannounced" {
   play(() => {
     spring = group_of_four()
-    declining =
-      Server.replies.decline(spring.id_of("ann"), Seen.of(listed("bold calm deft warm wise")))
     requests = [
-      signed_in("di").new_call(declining),
+      signed_in("di").new_call(declining(spring.id_of("ann"), dis_five)),
       spring.coach.new_call(spring.closing_for("ann hal")),
     ]
     answers = simulate(only: [], () => tasks.map_index(2, i => requests[i].send()))

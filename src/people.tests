@@ -1,9 +1,10 @@
-import test_tabs { css }
+import test_tabs
 import server/scenarios { TestClient, anonymous, checkpoint }
 import ./account { joined, mailed_code, signed_in }
 import ./main { play }
 import ./reset
 import ./results
+import ./helpers/screens { column }
 import ./helpers/team { draft_by, inviting, picking, replying }
 
 // Returns someone whom the admin has invited, and their account's id.
@@ -33,7 +34,7 @@ test "an admin invites someone as a coach, demotes them, and disables them"
     ann = signed_in("ann")
     expect ann.send(Server.account.me()).may_coach
     office.reload()
-    expect office.texts(css("tbody td:nth-child(3)")) == ["admin", "coach"]
+    expect column(office, "Role") == ["admin", "coach"]
     office.click("Make ann@example.com member")
     expect not ann.send(Server.account.me()).may_coach
     office.click("Disable ann@example.com")

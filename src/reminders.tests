@@ -1,14 +1,12 @@
-import calls { Seen }
 import test_tabs { css }
 import server/scenarios { checkpoint, wait }
 import ./account { joined }
 import ./invitations
 import ./main { play }
 import ./participants
-import ./replies
 import ./helpers/groups { group_of_four, with_three_replies }
 import ./helpers/outbox { mail_to }
-import ./helpers/team { addresses, inviting, listed }
+import ./helpers/team { addresses, declining, inviting, withdrawing }
 
 with scenarios
 
@@ -16,9 +14,9 @@ test "a participant reminds just the colleagues who haven't answered, at most on
     with test_tabs {
   play(() => {
     (_, ann, id) = with_three_replies()
-    joined("ed").send(Server.replies.decline(id, Seen.of(listed(""))))
+    joined("ed").send(declining(id))
     ann.send(inviting(id, "gus"))
-    ann.send(Server.invitations.withdraw(id, "gus@example.com"))
+    ann.send(withdrawing(id, "gus"))
     wait(23h)
     expect ann.send(Server.invitations.remind(id)) fails e and e.message.contains("in the last day")
 

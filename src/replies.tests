@@ -2,11 +2,10 @@ import tasks
 import test_tabs { css, open_tab }
 import server/scenarios { wait }
 import ./account { join_by_form, joined }
-import ./invitations
 import ./main { play }
 import ./helpers/groups { with_invitations }
 import ./helpers/screens { tick }
-import ./helpers/team { listed, picking, replying }
+import ./helpers/team { declining, listed, picking, replying, withdrawing }
 
 with scenarios
 
@@ -58,8 +57,7 @@ test "declining takes back a reply, and a colleague can still change their mind"
   play(() => {
     ((spring, _, id), bo) = (with_invitations("bo"), joined("bo"))
     _ = bo.send(replying(id))
-    expect bo.send(Server.replies.decline(id, Seen.of(listed("")))) fails e
-      and e.code == "changed_elsewhere"
+    expect bo.send(declining(id)) fails e and e.code == "changed_elsewhere"
     tab = bo.open_tab("/reply/{id}")
     tab.click("I'd rather not reply")
     tab.click("Decline")
@@ -86,9 +84,7 @@ test "a withdrawn colleague can't give a first reply, but one that they gave sti
   play(() => {
     ((spring, ann, id), cy) = (with_invitations("bo cy"), joined("cy"))
     _ = joined("bo").send(replying(id))
-    for name in ["bo", "cy"] {
-      ann.send(Server.invitations.withdraw(id, "{name}@example.com"))
-    }
+    for name in ["bo", "cy"] { ann.send(withdrawing(id, name)) }
 
     expect cy.send(Server.replies.mine()).is_empty()
     expect cy.send(replying(id)) fails e and e.message.contains("withdrawn")

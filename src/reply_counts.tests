@@ -8,6 +8,7 @@ import ./main { play }
 import ./participants
 import ./results
 import ./helpers/groups { with_invitations, with_three_replies }
+import ./helpers/screens { column }
 import ./helpers/team { addresses, inviting, picking, replying }
 
 with scenarios
@@ -29,11 +30,11 @@ test "a participant is only told whether there are enough replies, until they ha
     (spring, ann, id) = with_invitations("bo cy di ed")
     _ = ann.send(picking(id))
     var sent: List<List<Text>> = [all_sent_to(ann, id)]
-    var coachs_cells = spring.coach_tab().texts(css("tbody td:nth-child(4)"))
+    var coachs_cells = column(spring.coach_tab(), "Replies")
     for name in ["bo", "cy", "di", "ed"] {
       _ = joined(name).send(replying(id))
       sent.push(all_sent_to(ann, id))
-      coachs_cells += spring.coach_tab().texts(css("tbody td:nth-child(4)"))
+      coachs_cells += column(spring.coach_tab(), "Replies")
     }
 
     expect sent[1] == sent[0] and sent[2] == sent[0] and sent[4] == sent[3]
@@ -76,7 +77,7 @@ test "a coach who takes part is only told whether they have enough replies thems
           tab.screen(),
         ]
       )
-      expect tab.texts(css("tbody td:nth-child(4)")) == ["3", "Not enough"]
+      expect column(tab, "Replies") == ["3", "Not enough"]
       expect tab.texts(css("tbody .status")) == ["Ready", "Needs more replies"]
       expect tab.texts(css(".stats dd")) == ["2 of 2", "3", "1 of 2", "0 of 2"]
       _ = signed_in(colleague).send(replying(id))
@@ -85,7 +86,7 @@ test "a coach who takes part is only told whether they have enough replies thems
     expect sent[1] == sent[0] and sent[2] == sent[0]
     spring.close()
     tab.reload()
-    expect tab.texts(css("tbody td:nth-child(4)")) == ["3", "Enough"]
+    expect column(tab, "Replies") == ["3", "Enough"]
     expect tab.texts(css(".stats dd")) == ["2 of 2", "3", "2 of 2"]
   })
 }

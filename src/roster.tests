@@ -1,12 +1,12 @@
 // Closing parts from the coach's page.
-import test_tabs { BrowserTab, css }
+import test_tabs { css }
 import server/scenarios { wait }
 import ./account { joined, signed_in }
 import ./main { play }
 import ./participants
 import ./results
 import ./helpers/groups { anns_chart, group_of_four, have_ann_reply, have_di_decline }
-import ./helpers/screens { question }
+import ./helpers/screens { column, question }
 import ./helpers/team { addresses, chart_of, closed_in, inviting, picking, replying, set_waiting }
 
 with scenarios
@@ -14,8 +14,6 @@ with scenarios
 const close_ready = "Close for everyone who's ready"
 const about_parts = "Nobody can reply about them afterward, and a part can't be opened again. The exercise stays open."
 const about_exercise = "Nobody can reply or be added afterward, and it can't be opened again."
-
-fn column(tab: BrowserTab, n: Int) -> List<Text> { tab.texts(css("tbody td:nth-child({n})")) }
 
 test "the coach closes for everyone who's ready, and then closes what's left" with test_tabs {
   play(() => {
@@ -26,7 +24,7 @@ test "the coach closes for everyone who's ready, and then closes what's left" wi
     expect question(tab) == "ann will get their chart. {about_parts}"
     tab.click("Close for them")
     expect ["ann", "gus", "hal"].map(name => chart_of(spring, name)) == [anns_chart, none, none]
-    expect column(tab, 5)
+    expect column(tab, "Chart")
       == ["Has a chart", "Needs 1 more reply", "Ready Asked to wait", "Hasn't begun"]
     expect tab.texts(css(".stats dt"))[2..] == ["Ready, and still open", "Got a chart"]
     expect tab.texts(css(".stats dd")) == ["3 of 4", "8", "1 of 4", "1 of 4"]
@@ -42,7 +40,8 @@ test "the coach closes for everyone who's ready, and then closes what's left" wi
     expect question(tab)
       == "3 participants will get no chart: gus, ivy@example.com, jo@example.com. hal has asked you to wait. {about_exercise}"
     tab.click("Close it")
-    expect column(tab, 5) == ["Has a chart", "No chart", "Has a chart", "No chart", "No chart"]
+    expect column(tab, "Chart")
+      == ["Has a chart", "No chart", "Has a chart", "No chart", "No chart"]
     expect tab.texts(css(".stats dd")) == ["3 of 5", "8", "2 of 5"]
     expect chart_of(spring, "ann") == anns_chart and chart_of(spring, "hal") is not none
     expect spring.coach.open_tab("/").texts(css(".coached .tile span"))
@@ -121,7 +120,7 @@ test "the coach is warned before closing for someone who isn't ready" with test_
     wait(15s)
     tab.click("Close for them")
     expect closed_in(spring) == if becomes_ready { "" } else { "gus" }
-    expect column(tab, 5)[1] == if becomes_ready { "Ready" } else { "No chart" }
+    expect column(tab, "Chart")[1] == if becomes_ready { "Ready" } else { "No chart" }
 
     // Either way, Gus is no longer among those whom closing the exercise would leave out.
     tab.click("Remove ivy@example.com")
@@ -179,7 +178,8 @@ test "a coach closes their own part, and their row still has no number" with tes
     tab = spring.coach_tab()
     tab.click("Close for cora@example.com")
     tab.click("Close for them")
-    expect column(tab, 4) == ["3", "Enough", "2", "3", "0"] and column(tab, 5)[1] == "Has a chart"
+    expect column(tab, "Replies") == ["3", "Enough", "2", "3", "0"]
+      and column(tab, "Chart")[1] == "Has a chart"
     expect tab.texts(css(".stats dd")) == ["4 of 5", "8", "2 of 5", "1 of 5"]
     expect spring.coach.open_tab("/me/{id}").has_text(css("main"), "4 colleagues replied")
     spring.close_for("ann")

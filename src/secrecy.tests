@@ -12,7 +12,7 @@ import ./participants { Named }
 import ./replies
 import ./results { Reflection }
 import ./helpers/groups { with_invitations }
-import ./helpers/team { Team, addresses, draft_by, inviting, listed, picking, replying }
+import ./helpers/team { Team, addresses, declining, draft_by, inviting, listed, picking, replying, withdrawing }
 
 with scenarios
 
@@ -46,7 +46,7 @@ fn second_round() -> Cast {
 
   scenarios.wait(25h)  // so that reminders are allowed
   ann.send(Server.invitations.remind(spring_id))
-  ann.send(Server.invitations.withdraw(spring_id, "di@example.com"))
+  ann.send(withdrawing(spring_id, "di"))
   ann.send(Server.assessments.set_waiting(spring_id, true))
   spring.close_for("ann")
   spring.close()
@@ -68,12 +68,12 @@ fn Cast.pry(self, outsiders: [TestClient]) {
     _ = outsider.post_call(Server.replies.pick(id, Edit.of(guess, guess)))
     _ = outsider.post_call(Server.results.reflect(id, Edit.of<Reflection>(first_thought, "")))
     _ = outsider.post_call(reflecting(id, "Hmm."))
-    if outsider.post_call(Server.replies.decline(id, Seen.of(guess))).status() == 200 {
+    if outsider.post_call(declining(id, first_five)).status() == 200 {
       _ = outsider.send(replying(id, first_five))  // It was their own reply, so they put it back.
     }
 
     _ = outsider.post_call(Server.invitations.remind(id))
-    _ = outsider.post_call(Server.invitations.withdraw(id, "bo@example.com"))
+    _ = outsider.post_call(withdrawing(id, "bo"))
     _ = outsider.post_call(inviting(id, "bo"))
     _ = outsider.post_call(Server.participants.remind(@summer.id))
     _ = outsider.post_call(Server.participants.remove(id))
@@ -153,7 +153,7 @@ test "neither the participant nor the coach is told which colleague has replied"
       () => cy.post_call(replying(id)),
     )
     cast.pry([ann, summer.coach])
-    ann.send(Server.invitations.withdraw(id, "cy@example.com"))
+    ann.send(withdrawing(id, "cy"))
   })
 }
 
@@ -194,8 +194,7 @@ test "nobody else can tell that a colleague has declined" {
     cast = second_round()
     Cast { summer, id, ann, bo, di, .. } = cast
     outsiders = [ann, di, summer.coach]
-    declining = Server.replies.decline(id, Seen.of(listed("")))
-    _ = worlds.secretly(owner: bo, outsiders: outsiders, () => bo.post_call(declining))
+    _ = worlds.secretly(owner: bo, outsiders: outsiders, () => bo.post_call(declining(id)))
     cast.pry(outsiders)
   })
 }

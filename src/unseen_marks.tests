@@ -3,8 +3,8 @@ import server/scenarios
 import ./account { joined }
 import ./main { play }
 import ./word_lists
-import ./helpers/groups { anns_chart }
-import ./helpers/team { chart_of, drafted, inviting, opened, picking, replying, ten_words }
+import ./helpers/groups { anns_chart, make_ann_ready }
+import ./helpers/team { chart_of, drafted, inviting, opened, ten_words }
 
 with scenarios
 
@@ -29,11 +29,8 @@ test "an unseen mark adds no word to a draft or an open list, so no votes are sp
     }
 
     (ann, id) = (joined("ann"), spring.id_of("ann"))
-    _ = ann.send(picking(id, "bold calm deft fair good"))
     ann.send(inviting(id, "bo cy di"))
-    _ = joined("bo").send(replying(id, "bold calm fair just kind"))
-    _ = joined("cy").send(replying(id, "bold deft kind neat wise"))
-    _ = joined("di").send(replying(id, "bold calm deft warm wise"))
+    _ = make_ann_ready(ann, id)
     spring.close_for("ann")
     expect chart_of(spring, "ann") == anns_chart
   })

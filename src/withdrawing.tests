@@ -1,5 +1,5 @@
 // What a colleague can still do once their invitation has been withdrawn.
-import calls { Edit, Seen }
+import calls { Edit }
 import tasks
 import test_tabs { css }
 import server/scenarios { checkpoint, wait }
@@ -10,10 +10,10 @@ import ./invitations
 import ./main { play }
 import ./replies
 import ./results
-import ./helpers/groups { with_three_replies }
+import ./helpers/groups { bos_five, with_three_replies }
 import ./helpers/outbox { mail_to }
 import ./helpers/screens { tick }
-import ./helpers/team { inviting, listed, replying }
+import ./helpers/team { declining, inviting, listed, replying, withdrawing }
 
 with scenarios
 
@@ -21,7 +21,7 @@ test "a withdrawn colleague changes their reply, and can only read it after clos
     with test_tabs {
   play(() => {
     ((spring, ann, id), bo) = (with_three_replies(), signed_in("bo"))
-    ann.send(Server.invitations.withdraw(id, "bo@example.com"))
+    ann.send(withdrawing(id, "bo"))
     tab = bo.open_tab("/")
     tab.click("Reply about ann in Spring")
     tab.click("Change my picks")
@@ -42,7 +42,7 @@ test "a withdrawn colleague changes their reply, and can only read it after clos
     saved = bo.send(Server.replies.one(id)).picks
     for refusal in [
       bo.post_call(Server.replies.pick(id, Edit.of(saved, listed("bold calm deft fair good")))),
-      bo.post_call(Server.replies.decline(id, Seen.of(saved))),
+      bo.post_call(declining(id, saved.join(" "))),
     ] {
       expect refusal.contains("This exercise has closed")
     }
@@ -53,9 +53,7 @@ test "a withdrawn colleague takes back their reply, and is shut out until they'r
     with test_tabs {
   play(() => {
     ((_, ann, id), bo, ed) = (with_three_replies(), signed_in("bo"), joined("ed"))
-    for name in ["bo", "ed"] {
-      ann.send(Server.invitations.withdraw(id, "{name}@example.com"))
-    }
+    for name in ["bo", "ed"] { ann.send(withdrawing(id, name)) }
 
     expect ed.send(Server.replies.one(id)) fails e and e.kind is :not_found
     expect ed.send(replying(id)) fails e and e.kind is :not_found
@@ -80,13 +78,9 @@ test "a withdrawn colleague takes back their reply, and is shut out until they'r
 test "a withdrawn colleague isn't reminded, whether or not they have a reply" {
   play(() => {
     ((_, ann, id), bo) = (with_three_replies(), signed_in("bo"))
-    for name in ["bo", "cy", "ed"] {
-      ann.send(Server.invitations.withdraw(id, "{name}@example.com"))
-    }
+    for name in ["bo", "cy", "ed"] { ann.send(withdrawing(id, name)) }
 
-    bo.send(
-      Server.replies.decline(id, Seen.of(listed("bold calm fair kind just")), is_warned: true)
-    )
+    bo.send(declining(id, bos_five, is_warned: true))
     wait(25h)
     since = checkpoint()
     ann.send(Server.invitations.remind(id))
@@ -101,7 +95,7 @@ test "a colleague who is withdrawn while they're declining is warned, and can't 
     tab = bo.open_tab("/reply/{id}")
     tab.click("I'd rather not reply")
     expect not tab.has_text(css("dialog"), "can't reply again")
-    ann.send(Server.invitations.withdraw(id, "bo@example.com"))
+    ann.send(withdrawing(id, "bo"))
     wait(each(0s, 15s))
     tab.click("Decline")
     expect tab.has_text(css("dialog"), "can't reply again")
@@ -117,15 +111,11 @@ test "a colleague who is withdrawn while they're declining is warned, and can't 
 test "a first reply that races its withdrawal is either refused, or counts and can be taken back" {
   play(() => {
     ((spring, ann, id), ed) = (with_three_replies(), joined("ed"))
-    requests = [
-      ed.new_call(replying(id)),
-      ann.new_call(Server.invitations.withdraw(id, "ed@example.com")),
-    ]
+    requests = [ed.new_call(replying(id)), ann.new_call(withdrawing(id, "ed"))]
     answers = simulate(only: [], () => tasks.map_index(2, i => requests[i].send()))
     is_saved = answers[0].status() == 200
     expect spring.progress()[0].reply_count == if is_saved { 4 } else { 3 }
-    seen = Seen.of(listed("bold calm deft fair good"))
-    taking_back = ed.post_call(Server.replies.decline(id, seen, is_warned: true))
+    taking_back = ed.post_call(declining(id, "bold calm deft fair good", is_warned: true))
     expect taking_back.status() == if is_saved { 200 } else { 404 }
     expect spring.progress()[0].reply_count == 3
   })

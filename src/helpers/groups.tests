@@ -1,11 +1,32 @@
 // Exercises that are under way, which most scenes start from.
-import calls { Seen }
 import server/scenarios { TestClient }
 import ../account { joined, signed_in }
 import ../assessments
 import ../chart { Chart }
-import ../replies
-import ./team { Team, inviting, listed, opened, picking, replying }
+import ./team { Team, declining, inviting, listed, opened, picking, replying }
+
+// Bo's five aren't in the list's order, so that a test notices which order it gets back.
+pub const bos_five = "bold calm fair kind just"
+pub const cys_five = "bold deft kind wise neat"
+pub const dis_five = "bold calm deft wise warm"
+
+// This is what those three replies make of her picks.
+pub const anns_chart = Chart {
+  both: listed("bold calm deft"),
+  only_participant: listed("fair good"),
+  only_colleagues: listed("kind wise"),
+  neither: listed("just neat warm"),
+}
+
+// Has Ann pick, and Bo, Cy and Di join and reply. She has to have invited them. They're returned.
+pub fn make_ann_ready(ann: TestClient, id: Str) -> (TestClient, TestClient, TestClient) {
+  _ = ann.send(picking(id, "bold calm deft fair good"))
+  (bo, cy, di) = (joined("bo"), joined("cy"), joined("di"))
+  _ = bo.send(replying(id, bos_five))
+  _ = cy.send(replying(id, cys_five))
+  _ = di.send(replying(id, dis_five))
+  (bo, cy, di)
+}
 
 // Opens an exercise in which Ann has invited these colleagues. It also returns Ann, and her id.
 pub fn with_invitations(names: Str) -> (Team, TestClient, Text) {
@@ -18,10 +39,7 @@ pub fn with_invitations(names: Str) -> (Team, TestClient, Text) {
 // The same, once Ann has picked and three of her five colleagues have replied.
 pub fn with_three_replies() -> (Team, TestClient, Text) {
   (team, ann, id) = with_invitations("bo cy di ed flo")
-  _ = ann.send(picking(id, "bold calm deft fair good"))
-  _ = joined("bo").send(replying(id, "bold calm fair kind just"))
-  _ = joined("cy").send(replying(id, "bold deft kind wise neat"))
-  _ = joined("di").send(replying(id, "bold calm deft wise warm"))
+  _ = make_ann_ready(ann, id)
   (team, ann, id)
 }
 
@@ -30,14 +48,10 @@ pub fn with_three_replies() -> (Team, TestClient, Text) {
 pub fn group_of_four() -> Team {
   spring = opened("ann gus hal ivy")
   (ann, gus, hal) = (joined("ann"), joined("gus"), joined("hal"))
-  (bo, cy, di) = (joined("bo"), joined("cy"), joined("di"))
   (ann_id, gus_id, hal_id) = (spring.id_of("ann"), spring.id_of("gus"), spring.id_of("hal"))
 
-  _ = ann.send(picking(ann_id, "bold calm deft fair good"))
   ann.send(inviting(ann_id, "bo cy di ed"))
-  _ = bo.send(replying(ann_id, "bold calm fair just kind"))
-  _ = cy.send(replying(ann_id, "bold deft kind neat wise"))
-  _ = di.send(replying(ann_id, "bold calm deft warm wise"))
+  (bo, cy, di) = make_ann_ready(ann, ann_id)
 
   _ = gus.send(picking(gus_id, "just kind neat warm wise"))
   gus.send(inviting(gus_id, "ann bo cy"))
@@ -51,13 +65,6 @@ pub fn group_of_four() -> Team {
   spring
 }
 
-pub const anns_chart = Chart {
-  both: listed("bold calm deft"),
-  only_participant: listed("fair good"),
-  only_colleagues: listed("kind wise"),
-  neither: listed("just neat warm"),
-}
-
 // This makes Gus ready.
 pub fn have_ann_reply(spring: Team) {
   _ = signed_in("ann").send(replying(spring.id_of("gus"), "calm fair good just wise"))
@@ -65,6 +72,5 @@ pub fn have_ann_reply(spring: Team) {
 
 // This leaves Ann with two replies.
 pub fn have_di_decline(spring: Team) {
-  seen = Seen.of(listed("bold calm deft warm wise"))
-  signed_in("di").send(Server.replies.decline(spring.id_of("ann"), seen))
+  signed_in("di").send(declining(spring.id_of("ann"), dis_five))
 }

@@ -8,3 +8,9 @@ pub fn tick(tab: BrowserTab, words: Str) {
 
 // The text of the dialog that's open.
 pub fn question(tab: BrowserTab) -> Text { tab.texts(css("dialog p")).join(" ") }
+
+// The cells under this heading, in the screen's one table.
+pub fn column(tab: BrowserTab, heading: Str) -> List<Text> {
+  at = tab.texts(css("thead th")).find(heading) else panic("there's no such column")
+  tab.texts(css("tbody td:nth-child({at + 1})"))
+}

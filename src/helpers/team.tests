@@ -43,6 +43,13 @@ pub fn opened(names: Str) -> Team {
   team
 }
 
+// Drafts an exercise whose list is one short of the limit: the usual ten, and "word 0" and so on.
+pub fn drafted_with_99_words() -> Team {
+  team = drafted("ann")
+  team.coach.send(Server.word_lists.change(team.id, List.filled_by(89, i => "word {i}"), []))
+  team
+}
+
 pub fn Team.outline(self) -> exercises.Outline { @coach.send(Server.exercises.one(@id)) }
 pub fn Team.open(self) { @coach.send(Server.exercises.open(Seen.of(@outline()))) }
 
@@ -110,7 +117,16 @@ pub fn inviting(id: Str, names: Str) -> ExportCall<()> {
   Server.invitations.add(id, addresses(names))
 }
 
+pub fn withdrawing(id: Str, name: Str) -> ExportCall<()> {
+  Server.invitations.withdraw(id, "{name}@example.com")
+}
+
 // The call with which a colleague first replies.
 pub fn replying(id: Str, words: Str = "bold calm deft fair good") -> ExportCall<List<Text>> {
   Server.replies.pick(id, Edit.of(listed(""), listed(words)))
+}
+
+// `seen` is the reply that the colleague's screen showed, if any.
+pub fn declining(id: Str, seen: Str = "", is_warned: Bool = false) -> ExportCall<()> {
+  Server.replies.decline(id, Seen.of(listed(seen)), is_warned: is_warned)
 }
