@@ -12,13 +12,8 @@ import ./participants { Named }
 import ./people { invited }
 import ./replies
 import ./results { Reflection }
-import ./helpers/groups {
-  anns_chart, bos_five, dis_five, group_of_four, have_ann_reply, have_di_decline,
-}
-import ./helpers/team {
-  addresses, chart_of, closed_in, declining, draft_by, inviting, listed, picking, replying,
-  set_waiting, withdrawing,
-}
+import ./helpers/groups { anns_chart, bos_five, dis_five, group_of_four, have_ann_reply, have_di_decline }
+import ./helpers/team { addresses, chart_of, closed_in, declining, draft_by, inviting, listed, picking, replying, set_waiting, withdrawing }
 
 with scenarios
 

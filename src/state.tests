@@ -1,6 +1,8 @@
 // These tests break each rule in rules.stet on purpose. The mutations never do, so nothing else
 // would notice if a rule were weakened or removed.
-import ./helpers/rows { close_part, exercise_by, invite, picks_by, reply, sample_state, set_participant, six_words }
+import ./helpers/rows {
+  close_part, exercise_by, invite, picks_by, reply, sample_state, set_participant, six_words,
+}
 
 // Returns the rule that `user_id` would break by making this edit while the exercise is at `stage`.
 fn rule_against(
@@ -9,7 +11,16 @@ fn rule_against(
   role: Role = :coach,
   make_edit: fn(edit State),
 ) -> Text? {
-  before = sample_state(stage)
+  rule_against_in(sample_state(stage), user_id, role, make_edit)
+}
+
+// The same, starting from any state.
+fn rule_against_in(
+  before: State,
+  user_id: Str,
+  role: Role = :coach,
+  make_edit: fn(edit State),
+) -> Text? {
   var after = copy before, tx = saved_state.fake_tx(user_id, Moment.epoch(), role.rank())
   make_edit(edit after)
   broken_rule(before, after, edit tx)
@@ -140,10 +151,10 @@ test "a list that already has such a word can still grow and close, but can't be
     each<(Stage, Stage)>((:draft, :draft), (:draft, :open), (:open, :open), (:open, :closed))
   var before = sample_state(from)
   set_list(edit before, "spring", from, words)
-  var after = copy before, tx = saved_state.fake_tx("cora", Moment.epoch(), Role.coach.rank())
-  set_list(edit after, "spring", to, if from == to { words + ["zesty"] } else { words })
+  later_words = if from == to { words + ["zesty"] } else { words }
   is_opening = from is :draft and to is :open
-  expect broken_rule(before, after, edit tx) == if is_opening { some(distinct_rule) } else { none }
+  expect rule_against_in(before, "cora", db => set_list(edit db, "spring", to, later_words))
+    == if is_opening { some(distinct_rule) } else { none }
 }
 
 test "an opened list has at least six words" {
@@ -165,13 +176,11 @@ test "only its coach says who takes part in an exercise, until it closes" {
   expect rule_against("cora", :open, db => set_participant(edit db, "p1", "cora")) == rule
 }
 
-// Returns the rule that `user_id` would break by making this edit once just Ann's part has closed.
-fn rule_against_closed_part(user_id: Str, make_edit: fn(edit State)) -> Text? {
-  var before = sample_state(:open)
-  close_part(edit before)
-  var after = copy before, tx = saved_state.fake_tx(user_id, Moment.epoch(), Role.coach.rank())
-  make_edit(edit after)
-  broken_rule(before, after, edit tx)
+// The exercise is open, and just Ann's part has closed.
+fn with_closed_part() -> State {
+  var db = sample_state(:open)
+  close_part(edit db)
+  db
 }
 
 test "only its coach closes a part, while the exercise is open, and for good" {
@@ -181,34 +190,33 @@ test "only its coach closes a part, while the exercise is open, and for good" {
   expect rule_against("cora", :open, :member, db => close_part(edit db)) == rule
   expect rule_against("cora", each(:draft, :closed), db => close_part(edit db)) == rule
   expect rule_against("cora", :open, db => close_part(edit db, "gone")) == rule
-  expect rule_against_closed_part("cora", db => db.closed_parts.remove("p1")) == rule
+  expect rule_against_in(with_closed_part(), "cora", db => db.closed_parts.remove("p1")) == rule
 }
 
 fn keep_list(edit db: State, id: Str = "p1") { db.kept_lists.put(id, six_words) }
 
 test "a closed part keeps the list that it closed with" {
   rule = "a closed part keeps the list that it closed with"
-  expect rule_against_closed_part("cora", db => {
+  closed = with_closed_part()
+  expect rule_against_in(closed, "cora", db => {
     add_word(edit db)
     keep_list(edit db)
   }) is none
 
-  expect rule_against_closed_part("cora", add_word) == rule
-  expect rule_against_closed_part("cora", db => db.kept_lists.put("p1", six_words[..5])) == rule
-  expect rule_against_closed_part("cora", db => keep_list(edit db, "picked")) == rule
+  expect rule_against_in(closed, "cora", add_word) == rule
+  expect rule_against_in(closed, "cora", db => db.kept_lists.put("p1", six_words[..5])) == rule
+  expect rule_against_in(closed, "cora", db => keep_list(edit db, "picked")) == rule
 
-  var before = sample_state(:open), tx = saved_state.fake_tx("cora", Moment.epoch())
-  close_part(edit before)
-  keep_list(edit before)
-  add_word(edit before)
-  var after = copy before
-  if each(false, true) {
-    after.kept_lists.remove("p1")
-  } else {
-    after.kept_lists.put("p1", six_words + ["zesty"])
-  }
-
-  expect broken_rule(before, after, edit tx) == rule
+  var grown = with_closed_part()
+  keep_list(edit grown)
+  add_word(edit grown)
+  expect rule_against_in(grown, "cora", :member, db => db.kept_lists.remove("p1")) == rule
+  expect rule_against_in(
+    grown,
+    "cora",
+    :member,
+    db => db.kept_lists.put("p1", six_words + ["zesty"]),
+  ) == rule
 }
 
 fn ask_to_wait(edit db: State, id: Str = "p1") { db.wait_requests.put(id, Moment.epoch()) }
@@ -218,13 +226,11 @@ test "only a participant asks to wait or takes that back, while their part is op
   expect is_allowed("ann", :open, db => ask_to_wait(edit db))
   expect rule_against(each("cora", "bo"), :open, :admin, db => ask_to_wait(edit db)) == rule
   expect rule_against("ann", each(:draft, :closed), db => ask_to_wait(edit db)) == rule
-  expect rule_against_closed_part("ann", db => ask_to_wait(edit db)) == rule
+  expect rule_against_in(with_closed_part(), "ann", db => ask_to_wait(edit db)) == rule
 
-  var before = sample_state(:open), tx = saved_state.fake_tx("cora", Moment.epoch())
-  ask_to_wait(edit before)
-  var after = copy before
-  after.wait_requests.remove("p1")
-  expect broken_rule(before, after, edit tx) == rule
+  var waiting = sample_state(:open)
+  ask_to_wait(edit waiting)
+  expect rule_against_in(waiting, "cora", :member, db => db.wait_requests.remove("p1")) == rule
 }
 
 test "a closed or waiting part has begun" {
@@ -235,20 +241,21 @@ test "a closed or waiting part has begun" {
 }
 
 test "a closed part takes a reflection and nothing else, and the other parts go on" {
-  expect rule_against_closed_part("ann", db => db.own_picks.put("p1", picks_by("ann")))
+  closed = with_closed_part()
+  expect rule_against_in(closed, "ann", db => db.own_picks.put("p1", picks_by("ann")))
     == "only a participant picks for themselves, while their part is open"
-  expect rule_against_closed_part("ann", db => invite(edit db, "cora"))
+  expect rule_against_in(closed, "ann", db => invite(edit db, "cora"))
     == "only a participant invites their colleagues, and never themselves"
 
   rule =
     "only a colleague who is invited or has a reply answers, as themselves, while the part is open"
-  expect rule_against_closed_part("cy", db => reply(edit db, "cy", picks_by("cy"))) == rule
-  expect rule_against_closed_part("bo", db => db.replies.remove(("p1", "bo@x.org"))) == rule
+  expect rule_against_in(closed, "cy", db => reply(edit db, "cy", picks_by("cy"))) == rule
+  expect rule_against_in(closed, "bo", db => db.replies.remove(("p1", "bo@x.org"))) == rule
 
-  expect rule_against_closed_part("ann", db => reflect(edit db, "ann")) is none
-  expect rule_against_closed_part("bo", db => reflect(edit db, "bo", "picked"))
+  expect rule_against_in(closed, "ann", db => reflect(edit db, "ann")) is none
+  expect rule_against_in(closed, "bo", db => reflect(edit db, "bo", "picked"))
     == "only a participant writes their reflection, after closing"
-  expect rule_against_closed_part("bo", db => db.own_picks.put("picked", picks_by("bo", "wise")))
+  expect rule_against_in(closed, "bo", db => db.own_picks.put("picked", picks_by("bo", "wise")))
     is none
 }
 
@@ -307,14 +314,15 @@ test "a withdrawn colleague may change or take back their reply, but only while 
   (stage, is_taken_back) = (each(Stage.open, :closed), each(false, true))
   var before = sample_state(stage)
   reply(edit before, "di", picks_by("di"))
-  var after = copy before, tx = saved_state.fake_tx("di", Moment.epoch())
-  if is_taken_back {
-    after.replies.remove(("p1", "di@x.org"))
-  } else {
-    reply(edit after, "di", picks_by("di", "wise"))
-  }
+  broken = rule_against_in(before, "di", :member, db => {
+    if is_taken_back {
+      db.replies.remove(("p1", "di@x.org"))
+    } else {
+      reply(edit db, "di", picks_by("di", "wise"))
+    }
+  })
 
-  expect (broken_rule(before, after, edit tx) is none) == (stage is :open)
+  expect (broken is none) == (stage is :open)
 }
 
 test "a participant has an exercise" {
