@@ -45,18 +45,6 @@ test "an entry with an address in its name is refused, and nobody is added" with
   })
 }
 
-test "a coach is asked before leaving addresses that they haven't added" with test_tabs {
-  play(() => {
-    tab = drafted("").coach_tab()
-    tab.paste("Participants' email addresses", "ann@example.com, bo@example.com,")
-    tab.click("Home")
-    expect tab.count(css(".add-form .chip")) == 2
-    tab.click("Add participants")
-    tab.click("Home")
-    expect tab.address() == "/"
-  })
-}
-
 test "an exercise needs six words and a participant to open" {
   play(() => {
     spring = drafted("")

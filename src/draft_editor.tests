@@ -1,7 +1,9 @@
-// Editing a draft's list on the page, while some of the edits can't be saved.
+// Editing a draft's list on the page, even while some of the edits can't be saved.
 import test_tabs { BrowserTab, css }
 import server/scenarios { wait }
+import ./exercises
 import ./main { play }
+import ./people { invited }
 import ./helpers/team { drafted, drafted_with_99_words, listed, ten_words, too_long }
 
 with scenarios, test_tabs
@@ -17,6 +19,55 @@ fn remove(tab: BrowserTab, word: Str) {
 }
 
 fn warning(tab: BrowserTab) -> Text { tab.texts(css(".word-list .alert span")).join(" ") }
+
+test "a coach types, pastes and removes words, and adds the suggestions" {
+  play(() => {
+    cora = invited("cora", :coach).0
+    id = cora.send(Server.exercises.create("Spring"))
+    tab = cora.open_tab("/exercises/{id}")
+    enter(tab, "zesty")
+    tab.paste("Strengths", "patient, dull\nZesty\n")
+    tab.click(css(".chip:first-child .chip-remove"))
+    tab.reload()
+    expect cora.send(Server.exercises.one(id)).words == ["patient", "zesty"]
+    expect tab.count(css(".word-list .chip")) == 2 and tab.is_visible("2 strengths")
+
+    tab.click("Add 30 common strengths")
+    expect tab.is_visible("31 strengths")
+  })
+}
+
+test "a pasted list that has one word too long is kept, to be corrected" {
+  play(() => {
+    cora = invited("cora", :coach).0
+    id = cora.send(Server.exercises.create("Spring"))
+    tab = cora.open_tab("/exercises/{id}")
+    long = "always ready to lend a hand to anybody who asks"
+    tab.paste("Strengths", "patient, {long}, calm\n")
+    expect tab.count(css(".word-list .chip")) == 3 and tab.is_visible("0 strengths")
+    expect tab.has_text(css(".word-list"), "Keep each strength to 40 characters.")
+
+    tab.click("{long} (not saved)")
+    enter(tab, "helpful")
+    expect cora.send(Server.exercises.one(id)).words == ["calm", "helpful", "patient"]
+    expect tab.count(css(".word-list .chip")) == 3 and not tab.has_text(css("main"), "not saved")
+  })
+}
+
+test "a word that's typed in an outage can be sent again afterward" {
+  play(() => {
+    cora = invited("cora", :coach).0
+    id = cora.send(Server.exercises.create("Spring"))
+    tab = cora.open_tab("/exercises/{id}")
+    tab.set_network(:offline)
+    for word in ["zesty", "calm"] { enter(tab, word) }
+    wait(2m)
+    tab.set_network(:ok)
+    tab.click("Try again")
+    expect cora.send(Server.exercises.one(id)).words == ["calm", "zesty"]
+    expect not tab.is_visible("Try again")
+  })
+}
 
 test "a coach makes room on a full list for words that were refused" {
   play(() => {
