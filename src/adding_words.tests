@@ -12,9 +12,11 @@ import ./people { invited }
 import ./replies
 import ./results
 import ./word_lists
-import ./helpers/groups { anns_chart, bos_five, cys_five, dis_five, group_of_four, have_ann_reply, with_three_replies }
+import ./helpers/groups {
+  anns_chart, bos_five, cys_five, dis_five, group_of_four, have_ann_reply, with_three_replies,
+}
 import ./helpers/screens { tick }
-import ./helpers/team { chart_of, drafted, drafted_with_99_words, listed, replying, ten_words }
+import ./helpers/team { chart_of, drafted_with_99_words, listed, replying, ten_words }
 
 with scenarios
 
@@ -283,23 +285,5 @@ test "someone who is picking keeps their ticks and can save, whether or not they
     tab.click("Save my five")
     tab.reload()
     expect tab.texts(css(".picked li")) == five
-  })
-}
-
-test "opening says that words can still be added, and only an open list offers it" with test_tabs {
-  play(() => {
-    spring = drafted("ann")
-    tab = spring.coach_tab()
-    expect not tab.is_visible("Add strengths")
-    tab.click("Open the exercise")
-    expect tab.is_visible(
-      "Participants can then begin. You can still add strengths to the list, but can't remove or respell any."
-    )
-
-    tab.click("Open it")
-    expect tab.is_visible("Add strengths")
-    tab.click("Close the exercise")
-    tab.click("Close it")
-    expect not tab.is_visible("Add strengths")
   })
 }

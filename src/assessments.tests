@@ -1,8 +1,8 @@
+// A participant's own picks, and what they're told to do next.
 import test_tabs { css }
 import server/scenarios
 import ./account { joined }
 import ./main { play }
-import ./participants
 import ./helpers/screens { tick }
 import ./helpers/team { drafted, inviting, opened, picking, replying }
 
@@ -75,16 +75,6 @@ test "picks from a screen that's out of date don't replace newer ones" {
     _ = ann.send(picking(id))
     expect ann.send(picking(id, "just kind neat warm wise")) fails e
       and e.code == "changed_elsewhere"
-  })
-}
-
-test "a participant who has begun can't be removed" with test_tabs {
-  play(() => {
-    spring = opened("ann")
-    _ = joined("ann").send(picking(spring.id_of("ann")))
-    expect not spring.coach_tab().is_visible("Remove ann@example.com")
-    expect spring.coach.send(Server.participants.remove(spring.id_of("ann"))) fails e
-      and e.message == "They've already begun, so they can't be removed."
   })
 }
 

@@ -1,4 +1,4 @@
-// What a colleague's form holds once they've declined.
+// Declining to reply, and what a colleague's form then holds.
 import calls { Edit }
 import test_tabs { BrowserTab, css }
 import server/scenarios { wait }
@@ -10,6 +10,22 @@ import ./helpers/screens { tick }
 import ./helpers/team { declining, listed, replying }
 
 with scenarios
+
+test "declining takes back a reply, and a colleague can still change their mind" with test_tabs {
+  play(() => {
+    ((spring, _, id), bo) = (with_invitations("bo"), joined("bo"))
+    _ = bo.send(replying(id))
+    expect bo.send(declining(id)) fails e and e.code == "changed_elsewhere"
+    tab = bo.open_tab("/reply/{id}")
+    tab.click("I'd rather not reply")
+    tab.click("Decline")
+    expect tab.has_text(css("main"), "You've declined") and spring.progress()[0].reply_count == 0
+    tick(tab, "wise warm neat kind just")
+    tab.click("Save my five")
+    expect not tab.has_text(css("main"), "You've declined")
+      and spring.progress()[0].reply_count == 1
+  })
+}
 
 test "declining in the middle of a change leaves an empty form, whose first save works"
     with test_tabs {

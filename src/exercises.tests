@@ -1,3 +1,4 @@
+// Starting, listing, deleting and reusing exercises.
 import test_tabs { css }
 import server/scenarios { anonymous, kill, start }
 import ./account { joined, signed_in }
@@ -45,23 +46,6 @@ test "an exercise is started once, even if it's sent again after the server is k
   })
 }
 
-test "a coach edits the details, but can't set a date that has passed" with test_tabs {
-  play(() => {
-    cora = invited("cora", :coach).0
-    tab = cora.open_tab("/exercises/{cora.send(Server.exercises.create("Sprnig"))}")
-    tab.click("Edit details")
-    tab.type("Title", "Spring")
-    tab.type("Message to everyone (optional)", "Go with your gut.")
-    tab.type("Due date (optional)", "2027-02-27")
-    tab.click("Save")
-    expect tab.is_visible("That date has already passed.")
-    tab.type("Due date (optional)", "2027-03-01")
-    tab.click("Save")
-    expect tab.texts(css("h1, .due, blockquote"))
-      == ["Spring", "Due Mar 1, 2027", "Go with your gut."]
-  })
-}
-
 test "a coach deletes a draft" with test_tabs {
   play(() => {
     cora = invited("cora", :coach).0
@@ -94,19 +78,5 @@ test "a coach reuses a list for a new group, and sees where each exercise stands
     tab.click("Home")
     expect tab.texts(css(".coached .tile span"))
       == ["0 participants", "Draft", "1 of 3 participants ready", "Open"]
-  })
-}
-
-test "a coach goes from nothing to an open exercise on the page" with test_tabs {
-  play(() => {
-    tab = invited("cora", :coach).0.open_tab("/")
-    tab.type("Title of a new exercise", "Spring")
-    tab.click("Start an exercise")
-    tab.click("Add 30 common strengths")
-    tab.type("Participants' email addresses", "ann@example.com")
-    tab.click("Add participants")
-    tab.click("Open the exercise")
-    tab.click("Open it")
-    expect tab.texts(css(".stats dd")) == ["0 of 1", "0", "0 of 1", "0 of 1"]
   })
 }

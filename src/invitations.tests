@@ -1,3 +1,4 @@
+// Whom a participant can invite.
 import test_tabs { css }
 import server/backend { fake_user }
 import server/saved_state { fake_tx }

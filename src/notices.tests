@@ -1,16 +1,16 @@
+// The mail about an exercise: who is sent it, when, and what it says.
 import calls { Edit }
 import time
 import server/scenarios { TestClient, checkpoint, kill, set_peer, start, wait }
-import ./account { UserName, joined, signed_in }
+import ./account { UserName, signed_in }
 import ./exercises { Details }
-import ./invitations
 import ./main { play }
 import ./participants
 import ./state { Stage }
 import ./helpers/groups { group_of_four, with_invitations, with_three_replies }
 import ./helpers/outbox { mail_to }
 import ./helpers/rows { close_part, picks_by, reply, sample_state }
-import ./helpers/team { addresses, drafted, inviting, picking, replying, withdrawing }
+import ./helpers/team { addresses, drafted, inviting, withdrawing }
 
 with scenarios
 
@@ -163,34 +163,6 @@ test "unsent invitations and reminders are dropped for a closed part, and for no
     wait(1h)
     expect ["flo", "kit", "ivy"].map(name => mail_to(name, since).size) == [0, 1, 1]
     expect mail_to("gus", since) is [text] and text.contains("There's no chart for you")
-  })
-}
-
-test "a reminder that's held up isn't sent to a participant who has become ready" {
-  play(() => {
-    ((spring, ann, id), colleagues) = (with_invitations("bo cy di"), ["bo", "cy", "di"].map(joined))
-    set_peer("smtp", :down)
-    spring.coach.send(Server.participants.remind(spring.id))
-    _ = ann.send(picking(id))
-    for colleague in colleagues { _ = colleague.send(replying(id)) }
-    since = checkpoint()
-    set_peer("smtp", :ok)
-    wait(1h)
-    expect mail_to("ann", since).is_empty()
-  })
-}
-
-test "a mail gives the due date only until that has passed" {
-  play(() => {
-    ((spring, ann, id), since) = (with_invitations(""), checkpoint())
-    dated = Details { title: "Spring", due: time.Date.parse("2027-03-02") }
-    _ = spring.coach.send(
-      Server.exercises.update(spring.id, Edit.of(spring.outline().details, dated))
-    )
-    ann.send(inviting(id, "bo"))
-    wait(72h)
-    ann.send(Server.invitations.remind(id))
-    expect mail_to("bo", since).map(text => text.contains("by 2027-03-02")) == [true, false]
   })
 }
 

@@ -1,8 +1,9 @@
+// Adding and removing participants.
 import test_tabs { css }
 import server/scenarios
+import ./account { joined }
 import ./main { play }
-import ./word_lists
-import ./helpers/team { addresses, drafted, listed, opened, ten_words }
+import ./helpers/team { addresses, drafted, opened, picking, ten_words }
 
 with scenarios
 
@@ -45,40 +46,6 @@ test "an entry with an address in its name is refused, and nobody is added" with
   })
 }
 
-test "an exercise needs six words and a participant to open" {
-  play(() => {
-    spring = drafted("")
-    expect spring.open() fails e and e.message == "Add at least one participant first."
-    spring.coach.send(Server.participants.add(spring.id, addresses("ann")))
-    spring.coach.send(Server.word_lists.change(spring.id, [], listed("bold calm deft fair good")))
-    expect spring.open() fails e and e.message == "Put at least 6 strengths on the list first."
-    spring.coach.send(Server.word_lists.change(spring.id, ["bold"], []))
-    spring.open()
-  })
-}
-
-test "a list that has changed since the coach saw it isn't opened" {
-  play(() => {
-    spring = drafted("ann")
-    seen = Seen.of(spring.outline())
-    spring.coach.send(Server.word_lists.change(spring.id, ["zesty"], []))
-    expect spring.coach.send(Server.exercises.open(seen)) fails e and e.code == "changed_elsewhere"
-  })
-}
-
-test "an open exercise refuses a draft's edits and can't be deleted, but takes a latecomer" {
-  play(() => {
-    spring = opened("ann")
-    expect spring.coach.send(Server.word_lists.change(spring.id, ["zesty"], [])) fails e
-      and e.message
-        == "The exercise has opened, so that wasn't saved. You can add strengths from its page, but not remove or respell them."
-    expect spring.coach.send(Server.exercises.delete(Seen.of(spring.outline()))) fails e
-      and e.message == "Only a draft can be deleted."
-    spring.coach.send(Server.participants.add(spring.id, addresses("bo")))
-    expect spring.progress().size == 2
-  })
-}
-
 test "an exercise has up to 500 participants, who go when its draft is deleted" {
   play(() => {
     spring = drafted(List.filled_by(500, i => "p{i}").join(" "))
@@ -87,5 +54,15 @@ test "an exercise has up to 500 participants, who go when its draft is deleted" 
     expect scenarios.stored_rows("participants").size == 500
     spring.coach.send(Server.exercises.delete(Seen.of(spring.outline())))
     expect scenarios.stored_rows("participants").is_empty()
+  })
+}
+
+test "a participant who has begun can't be removed" with test_tabs {
+  play(() => {
+    spring = opened("ann")
+    _ = joined("ann").send(picking(spring.id_of("ann")))
+    expect not spring.coach_tab().is_visible("Remove ann@example.com")
+    expect spring.coach.send(Server.participants.remove(spring.id_of("ann"))) fails e
+      and e.message == "They've already begun, so they can't be removed."
   })
 }

@@ -1,12 +1,13 @@
+// Reminding colleagues and participants.
 import test_tabs { css }
-import server/scenarios { checkpoint, wait }
+import server/scenarios { checkpoint, set_peer, wait }
 import ./account { joined }
 import ./invitations
 import ./main { play }
 import ./participants
-import ./helpers/groups { group_of_four, with_three_replies }
+import ./helpers/groups { group_of_four, with_invitations, with_three_replies }
 import ./helpers/outbox { mail_to }
-import ./helpers/team { addresses, declining, inviting, withdrawing }
+import ./helpers/team { addresses, declining, inviting, picking, replying, withdrawing }
 
 with scenarios
 
@@ -67,5 +68,19 @@ test "nobody is reminded once the exercise has closed" {
     expect ann.send(Server.invitations.remind(id)) fails e and e.message.contains("has closed")
     expect spring.coach.send(Server.participants.remind(spring.id)) fails e
       and e.message == "This exercise isn't open."
+  })
+}
+
+test "a reminder that's held up isn't sent to a participant who has become ready" {
+  play(() => {
+    ((spring, ann, id), colleagues) = (with_invitations("bo cy di"), ["bo", "cy", "di"].map(joined))
+    set_peer("smtp", :down)
+    spring.coach.send(Server.participants.remind(spring.id))
+    _ = ann.send(picking(id))
+    for colleague in colleagues { _ = colleague.send(replying(id)) }
+    since = checkpoint()
+    set_peer("smtp", :ok)
+    wait(1h)
+    expect mail_to("ann", since).is_empty()
   })
 }

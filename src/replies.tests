@@ -1,3 +1,4 @@
+// A colleague's reply.
 import tasks
 import test_tabs { css, open_tab }
 import server/scenarios { wait }
@@ -5,7 +6,7 @@ import ./account { join_by_form, joined }
 import ./main { play }
 import ./helpers/groups { with_invitations }
 import ./helpers/screens { tick }
-import ./helpers/team { declining, listed, picking, replying, withdrawing }
+import ./helpers/team { listed, picking, replying }
 
 with scenarios
 
@@ -53,22 +54,6 @@ test "a colleague sees none of the others' picks, and changing theirs doesn't co
   })
 }
 
-test "declining takes back a reply, and a colleague can still change their mind" with test_tabs {
-  play(() => {
-    ((spring, _, id), bo) = (with_invitations("bo"), joined("bo"))
-    _ = bo.send(replying(id))
-    expect bo.send(declining(id)) fails e and e.code == "changed_elsewhere"
-    tab = bo.open_tab("/reply/{id}")
-    tab.click("I'd rather not reply")
-    tab.click("Decline")
-    expect tab.has_text(css("main"), "You've declined") and spring.progress()[0].reply_count == 0
-    tick(tab, "wise warm neat kind just")
-    tab.click("Save my five")
-    expect not tab.has_text(css("main"), "You've declined")
-      and spring.progress()[0].reply_count == 1
-  })
-}
-
 test "the participant, the coach and a stranger can't reply without an invitation" {
   play(() => {
     (spring, ann, id) = with_invitations("bo")
@@ -77,18 +62,6 @@ test "the participant, the coach and a stranger can't reply without an invitatio
       expect other.send(Server.replies.one(id)) fails e and e.kind is :not_found
       expect other.send(replying(id)) fails e and e.kind is :not_found
     }
-  })
-}
-
-test "a withdrawn colleague can't give a first reply, but one that they gave still counts" {
-  play(() => {
-    ((spring, ann, id), cy) = (with_invitations("bo cy"), joined("cy"))
-    _ = joined("bo").send(replying(id))
-    for name in ["bo", "cy"] { ann.send(withdrawing(id, name)) }
-
-    expect cy.send(Server.replies.mine()).is_empty()
-    expect cy.send(replying(id)) fails e and e.message.contains("withdrawn")
-    expect spring.progress()[0].reply_count == 1
   })
 }
 

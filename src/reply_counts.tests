@@ -7,7 +7,7 @@ import ./exercises
 import ./main { play }
 import ./participants
 import ./results
-import ./helpers/groups { with_invitations, with_three_replies }
+import ./helpers/groups { group_of_four, with_invitations, with_three_replies }
 import ./helpers/screens { column }
 import ./helpers/team { addresses, inviting, picking, replying }
 
@@ -88,5 +88,29 @@ test "a coach who takes part is only told whether they have enough replies thems
     tab.reload()
     expect column(tab, "Replies") == ["3", "Enough"]
     expect tab.texts(css(".stats dd")) == ["2 of 2", "3", "2 of 2"]
+  })
+}
+
+test "a coach closes their own part, and their row still has no number" with test_tabs {
+  play(() => {
+    spring = group_of_four()
+    spring.coach.send(Server.participants.add(spring.id, addresses("cora")))
+    id = spring.id_of("cora")
+    _ = spring.coach.send(picking(id))
+    spring.coach.send(inviting(id, "bo cy di ed"))
+    for colleague in [signed_in("bo"), signed_in("cy"), signed_in("di"), joined("ed")] {
+      _ = colleague.send(replying(id))
+    }
+
+    tab = spring.coach_tab()
+    tab.click("Close for cora@example.com")
+    tab.click("Close for them")
+    expect column(tab, "Replies") == ["3", "Enough", "2", "3", "0"]
+      and column(tab, "Chart")[1] == "Has a chart"
+    expect tab.texts(css(".stats dd")) == ["4 of 5", "8", "2 of 5", "1 of 5"]
+    expect spring.coach.open_tab("/me/{id}").has_text(css("main"), "4 colleagues replied")
+    spring.close_for("ann")
+    expect spring.coach.send(Server.results.one(spring.id_of("ann"))) fails e
+      and e.kind is :not_found
   })
 }

@@ -1,10 +1,10 @@
-import tasks
+// A participant's chart and reflection, or the reason that there's no chart.
 import test_tabs { BrowserTab, css }
 import server/scenarios { kill, start, wait }
 import ./account { joined, signed_in }
 import ./main { play }
 import ./helpers/groups { with_invitations, with_three_replies }
-import ./helpers/team { inviting, listed, opened, picking, replying }
+import ./helpers/team { inviting, opened, picking, replying }
 
 with scenarios
 
@@ -104,19 +104,6 @@ test "nobody else can read a chart, not even the coach or an admin" {
     for other in [copy spring.coach, signed_in("admin"), signed_in("bo"), joined("mal")] {
       expect other.send(Server.results.one(id)) fails e and e.kind is :not_found
     }
-  })
-}
-
-test "a reply that races the closing is in the chart just if it was accepted" {
-  play(() => {
-    ((spring, ann, id), ed) = (with_three_replies(), joined("ed"))
-    requests = [
-      ed.new_call(replying(id, "just kind neat warm wise")),
-      spring.coach.new_call(spring.closing()),
-    ]
-    answers = simulate(only: [], () => tasks.map_index(2, i => requests[i].send()))
-    overlooked = if answers[0].status() == 200 { "just kind neat warm wise" } else { "kind wise" }
-    expect ann.send(Server.results.one(id))?.chart.only_colleagues == listed(overlooked)
   })
 }
 

@@ -1,4 +1,4 @@
-// What a colleague can still do once their invitation has been withdrawn.
+// What a colleague can and can't do once their invitation has been withdrawn.
 import calls { Edit }
 import tasks
 import test_tabs { css }
@@ -10,12 +10,24 @@ import ./invitations
 import ./main { play }
 import ./replies
 import ./results
-import ./helpers/groups { bos_five, with_three_replies }
+import ./helpers/groups { bos_five, with_invitations, with_three_replies }
 import ./helpers/outbox { mail_to }
 import ./helpers/screens { tick }
 import ./helpers/team { declining, inviting, listed, replying, withdrawing }
 
 with scenarios
+
+test "a withdrawn colleague can't give a first reply, but one that they gave still counts" {
+  play(() => {
+    ((spring, ann, id), cy) = (with_invitations("bo cy"), joined("cy"))
+    _ = joined("bo").send(replying(id))
+    for name in ["bo", "cy"] { ann.send(withdrawing(id, name)) }
+
+    expect cy.send(Server.replies.mine()).is_empty()
+    expect cy.send(replying(id)) fails e and e.message.contains("withdrawn")
+    expect spring.progress()[0].reply_count == 1
+  })
+}
 
 test "a withdrawn colleague changes their reply, and can only read it after closing"
     with test_tabs {

@@ -2,6 +2,12 @@
 import test_tabs { BrowserTab, css }
 import ./team { listed }
 
+pub const close_ready = "Close for everyone who's ready"
+
+// How the questions on closing end.
+pub const about_parts = "Nobody can reply about them afterward, and a part can't be opened again. The exercise stays open."
+pub const about_exercise = "Nobody can reply or be added afterward, and it can't be opened again."
+
 pub fn tick(tab: BrowserTab, words: Str) {
   for word in listed(words) { tab.click(word) }
 }

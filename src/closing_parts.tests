@@ -12,8 +12,14 @@ import ./participants { Named }
 import ./people { invited }
 import ./replies
 import ./results { Reflection }
-import ./helpers/groups { anns_chart, bos_five, dis_five, group_of_four, have_ann_reply, have_di_decline }
-import ./helpers/team { addresses, chart_of, closed_in, declining, draft_by, inviting, listed, picking, replying, set_waiting, withdrawing }
+import ./helpers/groups {
+  anns_chart, bos_five, dis_five, group_of_four, have_ann_reply, have_di_decline,
+}
+import ./helpers/screens { about_exercise, about_parts, close_ready, column, question }
+import ./helpers/team {
+  addresses, chart_of, closed_in, declining, draft_by, inviting, listed, picking, replying,
+  set_waiting, withdrawing,
+}
 
 with scenarios
 
@@ -196,5 +202,94 @@ test "a decline that races the closing of a part never costs its chart unannounc
     } else {
       expect closed_in(spring) == "ann hal" and chart_of(spring, "ann") == anns_chart
     }
+  })
+}
+
+// ## On the coach's page
+
+// The page behind the question may or may not have caught up with the change.
+test "the coach is asked to look again if someone who was named has changed" with test_tabs {
+  play(() => {
+    spring = group_of_four()
+    tab = spring.coach_tab()
+    (is_from_row, is_caught_up) = (each(false, true), each(false, true))
+    tab.click(if is_from_row { "Close for ann@example.com" } else { close_ready })
+    change = each("declined", "waiting", "closed")
+    match change {
+      "declined" => have_di_decline(spring)
+      "waiting" => set_waiting(spring, "ann", true)
+      else => spring.close_for("ann")
+    }
+
+    if is_caught_up { wait(15s) }
+    if is_from_row and is_caught_up and change == "closed" {
+      // Her row has lost its button, so the dialog has taken the question back by itself.
+      expect tab.screen().contains("This page changed before you could answer “Close for ann?”")
+    } else {
+      tab.click("Close for them")
+      expect tab.screen().contains("nothing was closed. Look again.")
+    }
+
+    expect closed_in(spring) == if change == "closed" { "ann" } else { "" }
+  })
+}
+
+test "someone who becomes ready while the question is open isn't closed" with test_tabs {
+  play(() => {
+    spring = group_of_four()
+    tab = spring.coach_tab()
+    tab.click(close_ready)
+    have_ann_reply(spring)
+    set_waiting(spring, "hal", false)
+    wait(15s)
+    tab.click("Close for them")
+    expect closed_in(spring) == "ann"
+    expect spring.coach.open_tab("/").texts(css(".coached .muted"))
+      == ["1 of 4 participants got a chart, and 2 are ready"]
+  })
+}
+
+test "the coach is warned before closing for someone who isn't ready" with test_tabs {
+  play(() => {
+    (spring, becomes_ready) = (group_of_four(), each(false, true))
+    tab = spring.coach_tab()
+    tab.click("Close for gus@example.com")
+    expect question(tab) == "gus will get no chart. {about_parts}"
+    tab.click("Cancel")
+    expect closed_in(spring) == ""
+
+    tab.click("Close for gus@example.com")
+    if becomes_ready { have_ann_reply(spring) }
+    wait(15s)
+    tab.click("Close for them")
+    expect closed_in(spring) == if becomes_ready { "" } else { "gus" }
+    expect column(tab, "Chart")[1] == if becomes_ready { "Ready" } else { "No chart" }
+
+    // Either way, Gus is no longer among those whom closing the exercise would leave out.
+    tab.click("Remove ivy@example.com")
+    expect not tab.is_visible("Remind those who aren't ready")
+    tab.click("Close the exercise")
+    expect question(tab)
+      == "Everyone whose part is still open will get their chart. hal has asked you to wait. {about_exercise}"
+  })
+}
+
+test "someone who has asked to wait is closed alone, or with the rest once they take it back"
+    with test_tabs {
+  play(() => {
+    (spring, is_taken_back) = (group_of_four(), each(false, true))
+    if is_taken_back { set_waiting(spring, "hal", false) }
+    tab = spring.coach_tab()
+    tab.click(if is_taken_back { close_ready } else { "Close for hal@example.com" })
+    expect question(tab)
+      == if is_taken_back {
+        "2 participants will get their chart: ann, hal. {about_parts}"
+      } else {
+        "hal will get their chart. hal has asked you to wait. {about_parts}"
+      }
+
+    tab.click("Close for them")
+    expect closed_in(spring) == if is_taken_back { "ann hal" } else { "hal" }
+    expect chart_of(spring, "hal") is not none
   })
 }

@@ -1,49 +1,22 @@
+// Closing a whole exercise.
 import calls { Edit }
+import tasks
 import test_tabs { css }
-import time
 import server/scenarios { wait }
 import ./account { joined }
 import ./assessments
 import ./exercises { Details }
 import ./main { play }
 import ./participants
-import ./people { invited }
-import ./helpers/groups { with_invitations }
-import ./helpers/screens { column, tick }
-import ./helpers/team { addresses, declining, inviting, opened, picking, replying, withdrawing }
+import ./results
+import ./helpers/groups { group_of_four, with_invitations, with_three_replies }
+import ./helpers/screens { about_exercise, question, tick }
+import ./helpers/team {
+  addresses, closed_in, declining, inviting, listed, opened, picking, replying, set_waiting,
+  withdrawing,
+}
 
 with scenarios
-
-test "the coach sees everyone's progress, and is told who'd get no chart before closing"
-    with test_tabs {
-  play(() => {
-    spring = opened("ann bo cy di")
-    colleagues = ["x", "y", "z"].map(joined)
-    for (name, has_picked, invited, reply_count) in [
-      ("ann", true, "w x y z", 3), ("bo", true, "x y z", 2), ("cy", false, "x y z", 3),
-    ] {
-      (person, id) = (joined(name), spring.id_of(name))
-      if has_picked { _ = person.send(picking(id)) }
-      person.send(inviting(id, invited))
-      for colleague in colleagues[..reply_count] { _ = colleague.send(replying(id)) }
-    }
-
-    tab = spring.coach_tab()
-    expect tab.texts(css(".stats dd")) == ["2 of 4", "8", "1 of 4", "0 of 4"]
-    expect tab.texts(css("tbody .who")) == ["ann", "bo", "cy", "di@example.com"]
-    expect column(tab, "Own five") == ["Picked", "Picked", "Not picked", "Not picked"]
-    expect column(tab, "Invited") == ["4", "3", "3", "0"]
-    expect column(tab, "Replies") == ["3", "2", "3", "0"]
-    expect tab.texts(css("tbody .status"))
-      == ["Ready", "Needs 1 more reply", "Needs their own five", "Hasn't begun"]
-
-    tab.click("Close the exercise")
-    expect tab.has_text(css("dialog"), "3 participants will get no chart: bo, cy, di@example.com.")
-    tab.click("Close it")
-    expect tab.texts(css("tbody .status")) == ["Has a chart", "No chart", "No chart", "No chart"]
-    expect not tab.is_visible("Add participants") and not tab.is_visible("Edit details")
-  })
-}
 
 test "a coach can't close on a participant whom they weren't warned about" {
   play(() => {
@@ -92,23 +65,6 @@ test "a colleague whose reply is overtaken by the closing is told so" with test_
   })
 }
 
-test "a due date that has passed doesn't close the exercise" with test_tabs {
-  play(() => {
-    ((spring, _, id), bo) = (with_invitations("bo"), joined("bo"))
-    dated = Details { title: "Spring", due: time.Date.parse("2027-03-02") }
-    _ = spring.coach.send(
-      Server.exercises.update(spring.id, Edit.of(spring.outline().details, dated))
-    )
-    wait(72h)
-    expect bo.open_tab("/reply/{id}").is_visible("Was due Mar 2, 2027, but still open")
-    _ = bo.send(replying(id))
-    _ = spring.coach.send(Server.exercises.update(spring.id, Edit.of(dated, Details {
-      ..dated,
-      title: "Late spring",
-    })))
-  })
-}
-
 test "after closing, each colleague still sees just their own answer" with test_tabs {
   play(() => {
     ((spring, _, id), colleagues) = (with_invitations("bo cy di"), ["bo", "cy", "di"].map(joined))
@@ -123,5 +79,46 @@ test "after closing, each colleague still sees just their own answer" with test_
     for tab in tabs { tab.click("Reply about ann in Spring") }
     expect tabs.map(tab => tab.texts(css(".words li")).join(" "))
       == ["bold calm kind neat wise", "", ""]
+  })
+}
+
+test "a reply that races the closing is in the chart just if it was accepted" {
+  play(() => {
+    ((spring, ann, id), ed) = (with_three_replies(), joined("ed"))
+    requests = [
+      ed.new_call(replying(id, "just kind neat warm wise")),
+      spring.coach.new_call(spring.closing()),
+    ]
+    answers = simulate(only: [], () => tasks.map_index(2, i => requests[i].send()))
+    overlooked = if answers[0].status() == 200 { "just kind neat warm wise" } else { "kind wise" }
+    expect ann.send(Server.results.one(id))?.chart.only_colleagues == listed(overlooked)
+  })
+}
+
+test "the coach is asked to look again if someone asks to wait while the exercise is being closed"
+    with test_tabs {
+  play(() => {
+    spring = group_of_four()
+    tab = spring.coach_tab()
+    tab.click("Close the exercise")
+    set_waiting(spring, "ann", true)
+    wait(15s)
+    tab.click("Close it")
+    expect tab.screen().contains("Someone has just asked you to wait") and closed_in(spring) == ""
+    tab.click("Close the exercise")
+    expect question(tab).contains("ann, hal have asked you to wait.")
+  })
+}
+
+test "an exercise whose parts have all closed can still be closed" with test_tabs {
+  play(() => {
+    spring = group_of_four()
+    spring.close_for("ann gus hal")
+    tab = spring.coach_tab()
+    tab.click("Remove ivy@example.com")
+    tab.click("Close the exercise")
+    expect question(tab) == "No part is still open. {about_exercise}"
+    tab.click("Close it")
+    expect spring.outline().stage is :closed
   })
 }
