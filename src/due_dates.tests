@@ -1,5 +1,4 @@
 // An exercise's due date, which can't be set in the past and closes nothing.
-import calls { Edit }
 import test_tabs { css }
 import time
 import server/scenarios { checkpoint, wait }
@@ -10,7 +9,7 @@ import ./main { play }
 import ./people { invited }
 import ./helpers/groups { with_invitations }
 import ./helpers/outbox { mail_to }
-import ./helpers/team { inviting, replying }
+import ./helpers/team { inviting, opened, replying }
 
 with scenarios
 
@@ -31,20 +30,28 @@ test "a coach edits the details, but can't set a date that has passed" with test
   })
 }
 
+test "a day can be set until it has ended in every time zone" {
+  play(() => {
+    spring = opened("ann")
+    dated = Details { title: "Spring", due: time.Date.parse("2027-03-01") }
+    wait(26h)  // until 11:00 UTC on 2 March
+    spring.set_details(dated)
+    spring.set_details(Details { title: "Spring" })
+    wait(2h)
+    expect spring.set_details(dated) fails e and e.message == "That date has already passed."
+  })
+}
+
 test "a due date that has passed doesn't close the exercise" with test_tabs {
   play(() => {
     ((spring, _, id), bo) = (with_invitations("bo"), joined("bo"))
     dated = Details { title: "Spring", due: time.Date.parse("2027-03-02") }
-    _ = spring.coach.send(
-      Server.exercises.update(spring.id, Edit.of(spring.outline().details, dated))
-    )
+    spring.set_details(dated)
     wait(72h)
     expect bo.open_tab("/reply/{id}").is_visible("Was due Mar 2, 2027, but still open")
     _ = bo.send(replying(id))
-    _ = spring.coach.send(Server.exercises.update(spring.id, Edit.of(dated, Details {
-      ..dated,
-      title: "Late spring",
-    })))
+    expect spring.outline().details == dated
+    spring.set_details(Details { ..dated, title: "Late spring" })
   })
 }
 
@@ -52,9 +59,7 @@ test "a mail gives the due date only until that has passed" {
   play(() => {
     ((spring, ann, id), since) = (with_invitations(""), checkpoint())
     dated = Details { title: "Spring", due: time.Date.parse("2027-03-02") }
-    _ = spring.coach.send(
-      Server.exercises.update(spring.id, Edit.of(spring.outline().details, dated))
-    )
+    spring.set_details(dated)
     ann.send(inviting(id, "bo"))
     wait(72h)
     ann.send(Server.invitations.remind(id))

@@ -1,11 +1,12 @@
 // Starting, listing, deleting and reusing exercises.
 import test_tabs { css }
+import time
 import server/scenarios { anonymous, kill, start }
 import ./account { joined, signed_in }
 import ./main { play }
 import ./people { invited }
 import ./helpers/groups { with_three_replies }
-import ./helpers/team { addresses, ten_words }
+import ./helpers/team { Team, addresses, opened, ten_words }
 
 with scenarios
 
@@ -78,5 +79,26 @@ test "a coach reuses a list for a new group, and sees where each exercise stands
     tab.click("Home")
     expect tab.texts(css(".coached .tile span"))
       == ["0 participants", "Draft", "1 of 3 participants ready", "Open"]
+  })
+}
+
+test "a reused exercise keeps its title, message and list, but not its due date or participants"
+    with test_tabs {
+  play(() => {
+    spring = opened("ann")
+    details = Details {
+      title: "Spring",
+      message: "Go with your gut.",
+      due: time.Date.parse("2027-03-31"),
+    }
+
+    spring.set_details(details)
+    spring.close()
+    tab = spring.coach_tab()
+    tab.click("Use it in a new exercise")
+    draft = Team { ..spring, id: spring.coach.send(Server.exercises.mine())[0].id }
+    expect tab.address() == "/exercises/{draft.id}" and draft.outline().stage is :draft
+    expect draft.outline().details == Details { ..details, due: none }
+    expect draft.outline().words == ten_words and draft.progress().is_empty()
   })
 }

@@ -85,6 +85,22 @@ test "a colleague can't be invited again with a tag, even once they've been with
   })
 }
 
+test "a colleague can't be invited again by another spelling of their Gmail address"
+    with test_tabs {
+  play(() => {
+    tab = joined("ann").open_tab("/me/{opened("ann").id_of("ann")}")
+    for address in ["cy.dee@gmail.com", "cydee@googlemail.com"] {
+      tab.type("Colleagues' email addresses", address)
+      tab.click("Send invitations")
+    }
+
+    expect tab.is_visible(
+      "cydee@googlemail.com is the same mailbox as cy.dee@gmail.com, so use just that address."
+    )
+    expect tab.texts(css(".invited .who")) == ["cy.dee@gmail.com"]
+  })
+}
+
 test "the coach can't invite or withdraw someone's colleagues, or remove them afterward" {
   play(() => {
     spring = opened("ann")

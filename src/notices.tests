@@ -222,8 +222,7 @@ test "a name or a title is mailed on one line, and is saved as it was typed" {
     expect mail_to("gus", since) is [text] and text.starts_with("Ann Lee (ann@example.com) has")
     expect ann.send(Server.account.me()).name == "Ann\n\nLee"
 
-    retitling = Edit.of(spring.outline().details, Details { title: "Spring\n2027" })
-    _ = spring.coach.send(Server.exercises.update(spring.id, retitling))
+    spring.set_details(Details { title: "Spring\n2027" })
     rename(spring.coach, "Zoë O'Neil-Smith Jr.")
     spring.coach.send(Server.participants.add(spring.id, addresses("hal")))
     expect mail_to("hal", since) is [text]

@@ -71,6 +71,46 @@ test "two participants who share colleagues each get their own chart" with test_
   })
 }
 
+test "with five replies, a word needs three of them" with test_tabs {
+  play(() => {
+    (spring, ann, id) = with_three_replies()
+    _ = joined("ed").send(replying(id, "bold fair good just kind"))
+    _ = joined("flo").send(replying(id, "calm good neat warm wise"))
+    spring.close_for("ann")
+    tab = ann.open_tab("/me/{id}")
+    expect tab.is_visible(
+      "5 colleagues replied, so a word counts as seen by them if at least 3 chose it."
+    )
+    expect boxes(tab) == ["bold calm", "kind wise", "deft fair good", "just neat warm"]
+  })
+}
+
+test "colleagues who agree on nothing leave two boxes empty, and one question" with test_tabs {
+  play(() => {
+    (spring, ann, id) = with_invitations("bo cy di")
+    spring.add("brave clear frank open tidy")
+    _ = ann.send(picking(id, "bold calm deft fair good"))
+    _ = joined("bo").send(replying(id, "bold calm deft fair good"))
+    _ = joined("cy").send(replying(id, "just kind neat warm wise"))
+    _ = joined("di").send(replying(id, "brave clear frank open tidy"))
+    spring.close_for("ann")
+    tab = ann.open_tab("/me/{id}")
+    expect tab.texts(css("h1")) == ["Your colleagues see different strengths in you"]
+    expect boxes(tab) == [
+      "",
+      "",
+      "bold calm deft fair good",
+      "brave clear frank just kind neat open tidy warm wise",
+    ]
+    for box in ["both", "only-colleagues"] {
+      expect tab.has_text(css(".pane.{box}"), "No words landed here.")
+    }
+
+    expect tab.texts(css(".questions li"))
+      == ["How could you let more people see “bold”, “calm”, “deft”, “fair” or “good”?"]
+  })
+}
+
 test "there's no chart with two replies" with test_tabs {
   play(() => {
     (spring, ann, id) = with_invitations("bo cy di")
@@ -94,6 +134,17 @@ test "there's no chart for a participant who never picked" with test_tabs {
     spring.close()
     expect ann.send(Server.results.one(id)) is none
     expect ann.open_tab("/me/{id}").has_text(css("main"), "You hadn't picked your own five")
+  })
+}
+
+test "a participant with no picks and no replies is given both reasons" with test_tabs {
+  play(() => {
+    (spring, ann, id) = with_invitations("bo")
+    spring.close_for("ann")
+    tab = ann.open_tab("/me/{id}")
+    expect tab.texts(css("main h1, main h2")) == ["There's no chart this time"]
+    expect tab.has_text(css("main"), "You had fewer than 3 replies")
+    expect tab.has_text(css("main"), "You hadn't picked your own five")
   })
 }
 

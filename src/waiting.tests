@@ -5,8 +5,9 @@ import server/scenarios { checkpoint, kill, start, wait }
 import ./account { joined, signed_in }
 import ./assessments
 import ./main { play }
-import ./helpers/groups { group_of_four }
+import ./helpers/groups { group_of_four, with_invitations }
 import ./helpers/outbox { mail_to }
+import ./helpers/screens { about_parts, column, question }
 import ./helpers/team { chart_of, closed_in, inviting, set_waiting }
 
 with scenarios
@@ -43,6 +44,18 @@ test "a participant asks to wait from their page, once they've begun" with test_
     tab.click("Take back my request")
     expect tab.is_visible("Ask my coach to wait") and spring.row_of("ann").status is :open
     expect ann.open_tab("/").texts(css(".own .badge")) == ["Waiting for your coach"]
+  })
+}
+
+test "someone who asks to wait before they've picked is shown as both" with test_tabs {
+  play(() => {
+    (spring, ann, _) = with_invitations("bo")
+    set_waiting(spring, "ann", true)
+    expect ann.open_tab("/").texts(css(".own .badge")) == ["Pick your five"]
+    tab = spring.coach_tab()
+    expect column(tab, "Chart") == ["Needs their own five Asked to wait"]
+    tab.click("Close for ann@example.com")
+    expect question(tab) == "ann will get no chart. ann has asked you to wait. {about_parts}"
   })
 }
 

@@ -53,6 +53,10 @@ pub fn drafted_with_99_words() -> Team {
 pub fn Team.outline(self) -> exercises.Outline { @coach.send(Server.exercises.one(@id)) }
 pub fn Team.open(self) { @coach.send(Server.exercises.open(Seen.of(@outline()))) }
 
+pub fn Team.set_details(self, details: exercises.Details) {
+  _ = @coach.send(Server.exercises.update(@id, Edit.of(@outline().details, details)))
+}
+
 pub fn Team.adding(self, words: Str) -> ExportCall<()> { Server.word_lists.add(@id, listed(words)) }
 pub fn Team.add(self, words: Str) { @coach.send(@adding(words)) }
 
