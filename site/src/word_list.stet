@@ -4,8 +4,8 @@ import icons { Icon }
 import widgets/combobox
 import widgets/dialog
 import widgets/toasts
-import ../../share/spelling { tidied }
 import ../../src/word_lists
+import ./draft_edits { Edits }
 import ./unsaved { Guard, quoted }
 
 const common_strengths: List<Text> = [
@@ -15,17 +15,14 @@ const common_strengths: List<Text> = [
   "patient", "persistent", "persuasive", "practical", "resourceful", "strategic", "thorough",
 ]
 
-// Each edit shows and is sent at once. It's remembered until it's saved, and if that fails, it's
-// sent again with the next.
+// A draft's list. Each edit is sent at once, and if that fails, it's sent again with the next.
 pub view WordListEditor(id: Text, words: List<Text>) {
-  var to_add: List<Text> = []
-  var to_remove: List<Text> = []
-  var reason = ""
-  live unadded = @to_add.filter(word => not words.has(word))
-  live unremoved = words.filter(word => @to_remove.has(word))
-  live is_all_saved = @unadded.is_empty() and @unremoved.is_empty()
-  live shown = words.filter(word => not @to_remove.has(word)) + @unadded
+  var edits = Edits()
+  var reason = ""  // Why the last save failed.
+  live unadded = @edits.unadded(words)
+  live unremoved = @edits.unremoved(words)
 
+  // Sends every removal, and then whichever of these words are still to be added by its turn.
   action save(entered: List<Text>) {
     queue if running
 
@@ -34,76 +31,43 @@ pub view WordListEditor(id: Text, words: List<Text>) {
 
   // Removals go first and by themselves, so that a word that's refused can't hold them up.
   fn send(entered: List<Text>) {
-    removed = copy @to_remove
+    removed = copy @edits.to_remove
     if not removed.is_empty() { await Server.word_lists.change(id, [], removed) }
-    @to_remove.retain(word => not removed.has(word))
+    @edits.finish_removing(removed)
 
-    added = entered.filter(word => @to_add.has(word))
+    added = entered.filter(word => @edits.to_add.has(word))
     if not added.is_empty() { await Server.word_lists.change(id, added, []) }
-
-    // A word may have been skipped as a repeat of one that's now to go, so it's sent again then.
-    if @to_remove.is_empty() { @to_add.retain(word => not added.has(word)) }
-    if @to_add.is_empty() { @reason = "" }
+    @edits.finish_adding(added)
+    if @edits.to_add.is_empty() { @reason = "" }
   }
 
-  fn remember(added: List<Text>, removed: List<Text>) {
-    @to_add = @to_add.filter(word => not removed.has(word) and not added.has(word)) + added
-    @to_remove = @to_remove.filter(word => not added.has(word)) + removed
-  }
-
-  // A new word is spelled as the server will save it, so that it can be removed on its way there.
-  fn change_to(chosen: List<Text>) {
-    spelled = chosen.map(word => if @shown.has(word) { word } else { tidied(word) })
-    wanted = Set.of(spelled.filter(word => not word.is_empty())).keys()
-    remember(
-      wanted.filter(word => not @shown.has(word)),
-      @shown.filter(word => not wanted.has(word)),
-    )
+  // An edit that failed is still in `edits`, so this is also all that trying again takes.
+  fn save_all() {
     @reason = ""
-    save(@to_add)
+    save(@edits.to_add)
   }
 
   <Guard kind={:strength} entries={@unadded} is_saving={save.running}/>
   <Guard kind={:removal} entries={@unremoved}/>
   <div class="stack word-list">
-    <combobox.MultiSelect
-      aria-label="Strengths"
-      placeholder="Type one and press Enter"
-      allows_custom={true}
-      options={[]}
-      no_options=""
-      chosen={@shown.map(word => combobox.Option { value: word, label: word })}
-      on.change={change_to(value.map(chip => chip.value))}
-    >
-      view chip(word) {
-        {word.label}
-        if not words.has(word.value) {
-          <em>
-            if @reason.is_empty() { " (saving…)" } else { " (not saved)" }
-          </em>
-        }
+    <WordChips
+      shown={@edits.shown(words)}
+      saved={words}
+      has_failed={not @reason.is_empty()}
+      on.change={
+        @edits.change_to(words, value)
+        save_all()
       }
-    </combobox.MultiSelect>
-    if not @is_all_saved and not @reason.is_empty() {
-      <div class="row alert" role="alert">
-        <span>
-          {@reason}
-          if not @unadded.is_empty() { " You can click a strength to correct it." }
-          if not @unremoved.is_empty() {
-            " {quoted(@unremoved)} {if @unremoved.size == 1 { "hasn't" } else { "haven't" }} been removed."
-          }
-        </span>
-        <button class="end" on.click={change_to(@shown)}>"Try again"</button>
-      </div>
-    }
+    />
+    <SaveFailure reason={@reason} unadded={@unadded} unremoved={@unremoved} on.retry={save_all()}/>
     <div class="row">
       <span class="muted">{words.size.with_noun("strength", "strengths")}</span>
       if words.size < common_strengths.size {
         <button
           class="end"
           on.click={
-            remember(common_strengths, [])
-            save(common_strengths)
+            @edits.add(common_strengths)
+            save(common_strengths)  // by themselves, so that a refused word can't hold them up
           }
         >
           <Icon name={icons.sparkles}/>
@@ -111,6 +75,41 @@ pub view WordListEditor(id: Text, words: List<Text>) {
         </button>
       }
     </div>
+  </div>
+}
+
+view WordChips(shown: List<Text>, saved: List<Text>, has_failed: Bool, on.change: List<Text>) {
+  <combobox.MultiSelect
+    aria-label="Strengths"
+    placeholder="Type one and press Enter"
+    allows_custom={true}
+    options={[]}
+    no_options=""
+    chosen={shown.map(word => combobox.Option { value: word, label: word })}
+    on.change={on.change(value.map(chip => chip.value))}
+  >
+    view chip(word) {
+      {word.label}
+      if not saved.has(word.value) {
+        <em>
+          if has_failed { " (not saved)" } else { " (saving…)" }
+        </em>
+      }
+    }
+  </combobox.MultiSelect>
+}
+
+view SaveFailure(reason: Str, unadded: List<Text>, unremoved: List<Text>, on.retry) {
+  if reason.is_empty() or (unadded.is_empty() and unremoved.is_empty()) { return }
+  <div class="row alert" role="alert">
+    <span>
+      {reason}
+      if not unadded.is_empty() { " You can click a strength to correct it." }
+      if not unremoved.is_empty() {
+        " {quoted(unremoved)} {if unremoved.size == 1 { "hasn't" } else { "haven't" }} been removed."
+      }
+    </span>
+    <button class="end" on.click={on.retry()}>"Try again"</button>
   </div>
 }
 
