@@ -2,34 +2,21 @@
 import calls
 import email { Email }
 import unicode
-import widgets/combobox
-import ./unsaved { Guard }
+import ./chip_field { ChipField }
 
 pub view AddressForm(label: Str, button: Str, on.add: List<Email>) {
-  var chips: List<combobox.Option> = []
+  var entries: List<Text> = []
 
-  <Guard kind={:address} entries={@chips.map(chip => chip.value)}/>
   <form
     class="row add-form"
     on.submit={
-      sent = copy @chips
+      sent = copy @entries
       if sent.is_empty() { fail calls.invalid("Enter an email address first.") }
-      await on.add(sent.map(chip => address_in(chip.value)))
-      @chips.retain(chip => not sent.has(chip))
+      await on.add(sent.map(entry => address_in(entry)))
+      @entries.retain(entry => not sent.has(entry))
     }
   >
-    <div>
-      <combobox.MultiSelect
-        aria-label={label}
-        placeholder="Email addresses"
-        inputmode="email"
-        allows_custom={true}
-        options={[]}
-        no_options=""
-        chosen={@chips}
-        on.change={@chips = value}
-      />
-    </div>
+    <ChipField kind={:address} entries={edit @entries} label={label} placeholder="Email addresses"/>
     <button>{button}</button>
   </form>
 }

@@ -5,6 +5,7 @@ import widgets/combobox
 import widgets/dialog
 import widgets/toasts
 import ../../src/word_lists
+import ./chip_field { ChipField, as_chips }
 import ./draft_edits { Edits }
 import ./unsaved { Guard, quoted }
 
@@ -85,7 +86,7 @@ view WordChips(shown: List<Text>, saved: List<Text>, has_failed: Bool, on.change
     allows_custom={true}
     options={[]}
     no_options=""
-    chosen={shown.map(word => combobox.Option { value: word, label: word })}
+    chosen={as_chips(shown)}
     on.change={on.change(value.map(chip => chip.value))}
   >
     view chip(word) {
@@ -115,10 +116,10 @@ view SaveFailure(reason: Str, unadded: List<Text>, unremoved: List<Text>, on.ret
 
 // Adding to an open list can't be undone, so this asks first. The chips stay until they're saved.
 pub view AddWordsForm(id: Text) {
-  var chips: List<combobox.Option> = []
+  var entries: List<Text> = []
 
   fn ask_and_add() {
-    typed = @chips.map(chip => chip.value)
+    typed = copy @entries
     if typed.is_empty() { fail calls.invalid("Enter a strength first.") }
     added = await Server.word_lists.new_words(id, typed)
     if added.is_empty() {
@@ -135,22 +136,11 @@ pub view AddWordsForm(id: Text) {
       toasts.show("{added.size.with_noun("strength was", "strengths were")} added.", kind: :success)
     }
 
-    @chips.retain(chip => not typed.has(chip.value))
+    @entries.retain(entry => not typed.has(entry))
   }
 
-  <Guard kind={:strength} entries={@chips.map(chip => chip.value)}/>
   <form class="row add-form new-words" on.submit={await ask_and_add()}>
-    <div>
-      <combobox.MultiSelect
-        aria-label="New strengths"
-        placeholder="Strengths that the list lacks"
-        allows_custom={true}
-        options={[]}
-        no_options=""
-        chosen={@chips}
-        on.change={@chips = value}
-      />
-    </div>
+    <ChipField kind={:strength} entries={edit @entries} label="New strengths" placeholder="Strengths that the list lacks"/>
     <button>"Add strengths"</button>
   </form>
 }
