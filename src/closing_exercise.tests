@@ -11,7 +11,10 @@ import ./participants
 import ./results
 import ./helpers/groups { group_of_four, with_invitations, with_three_replies }
 import ./helpers/screens { about_exercise, question, tick }
-import ./helpers/team { addresses, closed_in, declining, inviting, listed, opened, picking, replying, set_waiting, withdrawing }
+import ./helpers/team {
+  addresses, closed_in, declining, inviting, listed, opened, picking, replying, set_waiting,
+  withdrawing,
+}
 
 with scenarios
 

@@ -8,7 +8,7 @@ import ./layout { Shell }
 import ./parts { CoachMessage, DueDate, StageBadge, Words }
 import ./roster { Roster, Totals }
 import ./stage_buttons { CloseButton, DeleteButton, OpenButton }
-import ./unsaved
+import ./unsaved { Question }
 import ./word_list { AddWordsForm, WordListEditor }
 
 view ExerciseScreen(id: Text) at "/exercises/{id}" in Shell {
@@ -70,16 +70,10 @@ view ReuseButton(id: Text) {
   <button
     class="ghost"
     on.click={
-      await unsaved.confirm_and_discard(
-        unsaved.Kind.all,
-        "Leave for a new exercise?",
-        accept: "Start it",
-        always_asks: false,
-        () => {
-          new_id = await Server.exercises.reuse(id)
-          router.push("/exercises/{new_id}")
-        },
-      )
+      await unsaved.leave(Question { title: "Leave for a new exercise?", accept: "Start it" }, () => {
+        new_id = await Server.exercises.reuse(id)
+        router.push("/exercises/{new_id}")
+      })
     }
   >
     <Icon name={icons.files}/>

@@ -2,6 +2,7 @@
 import editing { Draft }
 import widgets/toasts
 import ../../src/results { Chart, Results }
+import ./quoting { any_of }
 
 pub view ReflectionSection(id: Text, found: Results) {
   var draft = Draft.of(found.reflection)
@@ -46,10 +47,4 @@ fn questions_about(chart: Chart) -> List<Text> {
   }
 
   questions
-}
-
-fn any_of(words: [Text]) -> Text {
-  var quoted = words.map(word => "“{word}”")
-  last = quoted.pop() else return ""
-  if quoted.is_empty() { last } else { "{quoted.join(", ")} or {last}" }
 }

@@ -6,7 +6,7 @@ import widgets/dialog
 import widgets/toasts
 import ../../src/exercises { Outline }
 import ../../src/participants { Named, Progress }
-import ./unsaved { confirm_and_discard }
+import ./unsaved { Question, confirm_and_discard }
 
 pub view OpenButton(exercise: Outline) {
   live decision = calls.deciding_on(exercise)
@@ -14,14 +14,15 @@ pub view OpenButton(exercise: Outline) {
   <button
     class="primary"
     on.click={
-      detail = "Participants can then begin. You can still add strengths to the list, but can't remove or respell any."
-      await confirm_and_discard(
-        [:strength, :removal],
-        "Open the exercise?",
-        detail,
+      question = Question {
+        title: "Open the exercise?",
+        detail: "Participants can then begin. You can still add strengths to the list, but can't remove or respell any.",
         accept: "Open it",
-        () => { await Server.exercises.open(@decision.seen) },
-      )
+      }
+
+      await confirm_and_discard([:strength, :removal], question, () => {
+        await Server.exercises.open(@decision.seen)
+      })
     }
   >
     "Open the exercise"
@@ -43,17 +44,17 @@ pub view CloseButton(id: Text, everyone: List<Progress>) {
         who_will_get("no chart", left_out)
       }
 
-      await confirm_and_discard(
-        unsaved.Kind.all,
-        "Close the exercise?",
-        "{outcome}{who_asked(waiting)} Nobody can reply or be added afterward, and it can't be opened again.",
+      question = Question {
+        title: "Close the exercise?",
+        detail: "{outcome}{who_asked(waiting)} Nobody can reply or be added afterward, and it can't be opened again.",
         accept: "Close it",
         is_destructive: not left_out.is_empty() or not waiting.is_empty(),
-        () => {
-          // allow(unchecked-edit): These are the people whom the question has just named.
-          await Server.exercises.close(id, calls.Seen.of(ids_of(left_out)), ids_of(waiting))
-        },
-      )
+      }
+
+      await confirm_and_discard(unsaved.Kind.all, question, () => {
+        // allow(unchecked-edit): These are the people whom the question has just named.
+        await Server.exercises.close(id, calls.Seen.of(ids_of(left_out)), ids_of(waiting))
+      })
     }
   >
     "Close the exercise"
@@ -109,16 +110,11 @@ pub view DeleteButton(exercise: Outline) {
   <button
     class="ghost"
     on.click={
-      await confirm_and_discard(
-        unsaved.Kind.all,
-        "Delete this draft?",
-        accept: "Delete",
-        is_destructive: true,
-        () => {
-          await Server.exercises.delete(@decision.seen)
-          router.replace("/")
-        },
-      )
+      question = Question { title: "Delete this draft?", accept: "Delete", is_destructive: true }
+      await confirm_and_discard(unsaved.Kind.all, question, () => {
+        await Server.exercises.delete(@decision.seen)
+        router.replace("/")
+      })
     }
   >
     <Icon name={icons.trash}/>

@@ -4,6 +4,7 @@ import page
 import router
 import widgets/dialog
 import widgets/toasts
+import ./quoting { quoted }
 
 pub table Kind | one: Str                         | several: Str {
   strength     | "A strength isn't saved"         | "Some strengths aren't saved"
@@ -23,7 +24,7 @@ var fields = Map<Text, Field>()
 var given_up = Map<Text, Field>()
 
 task guard_leaving {
-  run while @fields.any((_, field) => not field.entries.is_empty())
+  run while has_entries(@fields)
   restart on @fields
 
   await router.ask_before_leaving("{described(@fields.values())} Leave anyway?")
@@ -60,37 +61,48 @@ fn forget(id: Text, has_left: Bool) {
   toasts.show("This page has changed. {described([field])}", kind: :warning, duration: 0s)
 }
 
+pub data Question { title: Text, detail: Text = "", accept: Text, is_destructive: Bool = false }
+
 // Asks, and then does `work`, which takes away the fields of these kinds. The question begins with
-// whatever they haven't saved. Unless it `always_asks`, it's skipped if that's nothing.
-pub fn confirm_and_discard<E>(
-  kinds: List<Kind>,
-  title: Text,
-  detail: Text = "",
-  accept: Text,
-  is_destructive: Bool = false,
-  always_asks: Bool = true,
-  work: fn() fails E,
-) {
+// whatever they haven't saved.
+pub fn confirm_and_discard<E>(kinds: List<Kind>, question: Question, work: fn() fails E) {
+  doomed = await fields_of(kinds)
+  if await is_confirmed(question, doomed) { await discard(doomed, work) }
+}
+
+// Does `work`, which leaves the screen. As a link would, it only asks if something isn't saved.
+pub fn leave<E>(question: Question, work: fn() fails E) {
+  doomed = await fields_of(Kind.all)
+  if not has_entries(doomed) or await is_confirmed(question, doomed) { await discard(doomed, work) }
+}
+
+fn fields_of(kinds: List<Kind>) -> Map<Text, Field> {
   // Pressing a button enters what was being typed, so that gets a moment to be saved.
   await race(
     () => { await until not @fields.any((_, field) => field.is_saving) },
     () => await sleep(1s),
   )
 
-  var doomed = copy @fields
-  doomed.retain((_, field) => kinds.has(field.kind))
-  warning = described(doomed.values(), with_fate: true)
-  if always_asks or not warning.is_empty() {
-    is_confirmed = await dialog.confirm(
-      title,
-      "{warning} {detail}".trim(),
-      accept: accept,
-      is_destructive: is_destructive or not warning.is_empty(),
-    )
+  var found = copy @fields
+  found.retain((_, field) => kinds.has(field.kind))
+  found
+}
 
-    if not is_confirmed { return }
-  }
+fn has_entries(some_fields: Map<Text, Field>) -> Bool {
+  some_fields.any((_, field) => not field.entries.is_empty())
+}
 
+fn is_confirmed(question: Question, doomed: Map<Text, Field>) -> Bool {
+  await dialog.confirm(
+    question.title,
+    "{described(doomed.values(), with_fate: true)} {question.detail}".trim(),
+    accept: question.accept,
+    is_destructive: question.is_destructive or has_entries(doomed),
+  )
+}
+
+// If the work fails, the fields are still there, and losing them later is news again.
+fn discard<E>(doomed: Map<Text, Field>, work: fn() fails E) {
   @given_up = doomed
   await work() catch error {
     @given_up = Map()
@@ -117,5 +129,3 @@ fn described(shown: [Field], with_fate: Bool = false) -> Text {
 
   sentences.join(" ")
 }
-
-pub fn quoted(entries: [Text]) -> Text { entries.map(entry => "“{entry}”").join(", ") }

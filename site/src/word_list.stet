@@ -7,7 +7,8 @@ import widgets/toasts
 import ../../src/word_lists
 import ./chip_field { ChipField, as_chips }
 import ./draft_edits { Edits }
-import ./unsaved { Guard, quoted }
+import ./quoting { quoted }
+import ./unsaved { Guard }
 
 const common_strengths: List<Text> = [
   "adaptable", "analytical", "approachable", "brave", "calm", "candid", "clear", "collaborative",
