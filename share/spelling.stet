@@ -1,4 +1,13 @@
 // How a strength is spelled, and which spellings are the same word.
+//
+// A word has two keys, because the meaning of "the same word" has grown stricter:
+// - Its name key, `unicode.name_key`, ignores case. No saved list has ever had two words with one
+//   name key, so that's an invariant (src/invariants.stet). Lists are sorted by it too.
+// - Its visible key also ignores spacing and unseen marks. An earlier release let in words that
+//   share one, and a word can't leave an opened list. So the rule is only that no list gains such a
+//   word (src/rules.stet).
+//
+// A new word has to differ from the rest by both keys.
 import unicode
 
 // Two words get the same key if they differ only in case, spacing or unseen marks, and a blank's is

@@ -12,7 +12,9 @@ import ./people { invited }
 import ./replies
 import ./results
 import ./word_lists
-import ./helpers/groups { anns_chart, bos_five, cys_five, dis_five, group_of_four, have_ann_reply, with_three_replies }
+import ./helpers/groups {
+  anns_chart, bos_five, cys_five, dis_five, group_of_four, have_ann_reply, with_three_replies,
+}
 import ./helpers/screens { tick }
 import ./helpers/team { chart_of, drafted_with_99_words, listed, replying, ten_words }
 

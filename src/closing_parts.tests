@@ -12,9 +12,14 @@ import ./participants { Named }
 import ./people { invited }
 import ./replies
 import ./results { Reflection }
-import ./helpers/groups { anns_chart, bos_five, dis_five, group_of_four, have_ann_reply, have_di_decline }
+import ./helpers/groups {
+  anns_chart, bos_five, dis_five, group_of_four, have_ann_reply, have_di_decline,
+}
 import ./helpers/screens { about_exercise, about_parts, close_ready, column, question }
-import ./helpers/team { addresses, chart_of, closed_in, declining, draft_by, inviting, listed, picking, replying, set_waiting, withdrawing }
+import ./helpers/team {
+  addresses, chart_of, closed_in, declining, draft_by, inviting, listed, picking, replying,
+  set_waiting, withdrawing,
+}
 
 with scenarios
 

@@ -3,10 +3,10 @@ import calls { Edit, Seen }
 import server/backend { Now, Tx, User }
 import ../share/numbers { min_words }
 import ./access
+import ./list_edits { without_repeats }
 import ./notices
 import ./participants
 import ./state { Exercise, State }
-import ./word_lists
 
 pub type Title = state.Title
 pub type Details = state.Details
@@ -74,7 +74,7 @@ export mutation create(user: User, edit db: State, edit tx: Tx, title: Title) ->
 export mutation reuse(user: User, edit db: State, edit tx: Tx, id: Text) -> Text {
   original = access.coached_exercise(db, user, id)
   (new_id, details) = (tx.new_id(), Details { ..original.details, due: none })
-  words = word_lists.without_repeats(original.words)
+  words = without_repeats(original.words)
   db.exercises.insert(new_id, Exercise { coach_id: user.id, details, words })
   new_id
 }
@@ -120,7 +120,7 @@ export mutation open(user: User, edit db: State, edit tx: Tx, seen: Seen<Outline
   exercise = access.coached_exercise(db, user, id)
   if exercise.stage is not :draft { fail calls.invalid("This exercise has already been opened.") }
   seen.check_unchanged(Outline(id, exercise))
-  words = word_lists.without_repeats(exercise.words)
+  words = without_repeats(exercise.words)
   if words.size < min_words {
     fail calls.invalid("Put at least {min_words} strengths on the list first.")
   }

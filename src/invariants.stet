@@ -9,7 +9,7 @@ fn lists_have_no_repeats(before: State, after: State) -> Bool {
   )
 }
 
-// A word that differs only in case is a repeat.
+// This goes by name keys. The top of share/spelling.stet says why it can't go by visible keys.
 pub fn has_no_word_twice(words: [Text]) -> Bool {
   has_no_repeats(words.map(word => unicode.name_key(word)))
 }

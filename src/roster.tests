@@ -4,7 +4,6 @@ import server/scenarios { wait }
 import ./account { joined }
 import ./main { play }
 import ./participants
-import ./people { invited }
 import ./helpers/groups { anns_chart, group_of_four }
 import ./helpers/screens { about_exercise, about_parts, close_ready, column, question }
 import ./helpers/team { addresses, chart_of, inviting, opened, picking, replying }

@@ -62,7 +62,7 @@ pub State is saved_state.Stored {
     )
     proved require kept_list
 
-    // This isn't an invariant, since an earlier release may have saved such words.
+    // This goes by visible keys, so it can't be an invariant (see share/spelling.stet).
     kept_distinct = tx.keeps_rule(
       "no list gains a blank or a repeat, whatever unseen marks it has",
       lists_gain_only_distinct_words(before, after),

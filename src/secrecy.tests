@@ -12,7 +12,9 @@ import ./participants { Named }
 import ./replies
 import ./results { Reflection }
 import ./helpers/groups { with_invitations }
-import ./helpers/team { Team, addresses, declining, draft_by, inviting, listed, picking, replying, withdrawing }
+import ./helpers/team {
+  Team, addresses, declining, draft_by, inviting, listed, picking, replying, withdrawing,
+}
 
 with scenarios
 

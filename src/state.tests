@@ -1,6 +1,8 @@
 // These tests break each rule in rules.stet on purpose. The mutations never do, so nothing else
 // would notice if a rule were weakened or removed.
-import ./helpers/rows { close_part, exercise_by, invite, picks_by, reply, sample_state, set_participant, six_words }
+import ./helpers/rows {
+  close_part, exercise_by, invite, picks_by, reply, sample_state, set_participant, six_words,
+}
 
 // Returns the rule that `user_id` would break by making this edit while the exercise is at `stage`.
 fn rule_against(

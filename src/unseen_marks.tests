@@ -2,14 +2,15 @@
 import unicode
 import server/scenarios
 import ./account { joined }
+import ./list_edits { extended, without_repeats }
 import ./main { play }
-import ./word_lists { changed, without_repeats }
+import ./word_lists
 import ./helpers/groups { anns_chart, make_ann_ready }
 import ./helpers/team { chart_of, drafted, inviting, opened, ten_words }
 
 test "a pasted word isn't repeated for a no-break space, a soft hyphen or a zero-width space" {
   pasted: List<Text> = ["good\u{a0}listener", "pa\u{ad}tient", "patient\u{200b}", "\u{200b}"]
-  expect changed(["good listener", "patient"], pasted, []) == ["good listener", "patient"]
+  expect extended(["good listener", "patient"], pasted) == ["good listener", "patient"]
 }
 
 test "no kind of space or unseen mark makes a new word, wherever it is" {
@@ -17,7 +18,7 @@ test "no kind of space or unseen mark makes a new word, wherever it is" {
   marks = ["", "\u{ad}", "\u{200b}", "\u{200e}", "\u{202c}", "\u{2060}", "\u{feff}"]
   (space, mark, at) = (each(spaces), each(marks), each(0..=4))
   typed = "{space}{"good"[..at]}{mark}{"good"[at..]}{space}{mark}{space}ear{mark}"
-  expect changed([], [typed, "{mark}{space}{mark}"], []) == ["good ear"]
+  expect extended([], [typed, "{mark}{space}{mark}"]) == ["good ear"]
 }
 
 // These come from Unicode's own lists, and not from the code's test for an unseen mark.
@@ -45,7 +46,7 @@ test "each of Unicode's unseen marks leaves a word a repeat, and is a blank by i
       "good {mark} ear {mark}",
       "e{mark}\u{301}lan",
     ]
-    expect changed(["good ear", "élan"], repeats + ["{mark}", "{mark} {mark}"], [])
+    expect extended(["good ear", "élan"], repeats + ["{mark}", "{mark} {mark}"])
       == ["good ear", "élan"]
   }
 }
@@ -74,14 +75,14 @@ test "however words are marked, each is added once" (entries: List<Pasted>, at_o
   })
 
   var words = List<Text>()
-  for batch in typed.chunks(if at_once { 100 } else { 1 }) { words = changed(words, batch, []) }
+  for batch in typed.chunks(if at_once { 100 } else { 1 }) { words = extended(words, batch) }
   expect without_repeats(words) == words
   expect words.size == Set.of(entries.filter_map(entry => entry.word)).size
 }
 
 test "a space, an accent or a letter that only looks alike makes a different word" {
   different: List<Text> = ["ca lm", "ca\nl\u{85}m", "cálm", "c\u{430}lm"]
-  expect changed(["calm"], different, []).size == 5
+  expect extended(["calm"], different).size == 5
 }
 
 const repeats_and_blanks: List<Text> = [

@@ -1,14 +1,10 @@
-// Writing an exercise's list of strengths.
+// Writing an exercise's list of strengths. list_edits.stet works out what each edit makes of it.
 import calls
-import unicode
 import server/backend { User }
-import ../share/numbers { max_words }
-import ../share/spelling { tidied, visible_key }
 import ./access
 import ./exercises { check_not_closed }
+import ./list_edits { edited, extended }
 import ./state { Exercise, State, has_no_word_twice }
-
-const max_word_length = 40
 
 // Edits a draft's list. This takes what has changed, and not the whole list, so that an edit from a
 // screen that's out of date doesn't undo another. A draft's screen saves without asking, so once
@@ -28,14 +24,14 @@ export mutation change(
     )
   }
 
-  exercise.words = changed(exercise.words, added, removed)
+  exercise.words = edited(exercise.words, added, removed)
   db.exercises.put(id, exercise)
 }
 
 // The words that `add` would put on the list, for the page's question. It has the same refusals.
 export query new_words(user: User, db: State, id: Text, typed: List<Text>) -> List<Text> {
   exercise = open_exercise(db, user, id)
-  changed(exercise.words, typed, []).filter(word => not exercise.words.has(word))
+  extended(exercise.words, typed).filter(word => not exercise.words.has(word))
 }
 
 // Adds to an open list, for good.
@@ -50,8 +46,11 @@ export mutation add(user: User, edit db: State, id: Text, added: List<Text>) {
   claim identical(db, State { ..old db, exercises: db.exercises, kept_lists: db.kept_lists })
 
   exercise = open_exercise(db, user, id)
+
+  // This never happens, but a proof starts from any rows at all. Of two words with one name key,
+  // `extended` would keep just one, so without this it couldn't show that an open list only grows.
   if not has_no_word_twice(exercise.words) { panic("invariants.stet refuses such a list") }
-  words = changed(exercise.words, added, [])
+  words = extended(exercise.words, added)
   if words.size > exercise.words.size {
     keep_list_for_closed_parts(edit db, id, exercise.words)
     db.exercises.put(id, Exercise { ..exercise, words })
@@ -81,62 +80,4 @@ fn open_exercise(db: State, user: User, id: Str) -> Exercise {
   check_not_closed(exercise)
   if exercise.stage is :draft { fail calls.invalid("This exercise isn't open.") }
   exercise
-}
-
-// Leaves out any repeat or blank that an earlier release let in.
-pub fn without_repeats(words: [Text]) -> List<Text> { changed([], words, []) }
-
-// Every saved list is made here. It's kept in alphabetical order, which doesn't hint at the coach's
-// favorites.
-pub fn changed(words: [Text], added: [Text], removed: [Text]) -> List<Text> {
-  claim if succeeds { result.all_distinct(word => unicode.name_key(word)) }
-
-  // A word that isn't removed stays, with its spelling.
-  claim if succeeds and words.all_distinct(word => unicode.name_key(word)) {
-    every word in words { removed.has(word) or result.has(word) }
-  }
-
-  // Any other word isn't blank, and differs from the rest by more than unseen marks.
-  claim if succeeds {
-    every word in result {
-      words.has(word)
-        or (not visible_key(word).is_empty()
-          and every other in result { other == word or visible_key(other) != visible_key(word) })
-    }
-  }
-
-  // A list from an earlier release may have two words with one visible key, and keeps them both.
-  kept = words.filter(word => not removed.has(word))
-  var by_key = Map.of(kept, word => (unicode.name_key(word), word))
-  var visible_keys = Set.of(kept.map(word => visible_key(word)))
-  for typed in added {
-    invariant every _, word in by_key { visible_keys.has(visible_key(word)) }
-    invariant every _, word in by_key {
-      words.has(word)
-        or (not visible_key(word).is_empty()
-          and every _, other in by_key { other == word or visible_key(other) != visible_key(word) })
-    }
-
-    invariant every key, word in by_key { key == unicode.name_key(word) }
-    invariant if words.all_distinct(word => unicode.name_key(word)) {
-      every word in kept { by_key.get(unicode.name_key(word)) == word }
-    }
-
-    word = tidied(typed)
-    visible = visible_key(word)
-    is_repeat = by_key.has(unicode.name_key(word)) or visible_keys.has(visible)
-    if visible.is_empty() or is_repeat { continue }
-    if word.char_count() > max_word_length {
-      fail calls.invalid("Keep each strength to {max_word_length} characters.")
-    }
-
-    if by_key.size >= max_words {
-      fail calls.invalid("A list can have up to {max_words} strengths.")
-    }
-
-    by_key[unicode.name_key(word)] = word
-    _ = visible_keys.add(visible)
-  }
-
-  by_key.values().sorted_by(word => unicode.name_key(word))
 }

@@ -3,12 +3,7 @@ import widgets/combobox
 import ./unsaved { Guard, Kind }
 
 // The form removes each entry once it's saved, and the Guard sees that none is lost before then.
-pub view ChipField(
-  kind: Kind,
-  edit entries: List<Text>,
-  label: Str,
-  placeholder: Str,
-) {
+pub view ChipField(kind: Kind, edit entries: List<Text>, label: Str, placeholder: Str) {
   <Guard kind={kind} entries={@entries}/>
   <div>
     <combobox.MultiSelect

@@ -70,10 +70,13 @@ view ReuseButton(id: Text) {
   <button
     class="ghost"
     on.click={
-      await unsaved.leave(Question { title: "Leave for a new exercise?", accept: "Start it" }, () => {
-        new_id = await Server.exercises.reuse(id)
-        router.push("/exercises/{new_id}")
-      })
+      await unsaved.leave(
+        Question { title: "Leave for a new exercise?", accept: "Start it" },
+        () => {
+          new_id = await Server.exercises.reuse(id)
+          router.push("/exercises/{new_id}")
+        },
+      )
     }
   >
     <Icon name={icons.files}/>

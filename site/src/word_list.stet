@@ -141,7 +141,12 @@ pub view AddWordsForm(id: Text) {
   }
 
   <form class="row add-form new-words" on.submit={await ask_and_add()}>
-    <ChipField kind={:strength} entries={edit @entries} label="New strengths" placeholder="Strengths that the list lacks"/>
+    <ChipField
+      kind={:strength}
+      entries={edit @entries}
+      label="New strengths"
+      placeholder="Strengths that the list lacks"
+    />
     <button>"Add strengths"</button>
   </form>
 }

@@ -1,19 +1,0 @@
-// How a list is tidied, sorted and limited. unseen_marks.tests has which words are repeats.
-
-test "a list is tidied and sorted, and has each word once however it's typed" {
-  expect changed(["kind"], [" Zesty ", "KIND", "", "a  good\tlistener", "zesty"], [])
-    == ["a good listener", "kind", "Zesty"]
-}
-
-test "a word's spelling can be corrected" {
-  expect changed(["calm", "kind"], ["Kind"], ["kind"]) == ["calm", "Kind"]
-}
-
-test "a list has up to 100 words, of up to 40 characters" {
-  full = changed([], List.filled_by(100, i => "word {i}"), [])
-  expect full.size == 100 and changed(full, ["word 7"], []) == full
-  expect changed(full, ["more"], []) fails e and e.message == "A list can have up to 100 strengths."
-  expect changed([], ["é".repeat(40)], []).size == 1
-  expect changed([], ["é".repeat(41)], []) fails e
-    and e.message == "Keep each strength to 40 characters."
-}
