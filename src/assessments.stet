@@ -3,8 +3,9 @@ import calls { Edit }
 import server/backend { Now, User }
 import server/private_rows { Private }
 import ./access
-import ./exercises { check_part_not_closed, Details, Stage }
+import ./exercises { Details, Stage }
 import ./picks
+import ./stages { check_part_not_closed }
 import ./state { State }
 
 pub data Assessment {

@@ -6,6 +6,7 @@ import ./access
 import ./list_edits { without_repeats }
 import ./notices
 import ./participants
+import ./stages { check_not_closed, check_open }
 import ./state { Exercise, State }
 
 pub type Title = state.Title
@@ -154,7 +155,7 @@ export mutation close(
   }
 
   exercise = access.coached_exercise(db, user, id)
-  if exercise.stage is not :open { fail calls.invalid("This exercise isn't open.") }
+  check_open(exercise)
   remaining = participants.remaining_in(db, user, id)
   left_out.check_unchanged(
     remaining.filter(person => not person.is_ready).map(person => person.id),
@@ -169,17 +170,4 @@ export mutation close(
 
   db.exercises.put(id, Exercise { ..exercise, stage: :closed })
   for person in remaining { notices.add(edit tx, :closed, person.id, person.email) }
-}
-
-pub fn check_not_closed(exercise: Exercise) {
-  if exercise.stage is :closed {
-    fail calls.invalid("This exercise has closed, so that wasn't saved.")
-  }
-}
-
-pub fn check_part_not_closed(db: State, exercise: Exercise, participant_id: Str) {
-  check_not_closed(exercise)
-  if db.closed_parts.has(participant_id) {
-    fail calls.invalid("This part of the exercise has closed, so that wasn't saved.")
-  }
 }

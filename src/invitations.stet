@@ -5,9 +5,9 @@ import calls
 import email { Email }
 import server/backend { Tx, User }
 import ./access
-import ./exercises { check_part_not_closed }
 import ./mailboxes { mailbox_of }
 import ./notices
+import ./stages { check_part_not_closed }
 import ./state { ColleagueKey, Invitation, State }
 
 // Withdrawn invitations count too, so this also limits how many people a participant can mail.

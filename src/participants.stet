@@ -4,8 +4,8 @@ import email { Email }
 import fields
 import server/backend { Tx, User }
 import ./access
-import ./exercises { check_not_closed }
 import ./notices
+import ./stages { check_not_closed, check_open }
 import ./state { Exercise, Participant, State }
 
 const max_participants = 500
@@ -199,7 +199,7 @@ fn is_as_named(db: State, exercise_id: Str, exercise: Exercise, person: Named) -
 
 export mutation remind(user: User, edit db: State, edit tx: Tx, id: Text) {
   exercise = access.coached_exercise(db, user, id)
-  if exercise.stage is not :open { fail calls.invalid("This exercise isn't open.") }
+  check_open(exercise)
   if exercise.reminded_at is some(last) and notices.is_recent(last, tx.now) {
     fail calls.invalid("You've sent a reminder in the last day. Try again tomorrow.")
   }

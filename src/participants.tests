@@ -4,6 +4,7 @@ import server/scenarios
 import ./account { joined }
 import ./main { play }
 import ./helpers/team { addresses, drafted, opened, picking, ten_words }
+import ./exercises
 
 with scenarios
 

@@ -2,8 +2,8 @@
 import calls
 import server/backend { User }
 import ./access
-import ./exercises { check_not_closed }
 import ./list_edits { edited, extended }
+import ./stages { check_not_closed, check_open }
 import ./state { Exercise, State, has_no_word_twice }
 
 // Edits a draft's list. This takes what has changed, and not the whole list, so that an edit from a
@@ -77,7 +77,7 @@ fn keep_list_for_closed_parts(edit db: State, exercise_id: Str, words: List<Text
 
 fn open_exercise(db: State, user: User, id: Str) -> Exercise {
   exercise = access.coached_exercise(db, user, id)
-  check_not_closed(exercise)
-  if exercise.stage is :draft { fail calls.invalid("This exercise isn't open.") }
+  check_not_closed(exercise)  // This comes first, since its message says more.
+  check_open(exercise)
   exercise
 }
