@@ -4,7 +4,7 @@ import ../../src/results
 import ./chart { ChartPage, NoChart }
 import ./colleagues { Colleagues }
 import ./layout { Shell }
-import ./parts { CoachMessage, DueDate }
+import ./small_views { CoachMessage, DueDate }
 import ./picker { Picker }
 
 view AssessmentScreen(id: Text) at "/me/{id}" in Shell {

@@ -3,7 +3,7 @@ import icons { Icon }
 import ../../share/numbers { min_replies }
 import ../../src/assessments { Assessment }
 import ../../src/results { Chart, Results }
-import ./parts { Words }
+import ./small_views { Words }
 import ./reflection { ReflectionSection }
 
 pub view ChartPage(assessment: Assessment, found: Results) {

@@ -5,7 +5,7 @@ import ../../src/exercises { Outline }
 import ../../src/participants { Progress }
 import ./details_dialog { DetailsDialog }
 import ./layout { Shell }
-import ./parts { CoachMessage, DueDate, StageBadge, Words }
+import ./small_views { CoachMessage, DueDate, StageBadge, Words }
 import ./roster { Roster, Totals }
 import ./stage_buttons { CloseButton, DeleteButton, OpenButton }
 import ./unsaved { Question }

@@ -7,7 +7,7 @@ import ../../src/assessments { Assessment }
 import ../../src/exercises { Summary }
 import ../../src/replies { Request }
 import ./layout { Shell }
-import ./parts { StageBadge }
+import ./small_views { StageBadge }
 
 view HomeScreen() at "/" in Shell {
   live me = await Server.account.me()

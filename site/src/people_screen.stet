@@ -3,7 +3,7 @@ import extra/data_table
 import ../../src/people { Person }
 import ../../src/roles { Role }
 import ./layout { Field, Shell }
-import ./parts { TableFooter }
+import ./small_views { TableFooter }
 
 view PeopleScreen() at "/people" in Shell {
   live everyone = await Server.people.list()

@@ -6,7 +6,7 @@ import widgets/toasts
 import ../../share/numbers { pick_count }
 import ../../src/assessments
 import ../../src/replies
-import ./parts { Words }
+import ./small_views { Words }
 
 pub type About = myself | colleague
 

@@ -5,7 +5,7 @@ import router
 import widgets/dialog
 import ../../src/replies { Request }
 import ./layout { Shell }
-import ./parts { CoachMessage, DueDate, Words }
+import ./small_views { CoachMessage, DueDate, Words }
 import ./picker { Picker }
 
 view ReplyScreen(id: Text) at "/reply/{id}" in Shell {

@@ -6,7 +6,7 @@ import ../../share/numbers { min_replies }
 import ../../src/exercises { Stage }
 import ../../src/participants { Progress }
 import ./address_form { AddressForm }
-import ./parts { TableFooter }
+import ./small_views { TableFooter }
 import ./stage_buttons { ask_and_close_parts }
 
 pub view Totals(stage: Stage, everyone: List<Progress>) {
