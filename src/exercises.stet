@@ -2,6 +2,7 @@
 import calls { Edit, Seen }
 import server/backend { Now, Tx, User }
 import ../share/numbers { min_words }
+import ../share/standing { standing_of }
 import ./access
 import ./list_edits { without_repeats }
 import ./notices
@@ -23,15 +24,17 @@ pub data Summary {
 }
 
 pub fn Summary.new(db: State, id: Str, exercise: Exercise) -> Summary {
-  everyone =
-    db.participants_in(id).map(row => (db.is_ready(row.0), db.stage_of_part(exercise, row.0)))
+  everyone = db.participants_in(id).map(row => {
+    standing_of(db.is_ready(row.0), db.stage_of_part(exercise, row.0) is :closed)
+  })
+
   Summary {
     id,
     details: exercise.details,
     stage: exercise.stage,
     participant_count: everyone.size,
-    ready_count: everyone.count(((is_ready, stage)) => is_ready and stage is not :closed),
-    chart_count: everyone.count(((is_ready, stage)) => is_ready and stage is :closed),
+    ready_count: everyone.count(it => it is :ready),
+    chart_count: everyone.count(it => it is :has_chart),
   }
 }
 

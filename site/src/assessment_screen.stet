@@ -4,8 +4,8 @@ import ../../src/results
 import ./chart { ChartPage, NoChart }
 import ./colleagues { Colleagues }
 import ./layout { Shell }
-import ./small_views { CoachMessage, DueDate }
 import ./picker { Picker }
+import ./small_views { CoachMessage, DueDate }
 
 view AssessmentScreen(id: Text) at "/me/{id}" in Shell {
   live assessment = await Server.assessments.one(id)

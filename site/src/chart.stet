@@ -3,8 +3,8 @@ import icons { Icon }
 import ../../share/numbers { min_replies }
 import ../../src/assessments { Assessment }
 import ../../src/results { Chart, Results }
-import ./small_views { Words }
 import ./reflection { ReflectionSection }
+import ./small_views { Words }
 
 pub view ChartPage(assessment: Assessment, found: Results) {
   <header>

@@ -5,8 +5,8 @@ import ../../src/exercises { Outline }
 import ../../src/participants { Progress }
 import ./details_dialog { DetailsDialog }
 import ./layout { Shell }
-import ./small_views { CoachMessage, DueDate, StageBadge, Words }
 import ./roster { Roster, Totals }
+import ./small_views { CoachMessage, DueDate, StageBadge, Words }
 import ./stage_buttons { CloseButton, DeleteButton, OpenButton }
 import ./unsaved { Question }
 import ./word_list { AddWordsForm, WordListEditor }

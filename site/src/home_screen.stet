@@ -2,6 +2,7 @@
 import avatar { Avatar }
 import router
 import ../../share/numbers { min_replies }
+import ../../share/standing { standing_of }
 import ../../src/account
 import ../../src/assessments { Assessment }
 import ../../src/exercises { Summary }
@@ -78,20 +79,15 @@ view AssessmentTile(assessment: Assessment) {
 }
 
 view NextStep(assessment: Assessment) {
-  if assessment.stage is :closed and assessment.is_ready {
-    <span class="badge primary">"Your chart is ready"</span>
-  } else if assessment.stage is :closed {
-    <span class="badge">"Closed without a chart"</span>
-  } else if assessment.is_ready and assessment.is_waiting {
-    <span class="badge">"You've asked your coach to wait"</span>
-  } else if assessment.is_ready {
-    <span class="badge success">"Waiting for your coach"</span>
-  } else if assessment.picks.is_empty() {
-    <span class="badge warning">"Pick your five"</span>
-  } else if assessment.invited.size < min_replies {
-    <span class="badge warning">"Invite your colleagues"</span>
-  } else {
-    <span class="badge">"Not enough replies yet"</span>
+  match standing_of(assessment.is_ready, assessment.stage is :closed) {
+    :has_chart => <span class="badge primary">"Your chart is ready"</span>
+    :no_chart => <span class="badge">"Closed without a chart"</span>
+    :ready if assessment.is_waiting => <span class="badge">"You've asked your coach to wait"</span>
+    :ready => <span class="badge success">"Waiting for your coach"</span>
+    :behind if assessment.picks.is_empty() => <span class="badge warning">"Pick your five"</span>
+    :behind if assessment.invited.size < min_replies =>
+      <span class="badge warning">"Invite your colleagues"</span>
+    :behind => <span class="badge">"Not enough replies yet"</span>
   }
 }
 

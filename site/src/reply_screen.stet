@@ -5,8 +5,8 @@ import router
 import widgets/dialog
 import ../../src/replies { Request }
 import ./layout { Shell }
-import ./small_views { CoachMessage, DueDate, Words }
 import ./picker { Picker }
+import ./small_views { CoachMessage, DueDate, Words }
 
 view ReplyScreen(id: Text) at "/reply/{id}" in Shell {
   live request = await Server.replies.one(id)

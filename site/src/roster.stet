@@ -6,12 +6,12 @@ import ../../share/numbers { min_replies }
 import ../../src/exercises { Stage }
 import ../../src/participants { Progress }
 import ./address_form { AddressForm }
+import ./progress { count_of, standing }
 import ./small_views { TableFooter }
 import ./stage_buttons { ask_and_close_parts }
 
 pub view Totals(stage: Stage, everyone: List<Progress>) {
   live counts = everyone.filter_map(person => person.reply_count)
-  live ready = everyone.filter(person => person.is_ready)
 
   <dl class="stats">
     <div>
@@ -28,18 +28,18 @@ pub view Totals(stage: Stage, everyone: List<Progress>) {
     if stage is :open {
       <div>
         <dt>"Ready, and still open"</dt>
-        <dd>"{@ready.count(person => person.status is not :closed)} of {everyone.size}"</dd>
+        <dd>"{count_of(everyone, :ready)} of {everyone.size}"</dd>
       </div>
     }
     <div>
       <dt>"Got a chart"</dt>
-      <dd>"{@ready.count(person => person.status is :closed)} of {everyone.size}"</dd>
+      <dd>"{count_of(everyone, :has_chart)} of {everyone.size}"</dd>
     </div>
   </dl>
 }
 
 pub view Roster(id: Text, stage: Stage, everyone: List<Progress>) {
-  live closable = everyone.filter(person => person.is_ready and person.status is :open)
+  live closable = everyone.filter(person => standing(person) is :ready and person.status is not :waiting)
 
   <section>
     <header>
@@ -49,7 +49,7 @@ pub view Roster(id: Text, stage: Stage, everyone: List<Progress>) {
       </hgroup>
       if stage is :open {
         <div class="row">
-          if everyone.any(person => not person.is_ready and person.status is not :closed) {
+          if everyone.any(person => standing(person) is :behind) {
             <RemindButton id={id}/>
           }
           <button
@@ -141,22 +141,19 @@ view ReplyCount(person: Progress) {
 }
 
 view ChartStatus(person: Progress) {
-  if person.is_ready and person.status is :closed {
-    <span class="status primary">"Has a chart"</span>
-  } else if person.is_ready {
-    <span class="status success">"Ready"</span>
-  } else if person.status is :closed {
-    <span class="status">"No chart"</span>
-  } else if not person.has_begun {
-    <span class="status">"Hasn't begun"</span>
-  } else if not person.has_picked {
-    <span class="status warning">"Needs their own five"</span>
-  } else if person.reply_count is some(count) {
-    missing = min_replies - count
-    <span class="status warning">"Needs {missing.with_noun("more reply", "more replies")}"</span>
-  } else {
-    <span class="status warning">"Needs more replies"</span>
+  match standing(person) {
+    :has_chart => <span class="status primary">"Has a chart"</span>
+    :ready => <span class="status success">"Ready"</span>
+    :no_chart => <span class="status">"No chart"</span>
+    :behind if not person.has_begun => <span class="status">"Hasn't begun"</span>
+    :behind => <span class="status warning">"Needs {what_is_missing(person)}"</span>
   }
+}
+
+fn what_is_missing(person: Progress) -> Text {
+  if not person.has_picked { return "their own five" }
+  count = person.reply_count else return "more replies"
+  (min_replies - count).with_noun("more reply", "more replies")
 }
 
 view RemoveButton(person: Progress) {

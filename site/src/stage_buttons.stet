@@ -6,6 +6,7 @@ import widgets/dialog
 import widgets/toasts
 import ../../src/exercises { Outline }
 import ../../src/participants { Named, Progress }
+import ./progress { count_of, standing }
 import ./unsaved { Question, confirm_and_discard }
 
 pub view OpenButton(exercise: Outline) {
@@ -33,15 +34,14 @@ pub view CloseButton(id: Text, everyone: List<Progress>) {
   <button
     class="primary"
     on.click={
-      remaining = everyone.filter(person => person.status is not :closed)
-      left_out = remaining.filter(person => not person.is_ready)
-      waiting = remaining.filter(person => person.status is :waiting)
-      outcome = if remaining.is_empty() {
-        "No part is still open."
-      } else if left_out.is_empty() {
+      left_out = everyone.filter(person => standing(person) is :behind)
+      waiting = everyone.filter(person => person.status is :waiting)
+      outcome = if not left_out.is_empty() {
+        who_will_get("no chart", left_out)
+      } else if count_of(everyone, :ready) > 0 {
         "Everyone whose part is still open will get their chart."
       } else {
-        who_will_get("no chart", left_out)
+        "No part is still open."
       }
 
       question = Question {
