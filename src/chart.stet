@@ -14,19 +14,8 @@ pub data Chart {
 pub fn sort_words(words: [Text], own: [Text], replies: [List<Text>]) -> Chart? {
   claim (result is none) == (replies.size < 3)
 
-  // Each box has just the words that belong in it.
-  claim if result is some(chart) {
-    every word in words {
-      is_own = own.has(word)
-      is_theirs = 2 * replies.count(reply => reply.has(word)) >= replies.size
-      chart.both.has(word) == (is_own and is_theirs)
-        and chart.only_participant.has(word) == (is_own and not is_theirs)
-        and chart.only_colleagues.has(word) == (not is_own and is_theirs)
-        and chart.neither.has(word) == (not is_own and not is_theirs)
-    }
-  }
-
-  // Each box keeps the list's order, so its order says nothing of the votes.
+  // Each box has just the words that belong in it. They're in the list's order, which says nothing
+  // of the votes.
   claim if result is some(chart) {
     chart.both == box(words, own, replies, (true, true))
       and chart.only_participant == box(words, own, replies, (true, false))
@@ -46,6 +35,10 @@ pub fn sort_words(words: [Text], own: [Text], replies: [List<Text>]) -> Chart? {
   }
 
   if replies.size < min_replies { return none }
+  prove every word: Text {
+    seen_by(own, replies, word) == (own.has(word), is_seen_in(replies, word))
+  }
+
   Chart {
     both: words.filter(word => own.has(word) and is_seen_in(replies, word)),
     only_participant: words.filter(word => own.has(word) and not is_seen_in(replies, word)),

@@ -27,6 +27,10 @@ pub fn extended(words: [Text], typed: [Text]) -> List<Text> {
 
   var list = KeyedList(words)
   for entry in typed {
+    invariant every key, word in list.by_name_key {
+      key == unicode.name_key(word) and list.visible_keys.has(visible_key(word))
+    }
+
     invariant every _, word in list.by_name_key {
       words.has(word)
         or (not visible_key(word).is_empty() and every _, other in list.by_name_key {
@@ -60,9 +64,6 @@ pub fn without_repeats(words: [Text]) -> List<Text> { extended([], words) }
 // A list that's being added to. Its words are held by name key, since two that an earlier release
 // saved may share a visible key, and both have to stay.
 type KeyedList { by_name_key: Map<Text, Text>, visible_keys: Set<Text> }
-  claim every key, word in @by_name_key {
-    key == unicode.name_key(word) and @visible_keys.has(visible_key(word))
-  }
 
 fn KeyedList.new(words: [Text]) -> KeyedList {
   KeyedList {

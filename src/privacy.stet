@@ -214,12 +214,7 @@ pub fn mutations_keep_secrets(
     :remove_participant(id) =>
       agree_to(edit a, edit b, db => participants.remove(user, edit db, id))
     :remind_participants(id) => {
-      (first, second) =
-        (participants.progress_in(a, user, id), participants.progress_in(b, user, id))
-      prove if access.is_coach_of(a, user, id) { identical(first, second) }
-      (third, fourth) =
-        (participants.remaining_in(a, user, id), participants.remaining_in(b, user, id))
-      prove if access.is_coach_of(a, user, id) { identical(third, fourth) }
+      proof coach_sees_same_open_parts(a, b, user, id)
       agree_to(edit a, edit b, db => participants.remind(user, edit db, edit tx, id))
     }
     :remind_colleagues(id) =>
@@ -242,10 +237,7 @@ fn closing_keeps_secrets(
   proved require look_alike(a, b, user.id)
   claim result
 
-  (first, second) = (participants.progress_in(a, user, id), participants.progress_in(b, user, id))
-  prove if access.is_coach_of(a, user, id) { identical(first, second) }
-  (third, fourth) = (participants.remaining_in(a, user, id), participants.remaining_in(b, user, id))
-  prove if access.is_coach_of(a, user, id) { identical(third, fourth) }
+  proof coach_sees_same_open_parts(a, b, user, id)
   agree_to(edit a, edit b, db => exercises.close(user, edit db, edit tx, id, seen, waiting))
 }
 
@@ -263,6 +255,19 @@ fn closing_parts_keeps_secrets(
   same_check = agree(a, b, db => participants.check_named(db, user, id, seen))
   prove same_check
   agree_to(edit a, edit b, db => participants.close(user, edit db, edit tx, id, seen))
+}
+
+// Reminding and closing go by the coach's table, and decide by nothing else that may differ. The
+// whole table is the same in both states, and so its open parts are.
+proof fn coach_sees_same_open_parts(a: State, b: State, user: User, id: Text) {
+  require look_alike(a, b, user.id)
+  claim if access.is_coach_of(a, user, id) {
+    identical(participants.remaining_in(a, user, id), participants.remaining_in(b, user, id))
+  }
+
+  prove if access.is_coach_of(a, user, id) {
+    identical(participants.progress_in(a, user, id), participants.progress_in(b, user, id))
+  }
 }
 
 // ## Saving a secret

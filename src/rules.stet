@@ -1,6 +1,7 @@
 // The rules for saved data. They run after every change, whichever mutation, job or sign-up made
 // it, and if one is broken, nothing is saved. Each `proved require` shows that no mutation can
-// break that rule, and state.tests breaks each one on purpose.
+// break that rule, and state.tests breaks each one on purpose. A group of rules is `inline`, so
+// that those lines are proved for each mutation, as they would be in `rules` itself.
 part of state
 
 pub State is saved_state.Stored {
@@ -11,7 +12,7 @@ pub State is saved_state.Stored {
   fn rules(before: State, after: State, edit tx: saved_state.Tx) {
     // A new table won't compile until it's listed here, as a reminder to give it a rule.
     State {
-      profiles,
+      profiles: _,
       exercises: _,
       participants: _,
       own_picks,
@@ -24,105 +25,11 @@ pub State is saved_state.Stored {
       kept_lists: _,
     } = after
 
-    only_own_profile = profiles.all_changes(before.profiles, (id, _, _) => id == tx.user_id)
-    tx.guard_rule(
-      "only an admin can set someone else's profile",
-      only_own_profile or tx.role >= Role.admin.rank(),
-    )
-
-    // Participants and colleagues are known by their addresses, so the other rules rest on this.
-    same_address = profiles.all_changes(before.profiles, (_, earlier, later) => {
-      earlier is none or later is none or later?.email == earlier?.email
-    })
-
-    kept_address = tx.keeps_rule("nobody's address changes", same_address)
-    proved require kept_address
-
-    // Otherwise an address could change in two steps, by removing a profile and adding another.
-    // This isn't proved, since accounts are saved by server/members.
-    follows_account = profiles.all_changes(before.profiles, (id, earlier, later) => {
-      (earlier is not none and later is not none)
-        or later?.email == tx.members.get(id)?.name.lower_ascii()
-    })
-
-    tx.guard_rule(
-      "a profile comes and goes with its account, and gets its address",
-      follows_account,
-    )
-
-    kept_coach = tx.keeps_rule(
-      "only a coach has exercises, and only they can change theirs",
-      exercises_changed_by_coach(before, after, tx.user_id, tx.role),
-    )
-    proved require kept_coach
-
-    kept_list = tx.keeps_rule(
-      "an opened list only grows, and closing is final",
-      exercises_only_move_on(before, after),
-    )
-    proved require kept_list
-
-    // This goes by visible keys, so it can't be an invariant (see share/spelling.stet).
-    kept_distinct = tx.keeps_rule(
-      "no list gains a blank or a repeat, whatever unseen marks it has",
-      lists_gain_only_distinct_words(before, after),
-    )
-    proved require kept_distinct
-
-    kept_closed_lists = tx.keeps_rule(
-      "a closed part keeps the list that it closed with",
-      closed_parts_keep_their_lists(before, after),
-    )
-    proved require kept_closed_lists
-
-    kept_roster = tx.keeps_rule(
-      "only its coach says who takes part in an exercise, until it closes",
-      participants_changed_by_coach(before, after, tx.user_id),
-    )
-    proved require kept_roster
-
-    kept_parts = tx.keeps_rule(
-      "only its coach closes a part, while the exercise is open, and for good",
-      parts_closed_by_coach(before, after, tx.user_id, tx.role),
-    )
-    proved require kept_parts
-
-    kept_waits = tx.keeps_rule(
-      "only a participant asks to wait or takes that back, while their part is open",
-      waits_changed_by_participant(before, after, tx.user_id),
-    )
-    proved require kept_waits
-
-    kept_own_picks = tx.keeps_rule(
-      "only a participant picks for themselves, while their part is open",
-      own_picks_changed_by_participant(before, after, tx.user_id),
-    )
-    proved require kept_own_picks
-
-    kept_invitations = tx.keeps_rule(
-      "only a participant invites their colleagues, and never themselves",
-      invitations_changed_by_participant(before, after, tx.user_id),
-    )
-    proved require kept_invitations
-
-    // This isn't an invariant, since an earlier release may have saved such invitations.
-    kept_mailboxes = tx.keeps_rule(
-      "a new colleague's mailbox isn't the participant's, or another colleague's",
-      new_colleagues_have_own_mailboxes(before, after),
-    )
-    proved require kept_mailboxes
-
-    kept_replies = tx.keeps_rule(
-      "only a colleague who is invited or has a reply answers, as themselves, while the part is open",
-      answers_changed_by_colleague(before, after, tx.user_id),
-    )
-    proved require kept_replies
-
-    kept_reflections = tx.keeps_rule(
-      "only a participant writes their reflection, after closing",
-      reflections_changed_by_participant(before, after, tx.user_id),
-    )
-    proved require kept_reflections
+    // If a change breaks several rules, the log names the first.
+    keep_account_rules(before, after, edit tx)
+    keep_exercise_rules(before, after, edit tx)
+    keep_roster_rules(before, after, edit tx)
+    keep_part_rules(before, after, edit tx)
 
     kept_apart = tx.keeps_rule(
       "a change that saves a secret saves nothing that others can see",
@@ -203,6 +110,62 @@ pub State is saved_state.Stored {
   }
 }
 
+// ## Accounts
+
+inline fn keep_account_rules(before: State, after: State, edit tx: saved_state.Tx) {
+  only_own_profile = after.profiles.all_changes(before.profiles, (id, _, _) => id == tx.user_id)
+  tx.guard_rule(
+    "only an admin can set someone else's profile",
+    only_own_profile or tx.role >= Role.admin.rank(),
+  )
+
+  // Participants and colleagues are known by their addresses, so the other rules rest on this.
+  same_address = after.profiles.all_changes(before.profiles, (_, earlier, later) => {
+    earlier is none or later is none or later?.email == earlier?.email
+  })
+
+  kept_address = tx.keeps_rule("nobody's address changes", same_address)
+  proved require kept_address
+
+  // Otherwise an address could change in two steps, by removing a profile and adding another.
+  // This isn't proved, since accounts are saved by server/members.
+  follows_account = after.profiles.all_changes(before.profiles, (id, earlier, later) => {
+    (earlier is not none and later is not none)
+      or later?.email == tx.members.get(id)?.name.lower_ascii()
+  })
+
+  tx.guard_rule("a profile comes and goes with its account, and gets its address", follows_account)
+}
+
+// ## Exercises and their lists
+
+inline fn keep_exercise_rules(before: State, after: State, edit tx: saved_state.Tx) {
+  kept_coach = tx.keeps_rule(
+    "only a coach has exercises, and only they can change theirs",
+    exercises_changed_by_coach(before, after, tx.user_id, tx.role),
+  )
+  proved require kept_coach
+
+  kept_list = tx.keeps_rule(
+    "an opened list only grows, and closing is final",
+    exercises_only_move_on(before, after),
+  )
+  proved require kept_list
+
+  // This goes by visible keys, so it can't be an invariant (see share/spelling.stet).
+  kept_distinct = tx.keeps_rule(
+    "no list gains a blank or a repeat, whatever unseen marks it has",
+    lists_gain_only_distinct_words(before, after),
+  )
+  proved require kept_distinct
+
+  kept_closed_lists = tx.keeps_rule(
+    "a closed part keeps the list that it closed with",
+    closed_parts_keep_their_lists(before, after),
+  )
+  proved require kept_closed_lists
+}
+
 fn exercises_changed_by_coach(before: State, after: State, user_id: Str, rank: Int) -> Bool {
   after.exercises.all_changes(before.exercises, (_, earlier, later) => {
     rank >= Role.coach.rank()
@@ -266,6 +229,22 @@ fn closed_parts_keep_their_lists(before: State, after: State) -> Bool {
   })
 }
 
+// ## Who takes part, and whose part has closed
+
+inline fn keep_roster_rules(before: State, after: State, edit tx: saved_state.Tx) {
+  kept_roster = tx.keeps_rule(
+    "only its coach says who takes part in an exercise, until it closes",
+    participants_changed_by_coach(before, after, tx.user_id),
+  )
+  proved require kept_roster
+
+  kept_parts = tx.keeps_rule(
+    "only its coach closes a part, while the exercise is open, and for good",
+    parts_closed_by_coach(before, after, tx.user_id, tx.role),
+  )
+  proved require kept_parts
+}
+
 // A participant is never edited, since a new address would hand their chart to someone else.
 fn participants_changed_by_coach(before: State, after: State, user_id: Str) -> Bool {
   after.participants.all_changes(
@@ -291,6 +270,47 @@ fn parts_closed_by_coach(before: State, after: State, user_id: Str, rank: Int) -
       and exercise.coach_id == user_id
       and rank >= Role.coach.rank()
   })
+}
+
+// ## What people do in a part
+
+inline fn keep_part_rules(before: State, after: State, edit tx: saved_state.Tx) {
+  kept_waits = tx.keeps_rule(
+    "only a participant asks to wait or takes that back, while their part is open",
+    waits_changed_by_participant(before, after, tx.user_id),
+  )
+  proved require kept_waits
+
+  kept_own_picks = tx.keeps_rule(
+    "only a participant picks for themselves, while their part is open",
+    own_picks_changed_by_participant(before, after, tx.user_id),
+  )
+  proved require kept_own_picks
+
+  kept_invitations = tx.keeps_rule(
+    "only a participant invites their colleagues, and never themselves",
+    invitations_changed_by_participant(before, after, tx.user_id),
+  )
+  proved require kept_invitations
+
+  // This isn't an invariant, since an earlier release may have saved such invitations.
+  kept_mailboxes = tx.keeps_rule(
+    "a new colleague's mailbox isn't the participant's, or another colleague's",
+    new_colleagues_have_own_mailboxes(before, after),
+  )
+  proved require kept_mailboxes
+
+  kept_replies = tx.keeps_rule(
+    "only a colleague who is invited or has a reply answers, as themselves, while the part is open",
+    answers_changed_by_colleague(before, after, tx.user_id),
+  )
+  proved require kept_replies
+
+  kept_reflections = tx.keeps_rule(
+    "only a participant writes their reflection, after closing",
+    reflections_changed_by_participant(before, after, tx.user_id),
+  )
+  proved require kept_reflections
 }
 
 fn waits_changed_by_participant(before: State, after: State, user_id: Str) -> Bool {
@@ -342,6 +362,18 @@ fn reflections_changed_by_participant(before: State, after: State, user_id: Str)
   })
 }
 
+fn State.may_answer(self, user_id: Str, key: ColleagueKey) -> Bool {
+  (id, email) = key
+  @email_of(user_id) == email and @is_colleague(user_id, id) and @is_open_for(id)
+}
+
+fn State.is_open_for(self, participant_id: Str) -> Bool {
+  @exercise_of(participant_id) is some(exercise)
+    and @stage_of_part(exercise, participant_id) is :open
+}
+
+// ## Secrets
+
 // Otherwise a mutation could pass picks on to one that saves them, and keep a copy.
 fn keeps_secrets_apart(before: State, after: State) -> Bool {
   saves_no_secret = after.own_picks.all_changes(before.own_picks, (_, _, _) => false)
@@ -358,16 +390,6 @@ fn keeps_secrets_apart(before: State, after: State) -> Bool {
     and after.kept_lists.all_changes(before.kept_lists, (_, _, _) => false)
 
   saves_no_secret or saves_nothing_else
-}
-
-fn State.may_answer(self, user_id: Str, key: ColleagueKey) -> Bool {
-  (id, email) = key
-  @email_of(user_id) == email and @is_colleague(user_id, id) and @is_open_for(id)
-}
-
-fn State.is_open_for(self, participant_id: Str) -> Bool {
-  @exercise_of(participant_id) is some(exercise)
-    and @stage_of_part(exercise, participant_id) is :open
 }
 
 fn State.are_listed(self, participant_id: Str, picks: [Text]) -> Bool {

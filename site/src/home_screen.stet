@@ -85,8 +85,9 @@ view NextStep(assessment: Assessment) {
     :ready if assessment.is_waiting => <span class="badge">"You've asked your coach to wait"</span>
     :ready => <span class="badge success">"Waiting for your coach"</span>
     :behind if assessment.picks.is_empty() => <span class="badge warning">"Pick your five"</span>
-    :behind if assessment.invited.size < min_replies =>
-      <span class="badge warning">"Invite your colleagues"</span>
+    :behind if assessment.invited.size < min_replies => <span class="badge warning">
+      "Invite your colleagues"
+    </span>
     :behind => <span class="badge">"Not enough replies yet"</span>
   }
 }

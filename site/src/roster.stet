@@ -39,7 +39,8 @@ pub view Totals(stage: Stage, everyone: List<Progress>) {
 }
 
 pub view Roster(id: Text, stage: Stage, everyone: List<Progress>) {
-  live closable = everyone.filter(person => standing(person) is :ready and person.status is not :waiting)
+  live closable =
+    everyone.filter(person => standing(person) is :ready and person.status is not :waiting)
 
   <section>
     <header>
