@@ -1,86 +1,89 @@
 # How Others See Me
 
-A coach writes a list of working strengths. Each participant picks five that describe them, and invites colleagues to pick five too. When the coach closes someone's part, they get a private chart of what's seen by both, only by them, only by their colleagues, and by neither. The coach can close for one person, for everyone who's ready, or the whole exercise. A participant who hopes for more replies can ask them to wait. While the exercise is open, the coach can add a forgotten strength to its list, which leaves the charts that people already have as they are.
+This app helps people find the strengths that they've overlooked. A coach writes a list of working strengths. Each participant picks five that describe them, and invites colleagues to pick five too. They then get a private chart of what's seen by both, only by them, only by their colleagues, and by neither.
 
-NOTES.md has the rules, and any open question. REVIEWS.md has the bugs that reviews have found.
+A *part* is one participant's picks, invitations and replies. The chart comes when the coach closes that part, alone or with the whole exercise, if the participant has picked and has three replies. SPEC.md has the brief, NOTES.md has the rules, and AGENTS.md shows a programmer around.
 
-## Starting it
-You need Stet, and Node 22.15 or later.
+## From starting it to a first chart
+You need Stet, and Node 22.15 or later. Run this in the project's folder, and wait for the line `ready 8080`.
 
-    ADMIN_EMAIL=you@example.com ADMIN_PASSWORD=… stet run --watch
+    ADMIN_EMAIL=cora@example.com ADMIN_PASSWORD=a-long-password stet run
 
-Open http://127.0.0.1:8081 and sign in. An admin can run exercises, and makes other people coaches at /people. Admins can also demote or disable each other. Participants and colleagues are mailed a link, and create their own accounts. With no mail settings, each mail is printed instead.
+No mail is sent yet. Each one is printed in that terminal instead, on lines that have `mail:` after the time. You'll play five people in one browser, so click **Sign out** after each person's turn.
 
-Before landing a change, run `stet prove --thorough` and `stet test --thorough --scripts`, and `stet accept` if a saved type has changed. If you've changed the claims in src/main.stet or src/routes.stet, run slow/planted_leaks.sh too, which checks that they still refuse five leaks.
+1. Open http://127.0.0.1:8080, and sign in with that address and password. Cora is an admin, so she can coach. She can also make other people coaches, under **People**.
+2. Type `Spring` as a title, and click **Start an exercise**. Paste `bold, calm, deft, fair, good, just, kind, neat, warm, wise,` into the list of strengths. Type `ann@example.com` under Participants, and click **Add participants**. Click **Open the exercise**, and then **Open it**.
+3. To become Ann, click **Create an account**. Enter `ann@example.com`, the name `Ann` and the password `a-long-password`, and click **Join**. Her code appears in the terminal, on the line after the subject. Enter it, and click **Join** again. Your code will differ from this one:
 
-## If a coach leaves
-Only an exercise's own coach can close it or any part of it, so have them close their exercises before they go. If they've gone, an admin can enable their account and give back their role at /people, for long enough that they can sign in and close them. If they can't be reached, another coach has to start a new exercise, in which those who are left pick and get replies again. The old one stays open, and gives no more charts.
+       2027-01-08T18:15:46.197Z mail: not sent, to "ann@example.com": "Your code to join"
+       2027-01-08T18:15:46.197Z mail:   6apn-5bh8-53rb
 
-## What the app can't promise
-- **A participant with spare mailboxes can read a colleague's reply.** The app knows addresses and not people, and the coach doesn't approve colleagues. So someone who replies about themselves from two spare mailboxes, and invites one real colleague, gets a chart from that one reply. It shows which of any ten words the colleague picked, which on a list of ten is their exact five. Two friends who say what they picked would do as well as the mailboxes.
-- **Who replied can sometimes be guessed.** A participant sees the moment when they reach three replies, or drop below that. So if they've invited only three, they know that all three replied, and if they know of two replies, they can ask one more colleague and see whether that one replies. A chart gives the number, so if that's everyone who was invited, they all replied. If a word that was added late is seen by colleagues, at least half of them replied or changed their reply after that. An admin can see which of their own colleagues have no account, and so haven't replied. A coach sees other people's counts change, and can pass them on. That includes their own count, if they take part under an unrelated address.
-- **A colleague can guess that there was a chart.** They aren't told, but they see when a request closes, and a part that closes early was probably ready.
-- **A disabled account can't change its reply,** which still counts. An admin may disable any account, so one who takes part could lock in their own colleague's reply. Refusing that would say who has replied.
-- **A name or a title can still mislead in a mail.** It's kept to one line, and a name with "://" or "www." gives way to the address. But either can be any other 100 characters, such as "Renew your password at evil.example", which some mail programs show as a link. A title, which only a coach writes, can have a full link, and an address is given as it is.
-- **Two words on a list can still look alike.** A word is a repeat if it differs only in case, spacing or unseen marks. Other characters that only look alike, such as a Latin and a Cyrillic a, make different words, which can split the votes. An opened list that got an unseen repeat or a blank from an earlier release keeps it.
-- **A name in front of an address can't have an @ in it,** unless it's just that same address, with or without quotes. So `Bo @ work <bo@example.com>` is refused, since the app can't tell such a name from addresses with no comma between them.
+4. As Ann, click **Spring**, tick bold, calm, deft, fair and good, and click **Save my five**. Paste `bo@example.com, cy@example.com, di@example.com` under "Ask your colleagues", and click **Send invitations**.
+5. Create an account for each colleague in the same way, click Ann's request on their home page, and save these five:
+   - Bo picks bold, calm, fair, just and kind.
+   - Cy picks bold, deft, kind, neat and wise.
+   - Di picks bold, calm, deft, warm and wise.
+6. Sign in as Cora, and click **Spring**. Ann's row says "Ready". Click **Close for everyone who's ready**, and then **Close for them**.
+7. Sign in as Ann, and click **Spring**. A word counts as seen by her colleagues if at least two of the three chose it, so this is her chart:
+
+| Seen by both | Seen only by colleagues | Seen only by you | Seen by neither |
+|-|-|-|-|
+| bold, calm, deft | kind, wise | fair, good | just, neat, warm |
+
+Press Ctrl-C to stop the server. What you entered stays in the folder data/.
+
+## Limits
+
+### What can be found out
+- **A participant with spare mailboxes can read a colleague's reply.** The app knows addresses and not people, and the coach doesn't approve colleagues. Someone who gives two of their three replies themselves, or has two friends say what they picked, learns which of any ten words the third picked.
+- **On a very short list, a chart can reveal most of each reply.**
+- **Who replied can sometimes be guessed.** A participant sees when they reach three replies or drop below that, so they can test one colleague at a time. A chart gives the number, which may be everyone who was invited. If it shows a late word as seen by colleagues, at least half of them answered after that was added. An admin sees which of their colleagues have no account. A coach sees other people's counts change, and their own under an unrelated address, and can pass them on.
+- **A colleague can guess that there was a chart,** since a part that closes early was probably ready.
+- **Whoever runs the server can see more.** Picks aren't hidden from someone who can read its disk. Its log has no picks, but shows by id who replied or declined about whom, and who asked to wait or took that back.
+
+### Lists and charts
+- Two words can look alike and split the votes, as with a Latin and a Cyrillic a. A word is only a repeat if it differs in nothing but case, spacing or unseen marks. An opened list that got such a repeat or a blank from an earlier release keeps it.
+- A word that starts with an accented letter sorts after z.
+- A chart doesn't mark a word that was added late, though earlier replies couldn't have had it.
+
+### The page
+- Unsaved ticks are lost on leaving, with no question.
+- The question on closing doesn't tell namesakes apart.
+- A name in front of an address can't have an @ in it, unless it's just that address, with or without quotes. So `Bo @ work <bo@example.com>` is refused, since it could be two addresses with no comma between them.
+
+### Accounts and mail
+- An admin can demote or disable any account but their own. A disabled colleague can't change their reply, which still counts, so an admin who takes part could lock one in. Refusing that would say who has replied.
+- Only an exercise's own coach can close it or a part of it, and it can't be handed over, so have a coach close their exercises before they leave. Otherwise an admin can enable their account and give back their role for long enough to do so. Failing that, the exercise stays open and gives no more charts, and another coach has to start again.
+- A disabled account is still mailed. After a long outage, mail can come several times or not at all.
+- A name or a title can mislead in a mail. Each is kept to one line, and a name with "://" or "www." in it, in any case, gives way to the address. But either can be any other 100 characters, such as "Renew your password at evil.example", which some mail programs show as a link. A title can have a full link, and an address is given as it is.
 
 ## What's proved
-These are about the server, and trust Stet's store and that sign-in finds the right user. The page is only tested, including what its questions and warnings say. A *part* is one participant's picks, invitations and replies, and the coach closes it alone or with its exercise. Someone has *begun* once they've picked or invited a colleague, and is *ready* once they've picked and have three replies. Where a rule speaks of one *mailbox*, telling which addresses share one is only tested, and knows just +tags and Gmail's dots.
+The compiler proves these of the server, for every input. The proofs trust Stet's store, and that sign-in finds the right user.
 
-- **The sorting** (src/chart.stet). Each word on the list is in exactly one box, the one that SPEC.md gives it, in the list's order. No other word appears. Colleagues see a word just when at least half of the replies have it, which is never only one reply.
-- **Who gets which chart** (src/chart_spec.stet, src/results.stet). Only its participant gets a chart. They get it just when they've picked, their part has closed, and three or more replies are saved. Those are from different addresses, which may not be different people. It's made from their own picks, all of the replies about them, and the list as it was when their part closed.
-- **A chart never changes** (src/rules.stet, src/promises.stet). Its boxes and its number of replies stay the same, even if the exercise's list grows.
-- **Adding a strength** (src/word_lists.stet) never changes or discards anyone's saved five. Only its own coach can add to an open list, and a refusal adds nothing. That the right words are added is only tested.
-- **Closing some parts** (src/participants.stet, src/promises.stet) closes exactly those that the coach names, or none, and changes nothing that's shown of another part. It succeeds just when each person named has begun, is still open, and is as ready or unready as the coach was told. If one has asked to wait, the coach must have been told that too. Whom "everyone who's ready" means is only tested.
-- **Closing the exercise** (src/exercises.stet) is refused unless the coach's request names everyone still open who would get no chart or has asked to wait.
-- **No answer gives away a secret** (src/privacy.stet). What the server tells you, even in a refusal, doesn't depend on anyone else's picks or reflection, on who has replied or declined, or on whether anyone else has picked or asked to wait. So a colleague isn't told whether there was a chart. There are three exceptions:
+- **A chart is right** (src/chart.stet, src/results.stet). Only its participant gets one, and they get it just when they've picked, three or more addresses have replied, and their part has closed. Each word that was on the list then is in exactly one box, the one that SPEC.md gives it, in the list's order.
+- **A chart never changes** (src/promises.stet), even if the list grows. Adding a strength changes nobody's saved five.
+- **No answer gives away a secret** (src/privacy.stet). Nothing that the server tells you, even in a refusal, depends on anyone else's picks, reflection, progress or request to wait, or on who has replied or declined. Saving a secret doesn't copy it to where others can see it. There are three exceptions:
   - A participant and their coach may learn whether that participant has picked, has three replies, or has asked to wait.
   - A coach may learn how many replies a participant has, unless the two share a mailbox.
   - With their chart, a participant learns how many replied, and which words at least half chose.
-- **Saving a secret doesn't copy it** (src/privacy.stet, src/rules.stet). Picks, replies, reflections and requests to wait aren't copied to anywhere that would show them to the wrong person.
-- **Who is shown an exercise** (src/access.stet, and the queries' claims). Only its coach gets its outline and progress, while they have that role. Once it has opened, only a participant gets their own part. Only a colleague who is still invited, or has a saved reply, gets a request for a reply, and their home page gets all such requests. The details, list and addresses that they get belong to the right exercise and participant. The names and counts beside them are only tested.
-- **A reply isn't locked in** (src/promises.stet). While that part is open, its author can read it, change it and take it back, so long as they can sign in. That holds even if their invitation is withdrawn. Taking it back then shuts them out, so it's refused unless the page says that they were warned.
-- **What can be saved** (src/rules.stet, src/invariants.stet). The server also checks these on every change.
-  - Only its coach changes an exercise or its list, says who takes part in it, or closes a part. Closing is final.
-  - An opened list has at least six words, and none leaves it or changes its spelling. A closed exercise's list never changes.
-  - No list has a word twice, even in another case.
-  - No list gains a blank, or a word that differs from another on it only by unseen marks, and no list that's opened now has one. Telling which marks are unseen, and comparing words without them, is only tested.
-  - Only a participant makes their own picks, invites their colleagues, asks to wait or takes that back, and, once their part has closed, writes their reflection.
-  - Nobody invites their own mailbox, or a second address at a colleague's.
-  - Only an invited colleague makes a reply, and only its author changes it or takes it back.
-  - Picks, replies, invitations and requests to wait change only while that part is open, and every pick is on its list.
-  - Only someone who has begun can ask to wait, or have their part closed ahead of the exercise. Such a participant is never removed, and nor is an invitation.
-  - The address in someone's profile is never edited.
-- **The limit on colleagues** (src/invitations.stet). Inviting never takes a participant past 50 invitations.
-- **The check on picks** (src/picks.stet) accepts any five different words from the list, and nothing else. Picks that are accepted are saved as they were sent.
+- **An exercise is only shown to its own people** (src/access.stet). Only its coach gets its outline and progress, only a participant gets their own part, and only a colleague who is still invited, or has a saved reply, gets a request.
+- **A reply isn't locked in** (src/promises.stet). While that part is open, its author can read it, change it and take it back, even if their invitation is withdrawn, so long as they can sign in.
+- **Closing is no surprise** (src/participants.stet, src/exercises.stet). Closing some parts closes exactly those that are named, or none, and changes nothing that's shown of another. It succeeds just when each has begun, is still open, and is as ready or unready as the coach was told. Neither kind of closing succeeds unless the coach's request names everyone who would get no chart or has asked to wait.
+- **Only the right person changes anything in an exercise** (src/rules.stet). The coach changes the exercise and closes it, a participant picks, invites, asks to wait and reflects, and a colleague gives their own reply. Closing is final, and a closed part takes nothing but a reflection. Nobody who has picked or invited someone is removed.
+- **Lists, picks and invitations stay valid** (src/rules.stet, src/invariants.stet, src/picks.stet, src/invitations.stet). No list has a word twice in any case, or gains a blank or a repeat with unseen marks. An opened list has at least six words, and only grows. Picks are five different words from the list, saved as they were sent. Nobody invites their own mailbox, a second address at a colleague's, or more than 50 colleagues.
 
-### Where the proof of secrecy stops
-- **It looks at one answer at a time.** It wouldn't notice if withdrawing or reminding a colleague saved something that showed later who had replied. So keeping that secret from one step to the next is only tested.
-- **It leaves out** the mail, deleting a draft, adding participants, inviting colleagues, the admins' list of people, and changes to accounts other than one's own name. The compiler checks that none of those can open anyone's picks or reflection. That they don't test a guess at them, or give away who has replied, how many have, or who has asked to wait, is only tested.
-- **It says nothing of** how long an answer takes, a panic, or the guesses under "What the app can't promise".
-- **It doesn't cover new code by itself.** The compiler keeps a new export away from picks and reflections until it's listed in src/main.stet, unless it's in assessments, replies or results.stet. There, a query that takes `db` can read them, but only answers the same user. A new mutation can't read them while it changes the store, or save one together with anything that others see. No export there can call `save_profile` or send mail. One that called `database.read` itself could still log what it read, or save it in a second step. None does.
+The proof of secrecy looks at one answer at a time, and says nothing of how long it takes, a panic, or the guesses under "Limits". It leaves out the mail, deleting a draft, adding participants, inviting colleagues, the admins' list of people, and changes to accounts other than one's own name. The compiler checks that none of those can open anyone's picks or reflection. The proof doesn't cover a new query or mutation until it's given a case, as AGENTS.md explains.
 
-## What's checked on every change
-- No two profiles have the same address. That's proved too, but only because the one function that adds a profile tests it first.
-- A new profile has its account's address, and is only removed with that account.
-- Only an admin sets someone else's name.
-- Every participant's exercise exists.
+Four more rules are checked on every change: no two profiles have one address, a profile comes and goes with its account and has its address, only an admin sets someone else's name, and every participant's exercise exists.
 
 ## What's only tested
-- That nothing is given away by several calls in a row, or by the calls which the secrecy proof leaves out. src/secrecy.tests plays a scene twice, changing one secret, and has outsiders try the queries and mutations in both. The secrets are a participant's picks, a reply, who replied, how many did, a decline, a reflection, a request to wait, whether a closed part had a chart, and the votes behind one and the same chart.
-- That valid changes are accepted, and that nothing is left out of the coach's table, a participant's list of colleagues or the home page's other lists.
-- That only an admin can list or change accounts, and that nobody joins with an address that isn't theirs.
-- The whole page, a list's order and upper limits, the mail and reminders, as well as races, lost replies and restarts. That includes mailing each participant once when their part closes, mailing nobody when a word is added, and keeping the ticks of someone who is picking then.
-- That no strength, removal or address is dropped without a word. src/draft_edits.tests plays random edits and outages against a plain list, and src/discarding.tests presses each button that has text while something is unsaved. Reading an address that has a name, and reaching every row of a table, are only tested too.
-- That data saved before parts could close carries on (test/old_data.mjs), as does a list that has an unseen repeat (test/doubled_words.mjs), and that a full exercise can be added to and closed (test/largest.mjs). A release from before parts could close won't start once one has been closed by itself, or while a request to wait is saved. One from before words could be added won't start once a list has grown after one of its parts closed.
-
-Picks are private from other users, but not from whoever can read the server's disk. Its log has no picks, but does say who replied or declined, and about whom, and who asked to wait or took that back.
-
-## Finding your way
-The server is in src/. Start with state.stet for the data, rules.stet for how it may change, and access.stet for who may see it. The top of privacy.stet says all that a user may know, and promises.stet what colleagues and participants can rely on. The page is in site/, and starts in site/src/app.stet.
-
-The page uses Stet's look, data_table, MultiSelect, dialog, toasts, avatar and icons. The five words are picked with checkboxes and not a MultiSelect, since people should read the whole list before they choose. The chart is four lists of words, so it isn't a data_table. The coach's table doesn't use data_table's checkboxes, since parts are closed one at a time or for everyone who's ready.
+- The whole page is only tested, including its questions and warnings, whom "everyone who's ready" means, that no unsaved strength or address is dropped without a word, and that someone who is picking keeps their ticks when the list grows. src/walkthrough.tests plays the example above.
+- So are the mail and reminders, including that adding a word mails nobody, as well as races, lost replies and restarts.
+- The proofs rely on tests for which addresses share a mailbox, which goes by just +tags and Gmail's dots, and for which marks are unseen and how words are compared without them.
+- Only tests show that several calls in a row, or those that the proof of secrecy leaves out, give nothing away. src/secrecy.tests plays a scene twice, changing one secret, and compares what outsiders are told.
+- Only tests show that most valid changes are accepted, that the right words are added to a list, in order and within its limits, and that the names, counts and rows on each screen are right and complete.
+- Only tests show that nobody but an admin lists or changes accounts, and that nobody joins with an address that isn't theirs.
+- The scripts in test/ check that data from earlier releases still opens, and that a full exercise can be added to and closed.
 
 ## Putting it online
 Stet's pages are experimental, and `stet doc KNOWN.pages` lists their known bugs.
@@ -91,3 +94,8 @@ For a hosting service, run `stet release --verify --target x86_64-linux-gnu` and
 - DATA is the folder that it saves in, which has to be on a disk that lasts. After the first start, set DATA_THERE=1, so that it won't start empty if that disk is missing. Back it up with `out/backup --from FOLDER --to NEW_FOLDER`, and never with cp.
 - ADMIN_EMAIL and ADMIN_PASSWORD add an admin. Use an address that's yours, since its mail can reset the password. If no admin can sign in, a new address adds another.
 - SMTP is the mail relay's HOST:PORT, and SMTP_LOGIN is user:password@HOST if it needs a login. MAIL_FROM is the sender's address, and SITE_URL is where a mail's links lead.
+
+You can't always go back to an earlier release. One from before parts could close won't start once a part has been closed by itself, or while a request to wait is saved. One from before words could be added won't start once a list has grown after one of its parts closed.
+
+## The page's ready-made pieces
+The page uses Stet's look, data_table, MultiSelect, dialog, toasts, avatar and icons. The five words are picked with checkboxes and not a MultiSelect, since people should read the whole list before they choose. The chart is four lists of words, so it isn't a data_table. The coach's table doesn't use data_table's checkboxes, since parts are closed one at a time or for everyone who's ready.

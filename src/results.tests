@@ -1,19 +1,13 @@
 // A participant's chart and reflection, or the reason that there's no chart.
-import test_tabs { BrowserTab, css }
+import test_tabs { css }
 import server/scenarios { kill, start, wait }
 import ./account { joined, signed_in }
 import ./main { play }
 import ./helpers/groups { with_invitations, with_three_replies }
+import ./helpers/screens { boxes }
 import ./helpers/team { inviting, opened, picking, replying }
 
 with scenarios
-
-// Returns the words in each box: both, only colleagues, only the participant, and neither.
-fn boxes(tab: BrowserTab) -> List<Text> {
-  ["both", "only-colleagues", "only-me", "neither"].map(
-    box => tab.texts(css(".pane.{box} li")).join(" ")
-  )
-}
 
 test "the chart appears when the coach closes the exercise, and lasts through a restart"
     with test_tabs {

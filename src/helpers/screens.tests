@@ -20,3 +20,10 @@ pub fn column(tab: BrowserTab, heading: Str) -> List<Text> {
   at = tab.texts(css("thead th")).find(heading) else panic("there's no such column")
   tab.texts(css("tbody td:nth-child({at + 1})"))
 }
+
+// Returns the words in each box: both, only colleagues, only the participant, and neither.
+pub fn boxes(tab: BrowserTab) -> List<Text> {
+  ["both", "only-colleagues", "only-me", "neither"].map(
+    box => tab.texts(css(".pane.{box} li")).join(" ")
+  )
+}
