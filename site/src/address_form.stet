@@ -16,7 +16,13 @@ pub view AddressForm(label: Str, button: Str, on.add: List<Email>) {
       @entries.retain(entry => not sent.has(entry))
     }
   >
-    <ChipField kind={:address} entries={edit @entries} label={label} placeholder="Email addresses"/>
+    <ChipField
+      kind={:address}
+      entries={@entries}
+      on.change={@entries = value}
+      label={label}
+      placeholder="Email addresses"
+    />
     <button>{button}</button>
   </form>
 }

@@ -3,8 +3,14 @@ import widgets/combobox
 import ./unsaved { Guard, Kind }
 
 // The form removes each entry once it's saved, and the Guard sees that none is lost before then.
-pub view ChipField(kind: Kind, edit entries: List<Text>, label: Str, placeholder: Str) {
-  <Guard kind={kind} entries={@entries}/>
+pub view ChipField(
+  kind: Kind,
+  entries: List<Text>,
+  label: Str,
+  placeholder: Str,
+  on.change: List<Text>,
+) {
+  <Guard kind={kind} entries={entries}/>
   <div>
     <combobox.MultiSelect
       aria-label={label}
@@ -13,8 +19,8 @@ pub view ChipField(kind: Kind, edit entries: List<Text>, label: Str, placeholder
       allows_custom={true}
       options={[]}
       no_options=""
-      chosen={as_chips(@entries)}
-      on.change={@entries = value.map(chip => chip.value)}
+      chosen={as_chips(entries)}
+      on.change={on.change(value.map(chip => chip.value))}
     />
   </div>
 }

@@ -143,7 +143,8 @@ pub view AddWordsForm(id: Text) {
   <form class="row add-form new-words" on.submit={await ask_and_add()}>
     <ChipField
       kind={:strength}
-      entries={edit @entries}
+      entries={@entries}
+      on.change={@entries = value}
       label="New strengths"
       placeholder="Strengths that the list lacks"
     />
