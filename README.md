@@ -60,17 +60,17 @@ Press Ctrl-C to stop the server. What you entered stays in the folder data/.
 ## What's proved
 The compiler proves these of the server, for every input. The proofs trust Stet's store, and that sign-in finds the right user.
 
-- **A chart is right** (src/chart.stet, src/results.stet). Only its participant gets one, and they get it just when they've picked, three or more addresses have replied, and their part has closed. Each word that was on the list then is in exactly one box, the one that SPEC.md gives it, in the list's order.
+- **A chart is right** (src/chart.stet, src/results.stet). Only its participant gets one, and they get it just when they've picked, three or more addresses have replied, and their part has closed. It's made from their own picks and all of the replies about them. Each word that was on the list at closing is in exactly one box, the one that SPEC.md gives it, in the list's order.
 - **A chart never changes** (src/promises.stet), even if the list grows. Adding a strength changes nobody's saved five.
-- **No answer gives away a secret** (src/privacy.stet). Nothing that the server tells you, even in a refusal, depends on anyone else's picks, reflection, progress or request to wait, or on who has replied or declined. Saving a secret doesn't copy it to where others can see it. There are three exceptions:
+- **No answer gives away a secret** (src/privacy.stet). Nothing that the server tells you, even in a refusal, depends on anyone else's picks or reflection, on whether they've picked or asked to wait, or on who has replied or declined. Saving a secret doesn't copy it to where others can see it. There are three exceptions:
   - A participant and their coach may learn whether that participant has picked, has three replies, or has asked to wait.
   - A coach may learn how many replies a participant has, unless the two share a mailbox.
   - With their chart, a participant learns how many replied, and which words at least half chose.
 - **An exercise is only shown to its own people** (src/access.stet). Only its coach gets its outline and progress, only a participant gets their own part, and only a colleague who is still invited, or has a saved reply, gets a request.
 - **A reply isn't locked in** (src/promises.stet). While that part is open, its author can read it, change it and take it back, even if their invitation is withdrawn, so long as they can sign in.
-- **Closing is no surprise** (src/participants.stet, src/exercises.stet). Closing some parts closes exactly those that are named, or none, and changes nothing that's shown of another. It succeeds just when each has begun, is still open, and is as ready or unready as the coach was told. Neither kind of closing succeeds unless the coach's request names everyone who would get no chart or has asked to wait.
-- **Only the right person changes anything in an exercise** (src/rules.stet). The coach changes the exercise and closes it, a participant picks, invites, asks to wait and reflects, and a colleague gives their own reply. Closing is final, and a closed part takes nothing but a reflection. Nobody who has picked or invited someone is removed.
-- **Lists, picks and invitations stay valid** (src/rules.stet, src/invariants.stet, src/picks.stet, src/invitations.stet). No list has a word twice in any case, or gains a blank or a repeat with unseen marks. An opened list has at least six words, and only grows. Picks are five different words from the list, saved as they were sent. Nobody invites their own mailbox, a second address at a colleague's, or more than 50 colleagues.
+- **Closing is no surprise** (src/participants.stet, src/exercises.stet). Closing some parts closes exactly those that are named, or none, and changes nothing that's shown of another. It succeeds just when each has begun, is still open, is as ready or unready as the coach was told, and has no request to wait that the coach wasn't told of. Closing the exercise is refused unless the coach's request names everyone still open who would get no chart or has asked to wait.
+- **Only the right person changes anything in an exercise** (src/rules.stet). The coach changes the exercise and closes it, a participant picks, invites, asks to wait and reflects, and a colleague gives their own reply. Closing is final, and a closed part takes nothing but a reflection. Nobody who has picked or invited someone is removed, and the address in a profile is never edited.
+- **Lists, picks and invitations stay valid** (src/rules.stet, src/invariants.stet, src/picks.stet, src/invitations.stet). No list has a word twice, even in another case, or gains a blank or a repeat with unseen marks. An opened list has at least six words, and only grows. Picks are five different words from the list, saved as they were sent. Nobody invites their own mailbox, a second address at a colleague's, or more than 50 colleagues.
 
 The proof of secrecy looks at one answer at a time, and says nothing of how long it takes, a panic, or the guesses under "Limits". It leaves out the mail, deleting a draft, adding participants, inviting colleagues, the admins' list of people, and changes to accounts other than one's own name. The compiler checks that none of those can open anyone's picks or reflection. The proof doesn't cover a new query or mutation until it's given a case, as AGENTS.md explains.
 
